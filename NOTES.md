@@ -1,0 +1,35 @@
+# Notes
+
+## Open questions
+The brief is silent on these. Each says what the app does until the owner decides otherwise.
+
+- **How many tasks are "a few"?** Seven current ones each. Finished tasks don't count.
+- **Can someone count behind their own task?** Yes, once, if another task of theirs waits on it through a teammate, since they really are waiting. The headline of their morning view counts only teammates.
+- **Is someone "freed" by a task if they're also waiting on another?** They count behind both. Beside each ranked task, the lead also sees how many people could start as soon as it's finished.
+- **Can a task wait on another of its owner's?** No. The brief only speaks of a teammate's task.
+- **What becomes of the work of someone who leaves?** Nobody may finish their tasks or remove their waits for them. So while their account is disabled, their waits are kept but not counted, and a task of theirs is shown only while someone still waits on it.
+
+## Rules that always hold
+
+### Who may see and do what
+- A visitor sees only the sign-in form. A server has one team, and people join it by invitation.
+- An engineer sees everyone's tasks and notes, but only the chains of waits that lead to or from their own tasks.
+- The reason for a wait is seen only by the two people that it's between, and by leads.
+- A lead is an engineer who also sees the whole diagram and the ranking, and who can invite and disable engineers.
+- An admin is a lead who also gives out roles.
+
+### Tasks and waits
+- Only a task's owner can add, edit, finish, reopen or delete it. A lead can't, and a task never changes hands.
+- Only the waiting person can add or remove a wait. A lead can't, and nor can the person who is waited on.
+- Nobody gets rid of a wait by deleting the task that it's on.
+- A wait is between two different people's tasks, and both are current when it begins.
+- Nobody has more than seven current tasks.
+
+### What the board says
+- A person is behind a task if a chain of waits leads there from another current task that's theirs. They count once, however many chains or tasks of theirs lead there.
+- A finished task holds nobody up, and no chain passes through it.
+- A circle is reported once, with every task in it, and without the tasks that merely wait on it. Circles that share a task are one circle.
+- Circles are shown before anything else.
+- The ranking has every unblocked task and no blocked one, with the most people first.
+
+## Other rules
