@@ -1,18 +1,79 @@
 // What the screens share.
+import avatar { Avatar }
+import icons { Icon }
+import router
+import widgets/dialog
+import widgets/toasts
+import ../../src/account
 import ./sign_in { SignInAgain }
 
+const app_name = "Who Is Waiting on Whom"
+
 // Goes around every screen.
-pub view Layout(children: view()) {
-  <title>"Who Is Waiting on Whom"</title>
+view Layout(children: view()) {
+  <title>{app_name}</title>
   if Server.session_ended { <SignInAgain/> }
 
-  // Put any header in here too. An invisible screen keeps its typing and its scroll position.
+  // An invisible screen keeps its typing and its scroll position.
   <div class.signed-out={Server.session_ended}>
-    <main class="flow narrow">children()</main>
+    children()
+    <dialog.ConfirmDialog/>
+    <toasts.ToastList/>
   </div>
 
   // The last title wins, and the screen's may be private.
   if Server.session_ended { <title>"Sign in again"</title> }
+}
+
+// Goes around the screens that a visitor can reach.
+pub view Doorway(children: view()) in Layout {
+  <main class="flow doorway">
+    <p class="wordmark"><Icon name={icons.waypoints}/>{app_name}</p>
+    children()
+  </main>
+}
+
+// Goes around the screens that need an account.
+pub view Shell(children: view()) in Layout {
+  live me = await Server.account.me()
+
+  // During a standup, each person's screen follows what the others change.
+  task live { await Server.follow_changes() }
+
+  <div class="shell">
+    <header>
+      <a class="brand" href="/"><Icon name={icons.waypoints}/>{app_name}</a>
+      <nav>
+        <NavLink segment=""><Icon name={icons.sunrise}/>"My morning"</NavLink>
+        if @me.is_lead {
+          <NavLink segment="people"><Icon name={icons.user_cog}/>"People"</NavLink>
+        }
+      </nav>
+      <div class="row">
+        <a class="own-account" href="/account" aria-label="Your account">
+          <Avatar name={@me.name}/>
+          <span class="own-name wide-only">{@me.name}</span>
+        </a>
+        <button
+          class="ghost icon"
+          aria-label="Sign out"
+          title="Sign out"
+          on.click={Server.sign_out("/")}
+        >
+          <Icon name={icons.log_out}/>
+        </button>
+      </div>
+    </header>
+    children()
+  </div>
+}
+
+view NavLink(segment: Str, children: view()) {
+  live is_current = router.segments().join("/") == segment
+
+  <a href="/{segment}" aria-current={if @is_current { "page" }}>
+    children()
+  </a>
 }
 
 // An input and its label. If what's typed is refused, Stet puts the reason after the label, inside

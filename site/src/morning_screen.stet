@@ -1,13 +1,14 @@
 // Everyone's first screen.
 import ../../src/my_tasks
-import ./layout { Layout }
+import ./layout { Shell }
 
-view MorningScreen() at "/" in Layout {
+view MorningScreen() at "/" in Shell {
   live titles = await Server.my_tasks.titles()
 
-  <button on.click={Server.sign_out("/")}>"Sign out"</button>
-  for i, title in @titles key i { <article class="task"><h3>{title}</h3></article> }
-  <NewTaskForm/>
+  <main class="flow">
+    for i, title in @titles key i { <article class="task"><h3>{title}</h3></article> }
+    <NewTaskForm/>
+  </main>
 }
 
 view NewTaskForm() {
