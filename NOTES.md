@@ -33,3 +33,5 @@ The brief is silent on these. Each says what the app does until the owner decide
 - The ranking has every unblocked task and no blocked one, with the most people first.
 
 ## Other rules
+- A title has up to 100 characters, and a note or a reason up to 200.
+- A finished task is listed for a week, and its owner can reopen it for as long, if they have room. It can't be edited or deleted.

@@ -20,3 +20,7 @@
 .sign-in-again > .row { order: -1 }
 .sign-in-again::backdrop { background: var(--background) }
 fieldset[name=code] { display: contents }
+
+.morning { max-width: 60rem; overflow-wrap: anywhere }
+.new-task > div { flex: 1 }
+.new-task input { width: 100% }

@@ -1,11 +1,16 @@
 // What people do to their own tasks.
-import calls
-import server/backend { Tx, User }
-import ../share/limits { max_current_tasks }
-import ./state { State, Task, Title }
+import calls { Edit, Seen }
+import server/backend { Now, Tx, User }
+import ../share/limits { max_current_tasks, recent }
+import ./state { Note, State, Task, Title }
 
-export query titles(user: User, db: State) -> List<Text> {
-  db.own_current_tasks(user).values().map(task => Text(task.title))
+pub data Details { title: Title, note: Note }
+
+// A task as its owner saw it. To finish or delete it, the page passes this back in place of an id.
+pub data OwnTask { key id: Text, revision: Int, details: Details }
+
+pub fn OwnTask.new(id: Str, task: Task) -> OwnTask {
+  OwnTask { id, revision: task.revision, details: Details { title: task.title, note: task.note } }
 }
 
 // Returns the new task's id.
@@ -14,6 +19,50 @@ export mutation add(user: User, edit db: State, edit tx: Tx, title: Title) -> Te
   id = tx.new_id()
   db.tasks.insert(id, Task { owner_id: user.id, title })
   id
+}
+
+export mutation update(user: User, edit db: State, id: Text, change: Edit<Details>) -> Details {
+  task = db.own_task(user, id)
+  check_is_current(task)
+  details = change.over(OwnTask(id, task).details)
+  save(edit db, id, Task { ..task, title: details.title, note: details.note })
+  details
+}
+
+// The waits on the task are left alone, since only the people who are waiting may remove them.
+export mutation finish(user: User, edit db: State, now: Now, seen: Seen<OwnTask>) {
+  id = seen.value.id
+  task = db.own_task(user, id)
+  check_is_current(task)
+  seen.check_unchanged(OwnTask(id, task))
+  save(edit db, id, Task { ..task, finished_at: now })
+}
+
+export mutation reopen(user: User, edit db: State, now: Now, id: Text) {
+  task = db.own_task(user, id)
+  finished_at = task.finished_at else return
+  if finished_at < now - recent {
+    fail calls.invalid("That was finished over a week ago. Add a new task instead.")
+  }
+
+  check_has_room(db, user)
+  save(edit db, id, Task { ..task, finished_at: none })
+}
+
+export mutation delete(user: User, edit db: State, seen: Seen<OwnTask>) {
+  id = seen.value.id
+  task = db.own_task(user, id)
+  check_is_current(task)
+  seen.check_unchanged(OwnTask(id, task))
+  db.tasks.remove(id)
+}
+
+fn save(edit db: State, id: Str, task: Task) {
+  db.tasks.put(id, Task { ..task, revision: task.revision + 1 })
+}
+
+fn check_is_current(task: Task) {
+  if task.finished_at is not none { fail calls.invalid("You've already finished that task.") }
 }
 
 fn check_has_room(db: State, user: User) {

@@ -1,7 +1,9 @@
 import test_tabs { css }
-import server/scenarios
-import ./account { joined }
+import server/scenarios { anonymous, wait }
+import ./account { joined, signed_in }
+import ./scenes { add_task, finish_task, own_task }
 import ./main { play }
+import ./morning
 
 with scenarios
 
@@ -25,5 +27,91 @@ test "an eighth current task is refused" {
     expect ann.send(Server.my_tasks.add("Task 8")) fails e
       and e.message == "You already have 7 current tasks. Finish or delete one first."
     _ = joined("Bo").send(Server.my_tasks.add("Task 1"))
+  })
+}
+
+test "an owner edits, finishes, reopens and deletes a task" with test_tabs {
+  play(() => {
+    ann = joined("Ann")
+    _ = add_task(ann, "Schema")
+    tab = ann.open_tab("/")
+    tab.click("More for Schema")
+    tab.click("Edit")
+    tab.type("Task", "Orders schema")
+    tab.type("Note for the team", "In review")
+    tab.click("Save")
+    expect tab.texts(css(".task hgroup")) == ["Orders schema In review"]
+
+    tab.click("Finish Orders schema")
+    expect tab.count(css(".task")) == 0 and tab.texts(css(".finished .title")) == ["Orders schema"]
+    tab.click("Reopen Orders schema")
+    expect tab.count(css(".task")) == 1 and tab.count(css(".finished")) == 0
+
+    tab.click("More for Orders schema")
+    tab.click("Delete")
+    tab.click("Delete task")
+    expect tab.count(css(".task")) == 0 and tab.count(css(".finished")) == 0
+  })
+}
+
+test "nobody else can edit, finish, reopen or delete a task, not even an admin" {
+  play(() => {
+    ann = joined("Ann")
+    (schema, docs) = (add_task(ann, "Schema"), add_task(ann, "Docs"))
+    finish_task(ann, docs)
+    seen = own_task(ann, schema)
+    change = Edit.of(seen.details, Details { title: "Mine now", note: "" })
+    refusal = "Only a task's owner can do that."
+    for other in [joined("Bo"), signed_in("admin")] {
+      expect other.send(Server.my_tasks.update(schema, change)) fails e and e.message == refusal
+      expect other.send(Server.my_tasks.finish(Seen.of(seen))) fails e and e.message == refusal
+      expect other.send(Server.my_tasks.delete(Seen.of(seen))) fails e and e.message == refusal
+      expect other.send(Server.my_tasks.reopen(docs)) fails e and e.message == refusal
+    }
+
+    expect anonymous().send(Server.my_tasks.finish(Seen.of(seen))) fails e and e.kind is :signed_out
+    expect own_task(ann, schema) == seen
+  })
+}
+
+test "a late Finish or Delete doesn't undo a newer Reopen" {
+  play(() => {
+    ann = joined("Ann")
+    schema = add_task(ann, "Schema")
+    stale = Seen.of(own_task(ann, schema))
+    finish_task(ann, schema)
+    expect ann.send(Server.my_tasks.finish(stale)) fails e
+      and e.message == "You've already finished that task."
+    ann.send(Server.my_tasks.reopen(schema))
+    expect ann.send(Server.my_tasks.finish(stale)) fails e and e.code == "changed_elsewhere"
+    expect ann.send(Server.my_tasks.delete(stale)) fails e and e.code == "changed_elsewhere"
+  })
+}
+
+test "finishing a task makes room for another, and reopening one needs room" with test_tabs {
+  play(() => {
+    ann = joined("Ann")
+    first = add_task(ann, "Task 1")
+    for n in 2..=7 { _ = add_task(ann, "Task {n}") }
+    finish_task(ann, first)
+    _ = add_task(ann, "Task 8")
+    expect ann.send(Server.my_tasks.reopen(first)) fails e and e.message.contains("already have 7")
+    tab = ann.open_tab("/")
+    expect tab.is_disabled("Reopen Task 1") and not tab.is_visible("Add task")
+  })
+}
+
+test "a finished task is listed for a week, newest first, and then can't be reopened" {
+  play(() => {
+    ann = joined("Ann")
+    schema = add_task(ann, "Schema")
+    finish_task(ann, schema)
+    wait(167h)
+    finish_task(ann, add_task(ann, "Docs"))
+    expect ann.send(Server.morning.mine()).finished.map(it => it.title) == ["Docs", "Schema"]
+    wait(2h)
+    expect ann.send(Server.morning.mine()).finished.map(it => it.title) == ["Docs"]
+    expect ann.send(Server.my_tasks.reopen(schema)) fails e
+      and e.message.contains("over a week ago")
   })
 }

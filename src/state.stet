@@ -2,11 +2,12 @@
 // synced to a log on disk before the reply is sent.
 part access
 
+import calls
 import server/backend { User }
 import server/members
 import server/saved_state
 import server/store
-import ../share/limits { max_current_tasks }
+import ../share/limits { max_current_tasks, recent }
 import ./roles { Role }
 
 // A form shows the message that follows each `where`.
@@ -18,15 +19,25 @@ pub type Title = Text
 
 pub type Note = Text where it.char_count() <= 200, "Keep it to 200 characters."
 
-// A task is current until it has a `finished_at`.
-pub data Task { owner_id: Text, title: Title, note: Note = "", finished_at: Moment? = none }
+// A task is current until it has a `finished_at`. Its `revision` goes up with each change, so that
+// a screen that's out of date is noticed even if the task was finished and then reopened.
+pub data Task {
+  owner_id: Text,
+  title: Title,
+  note: Note = "",
+  finished_at: Moment? = none,
+  revision: Int = 1,
+}
 
-// `current` finds someone's current tasks by their id.
-pub data TaskIndexes { current: store.Index<Text> }
+// `current` is by owner, and `finished` by owner and then by time.
+pub data TaskIndexes { current: store.Index<Text>, finished: store.Index<(Text, Moment)> }
 
 pub TaskIndexes is store.Indexes<Text, Task> {
   fn add_keys(edit self, _id: Text, task: Task) {
-    if task.finished_at is none { @current.add(task.owner_id) }
+    match task.finished_at {
+      some(time) => @finished.add((task.owner_id, time))
+      none => @current.add(task.owner_id)
+    }
   }
 }
 

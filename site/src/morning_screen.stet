@@ -1,14 +1,63 @@
 // Everyone's first screen.
+import icons { Icon }
+import widgets/relative_time { RelativeTime }
+import ../../share/limits { max_current_tasks }
+import ../../src/morning
 import ../../src/my_tasks
 import ./layout { Shell }
+import ./task_card { TaskCard }
 
 view MorningScreen() at "/" in Shell {
-  live titles = await Server.my_tasks.titles()
+  live today = await Server.morning.mine()
+  live has_room = @today.tasks.size < max_current_tasks
 
-  <main class="flow">
-    for i, title in @titles key i { <article class="task"><h3>{title}</h3></article> }
-    <NewTaskForm/>
+  <title>"My morning"</title>
+  <main class="flow morning">
+    <div class="stack" tabindex="-1">
+      <h2>"Your tasks"</h2>
+      for own in @today.tasks { <TaskCard own={own}/> }
+      if @today.tasks.is_empty() {
+        <p class="empty">
+          "Add the few things that you're working on, so that teammates can say when they're waiting on one."
+        </p>
+      }
+      if @has_room {
+        <NewTaskForm/>
+      } else {
+        <p class="muted">
+          "You have {max_current_tasks} current tasks. Finish one to add another."
+        </p>
+      }
+    </div>
+    if not @today.finished.is_empty() {
+      <FinishedList finished={@today.finished} has_room={@has_room}/>
+    }
   </main>
+}
+
+view FinishedList(finished: [morning.Finished], has_room: Bool) {
+  <section class="finished">
+    <h2>"Finished in the past week"</h2>
+    <ul class="list">
+      for done in finished {
+        <li>
+          <Icon name={icons.circle_check} class="success"/>
+          <div>
+            <span class="title">{done.title}</span>
+            <small><RelativeTime at={done.at} is_past={true}/></small>
+          </div>
+          <button
+            class="ghost small"
+            aria-label="Reopen {done.title}"
+            disabled={not has_room}
+            on.click={await Server.my_tasks.reopen(done.id)}
+          >
+            "Reopen"
+          </button>
+        </li>
+      }
+    </ul>
+  </section>
 }
 
 view NewTaskForm() {

@@ -1,0 +1,85 @@
+// One of the user's own tasks, with all that they can do to it.
+import calls
+import editing { Draft }
+import icons { Icon }
+import widgets/dialog
+import widgets/menus { Menu, MenuItem }
+import widgets/toasts
+import ../../src/my_tasks { OwnTask }
+import ./layout { Field }
+
+pub view TaskCard(own: OwnTask) {
+  live title = own.details.title
+  live decision = calls.deciding_on(own)
+  var is_editing = false
+
+  action delete() {
+    skip if running
+
+    if await dialog.confirm("Delete “{@title}”?", accept: "Delete task", is_destructive: true) {
+      await Server.my_tasks.delete(@decision.seen)
+    }
+  }
+
+  <article class="card task" tabindex="-1">
+    <header>
+      <hgroup>
+        <h3>{@title}</h3>
+        if not own.details.note.is_blank() { <p>{own.details.note}</p> }
+      </hgroup>
+      <div class="buttons">
+        <button class="small" aria-label="Finish {@title}" on.click={finish(@decision.seen)}>
+          <Icon name={icons.check}/>"Finish"
+        </button>
+        <Menu class="ghost icon small" aria-label="More for {@title}">
+          view label() { <Icon name={icons.ellipsis}/> }
+          <MenuItem on.click={@is_editing = true}><Icon name={icons.pencil}/>"Edit"</MenuItem>
+          <MenuItem on.click={delete()}><Icon name={icons.trash}/>"Delete"</MenuItem>
+        </Menu>
+      </div>
+    </header>
+    if @is_editing { <TaskEditor own={own} on.close={@is_editing = false}/> }
+  </article>
+}
+
+// This is outside the card, which is gone by the time that Undo is offered.
+action finish(seen: calls.Seen<OwnTask>) {
+  skip if running for seen
+
+  await Server.my_tasks.finish(seen)
+  if await toasts.show_with_button(
+    "You finished “{seen.value.details.title}”.",
+    "Undo",
+    kind: :success,
+  ) {
+    await Server.my_tasks.reopen(seen.value.id)
+  }
+}
+
+view TaskEditor(own: OwnTask, on.close) {
+  var draft = Draft.of(own.details)
+
+  <dialog.Dialog aria-label="Edit task" on.close={on.close()}>
+    <form
+      edits={edit @draft}
+      key={own.id}
+      on.submit={
+        await Server.my_tasks.update(own.id, form)
+        on.close()
+      }
+    >
+      <h2>"Edit task"</h2>
+      <Field label="Task" value={edit @draft.title} autocomplete="off" required/>
+      <Field
+        label="Note for the team"
+        value={edit @draft.note}
+        placeholder="In review, should land today"
+        autocomplete="off"
+      />
+      <footer>
+        <button type="button" on.click={on.close()}>"Cancel"</button>
+        <button class="primary">"Save"</button>
+      </footer>
+    </form>
+  </dialog.Dialog>
+}
