@@ -1,0 +1,146 @@
+// Following waits from one task to the next. Tasks are just ids here.
+import graph
+
+// One task waiting on another.
+pub data Link { waiting_id: Text, awaited_id: Text, since: Moment, reason: Text = "" }
+
+// What it means for a chain of waits to lead from one task to another. Each task leads to itself,
+// by a chain of no links.
+pub spec fn has_chain(links: [Link], from: Text, to: Text) -> Bool {
+  any length: Int { has_chain_within(links, from, to, length) }
+}
+
+pub spec fn has_chain_within(links: [Link], from: Text, to: Text, length: Int) -> Bool {
+  decreases max(length, 0)
+
+  if from == to { return true }
+  length > 0 and any link in links {
+    link.waiting_id == from and has_chain_within(links, link.awaited_id, to, length - 1)
+  }
+}
+
+// All the chains that some links make. They're followed once, so that each question is one lookup.
+pub type Chains { pub readonly links: List<Link>, leading_to: Map<Text, Set<Text>> }
+  claim every link in @links { @leading_to.has(link.awaited_id) }
+  claim every to, found in @leading_to {
+    every from: Text { found.has(from) == has_chain(@links, from, to) }
+  }
+
+pub fn Chains.new(links: [Link]) -> Chains {
+  claim result.links == links
+
+  waiting_on = direct_waits(links)
+  var leading_to = Map<Text, Set<Text>>()
+  for to, _ in waiting_on { leading_to[to] = search(links, waiting_on, to) }
+  Chains { links, leading_to }
+}
+
+pub fn Chains.leads(self, from: Text, to: Text) -> Bool {
+  claim result == has_chain(@links, from, to)
+
+  if @leading_to.get(to) is some(found) { return found.has(from) }
+
+  prove every length: Int {
+    if has_chain_within(@links, from, to, length) { from == to }
+  } by {
+    chain_ends_at_awaited_task(@links, from, to, length)
+  }
+
+  prove has_chain_within(@links, to, to, 0)
+  from == to
+}
+
+// For each task that's waited on, the tasks that wait on it directly.
+type DirectWaits = Map<Text, List<Text>>
+
+spec fn has_link(links: [Link], from: Text, to: Text) -> Bool {
+  any link in links { link.waiting_id == from and link.awaited_id == to }
+}
+
+spec fn are_direct_waits(links: [Link], waiting_on: DirectWaits) -> Bool {
+  has_all = every link in links {
+    waiting_on.get(link.awaited_id) is some(ids) and ids.has(link.waiting_id)
+  }
+
+  has_all and every to, ids in waiting_on {
+    every from in ids { has_link(links, from, to) }
+  }
+}
+
+fn direct_waits(links: [Link]) -> DirectWaits {
+  claim are_direct_waits(links, result)
+
+  var waiting_on: DirectWaits = Map()
+  for link in links {
+    waiting_on.get_or_insert(link.awaited_id, []).push(link.waiting_id)
+  }
+
+  waiting_on
+}
+
+fn search(links: [Link], waiting_on: DirectWaits, to: Text) -> Set<Text> {
+  proved require are_direct_waits(links, waiting_on)
+  claim every from: Text { result.has(from) == has_chain(links, from, to) }
+
+  found = graph.reachable([to], id => waiting_on.get(id) else [])
+  prove every at, from in found.keys() { has_chain(links, from, to) } by {
+    finds_only_chains(links, found.keys(), to, at, at)
+  }
+
+  prove every from: Text {
+    every length: Int {
+      if has_chain_within(links, from, to, length) { found.has(from) }
+    }
+  } by {
+    misses_no_chain(links, found, from, to, length)
+  }
+
+  found
+}
+
+// ## Lemmas
+
+// Each task that a search finds waits on one that it found earlier, and so has a chain to the
+// first.
+proof fn finds_only_chains(links: [Link], found: [Text], to: Text, at: Int, length: Int) {
+  require 0 <= at < found.size and at <= length
+  require every later, id in found {
+    id == to or any earlier in 0..later { has_link(links, id, found[earlier]) }
+  }
+
+  claim has_chain_within(links, found[at], to, length)
+  decreases at
+
+  prove every earlier in 0..at { has_chain_within(links, found[earlier], to, length - 1) } by {
+    finds_only_chains(links, found, to, earlier, length - 1)
+  }
+}
+
+// A search only stops once it has whatever waits on a task that it has, so it has each whole chain.
+proof fn misses_no_chain(links: [Link], found: Set<Text>, from: Text, to: Text, length: Int) {
+  require found.has(to)
+  require every link in links {
+    if found.has(link.awaited_id) { found.has(link.waiting_id) }
+  }
+
+  claim if has_chain_within(links, from, to, length) { found.has(from) }
+  decreases max(length, 0)
+
+  if length <= 0 { return }
+  prove every link in links {
+    if has_chain_within(links, link.awaited_id, to, length - 1) { found.has(link.awaited_id) }
+  } by {
+    misses_no_chain(links, found, link.awaited_id, to, length - 1)
+  }
+}
+
+proof fn chain_ends_at_awaited_task(links: [Link], from: Text, to: Text, length: Int) {
+  require every link in links { link.awaited_id != to }
+  claim if has_chain_within(links, from, to, length) { from == to }
+  decreases max(length, 0)
+
+  if length <= 0 { return }
+  prove every link in links { not has_chain_within(links, link.awaited_id, to, length - 1) } by {
+    chain_ends_at_awaited_task(links, link.awaited_id, to, length - 1)
+  }
+}
