@@ -1,0 +1,88 @@
+// The current tasks and the waits between them, and who is behind each task. This is all plain
+// values. access.stet decides what goes on the board that someone is shown.
+import ./chains { Chains, Link, has_chain }
+
+pub data Teammate { key id: Text, name: Text }
+
+// A task as the whole team sees it.
+pub data Card { key id: Text, owner: Teammate, title: Text, note: Text = "" }
+
+pub type Board { pub readonly cards: List<Card>, pub readonly chains: Chains }
+
+// Each link has to be between two of the cards.
+pub fn Board.new(take cards: List<Card>, links: [Link]) -> Board {
+  Board { cards, chains: Chains(links) }
+}
+
+pub fn Board.card(self, id: Str) -> Card {
+  @cards.first_where(card => card.id == id) else panic("each link is between two cards")
+}
+
+pub fn Board.links_from(self, id: Text) -> List<Link> {
+  @chains.links.filter(link => link.waiting_id == id)
+}
+
+pub fn Board.links_to(self, id: Text) -> List<Link> {
+  @chains.links.filter(link => link.awaited_id == id)
+}
+
+pub fn Board.is_blocked(self, id: Text) -> Bool { @chains.links.any(link => link.waiting_id == id) }
+
+// The other tasks that wait on this one, directly or through others.
+pub fn Board.tasks_behind(self, id: Text) -> List<Card> {
+  @cards.filter(card => card.id != id and @chains.leads(card.id, id))
+}
+
+// The other tasks that this one waits on, directly or through others.
+pub fn Board.tasks_ahead(self, id: Text) -> List<Card> {
+  @cards.filter(card => card.id != id and @chains.leads(id, card.id))
+}
+
+pub fn Board.people_behind(self, id: Text) -> List<Teammate> {
+  claim @are_people_behind(id, result)
+
+  owners(@tasks_behind(id))
+}
+
+// A person counts once behind a task, however many chains lead there.
+pub spec fn Board.are_people_behind(self, id: Text, people: [Teammate]) -> Bool {
+  misses_nobody = every card in @cards {
+    if @is_behind(card, id) {
+      any person in people { person.id == card.owner.id }
+    }
+  }
+
+  adds_nobody = every person in people {
+    any card in @cards { card.owner.id == person.id and @is_behind(card, id) }
+  }
+
+  misses_nobody and adds_nobody and has_each_once(people)
+}
+
+pub spec fn Board.is_behind(self, card: Card, id: Text) -> Bool {
+  card.id != id and has_chain(@chains.links, card.id, id)
+}
+
+pub spec fn has_each_once(people: [Teammate]) -> Bool {
+  every at, person in people {
+    every earlier in 0..at { people[earlier].id != person.id }
+  }
+}
+
+pub fn owners(cards: [Card]) -> List<Teammate> {
+  claim has_each_once(result)
+  claim every card in cards {
+    any person in result { person.id == card.owner.id }
+  }
+
+  claim every person in result {
+    any card in cards { card.owner.id == person.id }
+  }
+
+  var people = List<Teammate>()
+  for card in cards {
+    if not people.any(person => person.id == card.owner.id) { people.push(card.owner) }
+  }
+
+  people
+}
