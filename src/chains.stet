@@ -25,6 +25,7 @@ pub type Chains { pub readonly links: List<Link>, leading_to: Map<Text, Set<Text
   claim every to, found in @leading_to {
     every from: Text { found.has(from) == has_chain(@links, from, to) }
   }
+  claim every _, found in @leading_to { has_all_waiters(@links, found) }
 
 pub fn Chains.new(links: [Link]) -> Chains {
   claim result.links == links
@@ -78,9 +79,15 @@ fn direct_waits(links: [Link]) -> DirectWaits {
   waiting_on
 }
 
+// Whatever waits on one of these tasks is among them too.
+spec fn has_all_waiters(links: [Link], found: Set<Text>) -> Bool {
+  every link in links { if found.has(link.awaited_id) { found.has(link.waiting_id) } }
+}
+
 fn search(links: [Link], waiting_on: DirectWaits, to: Text) -> Set<Text> {
   proved require are_direct_waits(links, waiting_on)
   claim every from: Text { result.has(from) == has_chain(links, from, to) }
+  claim has_all_waiters(links, result)
 
   found = graph.reachable([to], id => waiting_on.get(id) else [])
   prove every at, from in found.keys() { has_chain(links, from, to) } by {
@@ -100,6 +107,22 @@ fn search(links: [Link], waiting_on: DirectWaits, to: Text) -> Set<Text> {
 
 // ## Lemmas
 
+// One chain can be put on the end of another.
+pub proof fn chains_join(chains: Chains, from: Text, via: Text, to: Text) {
+  claim if has_chain(chains.links, from, via) and has_chain(chains.links, via, to) { has_chain(chains.links, from, to) }
+
+  if not has_chain(chains.links, via, to) { return }
+  if chains.leading_to.get(to) is some(found) {
+    prove every length: Int { if has_chain_within(chains.links, from, via, length) { found.has(from) } } by {
+      misses_no_chain(chains.links, found, from, via, length)
+    }
+  } else {
+    prove every length: Int { if has_chain_within(chains.links, via, to, length) { via == to } } by {
+      chain_ends_at_awaited_task(chains.links, via, to, length)
+    }
+  }
+}
+
 // Each task that a search finds waits on one that it found earlier, and so has a chain to the
 // first.
 proof fn finds_only_chains(links: [Link], found: [Text], to: Text, at: Int, length: Int) {
@@ -118,11 +141,7 @@ proof fn finds_only_chains(links: [Link], found: [Text], to: Text, at: Int, leng
 
 // A search only stops once it has whatever waits on a task that it has, so it has each whole chain.
 proof fn misses_no_chain(links: [Link], found: Set<Text>, from: Text, to: Text, length: Int) {
-  require found.has(to)
-  require every link in links {
-    if found.has(link.awaited_id) { found.has(link.waiting_id) }
-  }
-
+  require found.has(to) and has_all_waiters(links, found)
   claim if has_chain_within(links, from, to, length) { found.has(from) }
   decreases max(length, 0)
 
