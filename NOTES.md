@@ -35,3 +35,4 @@ The brief is silent on these. Each says what the app does until the owner decide
 ## Other rules
 - A title has up to 100 characters, and a note or a reason up to 200.
 - A finished task is listed for a week, and its owner can reopen it for as long, if they have room. It can't be edited or deleted.
+- In the ranking, a tie goes to the task that has been waited on for longer. Circles are in order of how many people they hold up.
