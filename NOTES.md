@@ -36,3 +36,7 @@ The brief is silent on these. Each says what the app does until the owner decide
 - A title has up to 100 characters, and a note or a reason up to 200.
 - A finished task is listed for a week, and its owner can reopen it for as long, if they have room. It can't be edited or deleted.
 - In the ranking, a tie goes to the task that has been waited on for longer. Circles are in order of how many people they hold up.
+- A wait on a finished task stops counting, but stays on the waiting person's screen as "done" until they clear it. It counts again if the task is reopened first.
+- An owner can finish a task that's still waiting. Its waits stop counting, and come back if it's reopened.
+- Deleting a task removes its own waits. It's refused while a teammate has a wait on the task, even from a task that they've finished.
+- A wait that closes a circle is accepted.

@@ -2,6 +2,9 @@
 // test the user themselves.
 part of state
 
+// ## Tasks
+// The whole team may see a task, but only its owner may change it.
+
 // The user's current tasks by id, oldest first.
 pub fn State.own_current_tasks(self, user: User) -> Map<Text, Task> {
   @tasks.all_with_key(it => it.current, user.id).to_map()
@@ -26,4 +29,74 @@ pub fn State.recently_finished(self, owner_id: Str, now: Moment) -> List<Finishe
     title: row.value().title,
     at: row.value().finished_at else panic("the index has only finished tasks"),
   })
+}
+
+pub fn State.is_current(self, id: Str) -> Bool {
+  @tasks.get(id) is some(task) and task.finished_at is none
+}
+
+pub fn State.card(self, id: Str) -> Card {
+  task = @tasks.get(id) else panic("a task that's shown exists")
+  Card { id, owner: @teammate(task.owner_id), title: task.title, note: task.note }
+}
+
+pub fn State.teammate(self, id: Str) -> Teammate {
+  Teammate { id, name: @names.get(id) else panic("every account is given a name") }
+}
+
+// ## Changing waits
+
+// The waits of one of the user's tasks, by the id of the task that each is on.
+pub fn State.own_waits(self, user: User, waiting_id: Str) -> Map<Text, Wait> {
+  @check_may_change_waits(user, waiting_id)
+  Map.of(@waits.all().under(waiting_id).to_list(), ((key, wait)) => (key.1, wait))
+}
+
+pub fn State.add_wait(edit self, user: User, waiting_id: Str, awaited_id: Str, take wait: Wait) {
+  @check_may_change_waits(user, waiting_id)
+  awaited = @tasks.get(awaited_id) else fail calls.not_found("That task has been deleted.")
+  if awaited.owner_id == user.id {
+    fail calls.invalid("Choose a teammate's task, and not one of your own.")
+  }
+
+  if awaited.finished_at is not none {
+    fail calls.invalid("That task has been finished, so there's nothing to wait for.")
+  }
+
+  if @waits.has((waiting_id, awaited_id)) {
+    fail calls.invalid("You're already waiting on that task.")
+  }
+
+  @waits.insert((waiting_id, awaited_id), wait)
+}
+
+pub fn State.remove_wait(edit self, user: User, waiting_id: Str, awaited_id: Str) {
+  @check_may_change_waits(user, waiting_id)
+  @waits.remove((waiting_id, awaited_id))
+}
+
+// A task's own waits go with it, since its owner is the person who was waiting.
+pub fn State.delete_task(edit self, user: User, id: Str) {
+  @check_may_change_waits(user, id)
+  _ = @waits.remove_range(:under(id))
+  if @waits.count_by(it => it.awaited, id) > 0 {
+    fail calls.invalid(
+      "A teammate has marked a wait on this task, and only they can remove it. You can finish the task instead."
+    )
+  }
+
+  @tasks.remove(id)
+}
+
+fn State.check_may_change_waits(self, user: User, waiting_id: Str) {
+  task = @tasks.get(waiting_id) else fail calls.not_found("That task has been deleted.")
+  if task.owner_id != user.id {
+    fail calls.forbidden("Only the person who is waiting can add or remove a wait.")
+  }
+
+  task.check_is_current()
+}
+
+pub fn Task.check_is_current(self) {
+  if @finished_at is not none { fail calls.invalid("You've already finished that task.") }
 }

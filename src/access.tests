@@ -4,6 +4,7 @@ import server/two_worlds
 import ./account { joined, signed_in }
 import ./main { play }
 import ./people { invited }
+import ./scenes { add_task, add_wait }
 
 // This fails if a user can see or change what's another's, or use what's only for leads. It finds
 // each export by itself, and what the app is meant to share is listed here.
@@ -12,6 +13,7 @@ test "each route keeps users apart" with scenarios {
   access_test.run(play, set_up_users, [
     :shared("/_calls/account/join"),
     :shared("/_calls/reset/*"),
+    :shared_input("POST /_calls/my_waits/add", "awaited_id"),  // Anyone may wait on any teammate.
   ])
 }
 
@@ -44,6 +46,13 @@ fn set_up_users(name: Str) -> Customer {
   expect signed_out.post("/_calls/sign_out", "").status() == 204
   ((clerk, _), (leaver, leaver_id)) =
     (invited("clerk-{name}", :lead), invited("left-{name}", :lead))
+  add_wait(
+    user,
+    add_task(user, "{name}'s page"),
+    add_task(clerk, "{name}'s API"),
+    "{name} needs it",
+  )
+  _ = add_task(leaver, "{name}'s docs")
   Customer {
     people: [user],
     staff: [copy admin, copy clerk],  // They may see every user's data.

@@ -81,7 +81,9 @@ fn direct_waits(links: [Link]) -> DirectWaits {
 
 // Whatever waits on one of these tasks is among them too.
 spec fn has_all_waiters(links: [Link], found: Set<Text>) -> Bool {
-  every link in links { if found.has(link.awaited_id) { found.has(link.waiting_id) } }
+  every link in links {
+    if found.has(link.awaited_id) { found.has(link.waiting_id) }
+  }
 }
 
 fn search(links: [Link], waiting_on: DirectWaits, to: Text) -> Set<Text> {
@@ -109,15 +111,21 @@ fn search(links: [Link], waiting_on: DirectWaits, to: Text) -> Set<Text> {
 
 // One chain can be put on the end of another.
 pub proof fn chains_join(chains: Chains, from: Text, via: Text, to: Text) {
-  claim if has_chain(chains.links, from, via) and has_chain(chains.links, via, to) { has_chain(chains.links, from, to) }
+  claim if has_chain(chains.links, from, via) and has_chain(chains.links, via, to) {
+    has_chain(chains.links, from, to)
+  }
 
   if not has_chain(chains.links, via, to) { return }
   if chains.leading_to.get(to) is some(found) {
-    prove every length: Int { if has_chain_within(chains.links, from, via, length) { found.has(from) } } by {
+    prove every length: Int {
+      if has_chain_within(chains.links, from, via, length) { found.has(from) }
+    } by {
       misses_no_chain(chains.links, found, from, via, length)
     }
   } else {
-    prove every length: Int { if has_chain_within(chains.links, via, to, length) { via == to } } by {
+    prove every length: Int {
+      if has_chain_within(chains.links, via, to, length) { via == to }
+    } by {
       chain_ends_at_awaited_task(chains.links, via, to, length)
     }
   }

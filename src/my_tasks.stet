@@ -23,7 +23,7 @@ export mutation add(user: User, edit db: State, edit tx: Tx, title: Title) -> Te
 
 export mutation update(user: User, edit db: State, id: Text, change: Edit<Details>) -> Details {
   task = db.own_task(user, id)
-  check_is_current(task)
+  task.check_is_current()
   details = change.over(OwnTask(id, task).details)
   save(edit db, id, Task { ..task, title: details.title, note: details.note })
   details
@@ -33,7 +33,7 @@ export mutation update(user: User, edit db: State, id: Text, change: Edit<Detail
 export mutation finish(user: User, edit db: State, now: Now, seen: Seen<OwnTask>) {
   id = seen.value.id
   task = db.own_task(user, id)
-  check_is_current(task)
+  task.check_is_current()
   seen.check_unchanged(OwnTask(id, task))
   save(edit db, id, Task { ..task, finished_at: now })
 }
@@ -52,17 +52,13 @@ export mutation reopen(user: User, edit db: State, now: Now, id: Text) {
 export mutation delete(user: User, edit db: State, seen: Seen<OwnTask>) {
   id = seen.value.id
   task = db.own_task(user, id)
-  check_is_current(task)
+  task.check_is_current()
   seen.check_unchanged(OwnTask(id, task))
-  db.tasks.remove(id)
+  db.delete_task(user, id)
 }
 
 fn save(edit db: State, id: Str, task: Task) {
   db.tasks.put(id, Task { ..task, revision: task.revision + 1 })
-}
-
-fn check_is_current(task: Task) {
-  if task.finished_at is not none { fail calls.invalid("You've already finished that task.") }
 }
 
 fn check_has_room(db: State, user: User) {

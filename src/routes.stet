@@ -5,6 +5,7 @@ import ./account
 import ./account_mail
 import ./morning
 import ./my_tasks
+import ./my_waits
 import ./people
 import ./reset
 import ./state { database }
@@ -21,6 +22,7 @@ pub fn add(edit router: backend.Router) {
   account.add_routes(edit router)
   morning.add_routes(edit router)
   my_tasks.add_routes(edit router)
+  my_waits.add_routes(edit router)
   people.add_routes(edit router)
   reset.add_routes(edit router)
   backend.add_sign_out(edit router, database)

@@ -8,6 +8,7 @@ import server/members
 import server/saved_state
 import server/store
 import ../share/limits { max_current_tasks, recent }
+import ./board { Card, Teammate }
 import ./roles { Role }
 
 // A form shows the message that follows each `where`.
@@ -41,10 +42,24 @@ pub TaskIndexes is store.Indexes<Text, Task> {
   }
 }
 
+pub data Wait { reason: Note, since: Moment }
+
+// The id of the task that's waiting, and then that of the task that it's waiting on.
+pub type WaitKey = (Text, Text)
+
+pub data WaitIndexes { awaited: store.Index<Text> }
+
+pub WaitIndexes is store.Indexes<WaitKey, Wait> {
+  fn add_keys(edit self, key: WaitKey, _wait: Wait) { @awaited.add(key.1) }
+}
+
 pub type State {
   // By user id. These are shown to others, where email addresses aren't.
   pub names: store.Table<Text, UserName> = store.Table(),
   pub tasks: store.Table<Text, Task, store.InMemory, TaskIndexes> = store.Table(),
+
+  // This is private, so a query only gets the waits that access.stet hands it.
+  waits: store.Table<WaitKey, Wait, store.InMemory, WaitIndexes> = store.Table(),
 }
 
 pub State is store.Tables
@@ -70,7 +85,7 @@ pub State is saved_state.Stored {
   // This runs after every change, whichever mutation, job or sign-up made it. If a rule is broken,
   // nothing is saved. Each `proved require` also has `stet prove` show that no mutation breaks it.
   fn rules(before: State, after: State, edit tx: saved_state.Tx) {
-    State { names, tasks } = after
+    State { names, tasks, waits } = after
 
     only_own_name = names.all_changes(before.names, (member_id, _, _) => member_id == tx.user_id)
     tx.guard_rule(
@@ -92,5 +107,35 @@ pub State is saved_state.Stored {
 
     kept_only_a_few = tx.keeps_rule("nobody takes on more than a few tasks", only_a_few)
     proved require kept_only_a_few
+
+    only_own_waits = waits.all_changes(before.waits, ((waiting_id, _), _, _) => {
+      before.tasks.get(waiting_id)?.owner_id == tx.user_id
+    })
+
+    kept_own_waits =
+      tx.keeps_rule("only the waiting person can add or remove a wait", only_own_waits)
+    proved require kept_own_waits
+
+    begins_between_teammates = waits.all_changes(
+      before.waits,
+      ((waiting_id, awaited_id), _, wait) => {
+        if wait is none { return true }
+        (some(waiting), some(awaited)) =
+          (tasks.get(waiting_id), tasks.get(awaited_id)) else return false
+        waiting.owner_id != awaited.owner_id
+          and waiting.finished_at is none
+          and awaited.finished_at is none
+      },
+    )
+    kept_between_teammates =
+      tx.keeps_rule("a wait begins between two people's current tasks", begins_between_teammates)
+    proved require kept_between_teammates
+
+    leaves_no_waits = tasks.all_changes(before.tasks, (id, _, task) => {
+      task is not none or (waits.count_under(id) == 0 and waits.count_by(it => it.awaited, id) == 0)
+    })
+
+    kept_no_waits = tx.keeps_rule("a task isn't deleted while it's part of a wait", leaves_no_waits)
+    proved require kept_no_waits
   }
 }

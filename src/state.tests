@@ -1,11 +1,12 @@
 // These tests break each rule in `State.rules` on purpose. The mutations never do, so nothing else
 // would notice if a rule were weakened or removed.
 
-// Returns whether the rules let `user_id` make this edit, starting from a State in which Ann has
-// one task.
+// Returns whether the rules let `user_id` make this edit, starting from a State in which Ann, Bo
+// and Cy have a task each, and Ann's waits on Bo's.
 fn is_allowed(user_id: Str, role: Int = 0, make_edit: fn(edit State)) -> Bool {
   var before = State {}
-  before.tasks.insert("a", task_of("ann"))
+  for name in ["ann", "bo", "cy"] { before.tasks.insert(name.first_bytes(1), task_of(name)) }
+  before.waits.insert(("a", "b"), a_wait())
   var after = copy before, tx = saved_state.fake_tx(user_id, Moment.epoch(), role)
   make_edit(edit after)
   saved_state.run_rules(before, after, edit tx)
@@ -29,7 +30,7 @@ test "only its owner can add, change or finish a task" {
   rank = each(Role.all).rank()
   expect not is_allowed("bo", rank, db => db.tasks.put("new", task_of("ann")))
   expect not is_allowed("bo", rank, db => db.tasks.put("a", finished_by("ann")))
-  expect not is_allowed("bo", rank, db => db.tasks.remove("a"))
+  expect not is_allowed("bo", rank, db => db.tasks.remove("c"))
 }
 
 test "a task never changes hands" {
@@ -44,4 +45,29 @@ test "nobody has more than seven current tasks" {
   expect not is_allowed("ann", db => {
     for n in 2..=8 { db.tasks.put("{n}", task_of("ann")) }
   })
+}
+
+fn a_wait() -> Wait { Wait { reason: "", since: Moment.epoch() } }
+
+test "only the waiting person can add or remove a wait" {
+  expect is_allowed("ann", db => db.waits.put(("a", "c"), a_wait()))
+  expect is_allowed("ann", db => db.waits.remove(("a", "b")))
+
+  (other, rank) = (each("bo", "cy"), each(Role.all).rank())
+  expect not is_allowed(other, rank, db => db.waits.put(("a", "c"), a_wait()))
+  expect not is_allowed(other, rank, db => db.waits.remove(("a", "b")))
+}
+
+test "a wait begins between two people's current tasks" {
+  expect not is_allowed("ann", db => db.waits.put(("a", each("a", "missing")), a_wait()))
+  expect not is_allowed("ann", db => {
+    db.tasks.put("a", finished_by("ann"))
+    db.waits.put(("a", "c"), a_wait())
+  })
+}
+
+test "a task isn't deleted while it's part of a wait" {
+  expect is_allowed("cy", db => db.tasks.remove("c"))
+  expect not is_allowed("bo", db => db.tasks.remove("b"))
+  expect not is_allowed("ann", db => db.tasks.remove("a"))
 }

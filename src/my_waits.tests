@@ -1,0 +1,72 @@
+import server/scenarios { TestClient, anonymous }
+import ./account { joined, signed_in }
+import ./main { play }
+import ./my_tasks
+import ./scenes { add_task, add_wait, finish_task, first_wait, morning_task, own_task }
+
+with scenarios
+
+data Pair { ann: TestClient, bo: TestClient, page: Text, api: Text }
+
+// Ann's Page waits on Bo's API.
+fn waiting_pair() -> Pair {
+  (ann, bo) = (joined("Ann"), joined("Bo"))
+  (page, api) = (add_task(ann, "Page"), add_task(bo, "API"))
+  add_wait(ann, page, api)
+  Pair { ann, bo, page, api }
+}
+
+test "only the waiting person can remove a wait or add one, and not even an admin" {
+  play(() => {
+    Pair { ann, bo, page, api } = waiting_pair()
+    removing = Server.my_waits.remove(Seen.of(first_wait(ann, page)))
+    refusal = "Only the person who is waiting can add or remove a wait."
+    for other in [bo, signed_in("admin")] {
+      expect other.send(removing) fails e and e.message == refusal
+      expect add_wait(other, page, api) fails e and e.message == refusal
+    }
+
+    expect anonymous().send(removing) fails e and e.kind is :signed_out
+    expect morning_task(ann, page).waits.size == 1
+    ann.send(removing)
+    expect morning_task(ann, page).waits.is_empty()
+  })
+}
+
+test "a wait that makes no sense is refused, with the reason" {
+  play(() => {
+    Pair { ann, bo, page, api } = waiting_pair()
+    docs = add_task(ann, "Docs")
+    expect add_wait(ann, page, api) fails e and e.message == "You're already waiting on that task."
+    expect add_wait(ann, page, page) fails e and e.message.starts_with("Choose a teammate's task")
+    expect add_wait(ann, page, docs) fails e and e.message.starts_with("Choose a teammate's task")
+    expect add_wait(ann, page, "gone") fails e and e.message == "That task has been deleted."
+    finish_task(bo, api)
+    expect add_wait(ann, docs, api) fails e and e.message.starts_with("That task has been finished")
+    expect add_wait(bo, api, docs) fails e and e.message == "You've already finished that task."
+  })
+}
+
+test "finishing a task ends a wait without removing it, and reopening brings it back" {
+  play(() => {
+    Pair { ann, bo, page, api } = waiting_pair()
+    finish_task(bo, api)
+    seen = first_wait(ann, page)
+    expect seen.is_over
+    bo.send(Server.my_tasks.reopen(api))
+    expect ann.send(Server.my_waits.remove(Seen.of(seen))) fails e and e.code == "changed_elsewhere"
+    expect not first_wait(ann, page).is_over
+  })
+}
+
+test "deleting a task removes its own waits, and never a teammate's" {
+  play(() => {
+    Pair { ann, bo, page, api } = waiting_pair()
+    deleting_api = Server.my_tasks.delete(Seen.of(own_task(bo, api)))
+    add_wait(bo, api, add_task(ann, "Docs"))
+    expect bo.send(deleting_api) fails e and e.message.contains("only they can remove it")
+    expect morning_task(bo, api).waits.size == 1
+    ann.send(Server.my_tasks.delete(Seen.of(own_task(ann, page))))
+    bo.send(deleting_api)
+  })
+}
