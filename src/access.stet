@@ -40,6 +40,10 @@ pub fn State.card(self, id: Str) -> Card {
   Card { id, owner: @teammate(task.owner_id), title: task.title, note: task.note }
 }
 
+pub fn State.current_cards(self) -> List<Card> {
+  @tasks.all_by(it => it.current).keys().map(id => @card(id))
+}
+
 pub fn State.teammate(self, id: Str) -> Teammate {
   Teammate { id, name: @names.get(id) else panic("every account is given a name") }
 }

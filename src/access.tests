@@ -13,6 +13,7 @@ test "each route keeps users apart" with scenarios {
   access_test.run(play, set_up_users, [
     :shared("/_calls/account/join"),
     :shared("/_calls/reset/*"),
+    :shared_reply("/_calls/team/*"),
     :shared_input("POST /_calls/my_waits/add", "awaited_id"),  // Anyone may wait on any teammate.
   ])
 }

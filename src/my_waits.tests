@@ -1,4 +1,5 @@
-import server/scenarios { TestClient, anonymous }
+import test_tabs { css }
+import server/scenarios { TestClient, anonymous, becomes_true }
 import ./account { joined, signed_in }
 import ./main { play }
 import ./my_tasks
@@ -68,5 +69,39 @@ test "deleting a task removes its own waits, and never a teammate's" {
     expect morning_task(bo, api).waits.size == 1
     ann.send(Server.my_tasks.delete(Seen.of(own_task(ann, page))))
     bo.send(deleting_api)
+  })
+}
+
+// ## Through the page
+
+test "an engineer finds a teammate's task, waits on it, and stops waiting" with test_tabs {
+  play(() => {
+    Pair { ann, bo, .. } = waiting_pair()
+    _ = (add_task(bo, "Schema"), add_task(joined("Cy"), "Schema"), add_task(ann, "Docs"))
+    finish_task(bo, add_task(bo, "Old"))
+    tab = ann.open_tab("/")
+    tab.click("Add a wait to Page")
+    expect tab.texts(css("[role=option] .title")) == ["Schema", "Schema"]
+    tab.type("Find a task", "sch cy")
+    tab.press("enter")
+    tab.type("What do you need from it? (optional)", "The columns")
+    tab.click("Mark as waiting")
+    expect tab.texts(css(".waiting-on .title")) == ["API", "Schema"]
+    expect tab.texts(css(".waiting-on .owner")) == ["Bo", "Cy"]
+    expect tab.texts(css(".reason")) == ["“The columns”"]
+
+    tab.click("Remove the wait on API")
+    expect tab.texts(css(".waiting-on .title")) == ["Schema"]
+  })
+}
+
+test "an open page shows that a wait is over, and that Undo has brought it back" with test_tabs {
+  play(() => {
+    pair = waiting_pair()
+    (ann, bo) = (pair.ann.open_tab("/"), pair.bo.open_tab("/"))
+    bo.click("Finish API")
+    expect becomes_true(3s, () => ann.is_visible("Clear the wait on API"))
+    bo.click("Undo")
+    expect becomes_true(3s, () => ann.is_visible("Remove the wait on API"))
   })
 }

@@ -15,7 +15,7 @@ view MorningScreen() at "/" in Shell {
   <main class="flow morning">
     <div class="stack" tabindex="-1">
       <h2>"Your tasks"</h2>
-      for shown in @today.tasks key shown.own.id { <TaskCard own={shown.own}/> }
+      for shown in @today.tasks key shown.own.id { <TaskCard shown={shown}/> }
       if @today.tasks.is_empty() {
         <p class="empty">
           "Add the few things that you're working on, so that teammates can say when they're waiting on one."

@@ -5,13 +5,18 @@ import icons { Icon }
 import widgets/dialog
 import widgets/menus { Menu, MenuItem }
 import widgets/toasts
+import ../../src/morning { MorningTask }
 import ../../src/my_tasks { OwnTask }
 import ./layout { Field }
+import ./task_chains { WaitingOn }
+import ./wait_picker { WaitPicker }
 
-pub view TaskCard(own: OwnTask) {
-  live title = own.details.title
-  live decision = calls.deciding_on(own)
+pub view TaskCard(shown: MorningTask) {
+  live title = shown.own.details.title
+  live note = shown.own.details.note
+  live decision = calls.deciding_on(shown.own)
   var is_editing = false
+  var is_adding_wait = false
 
   action delete() {
     skip if running
@@ -25,9 +30,16 @@ pub view TaskCard(own: OwnTask) {
     <header>
       <hgroup>
         <h3>{@title}</h3>
-        if not own.details.note.is_blank() { <p>{own.details.note}</p> }
+        if not @note.is_blank() { <p>{@note}</p> }
       </hgroup>
       <div class="buttons">
+        <button
+          class="ghost small"
+          aria-label="Add a wait to {@title}"
+          on.click={@is_adding_wait = true}
+        >
+          <Icon name={icons.hourglass}/>"Add a wait"
+        </button>
         <button class="small" aria-label="Finish {@title}" on.click={finish(@decision.seen)}>
           <Icon name={icons.check}/>"Finish"
         </button>
@@ -38,7 +50,13 @@ pub view TaskCard(own: OwnTask) {
         </Menu>
       </div>
     </header>
-    if @is_editing { <TaskEditor own={own} on.close={@is_editing = false}/> }
+    if not shown.waits.is_empty() { <WaitingOn waits={shown.waits}/> }
+    if @is_adding_wait {
+      <WaitPicker shown={shown} on.close={@is_adding_wait = false}/>
+    }
+    if @is_editing {
+      <TaskEditor own={shown.own} on.close={@is_editing = false}/>
+    }
   </article>
 }
 
