@@ -48,6 +48,40 @@ pub fn State.teammate(self, id: Str) -> Teammate {
   Teammate { id, name: @names.get(id) else panic("every account is given a name") }
 }
 
+// ## Seeing waits
+
+// Every task, but only the waits in the chains that lead to or from the user's own.
+pub fn State.board_around(self, user: User) -> Board {
+  whole = @current_board()
+  own_ids = @own_current_tasks(user).keys()
+  links = whole.chains.links.filter(link => {
+    own_ids.any(
+      id => whole.chains.leads(link.awaited_id, id) or whole.chains.leads(id, link.waiting_id)
+    )
+  })
+
+  Board(whole.cards, links.map(link => {
+    is_party = own_ids.has(link.waiting_id) or own_ids.has(link.awaited_id)
+    if is_party { link } else { Link { ..link, reason: "" } }
+  }))
+}
+
+// A wait only counts while both of its tasks are current.
+fn State.current_board(self) -> Board {
+  cards = @current_cards()
+  Board(cards, cards.flat_map(card => @links_from(card.id)))
+}
+
+fn State.links_from(self, waiting_id: Str) -> List<Link> {
+  @waits.all().under(waiting_id).to_list().filter_map((((_, awaited_id), wait)) => {
+    if @is_current(awaited_id) {
+      Link { waiting_id, awaited_id, since: wait.since, reason: wait.reason }
+    } else {
+      none
+    }
+  })
+}
+
 // ## Changing waits
 
 // The waits of one of the user's tasks, by the id of the task that each is on.

@@ -5,6 +5,7 @@ import ./account { joined, signed_in }
 import ./main { play }
 import ./people { invited }
 import ./scenes { add_task, add_wait }
+import ./my_waits
 
 // This fails if a user can see or change what's another's, or use what's only for leads. It finds
 // each export by itself, and what the app is meant to share is listed here.
@@ -18,9 +19,8 @@ test "each route keeps users apart" with scenarios {
   ])
 }
 
-// The test above lets a `:shared` route send anything. This one plays a scene twice, changing only
-// a secret, and fails if any route then sends an outsider something different. Copy it for each
-// thing that your app hides, such as a private title or a bid.
+// The test above lets a `:shared` route send anything. Each of the next three plays a scene twice,
+// changing only a secret, and fails if any route then sends an outsider something different.
 test "only a lead can tell what someone's email address is" with scenarios {
   set_time_limit(5m)
   two_worlds.run(play, worlds => {
@@ -30,6 +30,37 @@ test "only a lead can tell what someone's email address is" with scenarios {
       outsiders: [bo, anonymous()],
       () => admin.post_call(Server.people.invite("Ann", "ann@example.com", :engineer)),
       () => admin.post_call(Server.people.invite("Ann", "amy@example.com", :engineer)),
+    )
+  })
+}
+
+test "an engineer can't tell why two others are waiting, even in a chain of their own"
+    with scenarios {
+  set_time_limit(5m)
+  two_worlds.run(play, worlds => {
+    (ann, bo, cy) = (joined("ann"), joined("bo"), joined("cy"))
+    (page, api) = (add_task(ann, "Page"), add_task(bo, "API"))
+    add_wait(bo, api, add_task(cy, "Schema"))
+    add_wait(cy, add_task(cy, "Docs"), page)
+    _ = worlds.secretly_either(
+      owner: ann,
+      outsiders: [cy, anonymous()],
+      () => ann.post_call(Server.my_waits.add(page, api, "It's late again")),
+      () => ann.post_call(Server.my_waits.add(page, api, "No hurry at all")),
+    )
+  })
+}
+
+test "an engineer can't tell that there's a wait outside their own chains" with scenarios {
+  set_time_limit(5m)
+  two_worlds.run(play, worlds => {
+    (ann, bo, cy) = (joined("ann"), joined("bo"), joined("cy"))
+    (page, api) = (add_task(ann, "Page"), add_task(bo, "API"))
+    add_wait(cy, add_task(cy, "Docs"), api)
+    _ = worlds.secretly(
+      owner: ann,
+      outsiders: [cy, anonymous()],
+      () => ann.post_call(Server.my_waits.add(page, api, "")),
     )
   })
 }

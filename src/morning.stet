@@ -1,28 +1,97 @@
-// Everyone's morning view.
+// Everyone's morning view: who is held up behind them, and what's holding them up.
 import server/backend { Now, User }
-import ./board { Card }
+import ./board { Board, Card, Teammate, owners }
+import ./circles { Circle }
+import ./held_up { HeldUp }
 import ./my_tasks { OwnTask }
 import ./my_waits { OwnWait }
+import ./ranking { Ranked }
 import ./state { State }
 
 pub type Finished = state.Finished
 
-pub data Morning { tasks: List<MorningTask>, finished: List<Finished> }
+pub data Morning {
+  // Those that the user is in, or is held up by.
+  circles: List<Circle>,
 
-pub data MorningTask { own: OwnTask, waits: List<ShownWait> }
+  // Everyone else who is behind any of the user's tasks.
+  teammates_behind: List<Teammate>,
 
-pub data ShownWait { own: OwnWait, awaited: Card, reason: Text }
-
-export query mine(user: User, db: State, now: Now) -> Morning {
-  tasks = db.own_current_tasks(user)
-    .map((id, task) => MorningTask { own: OwnTask(id, task), waits: shown_waits(db, user, id) })
-  Morning { tasks, finished: db.recently_finished(user.id, now) }
+  // The user's unblocked task that has the most people behind it, if any has anyone.
+  start_with: Ranked?,
+  tasks: List<MorningTask>,
+  finished: List<Finished>,
 }
 
-fn shown_waits(db: State, user: User, id: Text) -> List<ShownWait> {
+// A task is `ready` if it had waits, and they're all over.
+pub type Standing = under_way | ready | waiting | in_circle
+
+pub data MorningTask {
+  own: OwnTask,
+  standing: Standing,
+  waits: List<ShownWait>,
+  behind: List<HeldUp>,
+}
+
+pub data ShownWait {
+  own: OwnWait,
+  awaited: Card,
+  reason: Text,
+
+  // If the awaited task is itself blocked, these are the unblocked tasks at the ends of its chains.
+  comes_down_to: List<Card>,
+  leads_to_circle: Bool,
+}
+
+export query mine(user: User, db: State, now: Now) -> Morning {
+  around = db.board_around(user)
+  own_circles = circles.find(around).filter(circle => circle.people.any(it => it.id == user.id))
+  start_with = most_awaited(around, user)
+  tasks = db.own_current_tasks(user).map((id, task) => {
+    waits = shown_waits(db, user, around, own_circles, id)
+    MorningTask {
+      own: OwnTask(id, task),
+      standing: standing(id, waits, own_circles),
+      waits,
+      behind: held_up.behind(around, id),
+    }
+  })
+
+  behind_any = tasks.flat_map(task => around.tasks_behind(task.own.id))
+  Morning {
+    circles: own_circles,
+    teammates_behind: owners(behind_any).filter(person => person.id != user.id),
+    start_with,
+    tasks: tasks.sorted_by(task => (start_with?.card.id != task.own.id, -task.behind.size)),
+    finished: db.recently_finished(user.id, now),
+  }
+}
+
+fn most_awaited(around: Board, user: User) -> Ranked? {
+  ranking.rank(around)
+    .first_where(row => row.card.owner.id == user.id and not row.people.is_empty())
+}
+
+fn shown_waits(
+  db: State,
+  user: User,
+  around: Board,
+  own_circles: [Circle],
+  id: Text,
+) -> List<ShownWait> {
   db.own_waits(user, id).map((awaited_id, wait) => ShownWait {
     own: OwnWait(db, id, awaited_id, wait),
     awaited: db.card(awaited_id),
     reason: wait.reason,
+    comes_down_to: around.tasks_ahead(awaited_id).filter(card => not around.is_blocked(card.id)),
+    leads_to_circle: own_circles.any(
+      circle => circle.members.any(member => around.chains.leads(awaited_id, member.card.id))
+    ),
   })
+}
+
+fn standing(id: Str, waits: [ShownWait], own_circles: [Circle]) -> Standing {
+  if own_circles.any(circle => circle.has(id)) { return :in_circle }
+  if waits.is_empty() { return :under_way }
+  if waits.all(wait => wait.own.is_over) { :ready } else { :waiting }
 }

@@ -8,7 +8,8 @@ import server/members
 import server/saved_state
 import server/store
 import ../share/limits { max_current_tasks, recent }
-import ./board { Card, Teammate }
+import ./board { Board, Card, Teammate }
+import ./chains { Link }
 import ./roles { Role }
 
 // A form shows the message that follows each `where`.
