@@ -40,3 +40,5 @@ The brief is silent on these. Each says what the app does until the owner decide
 - An owner can finish a task that's still waiting. Its waits stop counting, and come back if it's reopened.
 - Deleting a task removes its own waits. It's refused while a teammate has a wait on the task, even from a task that they've finished.
 - A wait that closes a circle is accepted.
+- The morning view shows a circle to everyone whom it holds up. Its tasks begin with the unblocked one that has the most people behind it, and go on by how many are behind each.
+- A wait's age stands out after 48 hours, weekends included.

@@ -4,8 +4,10 @@ import widgets/relative_time { RelativeTime }
 import ../../share/limits { max_current_tasks }
 import ../../src/morning
 import ../../src/my_tasks
+import ./circle_alert { CircleAlerts }
 import ./layout { Shell }
 import ./task_card { TaskCard }
+import ./wording { names, people_are }
 
 view MorningScreen() at "/" in Shell {
   live today = await Server.morning.mine()
@@ -13,7 +15,18 @@ view MorningScreen() at "/" in Shell {
 
   <title>"My morning"</title>
   <main class="flow morning">
-    <div class="stack" tabindex="-1">
+    <Headline today={@today}/>
+    <CircleAlerts circles={@today.circles}/>
+    if @today.start_with is some(first) {
+      <p class="advice">
+        <Icon name={icons.key_round}/>
+        <span>
+          <strong>"Start with “{first.card.title}”."</strong>
+          " {people_are(first.people.size)} waiting on it."
+        </span>
+      </p>
+    }
+    <div class="stack own-tasks" tabindex="-1">
       <h2>"Your tasks"</h2>
       for shown in @today.tasks key shown.own.id { <TaskCard shown={shown}/> }
       if @today.tasks.is_empty() {
@@ -33,6 +46,22 @@ view MorningScreen() at "/" in Shell {
       <FinishedList finished={@today.finished} has_room={@has_room}/>
     }
   </main>
+}
+
+view Headline(today: morning.Morning) {
+  live behind = today.teammates_behind
+
+  <hgroup>
+    if @behind.is_empty() {
+      <h1>"Nobody is held up behind you"</h1>
+      <p>
+        "If you're stuck on a teammate's task, add a wait, and they'll see it in their morning view."
+      </p>
+    } else {
+      <h1>"{@behind.size.with_noun("teammate is", "teammates are")} held up behind you"</h1>
+      <p>"That's {names(@behind)}, directly or through others."</p>
+    }
+  </hgroup>
 }
 
 view FinishedList(finished: [morning.Finished], has_room: Bool) {

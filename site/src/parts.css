@@ -2,3 +2,5 @@
 .task-line > div { display: grid; min-width: 0; line-height: 1.35 }
 .title { font-weight: 500 }
 small { color: var(--muted-foreground); font-weight: 400 }
+.age { white-space: nowrap }
+.age.long { color: var(--warning); font-weight: 600 }

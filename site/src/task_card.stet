@@ -5,10 +5,10 @@ import icons { Icon }
 import widgets/dialog
 import widgets/menus { Menu, MenuItem }
 import widgets/toasts
-import ../../src/morning { MorningTask }
+import ../../src/morning { MorningTask, Standing }
 import ../../src/my_tasks { OwnTask }
 import ./layout { Field }
-import ./task_chains { WaitingOn }
+import ./task_chains { Behind, WaitingOn }
 import ./wait_picker { WaitPicker }
 
 pub view TaskCard(shown: MorningTask) {
@@ -17,6 +17,11 @@ pub view TaskCard(shown: MorningTask) {
   live decision = calls.deciding_on(shown.own)
   var is_editing = false
   var is_adding_wait = false
+
+  fn is_sure() -> Bool {
+    if shown.standing is :under_way | :ready { return true }
+    await dialog.confirm("“{@title}” is still waiting. Finish it?", accept: "Finish anyway")
+  }
 
   action delete() {
     skip if running
@@ -32,6 +37,7 @@ pub view TaskCard(shown: MorningTask) {
         <h3>{@title}</h3>
         if not @note.is_blank() { <p>{@note}</p> }
       </hgroup>
+      <StandingBadge standing={shown.standing}/>
       <div class="buttons">
         <button
           class="ghost small"
@@ -40,7 +46,11 @@ pub view TaskCard(shown: MorningTask) {
         >
           <Icon name={icons.hourglass}/>"Add a wait"
         </button>
-        <button class="small" aria-label="Finish {@title}" on.click={finish(@decision.seen)}>
+        <button
+          class="small"
+          aria-label="Finish {@title}"
+          on.click={if await is_sure() { finish(@decision.seen) }}
+        >
           <Icon name={icons.check}/>"Finish"
         </button>
         <Menu class="ghost icon small" aria-label="More for {@title}">
@@ -50,14 +60,28 @@ pub view TaskCard(shown: MorningTask) {
         </Menu>
       </div>
     </header>
-    if not shown.waits.is_empty() { <WaitingOn waits={shown.waits}/> }
-    if @is_adding_wait {
-      <WaitPicker shown={shown} on.close={@is_adding_wait = false}/>
-    }
-    if @is_editing {
-      <TaskEditor own={shown.own} on.close={@is_editing = false}/>
+    if not (shown.behind.is_empty() and shown.waits.is_empty()) {
+      <div class="sides">
+        if not shown.behind.is_empty() { <Behind everyone={shown.behind}/> }
+        if not shown.waits.is_empty() { <WaitingOn waits={shown.waits}/> }
+      </div>
     }
   </article>
+  if @is_adding_wait {
+    <WaitPicker shown={shown} on.close={@is_adding_wait = false}/>
+  }
+  if @is_editing {
+    <TaskEditor own={shown.own} on.close={@is_editing = false}/>
+  }
+}
+
+view StandingBadge(standing: Standing) {
+  match standing {
+    :under_way => <span class="standing badge">"Under way"</span>
+    :ready => <span class="standing badge success">"Ready to go"</span>
+    :waiting => <span class="standing badge warning">"Waiting"</span>
+    :in_circle => <span class="standing badge danger">"In a circle"</span>
+  }
 }
 
 // This is outside the card, which is gone by the time that Undo is offered.

@@ -1,10 +1,12 @@
-// What one of the user's tasks is waiting on.
+// What one of the user's tasks is waiting on, and who is held up behind it.
+import avatar { Avatar }
 import calls
 import icons { Icon }
-import widgets/relative_time { RelativeTime }
+import ../../src/held_up { HeldTask, HeldUp }
 import ../../src/morning { ShownWait }
 import ../../src/my_waits
-import ./parts { TaskLine }
+import ./parts { Age, TaskLine }
+import ./wording { listed, names, people_are }
 
 pub view WaitingOn(waits: [ShownWait]) {
   <div class="side waiting-on">
@@ -23,7 +25,7 @@ view WaitRow(wait: ShownWait) {
     <div class="heading">
       <TaskLine card={wait.awaited}>
         if not wait.own.is_over {
-          " · asked " <RelativeTime at={wait.own.since} is_past={true}/>
+          " · " <Age since={wait.own.since}/>
         }
       </TaskLine>
       if wait.own.is_over { <span class="badge success">"Done"</span> }
@@ -36,5 +38,35 @@ view WaitRow(wait: ShownWait) {
       </button>
     </div>
     if not wait.reason.is_blank() { <p class="detail reason">"“{wait.reason}”"</p> }
+    if not wait.comes_down_to.is_empty() {
+      causes = wait.comes_down_to.map(card => "{card.owner.name}'s “{card.title}”")
+      <p class="detail cause">"Comes down to {listed(causes)}"</p>
+    }
+    if wait.leads_to_circle { <p class="detail cause stuck">"Stuck on a circle"</p> }
   </li>
+}
+
+pub view Behind(everyone: [HeldUp]) {
+  <div class="side behind">
+    <h4><Icon name={icons.users}/>"{people_are(everyone.size)} held up behind this"</h4>
+    <ul>
+      for held in everyone key held.person.id {
+        <li class="held">
+          <Avatar name={held.person.name}/>
+          <div>
+            <span class="name">{held.person.name}</span>
+            for task in held.tasks key task.card.id { <Route held={task}/> }
+          </div>
+        </li>
+      }
+    </ul>
+  </div>
+}
+
+view Route(held: HeldTask) {
+  live is_direct = held.through.is_empty()
+  live way = if @is_direct { "directly" } else { "through {names(held.through)}" }
+
+  <p><span class="route">"{held.card.title} · {@way}"</span>" · "<Age since={held.since}/></p>
+  if @is_direct and not held.reason.is_blank() { <p class="reason">"“{held.reason}”"</p> }
 }

@@ -23,6 +23,11 @@ pub view WaitPicker(shown: MorningTask, on.close) {
           }
         >
           <TaskLine card={card}/>
+          if closes_circle(shown, card) {
+            <p class="alert warning">
+              "That task is already held up behind yours, so this wait would close a circle."
+            </p>
+          }
           <Field
             label="What do you need from it? (optional)"
             name="reason"
@@ -60,17 +65,25 @@ view TaskSearch(shown: MorningTask, on.pick: Card) {
       aria-label="Find a task"
       placeholder="Search by task or teammate"
       autofocus
+      popup_class="task-choices"
       mode={:always_open}
       text={@typed}
       options={@found}
       on.input={@typed = value}
       on.pick={on.pick(value)}
     >
-      view row(card) { <TaskLine card={card}/> }
+      view row(card) {
+        <TaskLine card={card}/>
+        if closes_circle(shown, card) { <span class="badge danger end">"Makes a circle"</span> }
+      }
     </Combobox>
   }
 }
 
 fn fits(card: Card, typed: Str) -> Bool {
   typed.split(' ').all(word => text_search.contains("{card.owner.name} {card.title}", word))
+}
+
+fn closes_circle(shown: MorningTask, card: Card) -> Bool {
+  shown.behind.any(held => held.tasks.any(task => task.card.id == card.id))
 }
