@@ -50,6 +50,16 @@ pub fn State.teammate(self, id: Str) -> Teammate {
 
 // ## Seeing waits
 
+pub fn State.whole_board(self, user: User) -> Board {
+  claim succeeds == (user.role >= Role.lead.rank())
+
+  if user.role < Role.lead.rank() {
+    fail calls.forbidden("Only a team lead can see the whole diagram.")
+  }
+
+  @current_board()
+}
+
 // Every task, but only the waits in the chains that lead to or from the user's own.
 pub fn State.board_around(self, user: User) -> Board {
   whole = @current_board()

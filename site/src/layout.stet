@@ -46,6 +46,7 @@ pub view Shell(children: view()) in Layout {
       <nav>
         <NavLink segment=""><Icon name={icons.sunrise}/>"My morning"</NavLink>
         if @me.is_lead {
+          <NavLink segment="overview"><Icon name={icons.workflow}/>"Overview"</NavLink>
           <NavLink segment="people"><Icon name={icons.user_cog}/>"People"</NavLink>
         }
       </nav>

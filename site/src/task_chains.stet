@@ -6,7 +6,7 @@ import ../../src/held_up { HeldTask, HeldUp }
 import ../../src/morning { ShownWait }
 import ../../src/my_waits
 import ./parts { Age, TaskLine }
-import ./wording { listed, names, people_are }
+import ./wording { listed, names, people_are, whose }
 
 pub view WaitingOn(waits: [ShownWait]) {
   <div class="side waiting-on">
@@ -39,7 +39,7 @@ view WaitRow(wait: ShownWait) {
     </div>
     if not wait.reason.is_blank() { <p class="detail reason">"“{wait.reason}”"</p> }
     if not wait.comes_down_to.is_empty() {
-      causes = wait.comes_down_to.map(card => "{card.owner.name}'s “{card.title}”")
+      causes = wait.comes_down_to.map(card => whose(card))
       <p class="detail cause">"Comes down to {listed(causes)}"</p>
     }
     if wait.leads_to_circle { <p class="detail cause stuck">"Stuck on a circle"</p> }

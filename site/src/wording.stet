@@ -1,11 +1,13 @@
 // Phrases that several screens use.
-import ../../src/board { Teammate }
+import ../../src/board { Card, Teammate }
 
 pub fn count_people(count: Int) -> Text { count.with_noun("person", "people") }
 
 pub fn people_are(count: Int) -> Text { count.with_noun("person is", "people are") }
 
 pub fn names(people: [Teammate]) -> Text { listed(people.map(person => person.name)) }
+
+pub fn whose(card: Card) -> Text { "{card.owner.name}'s “{card.title}”" }
 
 pub fn listed(items: [Text]) -> Text {
   if items.size < 2 { return items.join("") }

@@ -1,0 +1,88 @@
+// The unblocked tasks, by how many people are waiting on each.
+import avatar { Avatar }
+import fields
+import extra/data_table
+import ../../src/board { Teammate }
+import ../../src/ranking { Ranked }
+import ./parts { Age, TaskLine }
+import ./wording { names }
+
+// What the table sorts by. `place` counts from 1, and says which Ranked a row is.
+data Row { place: Int, title: Text, people: Int, ready_next: Int, since: Moment? }
+
+Row is fields.Fields
+
+fn Row.new(place: Int, ranked: Ranked) -> Row {
+  Row {
+    place,
+    title: ranked.card.title,
+    people: ranked.people.size,
+    ready_next: ranked.ready_next.size,
+    since: ranked.awaited_since,
+  }
+}
+
+pub view RankingTable(ranking: [Ranked]) {
+  var shows_all = false
+  live awaited_count = ranking.count(ranked => not ranked.people.is_empty())
+  live rows = List.filled_by(
+    if @shows_all { ranking.size } else { @awaited_count },
+    at => Row(at + 1, ranking[at]),
+  )
+  live columns = [
+    data_table.column("title", "Task", cell_class: "wrap"),
+    data_table.column("people", "People waiting"),
+    data_table.column("ready_next", "Could start at once"),
+    data_table.column("since", "Waited on for"),
+  ]
+  live table = data_table.table(@rows, row => "{row.place}", @columns)
+
+  <section class="ranking">
+    <header>
+      <h2>"Unblocked tasks, by people waiting"</h2>
+      if @awaited_count < ranking.size {
+        <label>
+          <input type="checkbox" role="switch" checked={edit @shows_all}/>
+          "Include the {ranking.size - @awaited_count} that nobody waits on"
+        </label>
+      }
+    </header>
+    <data_table.Table
+      table={@table}
+      label="Unblocked tasks"
+      empty="Nobody is waiting on an unblocked task."
+    >
+      view cell(row, field) {
+        if ranking.get(row.place - 1) is some(ranked) {
+          <Cell place={row.place} ranked={ranked} field={field}/>
+        }
+      }
+    </data_table.Table>
+    if @table.page_count > 1 { <data_table.Footer table={@table}/> }
+  </section>
+}
+
+view Cell(place: Int, ranked: Ranked, field: Str) {
+  match field {
+    "title" => <div class="entry">
+      <span class="place">"{place}"</span>
+      <TaskLine card={ranked.card}>
+        if not ranked.card.note.is_blank() { " · {ranked.card.note}" }
+      </TaskLine>
+    </div>
+    "people" => <Crowd class="waiting" people={ranked.people}/>
+    "ready_next" => <Crowd class="ready-next" people={ranked.ready_next}/>
+    else => if ranked.awaited_since is some(since) { <Age since={since}/> }
+  }
+}
+
+const most_faces = 6
+
+view Crowd(people: [Teammate], ...span) {
+  <span class="crowd" title={names(people)} ...>
+    <span class="faces">
+      for person in people[..min(people.size, most_faces)] { <Avatar name={person.name}/> }
+    </span>
+    <strong>"{people.size}"</strong>
+  </span>
+}

@@ -1,0 +1,79 @@
+// The answers here are worked out by hand from the top of sample_team.tests.
+import test_tabs { css }
+import server/scenarios { anonymous, becomes_true, wait }
+import ./account { joined, signed_in }
+import ./main { play }
+import ./sample_team { SampleTeam }
+
+with scenarios
+
+test "the lead sees circles first, and then the unblocked tasks by people waiting" with test_tabs {
+  play(() => {
+    team = SampleTeam()
+    wait(50h)
+    tab = team.dana.open_tab("/")
+    tab.click("Overview")
+    expect tab.texts(css("h1, .totals"))
+      == ["6 people are waiting on a teammate", "14 current tasks: 10 blocked and 4 unblocked"]
+    expect tab.texts(css("h2"))[0] == "3 tasks are waiting on each other"
+    expect tab.has_text(css(".circle"), "holds up 4 people: Ann, Fay, Gus and Eli.")
+    expect tab.texts(css(".circle .next")) == [
+      "waits on “Mobile SDK sign-in”",
+      "waits on “Session token format”",
+      "waits on “Login screen”",
+    ]
+    expect tab.texts(css(".advice")) == [
+      "Dana's “Migrate the orders table” would free the most people. It holds up Ann, Bo, Cy and Eli.",
+    ]
+    expect tab.texts(css(".ranking .title"))
+      == ["Migrate the orders table", "Design tokens", "Rate limits"]
+
+    tab.click("Include the 1 that nobody waits on")
+    expect tab.texts(css(".ranking .place")) == ["1", "2", "3", "4"]
+    expect tab.texts(css(".ranking .waiting strong")) == ["4", "2", "1", "0"]
+    expect tab.texts(css(".ranking .ready-next strong")) == ["2", "0", "1", "0"]
+    expect tab.texts(css(".ranking .age.long")) == ["2 days", "2 days", "2 days"]
+  })
+}
+
+test "the lead's open screen follows a circle being broken" with test_tabs {
+  play(() => {
+    team = SampleTeam()
+    tab = team.dana.open_tab("/overview")
+    team.fay.open_tab("/").click("Remove the wait on Login screen")
+    expect becomes_true(3s, () => tab.count(css(".circle")) == 0)
+    expect tab.texts(css(".ranking .owner")) == ["Dana", "Fay", "Gus", "Bo"]
+    expect tab.texts(css(".ranking .waiting strong")) == ["4", "3", "2", "1"]
+  })
+}
+
+test "the summary can be pasted into a chat" with test_tabs {
+  play(() => {
+    tab = SampleTeam().dana.open_tab("/overview")
+    tab.click("Copy summary")
+    expect tab.copied() == """
+      6 people are waiting on a teammate
+      Circle: Ann's “Login screen”, Gus's “Mobile SDK sign-in” and Fay's “Session token format”
+      1. Dana's “Migrate the orders table” holds up 4 people: Ann, Bo, Cy and Eli
+      2. Gus's “Design tokens” holds up 2 people: Ann and Eli
+      3. Bo's “Rate limits” holds up 1 person: Fay
+      """
+  })
+}
+
+test "a new team's overview names no task" with test_tabs {
+  play(() => {
+    tab = signed_in("admin").open_tab("/overview")
+    expect tab.is_visible("Nobody is waiting on anyone") and tab.count(css(".advice")) == 0
+  })
+}
+
+test "an engineer isn't offered the overview, and is refused it" with test_tabs {
+  play(() => {
+    ann = joined("Ann")
+    expect not ann.open_tab("/").is_visible("Overview")
+    expect ann.open_tab("/overview").is_visible("Only a team lead can see the whole diagram.")
+    expect ann.send(Server.overview.whole()) fails e and e.kind is :forbidden
+    expect anonymous().send(Server.overview.whole()) fails e and e.kind is :signed_out
+  })
+}
