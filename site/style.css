@@ -5,6 +5,8 @@
 
 :root { --radius: 10px }
 
+.flow section { border-top: 1px solid var(--border); padding-top: 1.25rem }
+
 .doorway { max-width: 28rem; margin-inline: auto; padding-top: 12vh }
 .wordmark { display: flex; gap: 0.5rem; align-items: center; justify-content: center; font-size: 1.25rem; font-weight: 700 }
 .wordmark svg { color: var(--primary-text) }
@@ -24,7 +26,7 @@ fieldset[name=code] { display: contents }
 .morning { max-width: 60rem; overflow-wrap: anywhere }
 .new-task > div { flex: 1 }
 .new-task input { width: 100% }
-.advice { display: flex; gap: 0.625rem; align-items: center; padding: 0.875rem 1.25rem; border-radius: calc(var(--radius) + 4px); background: var(--selected); color: var(--primary-text) }
+.advice { display: flex; gap: 0.625rem; align-items: center; max-width: none; padding: 0.875rem 1.25rem; border-radius: calc(var(--radius) + 4px); background: var(--selected); color: var(--primary-text) }
 .task-choices { height: min(22rem, 45dvh); align-content: start }
 .task-choices [role=option] { padding-block: 0.375rem }
 .own-tasks { --gap: 0.75rem; margin-top: 2rem }

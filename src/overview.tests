@@ -4,6 +4,8 @@ import server/scenarios { anonymous, becomes_true, wait }
 import ./account { joined, signed_in }
 import ./main { play }
 import ./sample_team { SampleTeam }
+import ./scenes { finish_task }
+import ./morning
 
 with scenarios
 
@@ -74,6 +76,53 @@ test "an engineer isn't offered the overview, and is refused it" with test_tabs 
     expect not ann.open_tab("/").is_visible("Overview")
     expect ann.open_tab("/overview").is_visible("Only a team lead can see the whole diagram.")
     expect ann.send(Server.overview.whole()) fails e and e.kind is :forbidden
+    expect ann.send(Server.overview.focus("")) fails e and e.kind is :forbidden
     expect anonymous().send(Server.overview.whole()) fails e and e.kind is :signed_out
+  })
+}
+
+test "the diagram has an arrow for each wait, with the circle at the top" with test_tabs {
+  play(() => {
+    tab = SampleTeam().dana.open_tab("/overview")
+    expect tab.count(css(".node")) == 13
+    expect tab.texts(css(".node.in-circle .owner")) == ["Ann", "Gus", "Fay"]
+    expect tab.texts(css(".node.unblocked .owner")) == ["Dana", "Gus", "Bo"]
+    expect tab.texts(css(".node .count")) == ["Holds up 4", "Holds up 2", "Holds up 1"]
+    expect tab.bounding_box(css(".frame")).y < tab.bounding_box(css(".node.first")).y
+    arrows = List.filled_by(
+      tab.count(css(".arrow")),
+      at => tab.name_of(css(".arrow:nth-of-type({at + 1})")),
+    )
+    expect arrows.sorted() == [
+      "Backfill order history waits on Migrate the orders table",
+      "Checkout tests waits on Migrate the orders table",
+      "Checkout tests waits on New checkout page",
+      "Login screen waits on Mobile SDK sign-in",
+      "Mobile SDK sign-in waits on Session token format",
+      "New checkout page waits on Design tokens",
+      "New checkout page waits on Orders API v2",
+      "Orders API v2 waits on Migrate the orders table",
+      "Partner sandbox waits on Rate limits",
+      "Release notes waits on Login screen",
+      "Revenue dashboard waits on Orders API v2",
+      "Session token format waits on Login screen",
+    ]
+  })
+}
+
+test "choosing a task picks out its chains, until it's finished" with test_tabs {
+  play(() => {
+    team = SampleTeam()
+    tab = team.dana.open_tab("/overview")
+    tab.click(css(".node", showing: "Orders API v2"))
+    expect tab.texts(css(".node:not(.faded) .owner")).sorted() == ["Ann", "Bo", "Cy", "Dana", "Eli"]
+
+    // Eli's own wait on Dana doesn't go through this task.
+    expect tab.count(css(".arrow:not(.faded)")) == 4
+    expect tab.texts(css(".focus .name")) == ["Ann", "Cy", "Eli"]
+    expect tab.texts(css(".focus .reason")) == ["“Just the POST endpoint would do”"]
+
+    finish_task(team.bo, team.bo.send(Server.morning.mine()).tasks[1].own.id)
+    expect becomes_true(3s, () => tab.count(css(".focus, .faded")) == 0)
   })
 }

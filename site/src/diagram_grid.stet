@@ -4,13 +4,19 @@ import graph
 import ../../src/chains { Link }
 
 pub const box_height = 68
-pub const circle_gap = 28  // between two of a circle's tasks, for an arrow
+pub const circle_gap = 28     // between two of a circle's tasks, for an arrow
 pub const circle_margin = 34  // above and below a circle's tasks, for its frame
 const row_gap = 16
 
 // A slot holds one task, or all of a circle's. One that has none is a lane, which is kept clear for
 // the arrows that pass through its column. `parent` is its tree's slot in the column before.
-data Slot { ids: List<Text>, column: Int = 0, middle: Int = 0, parent: Int? = none, neighbors: List<Int> = [] }
+data Slot {
+  ids: List<Text>,
+  column: Int = 0,
+  middle: Int = 0,
+  parent: Int? = none,
+  neighbors: List<Int> = [],
+}
 
 // Slots are known by their indexes. Arrows to the same task share a lane in each column.
 pub type Grid {
@@ -48,7 +54,9 @@ pub fn Grid.lane_level(self, awaited_id: Text, column: Int) -> Int {
   @slots[@lanes.get((awaited_id, column)) else panic("`connect` made the lane")].middle
 }
 
-fn Grid.slot(self, id: Str) -> Int { @slot_of.get(id) else panic("every linked task is in a group") }
+fn Grid.slot(self, id: Str) -> Int {
+  @slot_of.get(id) else panic("every linked task is in a group")
+}
 
 // This ends because each circle is inside one group.
 fn Grid.choose_columns(edit self, links: [Link]) {
@@ -69,7 +77,8 @@ fn Grid.connect(edit self, link: Link) {
   (waiting, awaited) = (@slot(link.waiting_id), @slot(link.awaited_id))
   var previous = awaited
   for column in @column(link.awaited_id) + 1..@column(link.waiting_id) {
-    previous = @lanes.get((link.awaited_id, column)) else @add_lane(link.awaited_id, column, previous)
+    previous =
+      @lanes.get((link.awaited_id, column)) else @add_lane(link.awaited_id, column, previous)
   }
 
   @join(previous, waiting)
@@ -131,6 +140,8 @@ fn Grid.stack(edit self, order: [Int]) {
   @height = next_top.get(-1) else 0
 }
 
-fn Slot.height(self) -> Int { @tasks_height() + if @ids.size > 1 { 2 * circle_margin } else { 0 } }
+fn Slot.height(self) -> Int {
+  @tasks_height() + if @ids.size > 1 { 2 * circle_margin } else { 0 }
+}
 
 fn Slot.tasks_height(self) -> Int { max(0, @ids.size * (box_height + circle_gap) - circle_gap) }

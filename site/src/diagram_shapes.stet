@@ -2,9 +2,9 @@
 import ../../src/chains { Link }
 import ./diagram_grid { Grid, box_height, circle_gap, circle_margin }
 
-const box_width = 224
+const box_width = 216
 const column_gap = 64
-const side_margin = 36  // for a circle's frame, and the arrows that go round its tasks
+const side_margin = 52  // for a circle's frame, and the arrows that go round its tasks
 
 pub data Point { x: Int, y: Int }
 pub data Area { left: Int, top: Int, width: Int, height: Int }

@@ -1,14 +1,18 @@
 // The lead's screen. For an engineer the query is refused, and they get the error page.
 import icons { Icon }
 import widgets/toasts
-import ../../src/overview { Overview }
+import ../../src/overview { Focus, Overview }
 import ./circle_alert { CircleAlerts }
+import ./diagram { Diagram }
 import ./layout { Shell }
+import ./parts { TaskLine }
 import ./ranking_table { RankingTable }
+import ./task_chains { Behind }
 import ./wording { count_people, listed, names, people_are, whose }
 
-view OverviewScreen() at "/overview" in Shell {
+view OverviewScreen(edit chosen: Text = "") at "/overview" in Shell {
   live whole = await Server.overview.whole()
+  live focus = await Server.overview.focus(@chosen)
 
   <title>"Overview"</title>
   <main class="flow">
@@ -29,7 +33,43 @@ view OverviewScreen() at "/overview" in Shell {
       </p>
     }
     <RankingTable ranking={@whole.ranking}/>
+    <section>
+      <hgroup>
+        <h2>"The whole diagram"</h2>
+        <p>
+          "Each arrow points at the task that's being waited on. Choose a task to follow its chains."
+        </p>
+      </hgroup>
+      if @whole.links.is_empty() {
+        <p class="empty">"Tasks are drawn here as soon as someone marks a wait."</p>
+      } else {
+        <Diagram
+          whole={@whole}
+          focus={@focus}
+          on.choose={@chosen = if @chosen == value { "" } else { value }}
+        />
+      }
+      if @focus is some(focus) { <FocusPanel focus={focus} on.close={@chosen = ""}/> }
+    </section>
   </main>
+}
+
+view FocusPanel(focus: Focus, on.close) {
+  <aside class="card focus" aria-label="The chosen task">
+    <div class="row">
+      <TaskLine card={focus.card}>
+        if not focus.card.note.is_blank() { " · {focus.card.note}" }
+      </TaskLine>
+      <button class="ghost icon end" aria-label="Close" on.click={on.close()}>
+        <Icon name={icons.x}/>
+      </button>
+    </div>
+    if focus.behind.is_empty() {
+      <p class="muted">"Nobody is held up behind this."</p>
+    } else {
+      <Behind everyone={focus.behind}/>
+    }
+  </aside>
 }
 
 fn headline(whole: Overview) -> Text {

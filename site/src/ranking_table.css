@@ -3,4 +3,4 @@
 .crowd { display: inline-flex; gap: 0.625rem; align-items: center; vertical-align: middle }
 .crowd strong { font-size: 1.125rem }
 .faces { display: inline-flex }
-.faces :global(.avatar) { margin-inline-start: -0.375rem; box-shadow: 0 0 0 2px var(--background) }
+.faces :global(.avatar) { margin-inline-start: -0.125rem; box-shadow: 0 0 0 2px var(--background) }

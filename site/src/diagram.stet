@@ -1,0 +1,110 @@
+// The lead's diagram of every wait. Choosing a task picks out its chains.
+import avatar { Avatar }
+import extra/zoomable { Zoomable }
+import ../../src/board { Card }
+import ../../src/chains { Link }
+import ../../src/overview { Focus, Overview }
+import ./diagram_shapes { Area, Shapes }
+
+pub view Diagram(whole: Overview, focus: Focus?, on.choose: Text) {
+  live shapes = Shapes(groups(whole), whole.links)
+
+  <Zoomable label="Diagram of waits" class="diagram">
+    <svg viewBox="0 0 {@shapes.width} {@shapes.height}" style.max-width="{@shapes.width}px">
+      <defs>
+        <marker
+          id="head"
+          viewBox="0 0 8 8"
+          refX="7"
+          refY="4"
+          markerWidth="9"
+          markerHeight="9"
+          markerUnits="userSpaceOnUse"
+          orient="auto"
+        >
+          <path d="M0,0 L8,4 L0,8 Z"/>
+        </marker>
+      </defs>
+      for at, frame in @shapes.frames key at { <CircleFrame frame={frame}/> }
+      for at, arrow in @shapes.arrows key at {
+        <path
+          class="arrow"
+          class.in-circle={arrow.is_in_circle}
+          class.faded={focus is some(chosen) and not is_link_in(chosen, arrow.link)}
+          d={arrow.path()}
+          marker-end="url(#head)"
+        >
+          <title>{describe(whole, arrow.link)}</title>
+        </path>
+      }
+      for id, box in @shapes.boxes {
+        <foreignObject x={box.left} y={box.top} width={box.width} height={box.height}>
+          <Node whole={whole} card={card_of(whole, id)} focus={focus} on.choose={on.choose(id)}/>
+        </foreignObject>
+      }
+    </svg>
+  </Zoomable>
+}
+
+view CircleFrame(frame: Area) {
+  <g class="frame">
+    <rect x={frame.left} y={frame.top} width={frame.width} height={frame.height} rx="14"/>
+    <text x={frame.left + 34} y={frame.top + 22}>"Circle"</text>
+  </g>
+}
+
+view Node(whole: Overview, card: Card, focus: Focus?, on.choose) {
+  live place = whole.ranking.find_where(row => row.card.id == card.id)
+
+  <button
+    class="plain node"
+    class.unblocked={@place is not none}
+    class.first={@place == 0}
+    class.in-circle={is_in_circle(whole, card.id)}
+    class.faded={focus is some(chosen) and not is_task_in(chosen, card.id)}
+    aria-pressed={focus?.card.id == card.id}
+    title={card.title}
+    on.click={on.choose()}
+  >
+    <span class="title">{card.title}</span>
+    <span class="foot">
+      <Avatar name={card.owner.name} class="face"/>
+      <span class="owner">{card.owner.name}</span>
+      if @place is some(at) {
+        <span class="count">"Holds up {whole.ranking[at].people.size}"</span>
+      }
+    </span>
+  </button>
+}
+
+// Circles go at the top, and then the unblocked tasks by rank.
+fn groups(whole: Overview) -> List<List<Text>> {
+  awaited = whole.ranking.filter(row => not row.people.is_empty()).map(row => row.card.id)
+  blocked = Set.of(whole.links.map(link => link.waiting_id)).keys()
+  var found = whole.circles.map(circle => circle.members.map(member => member.card.id))
+  for id in awaited + blocked {
+    if not is_in_circle(whole, id) { found.push([id]) }
+  }
+
+  found
+}
+
+fn is_in_circle(whole: Overview, id: Str) -> Bool {
+  whole.circles.any(circle => circle.members.any(member => member.card.id == id))
+}
+
+fn is_task_in(focus: Focus, id: Text) -> Bool {
+  focus.leading_here.has(id) or focus.leading_on.has(id)
+}
+
+fn is_link_in(focus: Focus, link: Link) -> Bool {
+  focus.leading_here.has(link.awaited_id) or focus.leading_on.has(link.waiting_id)
+}
+
+fn card_of(whole: Overview, id: Str) -> Card {
+  whole.cards.first_where(card => card.id == id) else panic("each link is between two cards")
+}
+
+fn describe(whole: Overview, link: Link) -> Text {
+  "{card_of(whole, link.waiting_id).title} waits on {card_of(whole, link.awaited_id).title}"
+}
