@@ -42,3 +42,5 @@ The brief is silent on these. Each says what the app does until the owner decide
 - A wait that closes a circle is accepted.
 - The morning view shows a circle to everyone whom it holds up. Its tasks begin with the unblocked one that has the most people behind it, and go on by how many are behind each.
 - A wait's age stands out after 48 hours, weekends included.
+- The Team screen lists people by name, each with their current tasks and the last three that they finished in the past week.
+- The diagram leaves out a task that's part of no wait. The ranking lists those when the lead asks for them.

@@ -44,7 +44,11 @@ pub fn State.current_cards(self) -> List<Card> {
   @tasks.all_by(it => it.current).keys().map(id => @card(id))
 }
 
-pub fn State.teammate(self, id: Str) -> Teammate {
+// ## People
+
+pub fn State.teammates(self) -> List<Teammate> { @names.all().keys().map(id => @teammate(id)) }
+
+fn State.teammate(self, id: Str) -> Teammate {
   Teammate { id, name: @names.get(id) else panic("every account is given a name") }
 }
 

@@ -9,6 +9,7 @@ import ./overview_screen
 import ./people_screen
 import ./reset_screens
 import ./sign_in { SignInForm }
+import ./team_screen
 
 const config = site.Config {}
 

@@ -45,6 +45,7 @@ pub view Shell(children: view()) in Layout {
       <a class="brand" href="/"><Icon name={icons.waypoints}/>{app_name}</a>
       <nav>
         <NavLink segment=""><Icon name={icons.sunrise}/>"My morning"</NavLink>
+        <NavLink segment="team"><Icon name={icons.users}/>"Team"</NavLink>
         if @me.is_lead {
           <NavLink segment="overview"><Icon name={icons.workflow}/>"Overview"</NavLink>
           <NavLink segment="people"><Icon name={icons.user_cog}/>"People"</NavLink>
