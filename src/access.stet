@@ -40,16 +40,24 @@ pub fn State.card(self, id: Str) -> Card {
   Card { id, owner: @teammate(task.owner_id), title: task.title, note: task.note }
 }
 
+// The current tasks of those who are still on the team.
 pub fn State.current_cards(self) -> List<Card> {
-  @tasks.all_by(it => it.current).keys().map(id => @card(id))
+  @tasks
+    .all_by(it => it.current)
+    .keys()
+    .map(id => @card(id))
+    .filter(card => not @leavers.has(card.owner.id))
 }
 
 // ## People
 
-pub fn State.teammates(self) -> List<Teammate> { @names.all().keys().map(id => @teammate(id)) }
+pub fn State.teammates(self) -> List<Teammate> {
+  @names.all().keys().filter(id => not @leavers.has(id)).map(id => @teammate(id))
+}
 
 fn State.teammate(self, id: Str) -> Teammate {
-  Teammate { id, name: @names.get(id) else panic("every account is given a name") }
+  name = @names.get(id) else panic("every account is given a name")
+  Teammate { id, name: if @leavers.has(id) { "{name} (has left)" } else { name } }
 }
 
 // ## Seeing waits
@@ -80,10 +88,13 @@ pub fn State.board_around(self, user: User) -> Board {
   }))
 }
 
-// A wait only counts while both of its tasks are current.
+// A wait only counts while both of its tasks are current, and the waiting person is on the team. A
+// leaver's task stays on the board for as long as someone waits on it.
 fn State.current_board(self) -> Board {
   cards = @current_cards()
-  Board(cards, cards.flat_map(card => @links_from(card.id)))
+  links = cards.flat_map(card => @links_from(card.id))
+  awaited = Set.of(links.map(link => link.awaited_id)).keys().map(id => @card(id))
+  Board(cards + awaited.filter(card => @leavers.has(card.owner.id)), links)
 }
 
 fn State.links_from(self, waiting_id: Str) -> List<Link> {
@@ -114,6 +125,8 @@ pub fn State.add_wait(edit self, user: User, waiting_id: Str, awaited_id: Str, t
   if awaited.finished_at is not none {
     fail calls.invalid("That task has been finished, so there's nothing to wait for.")
   }
+
+  if @leavers.has(awaited.owner_id) { fail calls.invalid("That task's owner has left the team.") }
 
   if @waits.has((waiting_id, awaited_id)) {
     fail calls.invalid("You're already waiting on that task.")

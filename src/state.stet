@@ -57,6 +57,9 @@ pub WaitIndexes is store.Indexes<WaitKey, Wait> {
 pub type State {
   // By user id. These are shown to others, where email addresses aren't.
   pub names: store.Table<Text, UserName> = store.Table(),
+
+  // When each disabled account was disabled, by user id.
+  pub leavers: store.Table<Text, Moment> = store.Table(),
   pub tasks: store.Table<Text, Task, store.InMemory, TaskIndexes> = store.Table(),
 
   // This is private, so a query only gets the waits that access.stet hands it.
@@ -86,13 +89,16 @@ pub State is saved_state.Stored {
   // This runs after every change, whichever mutation, job or sign-up made it. If a rule is broken,
   // nothing is saved. Each `proved require` also has `stet prove` show that no mutation breaks it.
   fn rules(before: State, after: State, edit tx: saved_state.Tx) {
-    State { names, tasks, waits } = after
+    State { names, leavers, tasks, waits } = after
 
     only_own_name = names.all_changes(before.names, (member_id, _, _) => member_id == tx.user_id)
     tx.guard_rule(
       "only a lead can set someone else's name",
       only_own_name or tx.role >= Role.lead.rank(),
     )
+
+    same_leavers = leavers.all_changes(before.leavers, (_, _, _) => false)
+    tx.guard_rule("only a lead can say who has left", same_leavers or tx.role >= Role.lead.rank())
 
     only_own_tasks = tasks.all_old_rows(before.tasks, task => task.owner_id == tx.user_id)
       and tasks.all_new_values(before.tasks, task => task.owner_id, id => id == tx.user_id)

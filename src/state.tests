@@ -19,6 +19,11 @@ test "only a lead can set someone else's name" {
   expect is_allowed("bo", Role.lead.rank(), current => current.names.put("ann", "Ann"))
 }
 
+test "only a lead can say who has left" {
+  expect not is_allowed("bo", db => db.leavers.put("ann", Moment.epoch()))
+  expect is_allowed("bo", Role.lead.rank(), db => db.leavers.put("ann", Moment.epoch()))
+}
+
 fn task_of(owner_id: Str) -> Task { Task { owner_id, title: "A task" } }
 
 fn finished_by(owner_id: Str) -> Task { Task { ..task_of(owner_id), finished_at: Moment.epoch() } }

@@ -1,8 +1,11 @@
 import test_tabs { css }
-import server/scenarios { wait }
-import ./account { joined }
+import server/scenarios { TestClient, wait }
+import ./account { joined, signed_in }
 import ./main { play }
-import ./scenes { add_task, finish_task }
+import ./morning
+import ./overview
+import ./people { invited }
+import ./scenes { add_task, add_wait, finish_task }
 
 with scenarios
 
@@ -24,4 +27,29 @@ test "everyone sees each teammate's current tasks, and their last three finished
       "Cy", "Page",
     ]
   })
+}
+
+test "someone who has left isn't counted as waiting, but is shown to those who wait on them"
+    with test_tabs {
+  play(() => {
+    (ann, (bo, bo_id), cy, admin) = (joined("Ann"), invited("Bo"), joined("Cy"), signed_in("admin"))
+    (page, api, docs) = (add_task(ann, "Page"), add_task(bo, "API"), add_task(bo, "Docs"))
+    add_wait(ann, page, api)
+    add_wait(bo, api, add_task(cy, "Schema"))
+
+    admin.send(Server.people.set_disabled(bo_id, true))
+    expect ranked(admin) == ["API 1", "Schema 0"]
+    expect ann.open_tab("/").texts(css(".waiting-on .owner")) == ["Bo (has left)"]
+    expect cy.send(Server.morning.mine()).teammates_behind.is_empty()
+    expect ann.send(Server.team.desks()).map(desk => desk.person.name) == ["Admin", "Ann", "Cy"]
+    expect ann.send(Server.team.teammates_tasks()).map(card => card.title) == ["Schema"]
+    expect add_wait(ann, page, docs) fails e and e.message == "That task's owner has left the team."
+
+    admin.send(Server.people.set_disabled(bo_id, false))
+    expect ranked(admin) == ["Schema 2", "Docs 0"]
+  })
+}
+
+fn ranked(lead: TestClient) -> List<Text> {
+  lead.send(Server.overview.whole()).ranking.map(row => "{row.card.title} {row.people.size}")
 }
