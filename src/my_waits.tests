@@ -105,3 +105,13 @@ test "an open page shows that a wait is over, and that Undo has brought it back"
     expect becomes_true(3s, () => ann.is_visible("Remove the wait on API"))
   })
 }
+
+test "an owner is told why a task that's waited on can't be deleted" with test_tabs {
+  play(() => {
+    tab = waiting_pair().bo.open_tab("/")
+    tab.click("More for API")
+    tab.click("Delete")
+    tab.click("Delete task")
+    expect tab.has_text(css("body"), "only they can remove it") and tab.count(css(".task")) == 1
+  })
+}
