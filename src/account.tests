@@ -89,3 +89,13 @@ test "people choose the name that their teammates see" with scenarios, test_tabs
     expect tab.texts(css(".own-name")) == ["Grace"]
   })
 }
+
+test "each link in the bar leads to its screen, and is marked there" with scenarios, test_tabs {
+  play(() => {
+    tab = signed_in("admin").open_tab("/account")
+    for name in ["My morning", "Team", "Overview", "People"] {
+      tab.click(name)
+      expect tab.title() == name and tab.texts(css("header [aria-current=page]")) == [name]
+    }
+  })
+}

@@ -44,11 +44,11 @@ pub view Shell(children: view()) in Layout {
     <header>
       <a class="brand" href="/"><Icon name={icons.waypoints}/>{app_name}</a>
       <nav>
-        <NavLink segment=""><Icon name={icons.sunrise}/>"My morning"</NavLink>
-        <NavLink segment="team"><Icon name={icons.users}/>"Team"</NavLink>
+        <NavLink to="/"><Icon name={icons.sunrise}/>"My morning"</NavLink>
+        <NavLink to="/team"><Icon name={icons.users}/>"Team"</NavLink>
         if @me.is_lead {
-          <NavLink segment="overview"><Icon name={icons.workflow}/>"Overview"</NavLink>
-          <NavLink segment="people"><Icon name={icons.user_cog}/>"People"</NavLink>
+          <NavLink to="/overview"><Icon name={icons.workflow}/>"Overview"</NavLink>
+          <NavLink to="/people"><Icon name={icons.user_cog}/>"People"</NavLink>
         }
       </nav>
       <div class="row">
@@ -70,10 +70,10 @@ pub view Shell(children: view()) in Layout {
   </div>
 }
 
-view NavLink(segment: Str, children: view()) {
-  live is_current = router.segments().join("/") == segment
+view NavLink(to: Href, children: view()) {
+  live is_current = "/{router.segments().join("/")}" == "{to}"
 
-  <a href="/{segment}" aria-current={if @is_current { "page" }}>
+  <a href={to} aria-current={if @is_current { "page" }}>
     children()
   </a>
 }

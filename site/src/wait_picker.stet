@@ -16,7 +16,9 @@ pub view WaitPicker(shown: MorningTask, on.close) {
     <div class="stack">
       <h2>"What is “{shown.own.details.title}” waiting on?"</h2>
       if @chosen is some(card) {
+        // allow(unchecked-edit): This adds a wait, and the server refuses to replace one.
         <form
+          key={card.id}
           on.submit={
             await Server.my_waits.add(shown.own.id, card.id, form)
             on.close()
