@@ -9,6 +9,7 @@
 
 .doorway { max-width: 28rem; margin-inline: auto; padding-top: 12vh }
 .wordmark { display: flex; gap: 0.5rem; align-items: center; justify-content: center; font-size: 1.25rem; font-weight: 700 }
+.shell .wordmark { display: none }
 .wordmark svg { color: var(--primary-text) }
 
 .own-account, .person { display: inline-flex; gap: 0.5rem; align-items: center }
@@ -27,6 +28,17 @@ fieldset[name=code] { display: contents }
 .new-task > div { flex: 1 }
 .new-task input { width: 100% }
 .advice { display: flex; gap: 0.625rem; align-items: center; max-width: none; padding: 0.875rem 1.25rem; border-radius: calc(var(--radius) + 4px); background: var(--selected); color: var(--primary-text) }
-.task-choices { height: min(22rem, 45dvh); align-content: start }
-.task-choices [role=option] { padding-block: 0.375rem }
 .own-tasks { --gap: 0.75rem; margin-top: 2rem }
+.own-tasks > .empty { border-radius: var(--radius); background: var(--muted) }
+
+/* The list keeps its height, so that the dialog doesn't jump as someone types. */
+.wait-picker { overflow-wrap: anywhere }
+.wait-picker [role=listbox] { grid-auto-rows: max-content; align-content: start; height: min(22rem, 45dvh); overflow-y: auto }
+.wait-picker [role=option] { flex: none; white-space: normal }
+.wait-picker [role=option] .task-line { padding-block: 0.375rem }
+.wait-picker .badge { flex: none }
+
+/* On a phone the navigation is along the bottom. */
+@media (width < 48rem) {
+  .toasts { --toasts-inset: auto 1rem 4.5rem auto }
+}

@@ -3,7 +3,7 @@
 import graph
 import ../../src/chains { Link }
 
-pub const box_height = 68
+pub const box_height = 72
 pub const circle_gap = 28     // between two of a circle's tasks, for an arrow
 pub const circle_margin = 34  // above and below a circle's tasks, for its frame
 const row_gap = 16

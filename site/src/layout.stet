@@ -10,7 +10,7 @@ import ./sign_in { SignInAgain }
 const app_name = "Who Is Waiting on Whom"
 
 // Goes around every screen.
-view Layout(children: view()) {
+pub view Layout(children: view()) {
   <title>{app_name}</title>
   if Server.session_ended { <SignInAgain/> }
 
@@ -26,7 +26,10 @@ view Layout(children: view()) {
 }
 
 // Goes around the screens that a visitor can reach.
-pub view Doorway(children: view()) in Layout {
+pub view VisitorLayout(children: view()) in Layout { <Doorway>children()</Doorway> }
+
+// The error page draws this itself, since it takes the place of a screen in any layout.
+pub view Doorway(children: view()) {
   <main class="flow doorway">
     <p class="wordmark"><Icon name={icons.waypoints}/>{app_name}</p>
     children()

@@ -50,7 +50,7 @@ view PeopleTable(everyone: List<Person>, is_admin: Bool) {
       }
     }
   </data_table.Table>
-  <data_table.Footer table={@table}/>
+  if @table.page_count > 1 { <data_table.Footer table={@table}/> }
 }
 
 view RoleBadges(person: Person) {

@@ -80,7 +80,7 @@ const most_faces = 6
 
 view Crowd(people: [Teammate], ...span) {
   <span class="crowd" title={names(people)} ...>
-    <span class="faces">
+    <span class="faces wide-only">
       for person in people[..min(people.size, most_faces)] { <Avatar name={person.name}/> }
     </span>
     <strong>"{people.size}"</strong>

@@ -13,7 +13,7 @@ pub view WaitPicker(shown: MorningTask, on.close) {
   var chosen: Card? = none
 
   <dialog.Dialog aria-label="Add a wait" on.close={on.close()}>
-    <div class="stack">
+    <div class="stack wait-picker">
       <h2>"What is “{shown.own.details.title}” waiting on?"</h2>
       if @chosen is some(card) {
         // allow(unchecked-edit): This adds a wait, and the server refuses to replace one.
@@ -67,7 +67,6 @@ view TaskSearch(shown: MorningTask, on.pick: Card) {
       aria-label="Find a task"
       placeholder="Search by task or teammate"
       autofocus
-      popup_class="task-choices"
       mode={:always_open}
       text={@typed}
       options={@found}
