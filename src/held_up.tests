@@ -3,7 +3,9 @@ import ./board { sketch }
 // Gives a text for each person, such as "c1(b) c2()" if c1 waits through b, and c2 directly.
 fn routes(words: Str, id: Str) -> List<Text> {
   behind(sketch(words), id).map(held => {
-    held.tasks.map(task => "{task.card.id}({task.through.map(it => it.name).join(" ")})").join(" ")
+    held.tasks
+      .map(task => "{task.card.id}({task.route.first_owners.map(it => it.name).join(" ")})")
+      .join(" ")
   })
 }
 

@@ -101,3 +101,14 @@ test "the picker warns of a wait that would close a circle" with test_tabs {
     expect tab.texts(css(".circle .owner")) == ["Ann", "Bo", "Dana"]
   })
 }
+
+test "a long chain names the first three people in it" with test_tabs {
+  play(() => {
+    team = ["Ann", "Bo", "Cy", "Dana", "Eli", "Fay"].map(name => joined(name))
+    ids = team.map(person => add_task(person, "Step"))
+    for at in 1..6 { add_wait(team[at], ids[at], ids[at - 1]) }
+    routes = team[0].open_tab("/").texts(css(".route"))
+    expect routes[3..]
+      == ["Step · through Dana, Cy and Bo", "Step · through Eli, Dana, Cy and 1 more"]
+  })
+}

@@ -2,11 +2,11 @@
 import avatar { Avatar }
 import calls
 import icons { Icon }
-import ../../src/held_up { HeldTask, HeldUp }
+import ../../src/held_up { HeldTask, HeldUp, Route }
 import ../../src/morning { ShownWait }
 import ../../src/my_waits
 import ./parts { Age, TaskLine }
-import ./wording { listed, names, people_are, whose }
+import ./wording { listed, people_are, whose }
 
 pub view WaitingOn(waits: [ShownWait]) {
   <div class="side waiting-on">
@@ -55,7 +55,7 @@ pub view Behind(everyone: [HeldUp]) {
           <Avatar name={held.person.name}/>
           <div>
             <span class="name">{held.person.name}</span>
-            for task in held.tasks key task.card.id { <Route held={task}/> }
+            for task in held.tasks key task.card.id { <HeldTaskLines held={task}/> }
           </div>
         </li>
       }
@@ -63,10 +63,20 @@ pub view Behind(everyone: [HeldUp]) {
   </div>
 }
 
-view Route(held: HeldTask) {
-  live is_direct = held.through.is_empty()
-  live way = if @is_direct { "directly" } else { "through {names(held.through)}" }
+view HeldTaskLines(held: HeldTask) {
+  live is_direct = held.route.length == 0
 
-  <p><span class="route">"{held.card.title} · {@way}"</span>" · "<Age since={held.since}/></p>
+  <p>
+    <span class="route">"{held.card.title} · {describe(held.route)}"</span>
+    " · "
+    <Age since={held.since}/>
+  </p>
   if @is_direct and not held.reason.is_blank() { <p class="reason">"“{held.reason}”"</p> }
+}
+
+fn describe(route: Route) -> Text {
+  if route.length == 0 { return "directly" }
+  var steps = route.first_owners.map(owner => owner.name)
+  if route.length > steps.size { steps.push("{route.length - steps.size} more") }
+  "through {listed(steps)}"
 }

@@ -1,0 +1,81 @@
+#!/usr/bin/env python3
+"""Fills the built server with a team far larger than a standup, and checks its answers.
+
+Forty people have seven tasks each, all in one chain, which a last wait closes into one circle.
+"""
+import json, os, re, subprocess, time, urllib.error, urllib.request
+
+PEOPLE, TASKS_EACH = 40, 7
+URL, PASSWORD = os.environ["URL"], "a-long-enough-password"
+
+
+def post(path, arguments, cookie=""):
+    headers = {"content-type": "application/json", "origin": URL, "cookie": cookie}
+    request = urllib.request.Request(f"{URL}/_calls/{path}", json.dumps(arguments).encode(), headers)
+    try:
+        return urllib.request.urlopen(request, timeout=30)
+    except urllib.error.HTTPError as refusal:
+        raise SystemExit(f"{path} got {refusal.code}: {refusal.read().decode()}")
+
+
+def call(cookie, path, **arguments):
+    return json.loads(post(path, arguments, cookie).read() or "null")
+
+
+def timed(cookie, path):
+    start = time.monotonic()
+    answer = call(cookie, path)
+    print(f"{path} took {(time.monotonic() - start) * 1000:.0f} ms")
+    return answer
+
+
+def eventually(attempt):
+    for _ in range(3000):
+        try:
+            return attempt()
+        except (OSError, IndexError):
+            time.sleep(0.01)
+    return attempt()
+
+
+def sign_in(email):
+    reply = post("account/sign_in", {"email": email, "password": PASSWORD})
+    return "; ".join(line.split(";")[0] for line in reply.headers.get_all("set-cookie"))
+
+
+def invite(admin, number):
+    email = f"person{number}@example.com"
+    call(admin, "people/invite", name=f"Person {number}", email=email, role="engineer")
+    code = eventually(lambda: re.findall(r"/reset#([\w-]+)", open("server.log").read())[number])
+    call("", "reset/set_password", code=code, password=PASSWORD)
+    return sign_in(email)
+
+
+def check():
+    admin = eventually(lambda: sign_in("admin@example.com"))
+    owners = [invite(admin, number) for number in range(PEOPLE)] * TASKS_EACH
+    ids = [call(owner, "my_tasks/add", title="x" * 100) for owner in owners]
+
+    def wait_on_previous(at):
+        call(owners[at], "my_waits/add", waiting_id=ids[at], awaited_id=ids[at - 1], reason="y" * 200)
+
+    for at in range(1, len(ids)):
+        wait_on_previous(at)
+    [top] = timed(admin, "overview/whole")["ranking"]
+    assert top["card"]["id"] == ids[0] and len(top["people"]) == PEOPLE
+    assert len(timed(owners[0], "morning/mine")["teammates_behind"]) == PEOPLE - 1
+
+    wait_on_previous(0)
+    for answer in [timed(admin, "overview/whole"), timed(owners[0], "morning/mine")]:
+        [circle] = answer["circles"]
+        assert sorted(member["card"]["id"] for member in circle["members"]) == sorted(ids)
+
+
+settings = {"ADMIN_EMAIL": "admin@example.com", "ADMIN_PASSWORD": PASSWORD, "SMTP": "log"}
+with open("server.log", "w") as log:
+    server = subprocess.Popen([os.environ["PROGRAM"]], env=os.environ | settings, stdout=log, stderr=log)
+    try:
+        check()
+    finally:
+        server.terminate()
+        server.wait()
