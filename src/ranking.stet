@@ -26,6 +26,13 @@ pub fn rank(board: Board) -> List<Ranked> {
     every link in board.chains.links { link.waiting_id != row.card.id }
   }
 
+  // Nor is a task left out unless it really is waiting.
+  claim every card in board.cards {
+    if board.chains.links.all(link => link.waiting_id != card.id) {
+      any row in result { row.card.id == card.id }
+    }
+  }
+
   unblocked = board.cards.filter(card => not board.is_blocked(card.id))
   unblocked
     .map(card => weigh(board, card))
