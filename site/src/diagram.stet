@@ -63,7 +63,7 @@ view Node(whole: Overview, card: Card, focus: Focus?, on.choose) {
     class.in-circle={is_in_circle(whole, card.id)}
     class.faded={focus is some(chosen) and not is_task_in(chosen, card.id)}
     aria-pressed={focus?.card.id == card.id}
-    title={card.title}
+    data-tip={card.title}
     on.click={on.choose()}
   >
     <span class="title">{card.title}</span>
