@@ -13,7 +13,7 @@ The brief is silent on these. Each says what the app does until the owner decide
 
 ### Who may see and do what
 - A visitor sees only the sign-in form. A server has one team, and people join it by invitation.
-- An engineer sees everyone's tasks and notes, but only the chains of waits that lead to or from their own tasks.
+- An engineer sees everyone's tasks and notes, but only the chains of waits that lead to or from their own tasks. So by waiting on a task, they learn what that task waits on.
 - The reason for a wait is seen only by the two people that it's between, and by leads.
 - A lead is an engineer who also sees the whole diagram and the ranking, and who can invite and disable engineers.
 - An admin is a lead who also gives out roles.
@@ -29,7 +29,7 @@ The brief is silent on these. Each says what the app does until the owner decide
 - A person is behind a task if a chain of waits leads there from another current task that's theirs. They count once, however many chains or tasks of theirs lead there.
 - A finished task holds nobody up, and no chain passes through it.
 - A circle is reported once, with every task in it, and without the tasks that merely wait on it. Circles that share a task are one circle.
-- Circles are shown before anything else.
+- Circles are shown first, above the tasks, the ranking and the diagram.
 - The ranking has every unblocked task and no blocked one, with the most people first.
 
 ## Other rules
