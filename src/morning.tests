@@ -1,6 +1,6 @@
 // The answers here are worked out by hand from the top of sample_team.tests.
 import test_tabs { css }
-import server/scenarios { becomes_true }
+import server/scenarios { becomes_true, wait }
 import ./account { joined }
 import ./main { play }
 import ./sample_team { SampleTeam }
@@ -110,5 +110,27 @@ test "a long chain names the first three people in it" with test_tabs {
     routes = team[0].open_tab("/").texts(css(".route"))
     expect routes[3..]
       == ["Step · through Dana, Cy and Bo", "Step · through Eli, Dana, Cy and 1 more"]
+  })
+}
+
+test "a task is still waiting while any of its waits isn't over" with test_tabs {
+  play(() => {
+    team = SampleTeam()
+    team.gus.open_tab("/").click("Finish Design tokens")
+    tab = team.ann.open_tab("/")
+    expect tab.is_visible("Clear the wait on Design tokens")
+    expect tab.texts(css(".standing")) == ["In a circle", "Waiting"]
+  })
+}
+
+test "a wait's age keeps up on an open page, and stands out after two days" with test_tabs {
+  play(() => {
+    (ann, bo) = (joined("Ann"), joined("Bo"))
+    add_wait(ann, add_task(ann, "Page"), add_task(bo, "API"))
+    wait(47h + 55m)
+    tab = bo.open_tab("/")
+    expect tab.texts(css(".age:not(.long)")) == ["1 day"]
+    wait(7m)
+    expect tab.texts(css(".age.long")) == ["2 days"]
   })
 }
