@@ -1,13 +1,7 @@
 # Notes
 
 ## Open questions
-The brief is silent on these. Each says what the app does until the owner decides otherwise.
-
-- **How many tasks are "a few"?** Seven current ones each. Finished tasks don't count.
-- **Can someone count behind their own task?** Yes, once, if another task of theirs waits on it through a teammate, since they really are waiting. The headline of their morning view counts only teammates.
-- **Is someone "freed" by a task if they're also waiting on another?** They count behind both. Beside each ranked task, the lead also sees how many people could start as soon as it's finished.
-- **Can a task wait on another of its owner's?** No. The brief only speaks of a teammate's task.
-- **What becomes of the work of someone who leaves?** Nobody may finish their tasks or remove their waits for them. So while their account is disabled, their waits are kept but not counted, and a task of theirs is shown only while someone still waits on it.
+None.
 
 ## Rules that always hold
 
@@ -22,11 +16,14 @@ The brief is silent on these. Each says what the app does until the owner decide
 - Only a task's owner can add, edit, finish, reopen or delete it. A lead can't, and a task never changes hands.
 - Only the waiting person can add or remove a wait. A lead can't, and nor can the person who is waited on.
 - Nobody gets rid of a wait by deleting the task that it's on.
-- A wait is between two different people's tasks, and both are current when it begins.
-- Nobody has more than seven current tasks.
+- A wait is between two different people's tasks, so a task can't wait on another of its owner's. Both are current when it begins.
+- Nobody has more than seven current tasks. Finished tasks don't count.
+- Nobody may finish the tasks or remove the waits of someone who has left. While their account is disabled, their waits are kept but not counted, and a task of theirs is shown only while someone still waits on it.
 
 ### What the board says
 - A person is behind a task if a chain of waits leads there from another current task that's theirs. They count once, however many chains or tasks of theirs lead there.
+- Someone counts behind their own task, once, if another task of theirs waits on it through a teammate. The headline of their morning view counts only teammates.
+- Someone who waits on two tasks counts behind both. Beside each ranked task, the lead also sees how many people could start as soon as it's finished.
 - A finished task holds nobody up, and no chain passes through it.
 - A circle is reported once, with every task in it, and without the tasks that merely wait on it. Circles that share a task are one circle.
 - Circles are shown first, above the tasks, the ranking and the diagram.

@@ -6,7 +6,7 @@ A daily standup board for one team. Each engineer keeps a few tasks, and marks a
 - **Team** shows what everyone is working on, for going round the room.
 - **Overview** is for leads. It has the circles, then the unblocked tasks ranked by people waiting, and then the whole diagram.
 
-Open screens follow other people's changes. NOTES.md has the rules, and the questions that the brief left open.
+Open screens follow other people's changes. NOTES.md has the rules.
 
 ## Starting it
 
