@@ -9,7 +9,7 @@
 import server/scenarios { TestClient }
 import ./account { joined }
 import ./people { invited }
-import ./scenes { add_task, add_wait }
+import ./scenes { add_task, add_wait, add_waiting }
 
 // Dana is the lead.
 pub data SampleTeam {
@@ -55,10 +55,4 @@ fn SampleTeam.add_circle(self) {
   token = add_waiting(@fay, "Session token format", login, "Which claims does it need?")
   add_wait(@ann, login, add_waiting(@gus, "Mobile SDK sign-in", token))
   _ = add_waiting(@eli, "Release notes", login)
-}
-
-fn add_waiting(owner: TestClient, title: Str, awaited_id: Str, reason: Str = "") -> Text {
-  id = add_task(owner, title)
-  add_wait(owner, id, awaited_id, reason)
-  id
 }

@@ -19,6 +19,13 @@ pub fn add_wait(owner: TestClient, waiting_id: Str, awaited_id: Str, reason: Str
   owner.send(Server.my_waits.add(waiting_id, awaited_id, reason))
 }
 
+// Adds a task that waits on another, and returns its id.
+pub fn add_waiting(owner: TestClient, title: Str, awaited_id: Str, reason: Str = "") -> Text {
+  id = add_task(owner, title)
+  add_wait(owner, id, awaited_id, reason)
+  id
+}
+
 pub fn first_wait(owner: TestClient, id: Str) -> OwnWait { morning_task(owner, id).waits[0].own }
 
 pub fn finish_task(owner: TestClient, id: Str) {

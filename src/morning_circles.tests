@@ -1,0 +1,103 @@
+// The answers here are worked out by hand from the top of login_team.tests.
+import test_tabs { BrowserTab, css }
+import server/scenarios { wait }
+import ./account { joined }
+import ./login_team { LoginTeam }
+import ./main { play }
+import ./scenes { add_task, add_wait, add_waiting }
+import ./morning
+
+with scenarios
+
+const advice = "Agree who can go first, and have them remove their wait."
+const holds_you_up = "This circle holds you up. {advice}"
+
+fn holds_up(people: Str) -> Text { "This circle holds up {people}. {advice}" }
+
+fn sentences(tab: BrowserTab) -> List<Text> { tab.texts(css(".circle hgroup p")) }
+
+fn titles(tab: BrowserTab) -> List<Text> { tab.texts(css(".circle .title")) }
+
+test "a circle's owners and the overview name all whom it holds up, and others get no number"
+    with test_tabs {
+  play(() => {
+    team = LoginTeam()
+    for tab in [team.ann.open_tab("/"), team.bo.open_tab("/"), team.dana.open_tab("/overview")] {
+      expect sentences(tab) == [holds_up("4 people: Ann, Bo, Cy and Eli")]
+    }
+
+    for tab in [team.cy.open_tab("/"), team.eli.open_tab("/")] {
+      expect titles(tab) == ["Login", "Tokens"]
+      expect sentences(tab) == [holds_you_up]
+    }
+  })
+}
+
+test "removing a wait on a circle changes its owners' number, and nothing for others behind it"
+    with test_tabs {
+  play(() => {
+    team = LoginTeam()
+    (ann, eli) = (team.ann.open_tab("/"), team.eli.open_tab("/"))
+    sent_to_cy = team.cy.send(Server.morning.mine())
+    eli.click("Remove the wait on Tokens")
+    wait(3s)
+    expect team.cy.send(Server.morning.mine()) == sent_to_cy
+    expect sentences(ann) == [holds_up("3 people: Ann, Bo and Cy")]
+    expect sentences(eli).is_empty()
+  })
+}
+
+test "a lead who is behind a circle gets its number only on the overview" with test_tabs {
+  play(() => {
+    team = LoginTeam()
+    _ = add_waiting(team.dana, "Audit", team.login)
+    expect sentences(team.dana.open_tab("/overview"))
+      == [holds_up("5 people: Ann, Bo, Cy, Eli and Dana")]
+    expect sentences(team.dana.open_tab("/")) == [holds_you_up]
+  })
+}
+
+test "someone whose task joins a circle gets its number" with test_tabs {
+  play(() => {
+    team = LoginTeam()
+    add_wait(team.bo, team.tokens, team.docs)
+    expect sentences(team.cy.open_tab("/")) == [holds_up("4 people: Ann, Bo, Cy and Eli")]
+    eli = team.eli.open_tab("/")
+    expect titles(eli) == ["Login", "Tokens", "Docs"]
+    expect sentences(eli) == [holds_you_up]
+  })
+}
+
+test "someone's own circle comes before one that holds up more people" with test_tabs {
+  play(() => {
+    team = LoginTeam()
+    charts = add_task(team.cy, "Charts")
+    add_wait(team.cy, charts, add_waiting(joined("Fay"), "Export", charts))
+    expect titles(team.dana.open_tab("/overview")) == ["Login", "Tokens", "Charts", "Export"]
+    cy = team.cy.open_tab("/")
+    expect titles(cy) == ["Charts", "Export", "Login", "Tokens"]
+    expect sentences(cy) == [holds_up("2 people: Cy and Fay"), holds_you_up]
+  })
+}
+
+test "other people's circles go by most tasks, where the overview goes by most people"
+    with test_tabs {
+  play(() => {
+    (team, fay, gus, hal) = (LoginTeam(), joined("Fay"), joined("Gus"), joined("Hal"))
+    export_id = add_task(fay, "Export")
+    add_wait(fay, export_id, add_waiting(gus, "Queue", add_waiting(hal, "Cache", export_id)))
+    add_wait(team.cy, team.docs, export_id)
+    _ = add_waiting(team.dana, "Audit", team.tokens)
+
+    overview = team.dana.open_tab("/overview")
+    expect titles(overview) == ["Login", "Tokens", "Export", "Queue", "Cache"]
+    expect sentences(overview) == [
+      holds_up("5 people: Ann, Bo, Cy, Eli and Dana"),
+      holds_up("4 people: Fay, Gus, Hal and Cy"),
+    ]
+
+    cy = team.cy.open_tab("/")
+    expect titles(cy) == ["Export", "Queue", "Cache", "Login", "Tokens"]
+    expect sentences(cy) == [holds_you_up, holds_you_up]
+  })
+}
