@@ -76,3 +76,6 @@ test "a task isn't deleted while it's part of a wait" {
   expect not is_allowed("bo", db => db.tasks.remove("b"))
   expect not is_allowed("ann", db => db.tasks.remove("a"))
 }
+
+// For other files' tests, which can't build a State themselves.
+pub fn empty_state() -> State { State {} }

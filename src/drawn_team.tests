@@ -1,0 +1,95 @@
+// A generated team, in which six people have two tasks each, and a slow model of its whole board.
+// The model follows NOTES.md, and shares no code with the server.
+import random
+import server/backend { fake_user }
+import ./morning { Morning }
+import ./state { State, Task, Wait, empty_state }
+
+const team_size = 6
+const task_count = 2 * team_size
+
+// The first task waits on the second. A task's id, and a person's, is its number as text.
+pub type Pair = (Int, Int)
+
+pub data DrawnTeam { waits: List<Pair>, finished: Int?, leaver: Int? }
+
+// Generated lists are too short and too alike to put several people behind a circle, so this draws
+// the waits evenly, and has some of them go both ways.
+pub fn DrawnTeam.new(seed: u32) -> DrawnTeam {
+  var dice = random.new(seed), waits = Set<Pair>()
+  for _ in 0..dice.below(20) {
+    (from, to) = (dice.below(task_count), dice.below(task_count))
+    if owner_of(from) == owner_of(to) { continue }
+    waits.add((from, to))
+    if dice.below(4) == 0 { waits.add((to, from)) }
+  }
+
+  DrawnTeam {
+    waits: waits.keys(),
+    finished: if dice.below(2) == 0 { dice.below(task_count) } else { none },
+    leaver: if dice.below(2) == 0 { dice.below(team_size) } else { none },
+  }
+}
+
+// What the real query sends this person.
+pub fn DrawnTeam.morning_of(self, person: Int) -> Morning {
+  morning.mine(fake_user("{person}"), @saved(), Moment.epoch())
+}
+
+fn DrawnTeam.saved(self) -> State {
+  var db = empty_state()
+  for person in 0..team_size { db.names.put("{person}", "Person {person}") }
+  for task in 0..task_count {
+    db.tasks.put("{task}", Task { owner_id: "{owner_of(task)}", title: "Task {task}" })
+  }
+
+  for (from, to) in @waits {
+    wait = Wait { reason: "{from} needs {to}", since: Moment.epoch() }
+    db.add_wait(fake_user("{owner_of(from)}"), "{from}", "{to}", wait)
+  }
+
+  if @finished is some(task) {
+    _ = db.tasks.update("{task}", row => { row.finished_at = Moment.epoch() })
+  }
+
+  if @leaver is some(person) { db.leavers.put("{person}", Moment.epoch()) }
+  db
+}
+
+// ## The model
+
+pub fn owner_of(task: Int) -> Int { task % team_size }
+
+pub fn all_tasks() -> List<Int> { List.filled_by(task_count, task => Int(task)) }
+
+pub fn DrawnTeam.people(self) -> List<Int> {
+  List.filled_by(team_size, person => Int(person)).filter(person => @leaver != person)
+}
+
+fn DrawnTeam.counted_waits(self) -> List<Pair> {
+  @waits.filter(((from, to)) => @finished != from and @finished != to and @leaver != owner_of(from))
+}
+
+// This task, and each one whose chain leads to it.
+pub fn DrawnTeam.leading_to(self, task: Int) -> List<Int> {
+  waits = @counted_waits()
+  var found: List<Int> = [task], at = 0
+  while at < found.size {
+    for (from, to) in waits {
+      if to == found[at] and not found.has(from) { found.push(from) }
+    }
+
+    at += 1
+  }
+
+  found
+}
+
+// Each circle's tasks are sorted.
+pub fn DrawnTeam.circles(self) -> List<List<Int>> {
+  groups = all_tasks().map(task => {
+    @leading_to(task).filter(other => @leading_to(other).has(task)).sorted()
+  })
+
+  Set.of(groups.filter(tasks => tasks.size > 1)).keys()
+}
