@@ -8,6 +8,8 @@ None.
 ### Who may see and do what
 - A visitor sees only the sign-in form. A server has one team, and people join it by invitation.
 - An engineer sees everyone's tasks and notes, but only the chains of waits that lead to or from their own tasks. So by waiting on a task, they learn what that task waits on.
+- Nothing that an engineer is sent depends on a wait outside their own chains, not even a number or an order.
+- On My morning, only someone who owns a task in a circle is sent its number of people and their names. Anyone else whom it holds up, even a lead, gets its tasks and "This circle holds you up."
 - The reason for a wait is seen only by the two people that it's between, and by leads.
 - A lead is an engineer who also sees the whole diagram and the ranking, and who can invite and disable engineers.
 - An admin is a lead who also gives out roles.
@@ -21,6 +23,7 @@ None.
 - Nobody may finish the tasks or remove the waits of someone who has left. While their account is disabled, their waits are kept but not counted, and a task of theirs is shown only while someone still waits on it.
 
 ### What the board says
+- Whenever a screen says how many people a task or a circle holds up, or names them, that's true of the whole team's board.
 - A person is behind a task if a chain of waits leads there from another current task that's theirs. They count once, however many chains or tasks of theirs lead there.
 - Someone counts behind their own task, once, if another task of theirs waits on it through a teammate. The headline of their morning view counts only teammates.
 - Someone who waits on two tasks counts behind both. Beside each ranked task, the lead also sees how many people could start as soon as it's finished.
@@ -32,12 +35,13 @@ None.
 ## Other rules
 - A title has up to 100 characters, and a note or a reason up to 200.
 - A finished task is listed for a week, and its owner can reopen it for as long, if they have room. It can't be edited or deleted.
-- In the ranking, a tie goes to the task that has been waited on for longer. Circles are in order of how many people they hold up.
+- In the ranking, a tie goes to the task that has been waited on for longer. Overview's circles are in order of how many people they hold up.
 - A wait on a finished task stops counting, but stays on the waiting person's screen as "done" until they clear it. It counts again if the task is reopened first.
 - An owner can finish a task that's still waiting. Its waits stop counting, and come back if it's reopened.
 - Deleting a task removes its own waits. It's refused while a teammate has a wait on the task, even from a task that they've finished.
 - A wait that closes a circle is accepted.
-- The morning view shows a circle to everyone whom it holds up. Its tasks begin with the unblocked one that has the most people behind it, and go on by how many are behind each.
+- The morning view shows a circle to everyone whom it holds up. Those in which they own a task come first, by most people. The others follow by most tasks, and then by most people in the reader's own chains.
+- The morning view's tasks begin with the unblocked one that has the most people behind it, and go on by how many are behind each.
 - A wait's age stands out after 48 hours, weekends included.
 - The Team screen lists people by name, each with their current tasks and the last three that they finished in the past week.
 - The diagram leaves out a task that's part of no wait. The ranking lists those when the lead asks for them.

@@ -72,7 +72,8 @@ pub fn State.whole_board(self, user: User) -> Board {
   @current_board()
 }
 
-// Every task, but only the waits in the chains that lead to or from the user's own.
+// Every task, but only the waits in the chains that lead to or from the user's own. So it has
+// everyone who is behind a task of theirs, but may miss people who are behind anyone else's.
 pub fn State.board_around(self, user: User) -> Board {
   whole = @current_board()
   own_ids = @own_current_tasks(user).keys()

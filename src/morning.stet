@@ -1,7 +1,7 @@
 // Everyone's morning view: who is held up behind them, and what's holding them up.
 import server/backend { Now, User }
 import ./board { Board, Card, Teammate, owners }
-import ./circles { Circle }
+import ./circles { Circle, Member }
 import ./held_up { HeldUp }
 import ./my_tasks { OwnTask }
 import ./my_waits { OwnWait }
@@ -12,7 +12,7 @@ pub type Finished = state.Finished
 
 pub data Morning {
   // Those that the user is in, or is held up by.
-  circles: List<Circle>,
+  circles: List<ShownCircle>,
 
   // Everyone else who is behind any of the user's tasks.
   teammates_behind: List<Teammate>,
@@ -22,6 +22,10 @@ pub data Morning {
   tasks: List<MorningTask>,
   finished: List<Finished>,
 }
+
+// `people` are all whom it holds up, or none if the user owns no task in it. Others may then be
+// behind it by waits that are outside the user's chains.
+pub data ShownCircle { members: List<Member>, people: List<Teammate>? }
 
 // A task is `ready` if it had waits, and they're all over.
 pub type Standing = under_way | ready | waiting | in_circle
@@ -59,12 +63,24 @@ export query mine(user: User, db: State, now: Now) -> Morning {
 
   behind_any = tasks.flat_map(task => around.tasks_behind(task.own.id))
   Morning {
-    circles: own_circles,
+    circles: shown_circles(own_circles, user.id),
     teammates_behind: owners(behind_any).filter(person => person.id != user.id),
     start_with,
     tasks: tasks.sorted_by(task => (start_with?.card.id != task.own.id, -task.behind.size)),
     finished: db.recently_finished(user.id, now),
   }
+}
+
+// Those in which the user owns a task come first, by most people, and then the rest by most tasks.
+fn shown_circles(found: [Circle], user_id: Str) -> List<ShownCircle> {
+  found
+    .map(circle => {
+      is_owner = circle.members.any(member => member.card.owner.id == user_id)
+      ShownCircle { members: circle.members, people: if is_owner { circle.people } else { none } }
+    })
+    .sorted_by(shown => {
+      if shown.people is some(people) { (0, -people.size) } else { (1, -shown.members.size) }
+    })
 }
 
 fn most_awaited(around: Board, user: User) -> Ranked? {

@@ -38,12 +38,11 @@ test "a morning has each circle that holds its reader up, with all of its people
     var shown = List<List<Int>>(), places = List<(Int, Int)>()
     for circle in team.morning_of(reader).circles {
       tasks = circle.members.map(member => number(member.card.id)).sorted()
-      named: List<Int>? = numbers(circle.people)
       everyone = owners_of(team.leading_to(tasks[0]))
-      if named is some(people) { expect people == everyone }
+      if circle.people is some(people) { expect numbers(people) == everyone }
 
       is_own = owners_of(tasks).has(reader)
-      expect (named is not none) == is_own
+      expect (circle.people is not none) == is_own
       places.push(if is_own { (0, -everyone.size) } else { (1, -tasks.size) })
       shown.push(tasks)
     }

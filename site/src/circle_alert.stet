@@ -1,26 +1,28 @@
 // A circle, with every task in it.
 import icons { Icon }
-import ../../src/circles { Circle }
+import ../../src/board { Teammate }
+import ../../src/circles { Member }
 import ./parts { TaskLine }
 import ./wording { count_people, listed, names }
 
-pub view CircleAlerts(circles: [Circle]) {
-  for circle in circles key circle.members[0].card.id { <CircleAlert circle={circle}/> }
-}
-
-view CircleAlert(circle: Circle) {
+// `people` is none for someone who is only told that it holds them up.
+pub view CircleAlert(members: [Member], people: List<Teammate>?) {
   <article class="circle">
     <hgroup>
       <h2>
-        <Icon name={icons.refresh_cw}/>"{circle.members.size} tasks are waiting on each other"
+        <Icon name={icons.refresh_cw}/>"{members.size} tasks are waiting on each other"
       </h2>
       <p>
-        "This circle holds up {count_people(circle.people.size)}: {names(circle.people)}. "
+        if people is some(everyone) {
+          "This circle holds up {count_people(everyone.size)}: {names(everyone)}. "
+        } else {
+          "This circle holds you up. "
+        }
         "Agree who can go first, and have them remove their wait."
       </p>
     </hgroup>
     <ol>
-      for member in circle.members key member.card.id {
+      for member in members key member.card.id {
         <li>
           <TaskLine card={member.card}/>
           <p class="next">

@@ -4,7 +4,7 @@ import widgets/relative_time { RelativeTime }
 import ../../share/limits { max_current_tasks }
 import ../../src/morning
 import ../../src/my_tasks
-import ./circle_alert { CircleAlerts }
+import ./circle_alert { CircleAlert }
 import ./layout { Shell }
 import ./task_card { TaskCard }
 import ./wording { names, people_are }
@@ -16,7 +16,9 @@ view MorningScreen() at "/" in Shell {
   <title>"My morning"</title>
   <main class="flow morning">
     <Headline today={@today}/>
-    <CircleAlerts circles={@today.circles}/>
+    for circle in @today.circles key circle.members[0].card.id {
+      <CircleAlert members={circle.members} people={circle.people}/>
+    }
     if @today.start_with is some(first) {
       <p class="advice">
         <Icon name={icons.key_round}/>

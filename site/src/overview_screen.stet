@@ -2,7 +2,7 @@
 import icons { Icon }
 import widgets/toasts
 import ../../src/overview { Focus, Overview }
-import ./circle_alert { CircleAlerts }
+import ./circle_alert { CircleAlert }
 import ./diagram { Diagram }
 import ./layout { Shell }
 import ./parts { TaskLine }
@@ -22,7 +22,9 @@ view OverviewScreen(edit chosen: Text = "") at "/overview" in Shell {
         <Icon name={icons.clipboard_copy}/>"Copy summary"
       </button>
     </header>
-    <CircleAlerts circles={@whole.circles}/>
+    for circle in @whole.circles key circle.members[0].card.id {
+      <CircleAlert members={circle.members} people={circle.people}/>
+    }
     if @whole.ranking.first() is some(top) and not top.people.is_empty() {
       <p class="advice">
         <Icon name={icons.key_round}/>
