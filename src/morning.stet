@@ -5,7 +5,7 @@ import ./circles { Circle, Member }
 import ./held_up { HeldUp }
 import ./my_tasks { OwnTask }
 import ./my_waits { OwnWait }
-import ./ranking { Ranked }
+import ./ranking
 import ./state { State }
 
 pub type Finished = state.Finished
@@ -18,7 +18,7 @@ pub data Morning {
   teammates_behind: List<Teammate>,
 
   // The user's unblocked task that has the most people behind it, if any has anyone.
-  start_with: Ranked?,
+  start_with: FirstTask?,
   tasks: List<MorningTask>,
   finished: List<Finished>,
 }
@@ -26,6 +26,10 @@ pub data Morning {
 // `people` are all whom it holds up, or none if the user owns no task in it. Others may then be
 // behind it by waits that are outside the user's chains.
 pub data ShownCircle { members: List<Member>, people: List<Teammate>? }
+
+// This isn't a whole Ranked, since who could start at once depends on waits that the user can't
+// see.
+pub data FirstTask { card: Card, people: List<Teammate> }
 
 // A task is `ready` if it had waits, and they're all over.
 pub type Standing = under_way | ready | waiting | in_circle
@@ -83,9 +87,10 @@ fn shown_circles(found: [Circle], user_id: Str) -> List<ShownCircle> {
     })
 }
 
-fn most_awaited(around: Board, user: User) -> Ranked? {
+fn most_awaited(around: Board, user: User) -> FirstTask? {
   ranking.rank(around)
     .first_where(row => row.card.owner.id == user.id and not row.people.is_empty())
+    .map(row => FirstTask { card: row.card, people: row.people })
 }
 
 fn shown_waits(
