@@ -5,7 +5,7 @@ import ./main { play }
 import ./morning
 import ./overview
 import ./people { invited }
-import ./scenes { add_task, add_wait, finish_task }
+import ./scenes { add_task, add_wait, add_waiting, finish_task }
 
 with scenarios
 
@@ -47,6 +47,22 @@ test "someone who has left isn't counted as waiting, but is shown to those who w
 
     admin.send(Server.people.set_disabled(bo_id, false))
     expect ranked(admin) == ["Schema 2", "Docs 0"]
+  })
+}
+
+test "a wait outside someone's chains doesn't change the order of a leaver's tasks" with test_tabs {
+  play(() => {
+    (ann, bo, cy, (dee, dee_id)) = (joined("Ann"), joined("Bo"), joined("Cy"), invited("Dee"))
+    (schema, keys) = (add_task(dee, "Schema"), add_task(dee, "Keys"))
+    api = add_waiting(bo, "API", schema)
+    add_wait(bo, api, keys)
+    _ = (add_waiting(cy, "Docs", api), add_waiting(ann, "Page", keys))
+    signed_in("admin").send(Server.people.set_disabled(dee_id, true))
+
+    cause = "Comes down to Dee (has left)'s “Schema” and Dee (has left)'s “Keys”"
+    expect cy.open_tab("/").texts(css(".cause")) == [cause]
+    ann.open_tab("/").click("Remove the wait on Keys")
+    expect cy.open_tab("/").texts(css(".cause")) == [cause]
   })
 }
 
