@@ -14,21 +14,22 @@ pub type Pair = (Int, Int)
 pub data DrawnTeam { waits: List<Pair>, finished: Int?, leaver: Int? }
 
 // Generated lists are too short and too alike to put several people behind a circle, so this draws
-// the waits evenly, and has some of them go both ways.
+// the waits itself. Some go both ways, and some tasks also wait on all of a leaver's.
 pub fn DrawnTeam.new(seed: u32) -> DrawnTeam {
-  var dice = random.new(seed), waits = Set<Pair>()
+  var dice = random.new(seed), waits = List<Pair>()
+  finished: Int? = if dice.below(2) == 0 { dice.below(task_count) } else { none }
+  leaver: Int? = if dice.below(2) == 0 { dice.below(team_size) } else { none }
   for _ in 0..dice.below(20) {
     (from, to) = (dice.below(task_count), dice.below(task_count))
-    if owner_of(from) == owner_of(to) { continue }
-    waits.add((from, to))
-    if dice.below(4) == 0 { waits.add((to, from)) }
+    waits.push((from, to))
+    if dice.below(4) == 0 { waits.push((to, from)) }
+    if leaver is some(person) and dice.below(6) == 0 {
+      waits.extend([(from, person), (from, person + team_size)])
+    }
   }
 
-  DrawnTeam {
-    waits: waits.keys(),
-    finished: if dice.below(2) == 0 { dice.below(task_count) } else { none },
-    leaver: if dice.below(2) == 0 { dice.below(team_size) } else { none },
-  }
+  waits.retain(((from, to)) => owner_of(from) != owner_of(to))
+  DrawnTeam { waits: Set.of(waits).keys(), finished, leaver }
 }
 
 // What the real query sends this person.
@@ -92,4 +93,17 @@ pub fn DrawnTeam.circles(self) -> List<List<Int>> {
   })
 
   Set.of(groups.filter(tasks => tasks.size > 1)).keys()
+}
+
+// The same team, with only the waits in the chains that lead to or from this person's tasks.
+pub fn DrawnTeam.within_chains_of(self, person: Int) -> DrawnTeam {
+  own = all_tasks().filter(task => owner_of(task) == person)
+  waits = @waits.filter(((from, to)) => {
+    is_in_chain = own.any(task => @leading_to(task).has(to) or @leading_to(from).has(task))
+
+    // Their own wait on a finished task no longer counts, but they still see it.
+    own.has(from) or (is_in_chain and @counted_waits().has((from, to)))
+  })
+
+  DrawnTeam { ..self, waits }
 }

@@ -52,3 +52,10 @@ test "a morning has each circle that holds its reader up, with all of its people
     expect places == places.sorted()
   }
 }
+
+test "a morning is the same without any of the waits outside its reader's chains" (seed: u32) {
+  team = DrawnTeam(seed)
+  for reader in team.people() {
+    expect team.morning_of(reader) == team.within_chains_of(reader).morning_of(reader)
+  }
+}
