@@ -72,7 +72,7 @@ pub fn State.whole_board(self, user: User) -> Board {
   @current_board()
 }
 
-// Every task, but only the waits in the chains that lead to or from the user's own. So it has
+// The team's tasks, but only the waits in the chains that lead to or from the user's own. So it has
 // everyone who is behind a task of theirs, but may miss people who are behind anyone else's.
 pub fn State.board_around(self, user: User) -> Board {
   whole = @current_board()
@@ -83,19 +83,22 @@ pub fn State.board_around(self, user: User) -> Board {
     )
   })
 
-  Board(whole.cards, links.map(link => {
+  @board_with(links.map(link => {
     is_party = own_ids.has(link.waiting_id) or own_ids.has(link.awaited_id)
     if is_party { link } else { Link { ..link, reason: "" } }
   }))
 }
 
-// A wait only counts while both of its tasks are current, and the waiting person is on the team. A
-// leaver's task stays on the board for as long as someone waits on it.
+// A wait only counts while both of its tasks are current, and the waiting person is on the team.
 fn State.current_board(self) -> Board {
-  cards = @current_cards()
-  links = cards.flat_map(card => @links_from(card.id))
+  @board_with(@current_cards().flat_map(card => @links_from(card.id)))
+}
+
+// A leaver's task is on the board only if one of these links waits on it. So neither the cards nor
+// their order can tell of any other wait.
+fn State.board_with(self, links: [Link]) -> Board {
   awaited = Set.of(links.map(link => link.awaited_id)).keys().map(id => @card(id))
-  Board(cards + awaited.filter(card => @leavers.has(card.owner.id)), links)
+  Board(@current_cards() + awaited.filter(card => @leavers.has(card.owner.id)), links)
 }
 
 fn State.links_from(self, waiting_id: Str) -> List<Link> {
