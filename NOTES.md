@@ -45,3 +45,4 @@ None.
 - A wait's age stands out after 48 hours, weekends included.
 - The Team screen lists people by name, each with their current tasks and the last three that they finished in the past week.
 - The diagram leaves out a task that's part of no wait. The ranking lists those when the lead asks for them.
+- In a window under 1,024 pixels wide, the diagram opens at full size on the first circle, or else on the top-ranked task, in a frame that's shorter than the window. A circle that's too tall for that is shown from its top. A wider window opens on the whole diagram, and "Show all" fits the whole in any.

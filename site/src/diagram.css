@@ -1,5 +1,5 @@
 .diagram { overflow: hidden; border: 1px solid var(--border); border-radius: calc(var(--radius) + 4px); background: var(--muted) }
-svg { display: block; box-sizing: content-box; width: 100%; margin-inline: auto; padding-block: 1rem 3rem }
+svg { display: block; box-sizing: content-box; width: 100%; margin-inline: auto }
 
 .arrow { fill: none; stroke: var(--input); stroke-width: 1.75 }
 .arrow.in-circle { stroke: var(--destructive) }

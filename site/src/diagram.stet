@@ -1,16 +1,31 @@
 // The lead's diagram of every wait. Choosing a task picks out its chains.
 import avatar { Avatar }
-import extra/zoomable { Zoomable }
+import extra/zoomable { Zoom, Zoomable }
 import ../../src/board { Card }
 import ../../src/chains { Link }
 import ../../src/overview { Focus, Overview }
+import ./diagram_close_up { close_up, padding_bottom, padding_top }
 import ./diagram_shapes { Area, Shapes }
 
 pub view Diagram(whole: Overview, focus: Focus?, on.choose: Text) {
   live shapes = Shapes(groups(whole), whole.links)
+  var window = Window.size()
+  live opening = close_up(@shapes, first_area(whole, @shapes), @window.0, @window.1)
 
-  <Zoomable label="Diagram of waits" class="diagram">
-    <svg viewBox="0 0 {@shapes.width} {@shapes.height}" style.max-width="{@shapes.width}px">
+  // This is only set as the diagram appears, so that a teammate's change doesn't undo a pan.
+  var zoom = @opening?.zoom else Zoom()
+
+  // However long a chain is, it can be enlarged to twice its full size.
+  live most = max(8.0, 2.0 * (@opening?.zoom.scale else 1.0))
+
+  <Zoomable label="Diagram of waits" class="diagram" zoom={edit @zoom} most={@most}>
+    <svg
+      viewBox="0 0 {@shapes.width} {@shapes.height}"
+      style.max-width="{@shapes.width}px"
+      style.height={if @opening is some(opening) { "{opening.height}px" }}
+      style.padding-top="{padding_top}px"
+      style.padding-bottom="{padding_bottom}px"
+    >
       <defs>
         <marker
           id="head"
@@ -87,6 +102,12 @@ fn groups(whole: Overview) -> List<List<Text>> {
   }
 
   found
+}
+
+// The first circle, or else the top-ranked task.
+fn first_area(whole: Overview, shapes: Shapes) -> Area {
+  if shapes.frames.first() is some(frame) { return frame }
+  shapes.boxes.get(whole.ranking[0].card.id) else panic("with no circle, it ends a chain")
 }
 
 fn is_in_circle(whole: Overview, id: Str) -> Bool {
