@@ -28,13 +28,14 @@ For any tasks and waits, in src/chains.stet, board.stet, circles.stet and rankin
 - Every task that's in a circle is reported, and each reported circle has all of its tasks and none of the board's others.
 - The ranking has every unblocked task and no blocked one, with the most people first.
 
-The function that hands out the whole board is also proved to do so just for leads and admins.
+The function that hands out the whole board is also proved to do so just for leads and admins. The one that lists a morning's circles is proved to give a circle's people exactly when the reader owns a task in it.
 
 ## What's only tested
 - Choosing which saved tasks and waits go on the board: leaving out finished tasks and people who have left, and narrowing it to an engineer's own chains.
-- That an engineer isn't sent other people's reasons, or waits outside their own chains. The table of waits is private to src/state.stet and src/access.stet, and tests compare an engineer's replies with a secret and without it.
+- That an engineer isn't sent other people's reasons, or waits outside their own chains. The table of waits is private to src/state.stet and src/access.stet, and tests compare an engineer's replies with a secret and without it. On generated teams, each morning has to be the same with all the waits outside its reader's chains removed.
+- That the people on someone's morning are those of the whole team's board, and the order of their circles. src/morning_drawn.tests compares both with a slow model.
 - That a circle is reported only once, how many people it holds up, the order of ties, "could start at once", the headlines' totals and the route shown for each person.
-- The whole page, including the diagram's layout. Scenes read its figures back, and cover stale screens, people acting at once, lost replies and restarts. test/large_team.py runs 40 people and 280 tasks through the built server.
+- The whole page, including the diagram's layout and where it opens on a phone. Scenes read its figures back, and cover stale screens, people acting at once, lost replies and restarts. test/large_team.py runs 40 people and 280 tasks through the built server.
 - Accounts, invitations and roles.
 
 ## Finding your way

@@ -2,9 +2,10 @@ import server/access_test { Customer }
 import server/scenarios { anonymous }
 import server/two_worlds
 import ./account { joined, signed_in }
+import ./login_team { LoginTeam }
 import ./main { play }
 import ./people { invited }
-import ./scenes { add_task, add_wait }
+import ./scenes { add_task, add_wait, add_waiting }
 import ./my_waits
 
 // This fails if a user can see or change what's another's, or use what's only for leads. It finds
@@ -19,7 +20,7 @@ test "each route keeps users apart" with scenarios {
   ])
 }
 
-// The test above lets a `:shared` route send anything. Each of the next three plays a scene twice,
+// The test above lets a `:shared` route send anything. Each of the next four plays a scene twice,
 // changing only a secret, and fails if any route then sends an outsider something different.
 test "only a lead can tell what someone's email address is" with scenarios {
   set_time_limit(5m)
@@ -61,6 +62,27 @@ test "an engineer can't tell that there's a wait outside their own chains" with 
       owner: ann,
       outsiders: [cy, anonymous()],
       () => ann.post_call(Server.my_waits.add(page, api, "")),
+    )
+  })
+}
+
+test "an engineer behind two circles of equal size can't tell who else is behind one"
+    with scenarios {
+  set_time_limit(5m)
+
+  // By waiting on Hal's task, Cy would bring the secret into Cy's own chains, which is allowed.
+  two_worlds.run(play, except: ["POST /_calls/my_waits/add"], worlds => {
+    (team, fay, gus, hal) = (LoginTeam(), joined("Fay"), joined("Gus"), joined("Hal"))
+    (queue, cache) = (add_task(gus, "Queue"), add_task(hal, "Cache"))
+    add_wait(gus, queue, add_waiting(fay, "Export", queue))
+    add_wait(team.cy, team.docs, queue)
+    _ = add_waiting(team.dana, "Audit", cache)
+
+    // With this wait, the second circle holds up more people than the first.
+    _ = worlds.secretly(
+      owner: hal,
+      outsiders: [team.cy],
+      () => hal.post_call(Server.my_waits.add(cache, queue, "")),
     )
   })
 }

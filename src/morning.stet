@@ -77,6 +77,10 @@ export query mine(user: User, db: State, now: Now) -> Morning {
 
 // Those in which the user owns a task come first, by most people, and then the rest by most tasks.
 fn shown_circles(found: [Circle], user_id: Str) -> List<ShownCircle> {
+  claim every shown in result {
+    (shown.people is not none) == (any member in shown.members { member.card.owner.id == user_id })
+  }
+
   found
     .map(circle => {
       is_owner = circle.members.any(member => member.card.owner.id == user_id)

@@ -37,11 +37,15 @@ test "removing a wait on a circle changes its owners' number, and nothing for ot
     with test_tabs {
   play(() => {
     team = LoginTeam()
-    (ann, eli) = (team.ann.open_tab("/"), team.eli.open_tab("/"))
+    (ann, cy, eli) = (team.ann.open_tab("/"), team.cy.open_tab("/"), team.eli.open_tab("/"))
     sent_to_cy = team.cy.send(Server.morning.mine())
+    expect sent_to_cy.circles[0].people is none
+    wait(1s)
+    received = cy.received_text()
     eli.click("Remove the wait on Tokens")
     wait(3s)
     expect team.cy.send(Server.morning.mine()) == sent_to_cy
+    expect cy.received_text() == received
     expect sentences(ann) == [holds_up("3 people: Ann, Bo and Cy")]
     expect sentences(eli).is_empty()
   })

@@ -54,6 +54,7 @@ test "a morning has each circle that holds its reader up, with all of its people
 }
 
 test "a morning is the same without any of the waits outside its reader's chains" (seed: u32) {
+  set_time_limit(5m)
   team = DrawnTeam(seed)
   for reader in team.people() {
     expect team.morning_of(reader) == team.within_chains_of(reader).morning_of(reader)

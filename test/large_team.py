@@ -2,6 +2,7 @@
 """Fills the built server with a team far larger than a standup, and checks its answers.
 
 Forty people have seven tasks each, all in one chain, which a last wait closes into one circle.
+The admin then waits on that from outside it.
 """
 import json, os, re, subprocess, time, urllib.error, urllib.request
 
@@ -69,6 +70,12 @@ def check():
     for answer in [timed(admin, "overview/whole"), timed(owners[0], "morning/mine")]:
         [circle] = answer["circles"]
         assert sorted(member["card"]["id"] for member in circle["members"]) == sorted(ids)
+        assert len(circle["people"]) == PEOPLE
+
+    audit = call(admin, "my_tasks/add", title="Audit")
+    call(admin, "my_waits/add", waiting_id=audit, awaited_id=ids[0], reason="")
+    [circle] = timed(admin, "morning/mine")["circles"]
+    assert len(circle["members"]) == len(ids) and circle.get("people") is None
 
 
 settings = {"ADMIN_EMAIL": "admin@example.com", "ADMIN_PASSWORD": PASSWORD, "SMTP": "log"}
