@@ -36,17 +36,24 @@ pub fn State.is_current(self, id: Str) -> Bool {
 }
 
 pub fn State.card(self, id: Str) -> Card {
+  claim result.id == id and @is_saved_task(result)
+
   task = @tasks.get(id) else panic("a task that's shown exists")
   Card { id, owner: @teammate(task.owner_id), title: task.title, note: task.note }
 }
 
 // The current tasks of those who are still on the team.
 pub fn State.current_cards(self) -> List<Card> {
-  @tasks
-    .all_by(it => it.current)
-    .keys()
-    .map(id => @card(id))
-    .filter(card => not @leavers.has(card.owner.id))
+  claim every card in result { @is_saved_task(card) and @is_worked_on(card.id) }
+  claim every id: Text {
+    if @is_worked_on(id) { has_card(result, id) }
+  }
+
+  claim result.all_distinct(card => card.id)
+
+  // The index has each task once, but a proof only knows that of a Set.
+  ids = Set.of(@tasks.all_by(it => it.current).keys()).keys()
+  ids.map(id => @card(id)).filter(card => not @leavers.has(card.owner.id))
 }
 
 // ## People
@@ -64,6 +71,7 @@ fn State.teammate(self, id: Str) -> Teammate {
 
 pub fn State.whole_board(self, user: User) -> Board {
   claim succeeds == (user.role >= Role.lead.rank())
+  claim if succeeds { @is_whole_board(result) }
 
   if user.role < Role.lead.rank() {
     fail calls.forbidden("Only a team lead can see the whole diagram.")
@@ -91,18 +99,75 @@ pub fn State.board_around(self, user: User) -> Board {
 
 // A wait only counts while both of its tasks are current, and the waiting person is on the team.
 fn State.current_board(self) -> Board {
-  @board_with(@current_cards().flat_map(card => @links_from(card.id)))
+  claim @is_whole_board(result)
+
+  cards = @current_cards()
+  var links = List<Link>()
+  for at, card in cards {
+    invariant every link in links {
+      @is_counted_wait(link) and has_card(cards[..at], link.waiting_id)
+    }
+
+    invariant links.all_distinct(link => (link.waiting_id, link.awaited_id))
+    invariant every done in cards[..at] {
+      every awaited_id: Text {
+        if @counts(done.id, awaited_id) { has_link(links, done.id, awaited_id) }
+      }
+    }
+
+    links.append(@links_from(card.id))
+  }
+
+  @board_with(links)
 }
 
 // A leaver's task is on the board only if one of these links waits on it. So neither the cards nor
 // their order can tell of any other wait.
 fn State.board_with(self, links: [Link]) -> Board {
+  proved require every link in links { @counts(link.waiting_id, link.awaited_id) }
+  proved require links.all_distinct(link => (link.waiting_id, link.awaited_id))
+  claim result.chains.links == links and @are_shown_tasks(result.cards, links)
+
   awaited = Set.of(links.map(link => link.awaited_id)).keys().map(id => @card(id))
-  Board(@current_cards() + awaited.filter(card => @leavers.has(card.owner.id)), links)
+  prove awaited.all_distinct(card => card.id)
+  prove every card in awaited {
+    @is_saved_task(card) and any link in links { link.awaited_id == card.id }
+  }
+
+  prove every link in links { has_card(awaited, link.awaited_id) }
+  (current, left_behind) = (@current_cards(), awaited.filter(card => @leavers.has(card.owner.id)))
+  prove left_behind.all_distinct(card => card.id)
+  prove every card in left_behind {
+    @is_saved_task(card)
+      and @is_unfinished(card.id)
+      and not @is_worked_on(card.id)
+      and any link in links { link.awaited_id == card.id }
+  }
+
+  prove every link in links {
+    @is_worked_on(link.awaited_id) or has_card(left_behind, link.awaited_id)
+  }
+
+  Board(current + left_behind, links)
 }
 
-fn State.links_from(self, waiting_id: Str) -> List<Link> {
-  @waits.all().under(waiting_id).to_list().filter_map((((_, awaited_id), wait)) => {
+fn State.links_from(self, waiting_id: Text) -> List<Link> {
+  claim every link in result { link.waiting_id == waiting_id }
+  claim if @is_worked_on(waiting_id) {
+    every link in result { @is_counted_wait(link) }
+  }
+
+  claim every awaited_id: Text {
+    if @counts(waiting_id, awaited_id) { has_link(result, waiting_id, awaited_id) }
+  }
+
+  claim result.all_distinct(link => link.awaited_id)
+
+  rows = @waits.all().under(waiting_id).to_list()
+  prove every row in rows { row.0.0 == waiting_id }
+  prove rows.all_distinct(row => row.0)
+  prove rows.all_distinct(row => row.0.1)
+  rows.filter_map((((_, awaited_id), wait)) => {
     if @is_current(awaited_id) {
       Link { waiting_id, awaited_id, since: wait.since, reason: wait.reason }
     } else {

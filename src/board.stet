@@ -8,9 +8,25 @@ pub data Teammate { key id: Text, name: Text }
 pub data Card { key id: Text, owner: Teammate, title: Text, note: Text = "" }
 
 pub type Board { pub readonly cards: List<Card>, pub readonly chains: Chains }
+  claim fit_together(@cards, @chains.links)
 
-// Each link has to be between two of the cards.
+// No task or wait is there twice, and each wait is between two of the tasks.
+pub spec fn fit_together(cards: [Card], links: [Link]) -> Bool {
+  cards.all_distinct(card => card.id)
+    and links.all_distinct(link => (link.waiting_id, link.awaited_id))
+    and every link in links {
+      has_card(cards, link.waiting_id) and has_card(cards, link.awaited_id)
+    }
+}
+
+pub spec fn has_card(cards: [Card], id: Text) -> Bool {
+  any card in cards { card.id == id }
+}
+
 pub fn Board.new(take cards: List<Card>, links: [Link]) -> Board {
+  proved require fit_together(cards, links)
+  claim result.cards == old cards and result.chains.links == links
+
   Board { cards, chains: Chains(links) }
 }
 

@@ -54,7 +54,7 @@ pub fn Chains.leads(self, from: Text, to: Text) -> Bool {
 // For each task that's waited on, the tasks that wait on it directly.
 type DirectWaits = Map<Text, List<Text>>
 
-spec fn has_link(links: [Link], from: Text, to: Text) -> Bool {
+pub spec fn has_link(links: [Link], from: Text, to: Text) -> Bool {
   any link in links { link.waiting_id == from and link.awaited_id == to }
 }
 

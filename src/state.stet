@@ -1,6 +1,7 @@
 // What the server saves, and the rules that it follows. Rows are held in memory, and each change is
 // synced to a log on disk before the reply is sent.
 part access
+part board_rules
 
 import calls
 import server/backend { User }
@@ -8,8 +9,8 @@ import server/members
 import server/saved_state
 import server/store
 import ../share/limits { max_current_tasks, recent }
-import ./board { Board, Card, Teammate }
-import ./chains { Link }
+import ./board { Board, Card, Teammate, has_card }
+import ./chains { Link, has_link }
 import ./roles { Role }
 
 // A form shows the message that follows each `where`.
