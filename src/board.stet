@@ -62,21 +62,29 @@ pub fn Board.people_behind(self, id: Text) -> List<Teammate> {
 
 // A person counts once behind a task, however many chains lead there.
 pub spec fn Board.are_people_behind(self, id: Text, people: [Teammate]) -> Bool {
-  misses_nobody = every card in @cards {
-    if @is_behind(card, id) {
-      any person in people { person.id == card.owner.id }
-    }
-  }
-
-  adds_nobody = every person in people {
-    any card in @cards { card.owner.id == person.id and @is_behind(card, id) }
-  }
-
-  misses_nobody and adds_nobody and has_each_once(people)
+  are_owners_of(@cards.filter(card => @is_behind(card, id)), people)
 }
 
 pub spec fn Board.is_behind(self, card: Card, id: Text) -> Bool {
   card.id != id and has_chain(@chains.links, card.id, id)
+}
+
+// This task, and each one whose chain leads to it.
+pub spec fn Board.leading_to(self, id: Text) -> [Card] {
+  @cards.filter(card => has_chain(@chains.links, card.id, id))
+}
+
+// Whoever owns one of the cards is there once, and nobody else is.
+pub spec fn are_owners_of(cards: [Card], people: [Teammate]) -> Bool {
+  misses_nobody = every card in cards {
+    any person in people { person.id == card.owner.id }
+  }
+
+  adds_nobody = every person in people {
+    any card in cards { card.owner == person }
+  }
+
+  misses_nobody and adds_nobody and has_each_once(people)
 }
 
 pub spec fn has_each_once(people: [Teammate]) -> Bool {
@@ -86,14 +94,7 @@ pub spec fn has_each_once(people: [Teammate]) -> Bool {
 }
 
 pub fn owners(cards: [Card]) -> List<Teammate> {
-  claim has_each_once(result)
-  claim every card in cards {
-    any person in result { person.id == card.owner.id }
-  }
-
-  claim every person in result {
-    any card in cards { card.owner.id == person.id }
-  }
+  claim are_owners_of(cards, result)
 
   var people = List<Teammate>()
   for card in cards {

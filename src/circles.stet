@@ -1,7 +1,7 @@
 // Circles of tasks that wait on each other. None of their tasks can start until a wait is removed.
 import graph
-import ./board { Board, Card, Teammate, owners }
-import ./chains { chains_join, has_chain }
+import ./board { Board, Card, Teammate, are_owners_of, owners }
+import ./chains { chains_join, has_chain, has_chain_within, has_link }
 
 // One of a circle's tasks, and the others in it that it waits on directly.
 pub data Member { card: Card, awaited: List<Card> }
@@ -11,13 +11,8 @@ pub data Circle { members: List<Member>, people: List<Teammate> }
 
 pub fn Circle.has(self, id: Str) -> Bool { @members.any(member => member.card.id == id) }
 
-// Those that hold up the most people come first.
 pub fn find(board: Board) -> List<Circle> {
-  claim every card in board.cards {
-    is_in_a_circle(board, card) == (any circle in result { circle.has(card.id) })
-  }
-
-  claim every circle in result { is_whole(board, circle) }
+  claim are_circles_of(board, result)
 
   var found = List<Circle>()
   for at, card in board.cards {
@@ -27,53 +22,98 @@ pub fn find(board: Board) -> List<Circle> {
       }
     }
 
-    invariant every circle in found { is_whole(board, circle) }
+    invariant every circle in found { is_circle_of(board, circle) }
+    invariant has_each_once(found)
 
     if found.any(circle => circle.has(card.id)) { continue }
-    if circle_through(board, card) is some(circle) { found.push(circle) }
+    if circle_through(board, card) is some(circle) {
+      prove every earlier in found { are_apart(earlier.members, circle.members) }
+      found.push(circle)
+    }
   }
 
   found.sort_by(circle => -circle.people.size)
   found
 }
 
-spec fn wait_on_each_other(board: Board, one: Text, other: Text) -> Bool {
+// Every circle is there once, and those that hold up the most people come first.
+pub spec fn are_circles_of(board: Board, circles: [Circle]) -> Bool {
+  misses_none = every card in board.cards {
+    is_in_a_circle(board, card) == (any circle in circles { has_member(circle.members, card.id) })
+  }
+
+  is_in_order = every at in 1..circles.size {
+    circles[at - 1].people.size >= circles[at].people.size
+  }
+
+  misses_none
+    and has_each_once(circles)
+    and is_in_order
+    and every circle in circles { is_circle_of(board, circle) }
+}
+
+pub spec fn has_each_once(circles: [Circle]) -> Bool {
+  every at, circle in circles {
+    every earlier in 0..at { are_apart(circles[earlier].members, circle.members) }
+  }
+}
+
+pub spec fn are_apart(one: [Member], other: [Member]) -> Bool {
+  every member in one {
+    every another in other { member.card.id != another.card.id }
+  }
+}
+
+pub spec fn is_circle_of(board: Board, circle: Circle) -> Bool {
+  is_whole(board, circle.members) and are_held_up_by(board, circle.members, circle.people)
+}
+
+pub spec fn wait_on_each_other(board: Board, one: Text, other: Text) -> Bool {
   has_chain(board.chains.links, one, other) and has_chain(board.chains.links, other, one)
 }
 
-spec fn is_in_a_circle(board: Board, card: Card) -> Bool {
+pub spec fn is_in_a_circle(board: Board, card: Card) -> Bool {
   any other in board.cards {
     other.id != card.id and wait_on_each_other(board, card.id, other.id)
   }
 }
 
-// Seen from any of its tasks, a circle has every task that's in it, and no other.
-spec fn is_whole(board: Board, circle: Circle) -> Bool {
-  every card in board.cards {
-    if circle.has(card.id) {
-      is_in_a_circle(board, card) and every other in board.cards {
-        circle.has(other.id) == wait_on_each_other(board, card.id, other.id)
+pub spec fn has_member(members: [Member], id: Text) -> Bool {
+  any member in members { member.card.id == id }
+}
+
+// Seen from any of its tasks, a circle has every task that's in it, once, and no other.
+pub spec fn is_whole(board: Board, members: [Member]) -> Bool {
+  members.size > 0 and members.all_distinct(member => member.card.id) and every member in members {
+    board.cards.has(member.card)
+      and is_in_a_circle(board, member.card)
+      and names_its_waits(board, member)
+      and every other in board.cards {
+        has_member(members, other.id) == wait_on_each_other(board, member.card.id, other.id)
       }
-    }
   }
+}
+
+pub spec fn names_its_waits(board: Board, member: Member) -> Bool {
+  every other: Card {
+    member.awaited.has(other)
+      == (board.cards.has(other)
+        and wait_on_each_other(board, member.card.id, other.id)
+        and has_link(board.chains.links, member.card.id, other.id))
+  }
+}
+
+// A circle holds up whoever has a task in it or behind it, and each of them counts once.
+pub spec fn are_held_up_by(board: Board, members: [Member], people: [Teammate]) -> Bool {
+  every member in members { are_owners_of(board.leading_to(member.card.id), people) }
 }
 
 fn circle_through(board: Board, card: Card) -> Circle? {
   proved require board.cards.has(card)
   claim if result is some(circle) {
-    circle.has(card.id) and is_whole(board, circle)
+    circle.has(card.id) and is_circle_of(board, circle)
   } else {
     not is_in_a_circle(board, card)
-  }
-
-  prove every one in board.cards {
-    every other in board.cards {
-      if wait_on_each_other(board, card.id, one.id) {
-        wait_on_each_other(board, card.id, other.id) == wait_on_each_other(board, one.id, other.id)
-      }
-    }
-  } by {
-    same_from_any_task(board, card.id, one.id, other.id)
   }
 
   cards = board.cards.filter(other => {
@@ -82,27 +122,63 @@ fn circle_through(board: Board, card: Card) -> Circle? {
 
   if cards.all(other => other.id == card.id) { return none }
 
-  circle = describe(board, card.id, cards)
-  prove every other in board.cards {
-    circle.has(other.id) == wait_on_each_other(board, card.id, other.id)
+  prove is_in_a_circle(board, card)
+  prove has_chain_within(board.chains.links, card.id, card.id, 0)
+  prove is_circle_around(board, card, cards)
+  members = members_of(board, card, cards)
+  held_up = cards + board.tasks_behind(card.id)
+  prove every other in held_up {
+    board.cards.has(other) and has_chain(board.chains.links, other.id, card.id)
   }
 
-  prove is_in_a_circle(board, card)
-  circle
+  prove every other in held_up { board.leading_to(card.id).has(other) }
+  people = owners(held_up)
+  prove are_owners_of(board.leading_to(card.id), people)
+  prove every member in members {
+    every other in board.cards {
+      has_chain(board.chains.links, other.id, member.card.id)
+        == has_chain(board.chains.links, other.id, card.id)
+    }
+  } by {
+    same_from_any_task(board, card.id, member.card.id, other.id)
+  }
+
+  Circle { members, people }
 }
 
-fn describe(board: Board, first_id: Text, cards: [Card]) -> Circle {
-  claim every card in cards { result.has(card.id) }
-  claim every member in result.members {
-    any card in cards { card.id == member.card.id }
+spec fn is_circle_around(board: Board, first: Card, cards: [Card]) -> Bool {
+  is_in_a_circle(board, first)
+    and cards.has(first)
+    and cards.all_distinct(card => card.id)
+    and every card: Card {
+      cards.has(card) == (board.cards.has(card) and wait_on_each_other(board, first.id, card.id))
+    }
+}
+
+fn members_of(board: Board, first: Card, cards: [Card]) -> List<Member> {
+  proved require is_circle_around(board, first, cards)
+  claim has_member(result, first.id) and is_whole(board, result)
+
+  order = walk_from(board, first.id)
+  in_order = cards.sorted_by(card => order.find(card.id) else order.size)
+  members = in_order.map(card => Member { card, awaited: awaited_among(board, card, cards) })
+  prove every member in members { cards.has(member.card) }
+  prove every other in board.cards {
+    has_member(members, other.id) == wait_on_each_other(board, first.id, other.id)
   }
 
-  order = walk_from(board, first_id)
-  in_order = cards.sorted_by(card => order.find(card.id) else order.size)
-  Circle {
-    members: in_order.map(card => Member { card, awaited: awaited_among(board, card, cards) }),
-    people: owners(cards + board.tasks_behind(first_id)),
+  prove every member in members {
+    every other in board.cards {
+      wait_on_each_other(board, first.id, other.id)
+        == wait_on_each_other(board, member.card.id, other.id)
+    }
+  } by {
+    same_from_any_task(board, first.id, member.card.id, other.id)
   }
+
+  prove every member in members { names_its_waits(board, member) }
+  prove every member in members { is_in_a_circle(board, member.card) }
+  members
 }
 
 // Listing a circle in the order of its waits lets someone read their way round it.
@@ -111,6 +187,10 @@ fn walk_from(board: Board, id: Text) -> List<Text> {
 }
 
 fn awaited_among(board: Board, card: Card, cards: [Card]) -> List<Card> {
+  claim every other: Card {
+    result.has(other) == (cards.has(other) and has_link(board.chains.links, card.id, other.id))
+  }
+
   links = board.links_from(card.id)
   cards.filter(other => links.any(link => link.awaited_id == other.id))
 }
@@ -118,7 +198,8 @@ fn awaited_among(board: Board, card: Card, cards: [Card]) -> List<Card> {
 // A circle is the same whichever of its tasks it's found from.
 proof fn same_from_any_task(board: Board, first: Text, second: Text, other: Text) {
   require wait_on_each_other(board, first, second)
-  claim wait_on_each_other(board, first, other) == wait_on_each_other(board, second, other)
+  claim has_chain(board.chains.links, first, other) == has_chain(board.chains.links, second, other)
+  claim has_chain(board.chains.links, other, first) == has_chain(board.chains.links, other, second)
 
   chains_join(board.chains, first, second, other)
   chains_join(board.chains, second, first, other)
