@@ -31,6 +31,8 @@ pub fn Board.new(take cards: List<Card>, links: [Link]) -> Board {
 }
 
 pub fn Board.card(self, id: Str) -> Card {
+  claim result.id == id and @cards.has(result)
+
   @cards.first_where(card => card.id == id) else panic("each link is between two cards")
 }
 

@@ -109,6 +109,14 @@ fn search(links: [Link], waiting_on: DirectWaits, to: Text) -> Set<Text> {
 
 // ## Lemmas
 
+pub proof fn link_is_chain(links: [Link], link: Link) {
+  require links.has(link)
+  claim has_chain(links, link.waiting_id, link.awaited_id)
+
+  prove has_chain_within(links, link.awaited_id, link.awaited_id, 0)
+  prove has_chain_within(links, link.waiting_id, link.awaited_id, 1)
+}
+
 // One chain can be put on the end of another.
 pub proof fn chains_join(chains: Chains, from: Text, via: Text, to: Text) {
   claim if has_chain(chains.links, from, via) and has_chain(chains.links, via, to) {
