@@ -51,6 +51,18 @@ pub fn Chains.leads(self, from: Text, to: Text) -> Bool {
   from == to
 }
 
+// This task, and then each one whose chain leads to it, in order of their shortest chains.
+pub fn Chains.nearest_first(self, to: Text) -> List<Text> {
+  claim every from: Text { result.has(from) == has_chain(@links, from, to) }
+
+  if @leading_to.get(to) is some(found) { return found.keys() }
+  prove every from: Text { has_chain(@links, from, to) == (from == to) } by {
+    prove @leads(from, to) == (from == to)
+  }
+
+  [to]
+}
+
 // For each task that's waited on, the tasks that wait on it directly.
 type DirectWaits = Map<Text, List<Text>>
 
@@ -115,6 +127,14 @@ pub proof fn link_is_chain(links: [Link], link: Link) {
 
   prove has_chain_within(links, link.awaited_id, link.awaited_id, 0)
   prove has_chain_within(links, link.waiting_id, link.awaited_id, 1)
+}
+
+pub proof fn chain_begins_with_link(links: [Link], from: Text, to: Text) {
+  claim if from != to and has_chain(links, from, to) {
+    any link in links {
+      link.waiting_id == from and has_chain(links, link.awaited_id, to)
+    }
+  }
 }
 
 // One chain can be put on the end of another.
