@@ -59,6 +59,11 @@ pub fn State.current_cards(self) -> List<Card> {
 // ## People
 
 pub fn State.teammates(self) -> List<Teammate> {
+  claim result.all_distinct(person => person.id)
+  claim every id: Text {
+    (any person in result { person.id == id }) == (@names.has(id) and not @leavers.has(id))
+  }
+
   @names.all().keys().filter(id => not @leavers.has(id)).map(id => @teammate(id))
 }
 
