@@ -88,18 +88,37 @@ pub fn State.whole_board(self, user: User) -> Board {
 // The team's tasks, but only the waits in the chains that lead to or from the user's own. So it has
 // everyone who is behind a task of theirs, but may miss people who are behind anyone else's.
 pub fn State.board_around(self, user: User) -> Board {
+  claim every link: Link { result.chains.links.has(link) == @may_see(user.id, link) }
+  claim any whole: Board {
+    @is_whole_board(whole) and has_chains_of(result, whole, user.id)
+  }
+
   whole = @current_board()
-  own_ids = @own_current_tasks(user).keys()
+  links = links_around(whole, user.id)
+  proof @sees_links_around(whole, user.id, links)
+  around = @board_with(links)
+  proof @keeps_own_chains(around, whole, user.id)
+  around
+}
+
+fn links_around(whole: Board, person_id: Text) -> List<Link> {
+  claim are_links_around(whole, person_id, result)
+  claim result.all_distinct(link => (link.waiting_id, link.awaited_id))
+
+  own_ids = whole.cards.filter(card => card.owner.id == person_id).map(card => card.id)
   links = whole.chains.links.filter(link => {
     own_ids.any(
       id => whole.chains.leads(link.awaited_id, id) or whole.chains.leads(id, link.waiting_id)
     )
   })
 
-  @board_with(links.map(link => {
+  prove links == whole.chains.links.filter(
+    link => is_in_chains_of(whole, person_id, link.waiting_id, link.awaited_id)
+  )
+  links.map(link => {
     is_party = own_ids.has(link.waiting_id) or own_ids.has(link.awaited_id)
     if is_party { link } else { Link { ..link, reason: "" } }
-  }))
+  })
 }
 
 // A wait only counts while both of its tasks are current, and the waiting person is on the team.

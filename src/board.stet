@@ -1,6 +1,6 @@
 // The current tasks and the waits between them, and who is behind each task. This is all plain
 // values. access.stet decides what goes on the board that someone is shown.
-import ./chains { Chains, Link, has_chain }
+import ./chains { Chains, Link, chain_begins_with_link, chain_ends_with_link, has_chain }
 
 pub data Teammate { key id: Text, name: Text }
 
@@ -104,4 +104,13 @@ pub fn owners(cards: [Card]) -> List<Teammate> {
   }
 
   people
+}
+
+pub proof fn chain_is_on_board(board: Board, from: Text, to: Text) {
+  claim if from != to and has_chain(board.chains.links, from, to) {
+    has_card(board.cards, from) and has_card(board.cards, to)
+  }
+
+  chain_begins_with_link(board.chains.links, from, to)
+  chain_ends_with_link(board.chains.links, from, to)
 }

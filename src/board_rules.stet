@@ -63,3 +63,36 @@ spec fn State.is_unfinished(self, id: Text) -> Bool {
 pub spec fn State.is_worked_on(self, id: Text) -> Bool {
   @tasks.row(id) is some(task) and task.finished_at is none and @leavers.row(task.owner_id) is none
 }
+
+// ## An engineer's board
+
+// They see a wait that counts and is in their own chains, and its reason if it's to or from them.
+pub spec fn State.may_see(self, person_id: Text, link: Link) -> Bool {
+  wait = @waits.row((link.waiting_id, link.awaited_id)) else return false
+  is_party = @owns(person_id, link.waiting_id) or @owns(person_id, link.awaited_id)
+  is_in_own_chain = any id: Text {
+    @owns(person_id, id) and (@leads(link.awaited_id, id) or @leads(id, link.waiting_id))
+  }
+
+  @counts(link.waiting_id, link.awaited_id)
+    and is_in_own_chain
+    and link.since == wait.since
+    and link.reason == (if is_party { wait.reason } else { "" })
+}
+
+// It's one of the person's current tasks.
+pub spec fn State.owns(self, person_id: Text, id: Text) -> Bool {
+  @tasks.row(id) is some(task) and task.finished_at is none and task.owner_id == person_id
+}
+
+// A chain of waits that count leads from one task to the other, or they're the same task.
+spec fn State.leads(self, from: Text, to: Text) -> Bool {
+  any length: Int { @leads_within(from, to, length) }
+}
+
+spec fn State.leads_within(self, from: Text, to: Text, length: Int) -> Bool {
+  decreases max(length, 0)
+
+  if from == to { return true }
+  length > 0 and any next: Text { @counts(from, next) and @leads_within(next, to, length - 1) }
+}

@@ -137,6 +137,19 @@ pub proof fn chain_begins_with_link(links: [Link], from: Text, to: Text) {
   }
 }
 
+pub proof fn chain_ends_with_link(links: [Link], from: Text, to: Text) {
+  claim if from != to and has_chain(links, from, to) {
+    any link in links { link.awaited_id == to }
+  }
+
+  if any link in links { link.awaited_id == to } { return }
+  prove every length: Int {
+    if has_chain_within(links, from, to, length) { from == to }
+  } by {
+    chain_ends_at_awaited_task(links, from, to, length)
+  }
+}
+
 // One chain can be put on the end of another.
 pub proof fn chains_join(chains: Chains, from: Text, via: Text, to: Text) {
   claim if has_chain(chains.links, from, via) and has_chain(chains.links, via, to) {
@@ -156,6 +169,75 @@ pub proof fn chains_join(chains: Chains, from: Text, via: Text, to: Text) {
     } by {
       chain_ends_at_awaited_task(chains.links, via, to, length)
     }
+  }
+}
+
+pub proof fn more_links_keep_chains(links: [Link], more: [Link], from: Text, to: Text) {
+  require every link in links { has_link(more, link.waiting_id, link.awaited_id) }
+  claim if has_chain(links, from, to) { has_chain(more, from, to) }
+
+  prove every length: Int {
+    if has_chain_within(links, from, to, length) { has_chain_within(more, from, to, length) }
+  } by {
+    follow_in_both(links, more, _ => true, from, to, length)
+  }
+}
+
+// A chain is still there if every link on the way from its start to its end is kept.
+pub proof fn chain_is_kept(chains: Chains, kept: [Link], from: Text, to: Text) {
+  spec links = chains.links
+
+  require every link in links {
+    if has_chain(links, from, link.waiting_id) and has_chain(links, link.awaited_id, to) {
+      has_link(kept, link.waiting_id, link.awaited_id)
+    }
+  }
+
+  claim if has_chain(links, from, to) { has_chain(kept, from, to) }
+
+  prove has_chain_within(links, from, from, 0)
+  prove every link in links {
+    if has_chain(links, from, link.waiting_id) { has_chain(links, from, link.awaited_id) }
+  } by {
+    link_is_chain(links, link)
+    chains_join(chains, from, link.waiting_id, link.awaited_id)
+  }
+
+  prove every length: Int {
+    if has_chain_within(links, from, to, length) { has_chain_within(kept, from, to, length) }
+  } by {
+    follow_in_both(links, kept, id => has_chain(links, from, id), from, to, length)
+  }
+}
+
+// Follows a chain a link at a time, through tasks whose links toward `to` are in `others` too.
+proof fn follow_in_both(
+  links: [Link],
+  others: [Link],
+  is_on_the_way: fn(Text) -> Bool,
+  from: Text,
+  to: Text,
+  length: Int,
+) {
+  require every link in links {
+    if is_on_the_way(link.waiting_id) and has_chain(links, link.awaited_id, to) {
+      is_on_the_way(link.awaited_id) and has_link(others, link.waiting_id, link.awaited_id)
+    }
+  }
+
+  claim if is_on_the_way(from) and has_chain_within(links, from, to, length) {
+    has_chain_within(others, from, to, length)
+  }
+
+  decreases max(length, 0)
+
+  if length <= 0 { return }
+  prove every link in links {
+    if is_on_the_way(link.awaited_id) and has_chain_within(links, link.awaited_id, to, length - 1) {
+      has_chain_within(others, link.awaited_id, to, length - 1)
+    }
+  } by {
+    follow_in_both(links, others, is_on_the_way, link.awaited_id, to, length - 1)
   }
 }
 

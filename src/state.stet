@@ -2,6 +2,7 @@
 // synced to a log on disk before the reply is sent.
 part access
 part board_rules
+part board_lemmas
 
 import calls
 import server/backend { User }
@@ -9,8 +10,9 @@ import server/members
 import server/saved_state
 import server/store
 import ../share/limits { max_current_tasks, recent }
-import ./board { Board, Card, Teammate, has_card }
-import ./chains { Link, has_link }
+import ./board { Board, Card, Teammate, chain_is_on_board, has_card }
+import ./chains { Link, has_chain, has_chain_within, has_link }
+import ./own_chains { has_chains_of, is_in_chains_of }
 import ./roles { Role }
 
 // A form shows the message that follows each `where`.

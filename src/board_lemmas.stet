@@ -1,0 +1,110 @@
+// The longer steps in the proofs of access.stet's claims.
+part of state
+
+// What `links_around` gives, in terms of the whole board.
+spec fn are_links_around(whole: Board, person_id: Text, seen: [Link]) -> Bool {
+  seen
+    == whole.chains.links
+      .filter(link => is_in_chains_of(whole, person_id, link.waiting_id, link.awaited_id))
+      .map(link => as_seen_by(whole, person_id, link))
+}
+
+spec fn as_seen_by(whole: Board, person_id: Text, link: Link) -> Link {
+  is_party = any own in whole.cards {
+    own.owner.id == person_id and (own.id == link.waiting_id or own.id == link.awaited_id)
+  }
+
+  if is_party { link } else { Link { ..link, reason: "" } }
+}
+
+proof fn State.sees_links_around(self, whole: Board, person_id: Text, seen: [Link]) {
+  require @is_whole_board(whole), are_links_around(whole, person_id, seen)
+  claim every link: Link { seen.has(link) == @may_see(person_id, link) }
+
+  prove every link in whole.chains.links {
+    @may_see(person_id, as_seen_by(whole, person_id, link))
+      == is_in_chains_of(whole, person_id, link.waiting_id, link.awaited_id)
+  } by {
+    @sees_own_chain(whole, person_id, link)
+  }
+
+  prove every link in seen { @may_see(person_id, link) }
+  prove every link: Link {
+    if @may_see(person_id, link) {
+      any saved in whole.chains.links { link == as_seen_by(whole, person_id, saved) }
+    }
+  } by {
+    prove has_link(whole.chains.links, link.waiting_id, link.awaited_id)
+  }
+}
+
+proof fn State.sees_own_chain(self, whole: Board, person_id: Text, link: Link) {
+  require @is_whole_board(whole), whole.chains.links.has(link)
+  claim @may_see(person_id, as_seen_by(whole, person_id, link))
+    == is_in_chains_of(whole, person_id, link.waiting_id, link.awaited_id)
+
+  links = whole.chains.links
+  prove every from: Text {
+    every to: Text { @leads(from, to) == has_chain(links, from, to) }
+  } by {
+    @has_same_chain(links, from, to)
+  }
+
+  prove every id: Text {
+    if has_chain(links, link.awaited_id, id) or has_chain(links, id, link.waiting_id) {
+      has_card(whole.cards, id)
+    }
+  } by {
+    chain_is_on_board(whole, link.awaited_id, id)
+    chain_is_on_board(whole, id, link.waiting_id)
+  }
+
+  prove every card in whole.cards { @owns(person_id, card.id) == (card.owner.id == person_id) }
+}
+
+proof fn State.keeps_own_chains(self, around: Board, whole: Board, person_id: Text) {
+  require @is_whole_board(whole), are_links_around(whole, person_id, around.chains.links)
+  require @are_shown_tasks(around.cards, around.chains.links)
+  claim has_chains_of(around, whole, person_id)
+
+  prove every link in around.chains.links {
+    has_link(whole.chains.links, link.waiting_id, link.awaited_id)
+  }
+
+  prove every link in whole.chains.links {
+    if is_in_chains_of(whole, person_id, link.waiting_id, link.awaited_id) {
+      has_link(around.chains.links, link.waiting_id, link.awaited_id)
+    }
+  }
+
+  prove every card in around.cards { has_card(whole.cards, card.id) }
+  prove every card in whole.cards {
+    if card.owner.id == person_id { has_card(around.cards, card.id) }
+  } by {
+    prove has_chain_within(whole.chains.links, card.id, card.id, 0)
+  }
+}
+
+proof fn State.has_same_chain(self, links: [Link], from: Text, to: Text) {
+  require @are_counted_waits(links)
+  claim @leads(from, to) == has_chain(links, from, to)
+
+  prove every length: Int {
+    @leads_within(from, to, length) == has_chain_within(links, from, to, length)
+  } by {
+    @has_same_chain_within(links, from, to, length)
+  }
+}
+
+proof fn State.has_same_chain_within(self, links: [Link], from: Text, to: Text, length: Int) {
+  require @are_counted_waits(links)
+  claim @leads_within(from, to, length) == has_chain_within(links, from, to, length)
+  decreases max(length, 0)
+
+  if length <= 0 { return }
+  prove every next: Text {
+    @leads_within(next, to, length - 1) == has_chain_within(links, next, to, length - 1)
+  } by {
+    @has_same_chain_within(links, next, to, length - 1)
+  }
+}
