@@ -114,3 +114,8 @@ pub proof fn chain_is_on_board(board: Board, from: Text, to: Text) {
   chain_begins_with_link(board.chains.links, from, to)
   chain_ends_with_link(board.chains.links, from, to)
 }
+
+pub proof fn have_same_owners(cards: [Card], same_cards: [Card], people: [Teammate]) {
+  require every card: Card { cards.has(card) == same_cards.has(card) }
+  claim if are_owners_of(cards, people) { are_owners_of(same_cards, people) }
+}

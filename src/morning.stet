@@ -1,10 +1,20 @@
 // Everyone's morning view: who is held up behind them, and what's holding them up.
+part morning_rules
+part morning_lemmas
+
 import server/backend { Now, User }
-import ./board { Board, Card, Teammate, owners }
-import ./circles { Circle, Member }
+import ./board {
+  Board, Card, Teammate, are_owners_of, chain_is_on_board, has_card, have_same_owners, owners,
+}
+import ./chains { chains_join, has_chain, has_chain_within, has_link }
+import ./circles {
+  Circle, Member, are_apart, are_circles_of, are_held_up_by, has_member, is_circle_of,
+  is_in_a_circle, is_whole, names_its_waits, wait_on_each_other,
+}
 import ./held_up { HeldUp }
 import ./my_tasks { OwnTask }
 import ./my_waits { OwnWait }
+import ./own_chains { has_chains_of, has_same_chain, has_same_tasks_behind }
 import ./ranking
 import ./state { State }
 
@@ -52,8 +62,12 @@ pub data ShownWait {
 }
 
 export query mine(user: User, db: State, now: Now) -> Morning {
+  claim succeeds and any whole: Board {
+    db.is_whole_board(whole) and result.is_true_of(whole, user.id)
+  }
+
   around = db.board_around(user)
-  own_circles = circles.find(around).filter(circle => circle.people.any(it => it.id == user.id))
+  own_circles = circles_holding_up(around, user.id)
   start_with = most_awaited(around, user)
   tasks = db.own_current_tasks(user).map((id, task) => {
     waits = shown_waits(db, user, around, own_circles, id)
@@ -66,17 +80,52 @@ export query mine(user: User, db: State, now: Now) -> Morning {
   })
 
   behind_any = tasks.flat_map(task => around.tasks_behind(task.own.id))
-  Morning {
-    circles: shown_circles(own_circles, user.id),
+  today = Morning {
+    circles: own_circles,
     teammates_behind: owners(behind_any).filter(person => person.id != user.id),
     start_with,
     tasks: tasks.sorted_by(task => (start_with?.card.id != task.own.id, -task.behind.size)),
     finished: db.recently_finished(user.id, now),
   }
+
+  prove every whole: Board {
+    if has_chains_of(around, whole, user.id) { today.is_true_of(whole, user.id) }
+  } by {
+    is_true_of_whole(today, around, whole, user.id)
+  }
+
+  today
 }
 
-// Those in which the user owns a task come first, by most people, and then the rest by most tasks.
-fn shown_circles(found: [Circle], user_id: Str) -> List<ShownCircle> {
+fn circles_holding_up(around: Board, user_id: Text) -> List<ShownCircle> {
+  claim are_circles_holding_up(around, user_id, result)
+
+  all = circles.find(around)
+  prove every circle in all {
+    every member in circle.members {
+      circle.people.any(it => it.id == user_id) == holds_up(around, member.card.id, user_id)
+    }
+  } by {
+    is_among_people(around, member.card.id, circle.people, user_id)
+  }
+
+  found = all.filter(circle => circle.people.any(it => it.id == user_id))
+  prove every card in around.cards {
+    (any circle in found { has_member(circle.members, card.id) })
+      == (is_in_a_circle(around, card) and holds_up(around, card.id, user_id))
+  }
+
+  prove circles.has_each_once(found)
+  prove every circle in found { as_shown_to(circle, user_id).is_true_of(around, user_id) }
+  shown_circles(found, user_id)
+}
+
+fn shown_circles(found: [Circle], user_id: Text) -> List<ShownCircle> {
+  claim is_permutation(result, found.map(circle => as_shown_to(circle, user_id)))
+  claim every at, shown in result {
+    every earlier in 0..at { result[earlier].may_come_before(shown) }
+  }
+
   claim every shown in result {
     (shown.people is not none) == (any member in shown.members { member.card.owner.id == user_id })
   }
@@ -101,7 +150,7 @@ fn shown_waits(
   db: State,
   user: User,
   around: Board,
-  own_circles: [Circle],
+  own_circles: [ShownCircle],
   id: Text,
 ) -> List<ShownWait> {
   db.own_waits(user, id).map((awaited_id, wait) => ShownWait {
@@ -115,8 +164,11 @@ fn shown_waits(
   })
 }
 
-fn standing(id: Str, waits: [ShownWait], own_circles: [Circle]) -> Standing {
-  if own_circles.any(circle => circle.has(id)) { return :in_circle }
+fn standing(id: Str, waits: [ShownWait], own_circles: [ShownCircle]) -> Standing {
+  if own_circles.any(circle => circle.members.any(member => member.card.id == id)) {
+    return :in_circle
+  }
+
   if waits.is_empty() { return :under_way }
   if waits.all(wait => wait.own.is_over) { :ready } else { :waiting }
 }

@@ -1,7 +1,7 @@
 // An engineer's board has only their own chains. None of this runs: it shows that such a board
 // still agrees with the whole team's about everything that leads to or from their tasks.
-import ./board { Board, Card }
-import ./chains { Link, chain_is_kept, chains_join, has_chain, has_link, more_links_keep_chains }
+import ./board { Board, Card, chain_is_on_board, has_card }
+import ./chains { chain_is_kept, chains_join, has_chain, has_link, more_links_keep_chains }
 
 // `around` is a part of `whole`, and has the person's tasks and every wait in their chains.
 pub spec fn has_chains_of(around: Board, whole: Board, person_id: Text) -> Bool {
@@ -56,4 +56,23 @@ pub proof fn has_same_chain(around: Board, whole: Board, person_id: Text, from: 
   }
 
   chain_is_kept(whole.chains, around.chains.links, from, to)
+}
+
+pub proof fn has_same_tasks_behind(around: Board, whole: Board, person_id: Text, id: Text) {
+  require has_chains_of(around, whole, person_id), has_card(around.cards, id)
+  require any own in whole.cards {
+    own.owner.id == person_id and has_chain(whole.chains.links, id, own.id)
+  }
+
+  claim every card: Card {
+    around.leading_to(id).has(card) == whole.leading_to(id).has(card)
+  }
+
+  prove every card in whole.cards {
+    (around.cards.has(card) and has_chain(around.chains.links, card.id, id))
+      == has_chain(whole.chains.links, card.id, id)
+  } by {
+    has_same_chain(around, whole, person_id, card.id, id)
+    chain_is_on_board(around, card.id, id)
+  }
 }
