@@ -67,27 +67,7 @@ export query mine(user: User, db: State, now: Now) -> Morning {
   }
 
   around = db.board_around(user)
-  own_circles = circles_holding_up(around, user.id)
-  start_with = most_awaited(around, user)
-  tasks = db.own_current_tasks(user).map((id, task) => {
-    waits = shown_waits(db, user, around, own_circles, id)
-    MorningTask {
-      own: OwnTask(id, task),
-      standing: standing(id, waits, own_circles),
-      waits,
-      behind: held_up.behind(around, id),
-    }
-  })
-
-  behind_any = tasks.flat_map(task => around.tasks_behind(task.own.id))
-  today = Morning {
-    circles: own_circles,
-    teammates_behind: owners(behind_any).filter(person => person.id != user.id),
-    start_with,
-    tasks: tasks.sorted_by(task => (start_with?.card.id != task.own.id, -task.behind.size)),
-    finished: db.recently_finished(user.id, now),
-  }
-
+  today = Morning(around, user.id, own_rows(db, user), db.recently_finished(user.id, now))
   prove every whole: Board {
     if has_chains_of(around, whole, user.id) { today.is_true_of(whole, user.id) }
   } by {
@@ -95,6 +75,49 @@ export query mine(user: User, db: State, now: Now) -> Morning {
   }
 
   today
+}
+
+// One of the user's current tasks, with all of its waits, even those that are over.
+data OwnRow { own: OwnTask, waits: List<WaitRow> }
+
+data WaitRow { own: OwnWait, awaited: Card, reason: Text }
+
+fn own_rows(db: State, user: User) -> List<OwnRow> {
+  db.own_current_tasks(user)
+    .map((id, task) => OwnRow { own: OwnTask(id, task), waits: wait_rows(db, user, id) })
+}
+
+fn wait_rows(db: State, user: User, id: Text) -> List<WaitRow> {
+  db.own_waits(user, id).map((awaited_id, wait) => WaitRow {
+    own: OwnWait(db, id, awaited_id, wait),
+    awaited: db.card(awaited_id),
+    reason: wait.reason,
+  })
+}
+
+// This is given only what the user may see, and not the State, so it has nothing to give away.
+fn Morning.new(around: Board, user_id: Text, rows: [OwnRow], finished: [Finished]) -> Morning {
+  own_circles = circles_holding_up(around, user_id)
+  start_with = most_awaited(around, user_id)
+  tasks = rows.map(row => MorningTask {
+    own: row.own,
+    standing: standing(row, own_circles),
+    waits: row.waits.map(wait => shown_wait(around, own_circles, wait)),
+    behind: held_up.behind(around, row.own.id),
+  })
+
+  Morning {
+    circles: own_circles,
+    teammates_behind: teammates_behind(around, user_id, rows.map(row => row.own.id)),
+    start_with,
+    tasks: tasks.sorted_by(task => (start_with?.card.id != task.own.id, -task.behind.size)),
+    finished,
+  }
+}
+
+fn teammates_behind(around: Board, user_id: Text, own_ids: [Text]) -> List<Teammate> {
+  behind_any = own_ids.flat_map(id => around.tasks_behind(id))
+  owners(behind_any.filter(card => card.owner.id != user_id))
 }
 
 fn circles_holding_up(around: Board, user_id: Text) -> List<ShownCircle> {
@@ -140,35 +163,30 @@ fn shown_circles(found: [Circle], user_id: Text) -> List<ShownCircle> {
     })
 }
 
-fn most_awaited(around: Board, user: User) -> FirstTask? {
+fn most_awaited(around: Board, user_id: Text) -> FirstTask? {
   ranking.rank(around)
-    .first_where(row => row.card.owner.id == user.id and not row.people.is_empty())
+    .first_where(row => row.card.owner.id == user_id and not row.people.is_empty())
     .map(row => FirstTask { card: row.card, people: row.people })
 }
 
-fn shown_waits(
-  db: State,
-  user: User,
-  around: Board,
-  own_circles: [ShownCircle],
-  id: Text,
-) -> List<ShownWait> {
-  db.own_waits(user, id).map((awaited_id, wait) => ShownWait {
-    own: OwnWait(db, id, awaited_id, wait),
-    awaited: db.card(awaited_id),
+fn shown_wait(around: Board, own_circles: [ShownCircle], wait: WaitRow) -> ShownWait {
+  awaited_id = wait.own.awaited_id
+  ShownWait {
+    own: wait.own,
+    awaited: wait.awaited,
     reason: wait.reason,
     comes_down_to: around.tasks_ahead(awaited_id).filter(card => not around.is_blocked(card.id)),
     leads_to_circle: own_circles.any(
       circle => circle.members.any(member => around.chains.leads(awaited_id, member.card.id))
     ),
-  })
+  }
 }
 
-fn standing(id: Str, waits: [ShownWait], own_circles: [ShownCircle]) -> Standing {
-  if own_circles.any(circle => circle.members.any(member => member.card.id == id)) {
+fn standing(row: OwnRow, own_circles: [ShownCircle]) -> Standing {
+  if own_circles.any(circle => circle.members.any(member => member.card.id == row.own.id)) {
     return :in_circle
   }
 
-  if waits.is_empty() { return :under_way }
-  if waits.all(wait => wait.own.is_over) { :ready } else { :waiting }
+  if row.waits.is_empty() { return :under_way }
+  if row.waits.all(wait => wait.own.is_over) { :ready } else { :waiting }
 }
