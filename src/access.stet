@@ -7,6 +7,8 @@ part of state
 
 // The user's current tasks by id, oldest first.
 pub fn State.own_current_tasks(self, user: User) -> Map<Text, Task> {
+  claim every id: Text { result.has(id) == @owns(user.id, id) }
+
   @tasks.all_with_key(it => it.current, user.id).to_map()
 }
 

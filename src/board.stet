@@ -48,6 +48,10 @@ pub fn Board.is_blocked(self, id: Text) -> Bool { @chains.links.any(link => link
 
 // The other tasks that wait on this one, directly or through others.
 pub fn Board.tasks_behind(self, id: Text) -> List<Card> {
+  claim every card: Card {
+    result.has(card) == (@cards.has(card) and @is_behind(card, id))
+  }
+
   @cards.filter(card => card.id != id and @chains.leads(card.id, id))
 }
 
@@ -118,4 +122,23 @@ pub proof fn chain_is_on_board(board: Board, from: Text, to: Text) {
 pub proof fn have_same_owners(cards: [Card], same_cards: [Card], people: [Teammate]) {
   require every card: Card { cards.has(card) == same_cards.has(card) }
   claim if are_owners_of(cards, people) { are_owners_of(same_cards, people) }
+}
+
+pub proof fn has_no_more_owners(cards: [Card], people: [Teammate], others: [Teammate]) {
+  require are_owners_of(cards, people), are_owners_of(cards, others)
+  claim people.size <= others.size
+
+  pigeonhole(people, person => person.id, others.map(person => person.id))
+}
+
+pub proof fn has_card_if_awaited(board: Board, id: Text, people: [Teammate]) {
+  require board.are_people_behind(id, people), people.size > 0
+  claim has_card(board.cards, id)
+
+  prove any card in board.cards { card.owner == people[0] and board.is_behind(card, id) }
+  prove every card in board.cards {
+    if board.is_behind(card, id) { has_card(board.cards, id) }
+  } by {
+    chain_is_on_board(board, card.id, id)
+  }
 }

@@ -4,14 +4,15 @@ part morning_lemmas
 
 import server/backend { Now, User }
 import ./board {
-  Board, Card, Teammate, are_owners_of, chain_is_on_board, has_card, have_same_owners, owners,
+  Board, Card, Teammate, are_owners_of, chain_is_on_board, has_card, has_card_if_awaited,
+  has_no_more_owners, have_same_owners, owners,
 }
 import ./chains { chains_join, has_chain, has_chain_within, has_link }
 import ./circles {
   Circle, Member, are_apart, are_circles_of, are_held_up_by, has_member, is_circle_of,
   is_in_a_circle, is_whole, names_its_waits, wait_on_each_other,
 }
-import ./held_up { HeldUp }
+import ./held_up { HeldUp, are_behind, has_their_tasks }
 import ./my_tasks { OwnTask }
 import ./my_waits { OwnWait }
 import ./own_chains { has_chains_of, has_same_chain, has_same_tasks_behind }
@@ -62,14 +63,20 @@ pub data ShownWait {
 }
 
 export query mine(user: User, db: State, now: Now) -> Morning {
+  claim succeeds and result.has_own_tasks(db, user.id)
   claim succeeds and any whole: Board {
     db.is_whole_board(whole) and result.is_true_of(whole, user.id)
   }
 
   around = db.board_around(user)
-  today = Morning(around, user.id, own_rows(db, user), db.recently_finished(user.id, now))
+  rows = own_rows(db, user)
+  prove every card in around.cards { db.owns(user.id, card.id) == (card.owner.id == user.id) }
+  today = Morning(around, user.id, rows, db.recently_finished(user.id, now))
+  prove today.has_own_tasks(db, user.id)
   prove every whole: Board {
-    if has_chains_of(around, whole, user.id) { today.is_true_of(whole, user.id) }
+    if db.is_whole_board(whole) and has_chains_of(around, whole, user.id) {
+      today.is_true_of(whole, user.id)
+    }
   } by {
     is_true_of_whole(today, around, whole, user.id)
   }
@@ -83,6 +90,11 @@ data OwnRow { own: OwnTask, waits: List<WaitRow> }
 data WaitRow { own: OwnWait, awaited: Card, reason: Text }
 
 fn own_rows(db: State, user: User) -> List<OwnRow> {
+  claim succeeds and result.all_distinct(row => row.own.id)
+  claim succeeds and every id: Text {
+    (any row in result { row.own.id == id }) == db.owns(user.id, id)
+  }
+
   db.own_current_tasks(user)
     .map((id, task) => OwnRow { own: OwnTask(id, task), waits: wait_rows(db, user, id) })
 }
@@ -97,6 +109,10 @@ fn wait_rows(db: State, user: User, id: Text) -> List<WaitRow> {
 
 // This is given only what the user may see, and not the State, so it has nothing to give away.
 fn Morning.new(around: Board, user_id: Text, rows: [OwnRow], finished: [Finished]) -> Morning {
+  proved require are_own_ids(around, user_id, rows.map(row => row.own.id))
+  claim is_permutation(result.tasks.map(task => task.own), rows.map(row => row.own))
+  claim result.is_true_of(around, user_id)
+
   own_circles = circles_holding_up(around, user_id)
   start_with = most_awaited(around, user_id)
   tasks = rows.map(row => MorningTask {
@@ -106,18 +122,53 @@ fn Morning.new(around: Board, user_id: Text, rows: [OwnRow], finished: [Finished
     behind: held_up.behind(around, row.own.id),
   })
 
+  prove every task in tasks { are_behind(around, task.own.id, task.behind) }
+  prove every task in tasks {
+    around.is_blocked(task.own.id) or task.behind.size <= (start_with?.people.size else 0)
+  } by {
+    prove around.are_people_behind(task.own.id, task.behind.map(held => held.person))
+    if task.behind.size > 0 {
+      has_card_if_awaited(around, task.own.id, task.behind.map(held => held.person))
+    }
+  }
+
   Morning {
     circles: own_circles,
-    teammates_behind: teammates_behind(around, user_id, rows.map(row => row.own.id)),
+    teammates_behind: teammates_behind(around, user_id),
     start_with,
     tasks: tasks.sorted_by(task => (start_with?.card.id != task.own.id, -task.behind.size)),
     finished,
   }
 }
 
-fn teammates_behind(around: Board, user_id: Text, own_ids: [Text]) -> List<Teammate> {
-  behind_any = own_ids.flat_map(id => around.tasks_behind(id))
-  owners(behind_any.filter(card => card.owner.id != user_id))
+fn teammates_behind(around: Board, user_id: Text) -> List<Teammate> {
+  claim are_owners_of(teammates_tasks_behind(around, user_id), result)
+
+  own_cards = around.cards.filter(card => card.owner.id == user_id)
+  behind_any = own_cards.flat_map(own => around.tasks_behind(own.id))
+  prove every card in behind_any {
+    any own in own_cards { around.tasks_behind(own.id).has(card) }
+  }
+
+  prove every own in own_cards {
+    every card in around.tasks_behind(own.id) { behind_any.has(card) }
+  }
+
+  prove every card in behind_any {
+    around.cards.has(card) and is_behind_user(around, card, user_id)
+  }
+
+  prove every card in around.cards {
+    if is_behind_user(around, card, user_id) {
+      any own in own_cards { around.tasks_behind(own.id).has(card) }
+    }
+  }
+
+  prove every card in teammates_tasks_behind(around, user_id) { behind_any.has(card) }
+  cards = behind_any.filter(card => card.owner.id != user_id)
+  prove every card in cards { teammates_tasks_behind(around, user_id).has(card) }
+  prove every card in teammates_tasks_behind(around, user_id) { cards.has(card) }
+  owners(cards)
 }
 
 fn circles_holding_up(around: Board, user_id: Text) -> List<ShownCircle> {
@@ -164,7 +215,32 @@ fn shown_circles(found: [Circle], user_id: Text) -> List<ShownCircle> {
 }
 
 fn most_awaited(around: Board, user_id: Text) -> FirstTask? {
-  ranking.rank(around)
+  claim is_worth_starting(around, user_id, result)
+  claim every card in around.cards {
+    every people: List<Teammate> {
+      if card.owner.id == user_id
+          and not around.is_blocked(card.id)
+          and around.are_people_behind(card.id, people) {
+        people.size <= (result?.people.size else 0)
+      }
+    }
+  }
+
+  ranked = ranking.rank(around)
+  prove every row in ranked { around.cards.has(row.card) }
+  prove every row in ranked {
+    every people: List<Teammate> {
+      if around.are_people_behind(row.card.id, people) { people.size <= row.people.size }
+    }
+  } by {
+    has_no_more_owners(
+      around.cards.filter(card => around.is_behind(card, row.card.id)),
+      people,
+      row.people,
+    )
+  }
+
+  ranked
     .first_where(row => row.card.owner.id == user_id and not row.people.is_empty())
     .map(row => FirstTask { card: row.card, people: row.people })
 }

@@ -4,10 +4,84 @@ part of morning
 
 proof fn is_true_of_whole(today: Morning, around: Board, whole: Board, user_id: Text) {
   require has_chains_of(around, whole, user_id), today.is_true_of(around, user_id)
+  require are_own_ids(whole, user_id, today.tasks.map(task => task.own.id))
   claim today.is_true_of(whole, user_id)
+
+  prove every task in today.tasks { is_same_task(around, whole, task.own.id) } by {
+    own_task_is_the_same(around, whole, user_id, task.own.id)
+  }
+
+  prove every own in whole.cards {
+    if own.owner.id == user_id { is_same_task(around, whole, own.id) }
+  } by {
+    own_task_is_the_same(around, whole, user_id, own.id)
+  }
+
+  prove every task in today.tasks { are_behind(whole, task.own.id, task.behind) } by {
+    has_same_people_behind(around, whole, task.own.id, task.behind.map(held => held.person))
+  }
+
+  prove every card: Card {
+    (around.cards.has(card) and is_behind_user(around, card, user_id))
+      == (whole.cards.has(card) and is_behind_user(whole, card, user_id))
+  }
+
+  have_same_owners(
+    teammates_tasks_behind(around, user_id),
+    teammates_tasks_behind(whole, user_id),
+    today.teammates_behind,
+  )
+  if today.start_with is some(first) {
+    has_same_people_behind(around, whole, first.card.id, first.people)
+  }
 
   has_same_circles(today.circles, around, whole, user_id)
 }
+
+// ## Tasks
+
+spec fn are_own_ids(board: Board, user_id: Text, ids: [Text]) -> Bool {
+  every card in board.cards { ids.has(card.id) == (card.owner.id == user_id) }
+}
+
+// It's blocked on both boards or on neither, and has the same tasks behind it.
+spec fn is_same_task(around: Board, whole: Board, id: Text) -> Bool {
+  around.is_blocked(id) == whole.is_blocked(id) and every card: Card {
+    (around.cards.has(card) and around.is_behind(card, id))
+      == (whole.cards.has(card) and whole.is_behind(card, id))
+  }
+}
+
+proof fn own_task_is_the_same(around: Board, whole: Board, user_id: Text, id: Text) {
+  require has_chains_of(around, whole, user_id)
+  require every card in whole.cards {
+    if card.id == id { card.owner.id == user_id }
+  }
+
+  claim is_same_task(around, whole, id)
+
+  prove has_chain_within(whole.chains.links, id, id, 0)
+  prove every card in whole.cards {
+    (around.cards.has(card) and around.is_behind(card, id)) == whole.is_behind(card, id)
+  } by {
+    has_same_chain(around, whole, user_id, card.id, id)
+    chain_is_on_board(whole, card.id, id)
+    chain_is_on_board(around, card.id, id)
+  }
+}
+
+proof fn has_same_people_behind(around: Board, whole: Board, id: Text, people: [Teammate]) {
+  require is_same_task(around, whole, id), around.are_people_behind(id, people)
+  claim whole.are_people_behind(id, people)
+
+  have_same_owners(
+    around.cards.filter(card => around.is_behind(card, id)),
+    whole.cards.filter(card => whole.is_behind(card, id)),
+    people,
+  )
+}
+
+// ## Circles
 
 proof fn has_same_circles(shown: [ShownCircle], around: Board, whole: Board, user_id: Text) {
   require has_chains_of(around, whole, user_id), are_circles_holding_up(around, user_id, shown)
