@@ -91,6 +91,8 @@ pub fn State.whole_board(self, user: User) -> Board {
 // everyone who is behind a task of theirs, but may miss people who are behind anyone else's.
 pub fn State.board_around(self, user: User) -> Board {
   claim every link: Link { result.chains.links.has(link) == @may_see(user.id, link) }
+  claim are_in_order(@current_cards(), result.chains.links)
+  claim identical(result, @board_with(result.chains.links))
   claim any whole: Board {
     @is_whole_board(whole) and has_chains_of(result, whole, user.id)
   }
@@ -126,6 +128,7 @@ fn links_around(whole: Board, person_id: Text) -> List<Link> {
 // A wait only counts while both of its tasks are current, and the waiting person is on the team.
 fn State.current_board(self) -> Board {
   claim @is_whole_board(result)
+  claim are_in_order(@current_cards(), result.chains.links)
 
   cards = @current_cards()
   var links = List<Link>()
@@ -134,6 +137,8 @@ fn State.current_board(self) -> Board {
       @is_counted_wait(link) and has_card(cards[..at], link.waiting_id)
     }
 
+    invariant every link in links { place_among(cards, link.waiting_id) < at }
+    invariant are_in_order(cards, links)
     invariant links.all_distinct(link => (link.waiting_id, link.awaited_id))
     invariant every done in cards[..at] {
       every awaited_id: Text {
@@ -141,6 +146,7 @@ fn State.current_board(self) -> Board {
       }
     }
 
+    prove place_among(cards, card.id) == at
     links.append(@links_from(card.id))
   }
 
@@ -187,12 +193,16 @@ fn State.links_from(self, waiting_id: Text) -> List<Link> {
     if @counts(waiting_id, awaited_id) { has_link(result, waiting_id, awaited_id) }
   }
 
-  claim result.all_distinct(link => link.awaited_id)
+  claim every at, link in result {
+    every earlier in 0..at { result[earlier].awaited_id < link.awaited_id }
+  }
 
   rows = @waits.all().under(waiting_id).to_list()
   prove every row in rows { row.0.0 == waiting_id }
-  prove rows.all_distinct(row => row.0)
-  prove rows.all_distinct(row => row.0.1)
+  prove every at, row in rows {
+    every earlier in 0..at { rows[earlier].0.1 < row.0.1 }
+  }
+
   rows.filter_map((((_, awaited_id), wait)) => {
     if @is_current(awaited_id) {
       Link { waiting_id, awaited_id, since: wait.since, reason: wait.reason }
@@ -206,6 +216,17 @@ fn State.links_from(self, waiting_id: Text) -> List<Link> {
 
 // The waits of one of the user's tasks, by the id of the task that each is on.
 pub fn State.own_waits(self, user: User, waiting_id: Str) -> Map<Text, Wait> {
+  claim succeeds == @owns(user.id, waiting_id)
+  claim if succeeds {
+    every awaited_id: Text {
+      result.get(awaited_id) == @waits.row((waiting_id, awaited_id))
+    }
+  }
+
+  claim if succeeds {
+    result.entry_list().strictly_sorted((one, other) => one.key < other.key)
+  }
+
   @check_may_change_waits(user, waiting_id)
   Map.of(@waits.all().under(waiting_id).to_list(), ((key, wait)) => (key.1, wait))
 }

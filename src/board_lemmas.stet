@@ -108,3 +108,38 @@ proof fn State.has_same_chain_within(self, links: [Link], from: Text, to: Text, 
     @has_same_chain_within(links, next, to, length - 1)
   }
 }
+
+// ## Two States that look the same
+
+// Links go by their waiting task's place among the cards, and then by id. So their order tells
+// nothing of any others.
+spec fn are_in_order(cards: [Card], links: [Link]) -> Bool {
+  every at, link in links {
+    every earlier in 0..at { comes_before(cards, links[earlier], link) }
+  }
+}
+
+spec fn comes_before(cards: [Card], one: Link, other: Link) -> Bool {
+  if one.waiting_id == other.waiting_id { return one.awaited_id < other.awaited_id }
+  place_among(cards, one.waiting_id) < place_among(cards, other.waiting_id)
+}
+
+spec fn place_among(cards: [Card], id: Text) -> Int {
+  cards.find_where(card => card.id == id) else 0
+}
+
+pub proof fn State.has_same_board_around(self, other: State, user: User) {
+  require @looks_the_same_as(other, user.id)
+  claim if @board_around(user) returns board and other.board_around(user) returns other_board {
+    identical(board, other_board)
+  }
+
+  if @board_around(user) returns board and other.board_around(user) returns other_board {
+    prove @current_cards() == other.current_cards()
+    same_members_sorted(
+      board.chains.links,
+      other_board.chains.links,
+      (one, another) => comes_before(@current_cards(), one, another),
+    )
+  }
+}

@@ -96,3 +96,21 @@ spec fn State.leads_within(self, from: Text, to: Text, length: Int) -> Bool {
   if from == to { return true }
   length > 0 and any next: Text { @counts(from, next) and @leads_within(next, to, length - 1) }
 }
+
+// The two differ only in waits that the person may not see, and in reasons that they may not read.
+// They may see all the waits of their own current tasks, even those that are over.
+pub spec fn State.looks_the_same_as(self, other: State, person_id: Text) -> Bool {
+  has_same_own_waits = every waiting_id: Text {
+    every awaited_id: Text {
+      if @owns(person_id, waiting_id) {
+        @waits.row((waiting_id, awaited_id)) == other.waits.row((waiting_id, awaited_id))
+      }
+    }
+  }
+
+  identical(@names, other.names)
+    and identical(@leavers, other.leavers)
+    and identical(@tasks, other.tasks)
+    and has_same_own_waits
+    and every link: Link { @may_see(person_id, link) == other.may_see(person_id, link) }
+}

@@ -95,8 +95,16 @@ fn own_rows(db: State, user: User) -> List<OwnRow> {
     (any row in result { row.own.id == id }) == db.owns(user.id, id)
   }
 
-  db.own_current_tasks(user)
-    .map((id, task) => OwnRow { own: OwnTask(id, task), waits: wait_rows(db, user, id) })
+  claim succeeds and result.map(row => row.own) == own_tasks(db, user)
+  claim succeeds and every row in result {
+    wait_rows(db, user, row.own.id) returns _ and row.waits == wait_rows(db, user, row.own.id)
+  }
+
+  own_tasks(db, user).map(own => OwnRow { own, waits: wait_rows(db, user, own.id) })
+}
+
+fn own_tasks(db: State, user: User) -> List<OwnTask> {
+  db.own_current_tasks(user).map((id, task) => OwnTask(id, task))
 }
 
 fn wait_rows(db: State, user: User, id: Text) -> List<WaitRow> {

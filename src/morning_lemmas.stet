@@ -223,3 +223,32 @@ proof fn is_among_people(board: Board, id: Text, people: [Teammate], user_id: Te
     board.leading_to(id).has(card) == has_chain(board.chains.links, card.id, id)
   }
 }
+
+// ## Two States that look the same
+
+pub proof fn has_same_rows(one: State, other: State, user: User) {
+  require one.looks_the_same_as(other, user.id)
+  claim if own_rows(one, user) returns rows and own_rows(other, user) returns other_rows {
+    rows == other_rows
+  }
+
+  if own_rows(one, user) returns rows and own_rows(other, user) returns other_rows {
+    prove rows.map(row => row.own) == other_rows.map(row => row.own)
+    prove every at, row in rows { row == other_rows[at] } by {
+      prove row.own == other_rows[at].own
+      has_same_wait_rows(one, other, user, row.own.id)
+    }
+  }
+}
+
+proof fn has_same_wait_rows(one: State, other: State, user: User, id: Text) {
+  require one.looks_the_same_as(other, user.id), one.owns(user.id, id)
+  require wait_rows(one, user, id) returns _, wait_rows(other, user, id) returns _
+  claim wait_rows(one, user, id) == wait_rows(other, user, id)
+
+  same_members_sorted(
+    one.own_waits(user, id).entry_list(),
+    other.own_waits(user, id).entry_list(),
+    (first, second) => first.key < second.key,
+  )
+}
