@@ -69,6 +69,11 @@ pub fn State.teammates(self) -> List<Teammate> {
   @names.all().keys().filter(id => not @leavers.has(id)).map(id => @teammate(id))
 }
 
+// None says that they haven't left. main.stet lists the mutations that may call this.
+pub fn State.set_left_at(edit self, id: Str, left_at: Moment?) {
+  if left_at is some(time) { @leavers.put(id, time) } else { @leavers.remove(id) }
+}
+
 fn State.teammate(self, id: Str) -> Teammate {
   name = @names.get(id) else panic("every account is given a name")
   Teammate { id, name: if @leavers.has(id) { "{name} (has left)" } else { name } }

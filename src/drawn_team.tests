@@ -53,7 +53,7 @@ fn DrawnTeam.saved(self) -> State {
     _ = db.tasks.update("{task}", row => { row.finished_at = Moment.epoch() })
   }
 
-  if @leaver is some(person) { db.leavers.put("{person}", Moment.epoch()) }
+  if @leaver is some(person) { db.set_left_at("{person}", Moment.epoch()) }
   db
 }
 

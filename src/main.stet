@@ -10,11 +10,19 @@ import server/compression
 import server/config
 import server/earlier_pages
 import server/http
+import server/members
 import server/saved_state
 import ./people
 import ./privacy  // so that its claims are proved with the rest
 import ./routes
 import ./state { database }
+
+// Only these two change whether an account is disabled, and each claims to keep `leavers` in step.
+claim never uses members.disable except [people.set_disabled]
+claim never uses members.enable except [people.set_disabled]
+claim never uses members.withdraw_invitation except [people.withdraw]
+claim never uses members.remove_account except [people.withdraw]
+claim never uses state.State.set_left_at except [people.set_disabled, people.withdraw]
 
 fn main() {
   system.private_file_modes()  // so that this machine's other users can't read what it saves

@@ -73,9 +73,15 @@ Invitation is backend.Change {
 
 // Removes someone who hasn't accepted, which ends their link and frees their address.
 export mutation withdraw(staff: Staff, edit db: State, edit tx: Tx, id: Text) {
+  claim if succeeds { members.withdraw_invitation(id: id) returned _ }
+  claim before members.withdraw_invitation(_, member_id, _, _) { member_id == id }
+  claim if succeeds {
+    not db.leavers.has(id) and db.leavers.differs_only_at(old db.leavers, id)
+  }
+
   members.withdraw_invitation(edit tx, id, members.as_staff(staff), database)
   db.names.remove(id)
-  db.leavers.remove(id)
+  db.set_left_at(id, none)
 }
 
 export mutation set_role(staff: Staff, edit _db: State, edit tx: Tx, id: Text, role: Role) {
@@ -91,11 +97,18 @@ export mutation set_disabled(
   id: Text,
   is_disabled: Bool,
 ) {
+  claim before members.disable(_, member_id, _, _) { is_disabled and member_id == id }
+  claim before members.enable(_, member_id, _, _) { not is_disabled and member_id == id }
+  claim if succeeds { members.disable returned _ or members.enable returned _ }
+  claim if succeeds {
+    db.leavers.has(id) == is_disabled and db.leavers.differs_only_at(old db.leavers, id)
+  }
+
   if is_disabled {
     members.disable(edit tx, id, members.as_staff(staff), database)
-    db.leavers.put(id, tx.now)
+    db.set_left_at(id, tx.now)
   } else {
     members.enable(edit tx, id, members.as_staff(staff), database)
-    db.leavers.remove(id)
+    db.set_left_at(id, none)
   }
 }

@@ -1,10 +1,12 @@
+import tasks
 import test_tabs { open_tab }
-import server/scenarios { TestClient, anonymous, checkpoint }
+import server/scenarios { TestClient, anonymous, checkpoint, kill, start }
 import ./account { mailed_code, signed_in }
 import ./main { play }
 import ./people
 import ./reset
 import ./roles { Role }
+import ./team
 
 // Returns someone whom the admin has invited, and their account's id.
 pub fn invited(name: Str, role: Role = :engineer) -> (TestClient, Text) {
@@ -58,5 +60,66 @@ test "an admin can disable another, even the first, but not themselves" with sce
     ann.send(Server.people.set_disabled(id_of(ann, "admin"), true))
     expect first.send(Server.people.list()) fails e and e.kind is :signed_out
     expect ann.send(Server.people.set_disabled(ann_id, true)) fails e and e.kind is :forbidden
+  })
+}
+
+// The Team screen goes by the table of leavers, and People by the accounts.
+fn expect_team_follows_accounts(staff: TestClient) {
+  enabled = staff.send(Server.people.list()).filter(person => not person.is_disabled)
+  on_team = staff.send(Server.team.desks()).map(desk => desk.person.id)
+  expect on_team.sorted() == enabled.map(person => person.id).sorted()
+}
+
+type Account = first_admin | engineer | invitee
+
+type AccountStep =
+  | disable(Account)
+  | enable(Account)
+  | withdraw(Account)
+  | invite(Account)
+  | restart
+
+type AccountSteps = List<AccountStep> where it.size <= 8
+
+test "the team is just those whose accounts are enabled, whatever is done to them" (
+  steps: AccountSteps,
+) with scenarios {
+  set_time_limit(5m)
+  play(() => {
+    ((ann, _), _) = (invited("ann", :admin), invited("bo"))
+    ann.send(Server.people.invite("cy", "cy@example.com", :engineer))
+    names = ["admin", "bo", "cy"]
+    var ids = names.map(name => id_of(ann, name))
+    for step in steps {
+      // Some of these are refused, which mustn't leave half of a change behind.
+      match step {
+        :disable(who) => _ = ann.post_call(Server.people.set_disabled(ids[Int(who)], true))
+        :enable(who) => _ = ann.post_call(Server.people.set_disabled(ids[Int(who)], false))
+        :withdraw(who) => _ = ann.post_call(Server.people.withdraw(ids[Int(who)]))
+        :invite(who) => {
+          name = names[Int(who)]
+          reply = ann.post_call(Server.people.invite(name, "{name}@example.com", :engineer))
+          if reply.status() == 200 { ids[Int(who)] = id_of(ann, name) }
+        }
+        :restart => {
+          kill()
+          start([])
+        }
+      }
+
+      expect_team_follows_accounts(ann)
+    }
+  })
+}
+
+test "the team follows the accounts when someone is disabled and enabled at once" with scenarios {
+  play(() => {
+    (admin, (_, id)) = (signed_in("admin"), invited("bo"))
+    simulate(only: [], () => {
+      replies = tasks.map_index(3, at => admin.post_call(Server.people.set_disabled(id, at != 1)))
+      expect replies.all(reply => reply.status() == 200)
+    })
+
+    expect_team_follows_accounts(admin)
   })
 }

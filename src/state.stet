@@ -62,7 +62,7 @@ pub type State {
   pub names: store.Table<Text, UserName> = store.Table(),
 
   // When each disabled account was disabled, by user id.
-  pub leavers: store.Table<Text, Moment> = store.Table(),
+  pub readonly leavers: store.Table<Text, Moment> = store.Table(),
   pub tasks: store.Table<Text, Task, store.InMemory, TaskIndexes> = store.Table(),
 
   // This is private, so a query only gets the waits that access.stet hands it.
@@ -102,6 +102,14 @@ pub State is saved_state.Stored {
 
     same_leavers = leavers.all_changes(before.leavers, (_, _, _) => false)
     tx.guard_rule("only a lead can say who has left", same_leavers or tx.role >= Role.lead.rank())
+
+    // A proof can't see into the accounts, so this is only guarded. people.stet has the claims.
+    follows_accounts = leavers.all_changes(before.leavers, (id, _, left_at) => {
+      member = tx.members.get(id) else return true
+      member.disabled == (left_at is not none)
+    })
+
+    tx.guard_rule("someone has left just while their account is disabled", follows_accounts)
 
     only_own_tasks = tasks.all_old_rows(before.tasks, task => task.owner_id == tx.user_id)
       and tasks.all_new_values(before.tasks, task => task.owner_id, id => id == tx.user_id)

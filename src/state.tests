@@ -24,6 +24,26 @@ test "only a lead can say who has left" {
   expect is_allowed("bo", Role.lead.rank(), db => db.leavers.put("ann", Moment.epoch()))
 }
 
+// Returns whether the rules let a lead say that someone has left, or is back.
+fn may_say(has_left: Bool, is_disabled: Bool) -> Bool {
+  var tx = saved_state.fake_tx("bo", Moment.epoch(), Role.lead.rank())
+  id = members.add_account(edit tx, "ann", members.no_password(), database).id
+  if is_disabled {
+    members.disable(edit tx, id, members.allowed_by_app(), database)
+  }
+
+  var left = State {}
+  left.leavers.put(id, Moment.epoch())
+  (before, after) = if has_left { (State {}, left) } else { (left, State {}) }
+  saved_state.run_rules(before, after, edit tx)
+  tx.broken_rule is none
+}
+
+test "someone has left just while their account is disabled" {
+  (has_left, is_disabled) = (each(true, false), each(true, false))
+  expect may_say(has_left, is_disabled) == (has_left == is_disabled)
+}
+
 fn task_of(owner_id: Str) -> Task { Task { owner_id, title: "A task" } }
 
 fn finished_by(owner_id: Str) -> Task { Task { ..task_of(owner_id), finished_at: Moment.epoch() } }
