@@ -237,6 +237,13 @@ pub fn State.own_waits(self, user: User, waiting_id: Str) -> Map<Text, Wait> {
 }
 
 pub fn State.add_wait(edit self, user: User, waiting_id: Str, awaited_id: Str, take wait: Wait) {
+  spec key = (Text(waiting_id), Text(awaited_id))
+  spec is_teammates = old @is_worked_on(awaited_id) and not old @owns(user.id, awaited_id)
+  claim succeeds == (old @owns(user.id, waiting_id) and is_teammates and not old @waits.has(key))
+  claim if succeeds {
+    @waits.row(key) == old wait and @waits.differs_only_at(old @waits, key)
+  }
+
   @check_may_change_waits(user, waiting_id)
   awaited = @tasks.get(awaited_id) else fail calls.not_found("That task has been deleted.")
   if awaited.owner_id == user.id {
@@ -257,6 +264,12 @@ pub fn State.add_wait(edit self, user: User, waiting_id: Str, awaited_id: Str, t
 }
 
 pub fn State.remove_wait(edit self, user: User, waiting_id: Str, awaited_id: Str) {
+  spec key = (Text(waiting_id), Text(awaited_id))
+  claim succeeds == old @owns(user.id, waiting_id)
+  claim if succeeds {
+    @waits.row(key) is none and @waits.differs_only_at(old @waits, key)
+  }
+
   @check_may_change_waits(user, waiting_id)
   @waits.remove((waiting_id, awaited_id))
 }

@@ -101,7 +101,9 @@ pub State is saved_state.Stored {
     )
 
     same_leavers = leavers.all_changes(before.leavers, (_, _, _) => false)
-    tx.guard_rule("only a lead can say who has left", same_leavers or tx.role >= Role.lead.rank())
+    kept_leavers =
+      tx.keeps_rule("only a lead can say who has left", same_leavers or tx.role >= Role.lead.rank())
+    proved require kept_leavers
 
     // A proof can't see into the accounts, so this is only guarded. people.stet has the claims.
     follows_accounts = leavers.all_changes(before.leavers, (id, _, left_at) => {

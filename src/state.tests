@@ -72,6 +72,17 @@ test "nobody has more than seven current tasks" {
   })
 }
 
+test "nobody reopens a task when they have seven others" {
+  others = each(6, 7)
+  var before = State {}
+  for n in 0..others { before.tasks.insert("{n}", task_of("ann")) }
+  before.tasks.insert("done", finished_by("ann"))
+  var after = copy before, tx = saved_state.fake_tx("ann", Moment.epoch())
+  after.tasks.put("done", task_of("ann"))
+  saved_state.run_rules(before, after, edit tx)
+  expect (tx.broken_rule is none) == (others == 6)
+}
+
 fn a_wait() -> Wait { Wait { reason: "", since: Moment.epoch() } }
 
 test "only the waiting person can add or remove a wait" {
@@ -89,6 +100,16 @@ test "a wait begins between two people's current tasks" {
     db.tasks.put("a", finished_by("ann"))
     db.waits.put(("a", "c"), a_wait())
   })
+}
+
+test "a wait doesn't begin on a finished task" {
+  var before = State {}
+  before.tasks.insert("a", task_of("ann"))
+  before.tasks.insert("b", finished_by("bo"))
+  var after = copy before, tx = saved_state.fake_tx("ann", Moment.epoch())
+  after.waits.put(("a", "b"), a_wait())
+  saved_state.run_rules(before, after, edit tx)
+  expect tx.broken_rule is not none
 }
 
 test "a task isn't deleted while it's part of a wait" {
