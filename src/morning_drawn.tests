@@ -1,6 +1,7 @@
 // Compares everyone's morning with the model in drawn_team.tests.
 import ./board { Teammate }
-import ./drawn_team { DrawnTeam, owner_of }
+import ./drawn_team { DrawnTeam, all_tasks, owner_of }
+import ./morning { Standing }
 
 fn number(id: Str) -> Int { id.to_int() else panic("a drawn id is a number") }
 
@@ -50,6 +51,39 @@ test "a morning has each circle that holds its reader up, with all of its people
     holding_up = team.circles().filter(tasks => owners_of(team.leading_to(tasks[0])).has(reader))
     expect shown.sorted() == holding_up.sorted()
     expect places == places.sorted()
+  }
+}
+
+fn standing_of(team: DrawnTeam, task: Int) -> Standing {
+  if team.leading_to(task).any(other => other != task and team.leading_to(other).has(task)) {
+    return :in_circle
+  }
+
+  if team.is_blocked(task) { return :waiting }
+  if team.waits.any(((from, _)) => from == task) { :ready } else { :under_way }
+}
+
+test "a task's standing, and what each of its waits comes down to, are those of the whole board" (
+  seed: u32,
+) {
+  set_time_limit(5m)
+  team = DrawnTeam(seed)
+  in_circles = team.circles().flat_map(tasks => tasks)
+  for task in team.people().flat_map(reader => team.morning_of(reader).tasks) {
+    waiting = number(task.own.id)
+    expect task.standing == standing_of(team, waiting)
+    expect task.waits.map(wait => (waiting, number(wait.awaited.id))).sorted()
+      == team.waits.filter(((from, _)) => from == waiting).sorted()
+
+    for wait in task.waits {
+      awaited = number(wait.awaited.id)
+      ahead = all_tasks().filter(other => other != awaited and team.leading_to(other).has(awaited))
+      expect wait.reason == "{waiting} needs {awaited}"
+      expect wait.own.is_over == (team.finished == awaited)
+      expect wait.comes_down_to.map(card => number(card.id)).sorted()
+        == ahead.filter(other => not team.is_blocked(other))
+      expect wait.leads_to_circle == ahead.any(other => in_circles.has(other))
+    }
   }
 }
 
