@@ -143,15 +143,12 @@ fn State.current_board(self) -> Board {
     }
 
     invariant every link in links { place_among(cards, link.waiting_id) < at }
-    invariant are_in_order(cards, links)
-    invariant links.all_distinct(link => (link.waiting_id, link.awaited_id))
     invariant every done in cards[..at] {
       every awaited_id: Text {
         if @counts(done.id, awaited_id) { has_link(links, done.id, awaited_id) }
       }
     }
 
-    prove place_among(cards, card.id) == at
     links.append(@links_from(card.id))
   }
 

@@ -44,7 +44,11 @@ pub fn Board.links_to(self, id: Text) -> List<Link> {
   @chains.links.filter(link => link.awaited_id == id)
 }
 
-pub fn Board.is_blocked(self, id: Text) -> Bool { @chains.links.any(link => link.waiting_id == id) }
+pub fn Board.is_blocked(self, id: Text) -> Bool {
+  claim result == any link in @chains.links { link.waiting_id == id }
+
+  @chains.links.any(link => link.waiting_id == id)
+}
 
 // The other tasks that wait on this one, directly or through others.
 pub fn Board.tasks_behind(self, id: Text) -> List<Card> {

@@ -86,7 +86,9 @@ pub fn DrawnTeam.leading_to(self, task: Int) -> List<Int> {
   found
 }
 
-pub fn DrawnTeam.is_blocked(self, task: Int) -> Bool { @counted_waits().any(((from, _)) => from == task) }
+pub fn DrawnTeam.is_blocked(self, task: Int) -> Bool {
+  @counted_waits().any(((from, _)) => from == task)
+}
 
 // Each circle's tasks are sorted.
 pub fn DrawnTeam.circles(self) -> List<List<Int>> {

@@ -1,6 +1,6 @@
 // Who is held up behind a task, and how the chain gets from each of them to it.
 import ./board { Board, Card, Teammate }
-import ./chains { chain_begins_with_link, chains_join, has_chain, link_is_chain }
+import ./chains { chains_join, has_chain, link_is_chain }
 
 // One person, with each task of theirs that's behind it.
 pub data HeldUp { person: Teammate, tasks: List<HeldTask> }
@@ -31,7 +31,6 @@ pub fn behind(board: Board, id: Text) -> List<HeldUp> {
   })
 
   prove every held in everyone { has_their_tasks(board, id, held) }
-  prove everyone.map(held => held.person) == people
   in_order = everyone.sorted_by(held => held.tasks[0].route.length)
   prove is_permutation(in_order.map(held => held.person), people)
   in_order
@@ -93,12 +92,6 @@ fn nearest_first(board: Board, id: Text) -> List<HeldTask> {
       card = board.card(link.waiting_id)
       found[link.waiting_id] = HeldTask { card, route, since: link.since, reason: link.reason }
     }
-  }
-
-  prove every card in board.cards {
-    if board.is_behind(card, id) { found.has(card.id) }
-  } by {
-    chain_begins_with_link(links, card.id, id)
   }
 
   found.values()

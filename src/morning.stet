@@ -9,10 +9,10 @@ import ./board {
 }
 import ./chains { chains_join, has_chain, has_chain_within, has_link }
 import ./circles {
-  Circle, Member, are_apart, are_circles_of, are_held_up_by, has_member, is_circle_of,
-  is_in_a_circle, is_whole, names_its_waits, wait_on_each_other,
+  Circle, Member, are_apart, are_circles_of, are_held_up_by, has_member, is_in_a_circle, is_whole,
+  names_its_waits, wait_on_each_other,
 }
-import ./held_up { HeldUp, are_behind, has_their_tasks }
+import ./held_up { HeldUp, are_behind }
 import ./my_tasks { OwnTask }
 import ./my_waits { OwnWait }
 import ./own_chains { has_chains_of, has_same_chain, has_same_tasks_behind }
@@ -95,6 +95,7 @@ fn own_rows(db: State, user: User) -> List<OwnRow> {
     (any row in result { row.own.id == id }) == db.owns(user.id, id)
   }
 
+  // These two let `has_same_rows` compare the rows of two States.
   claim succeeds and result.map(row => row.own) == own_tasks(db, user)
   claim succeeds and every row in result {
     wait_rows(db, user, row.own.id) returns _ and row.waits == wait_rows(db, user, row.own.id)
@@ -130,11 +131,9 @@ fn Morning.new(around: Board, user_id: Text, rows: [OwnRow], finished: [Finished
     behind: held_up.behind(around, row.own.id),
   })
 
-  prove every task in tasks { are_behind(around, task.own.id, task.behind) }
   prove every task in tasks {
     around.is_blocked(task.own.id) or task.behind.size <= (start_with?.people.size else 0)
   } by {
-    prove around.are_people_behind(task.own.id, task.behind.map(held => held.person))
     if task.behind.size > 0 {
       has_card_if_awaited(around, task.own.id, task.behind.map(held => held.person))
     }
@@ -162,10 +161,6 @@ fn teammates_behind(around: Board, user_id: Text) -> List<Teammate> {
     every card in around.tasks_behind(own.id) { behind_any.has(card) }
   }
 
-  prove every card in behind_any {
-    around.cards.has(card) and is_behind_user(around, card, user_id)
-  }
-
   prove every card in around.cards {
     if is_behind_user(around, card, user_id) {
       any own in own_cards { around.tasks_behind(own.id).has(card) }
@@ -173,10 +168,7 @@ fn teammates_behind(around: Board, user_id: Text) -> List<Teammate> {
   }
 
   prove every card in teammates_tasks_behind(around, user_id) { behind_any.has(card) }
-  cards = behind_any.filter(card => card.owner.id != user_id)
-  prove every card in cards { teammates_tasks_behind(around, user_id).has(card) }
-  prove every card in teammates_tasks_behind(around, user_id) { cards.has(card) }
-  owners(cards)
+  owners(behind_any.filter(card => card.owner.id != user_id))
 }
 
 fn circles_holding_up(around: Board, user_id: Text) -> List<ShownCircle> {

@@ -113,11 +113,6 @@ fn weigh(board: Board, card: Card) -> Ranked {
     }
   }
 
-  prove every other in board.cards {
-    if waits_only_on(board, other.id, card.id) { freed.has(other) }
-  }
-
-  prove every other in freed { freed_by(board, card.id).has(other) }
   prove every other in freed_by(board, card.id) { freed.has(other) }
   Ranked {
     card,
@@ -132,8 +127,4 @@ proof fn is_only_wait(board: Board, link: Link) {
   require board.chains.links.has(link)
   claim (board.links_from(link.waiting_id).size == 1)
     == waits_only_on(board, link.waiting_id, link.awaited_id)
-
-  own = board.chains.links.filter(other => other.waiting_id == link.waiting_id)
-  prove own.has(link) and own.all_distinct(other => other.awaited_id)
-  prove if own.size > 1 { own[0].awaited_id != own[1].awaited_id }
 }
