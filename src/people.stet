@@ -73,6 +73,7 @@ Invitation is backend.Change {
 
 // Removes someone who hasn't accepted, which ends their link and frees their address.
 export mutation withdraw(staff: Staff, edit db: State, edit tx: Tx, id: Text) {
+  // The account and its place among the leavers go together.
   claim if succeeds { members.withdraw_invitation(id: id) returned _ }
   claim before members.withdraw_invitation(_, member_id, _, _) { member_id == id }
   claim if succeeds {
@@ -97,6 +98,7 @@ export mutation set_disabled(
   id: Text,
   is_disabled: Bool,
 ) {
+  // The account and the leavers change together, in the same way, and for nobody else.
   claim before members.disable(_, member_id, _, _) { is_disabled and member_id == id }
   claim before members.enable(_, member_id, _, _) { not is_disabled and member_id == id }
   claim if succeeds { members.disable returned _ or members.enable returned _ }

@@ -81,10 +81,7 @@ type AccountStep =
 
 type AccountSteps = List<AccountStep> where it.size <= 8
 
-test "the team is just those whose accounts are enabled, whatever is done to them" (
-  steps: AccountSteps,
-) with scenarios {
-  set_time_limit(5m)
+fn check_each_step(steps: [AccountStep]) {
   play(() => {
     ((ann, _), _) = (invited("ann", :admin), invited("bo"))
     ann.send(Server.people.invite("cy", "cy@example.com", :engineer))
@@ -110,6 +107,21 @@ test "the team is just those whose accounts are enabled, whatever is done to the
       expect_team_follows_accounts(ann)
     }
   })
+}
+
+test "the team is just those whose accounts are enabled, whatever is done to them" (
+  steps: AccountSteps,
+) with scenarios {
+  set_time_limit(5m)
+  check_each_step(steps)
+}
+
+test "a new invitation or a restart doesn't put the team out of step with a disabled account"
+    with scenarios {
+  check_each_step([
+    :disable(:invitee), :invite(:invitee), :withdraw(:invitee), :invite(:invitee),
+    :disable(:first_admin), :restart,
+  ])
 }
 
 test "the team follows the accounts when someone is disabled and enabled at once" with scenarios {
