@@ -1,7 +1,7 @@
 # Notes
 
 ## Open questions
-None.
+- May a refused delete tell of a wait that no longer counts? Deleting a task is refused while a finished task or a leaver's has a wait on it, though the owner's morning doesn't show that wait. The rule that nobody gets rid of a wait by deleting needs that, so it stays, as the one known exception to "nothing that an engineer is sent depends on a wait outside their own chains". The refusal names nobody.
 
 ## Rules that always hold
 
@@ -20,6 +20,7 @@ None.
 - Nobody gets rid of a wait by deleting the task that it's on.
 - A wait is between two different people's tasks, so a task can't wait on another of its owner's. Both are current when it begins.
 - Nobody has more than seven current tasks. Finished tasks don't count.
+- Someone has left exactly while their account is disabled.
 - Nobody may finish the tasks or remove the waits of someone who has left. While their account is disabled, their waits are kept but not counted, and a task of theirs is shown only while someone still waits on it.
 
 ### What the board says

@@ -22,24 +22,47 @@ For every mutation, in src/state.stet:
 - Only the waiting person can add or remove a wait, and no task is deleted from under one.
 - A wait begins between two different people's current tasks.
 - Nobody adds or reopens a task that would give them more than seven current ones.
+- Only a lead or an admin can say who has left.
 
-For any tasks and waits, in src/chains.stet, board.stet, circles.stet and ranking.stet:
-- The people behind a task are exactly the owners of the other tasks whose chains lead there, and each counts once.
-- Every task that's in a circle is reported, and each reported circle has all of its tasks and none of the board's others.
-- The ranking has every unblocked task and no blocked one, with the most people first.
+For what the queries return, whatever is saved:
+- **The board** has exactly the waits between current tasks whose waiting person hasn't left. It has the current tasks of those on the team, and a leaver's only while one of those waits is on it.
+- **Overview** is always given to leads and admins, and to nobody else. It has that board's tasks and waits, and each person who is waiting, once.
+- **The people behind a task** are exactly the owners of the other tasks whose chains lead there. Each is listed once, with each of those tasks of theirs.
+- **Each circle** is reported once, with all of its tasks and no others, and with everyone whom it holds up, once each. On Overview, those with the most people come first.
+- **The ranking** has every unblocked task and no blocked one. The most people come first, and a tie goes to the older wait, to the millisecond. Those who "could start at once" are exactly the owners of tasks that wait on that one alone.
+- **My morning** has the reader's current tasks, and exactly the circles that hold them up. The people behind each task, in the headline and in a circle are those of the whole team's board. The task to start with is an unblocked one of theirs with the most people behind it, if any has someone.
+- **A morning's circle** comes with its people exactly when the reader owns a task in it. Those circles come first, by most people, and then the others, by most tasks.
+- **Team** has everyone who hasn't left, once, with their current tasks.
+- **An engineer is sent no hidden wait, and nobody else's reason.** However those change, the queries for My morning, Team, the task picker and their own account give the same replies, and Overview's give the same refusals (src/privacy.stet).
 
-The function that hands out the whole board is also proved to do so just for leads and admins. The one that lists a morning's circles is proved to give a circle's people exactly when the reader owns a task in it.
+For single changes:
+- Disabling an account makes that person a leaver, and enabling it or withdrawing its invitation undoes that. Nobody else is affected, and no other mutation can disable, enable or remove an account (src/people.stet and main.stet).
+- The functions that add and remove a wait accept every valid request, and change no other wait (src/access.stet).
+
+### Where the proofs stop
+- They end at the value that a query returns. Signing in, sending the reply and drawing it aren't proved.
+- They cover calls that return. They don't rule out a panic, as when a task's owner has no name, and say nothing of how long a reply takes.
+- The proof about hidden waits covers the queries that src/privacy.stet lists, and no mutation. A refused delete can tell of a wait that no longer counts (see NOTES.md).
+- They take Stet's word for what its store does, and that its calls to disable and enable an account do just that.
+- The rules in src/state.stet, and the claims about leavers, are about this build's changes. Rows that were saved earlier aren't checked again.
+
+## What's checked at run time
+A change isn't saved if it breaks one of the proved rules in src/state.stet, or one of these two, which aren't proved:
+- Only a lead or an admin can set someone else's name.
+- Whoever is added to the leavers has a disabled account, and whoever is taken off has an enabled one, unless they have none.
 
 ## What's only tested
-- Choosing which saved tasks and waits go on the board: leaving out finished tasks and people who have left, and narrowing it to an engineer's own chains.
-- That an engineer isn't sent other people's reasons, or waits outside their own chains. The table of waits is private to src/state.stet and src/access.stet, and tests compare an engineer's replies with a secret and without it. On generated teams, each morning has to be the same with all the waits outside its reader's chains removed.
-- That the people on someone's morning are those of the whole team's board, and the order of their circles. src/morning_drawn.tests compares both with a slow model.
-- That a circle is reported only once, how many people it holds up, the order of ties, "could start at once", the headlines' totals and the route shown for each person.
+- On My morning: each task's standing, its own waits and what they come down to, the order of the tasks, and a tie between two circles that the reader is only behind. src/morning_drawn.tests compares generated teams' standings and waits with a slow model, and their people and circles too.
+- The route and the wait that are shown for each person behind a task, the order of those people, and the order of the tasks in a circle.
+- The lists of finished tasks, and the order of Team.
+- That mutations accept valid requests and save what was asked, and that their replies don't tell of a hidden wait or reason. src/access.tests compares what an engineer is sent with a secret and without it.
 - The whole page, including the diagram's layout and where it opens on a phone. Scenes read its figures back, and cover stale screens, people acting at once, lost replies and restarts. test/large_team.py runs 40 people and 280 tasks through the built server.
-- Accounts, invitations and roles.
+- Accounts, invitations and roles. On generated runs of disabling, enabling, inviting, withdrawing and restarting, Team has to list just the enabled accounts.
 
 ## Finding your way
 src/ is the server. Start at state.stet, which has the data and its rules, and access.stet, which says who may see and do what. site/src/ is the page, with a file for each screen.
+
+The files whose names end in _rules.stet define the words that the claims use, so compare those with NOTES.md. Those that end in _lemmas.stet, and own_chains.stet, only serve the proofs.
 
 The page uses Stet's look, data_table, zoomable, combobox, dialog, menus, toasts, tooltips, relative_time, avatar and icons. It leaves out two parts that might seem to fit:
 - tree_view, because chains meet and go round, so a tree would show someone once for each chain. Who is held up is listed by person.
