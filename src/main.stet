@@ -22,6 +22,7 @@ claim never uses members.disable except [people.set_disabled]
 claim never uses members.enable except [people.set_disabled]
 claim never uses members.withdraw_invitation except [people.withdraw]
 claim never uses members.remove_account
+claim never uses members.delete_account
 claim never uses state.State.set_left_at except [people.set_disabled, people.withdraw]
 
 fn main() {
