@@ -2,9 +2,9 @@
 """Fills the built server with a team far larger than a standup, and checks its answers.
 
 Forty people have seven tasks each, all in one chain, which a last wait closes into one circle.
-The admin then waits on that from outside it.
+The admin then waits on that from outside it, and at last on every task in it.
 """
-import json, os, re, subprocess, time, urllib.error, urllib.request
+import json, os, re, subprocess, time, timeit, urllib.error, urllib.request
 
 PEOPLE, TASKS_EACH = 40, 7
 URL, PASSWORD = os.environ["URL"], "a-long-enough-password"
@@ -28,6 +28,10 @@ def timed(cookie, path):
     answer = call(cookie, path)
     print(f"{path} took {(time.monotonic() - start) * 1000:.0f} ms")
     return answer
+
+
+def least_seconds(cookie, path, **arguments):
+    return min(timeit.repeat(lambda: post(path, arguments, cookie).read(), number=1, repeat=3))
 
 
 def eventually(attempt):
@@ -76,6 +80,13 @@ def check():
     call(admin, "my_waits/add", waiting_id=audit, awaited_id=ids[0], reason="")
     [circle] = timed(admin, "morning/mine")["circles"]
     assert len(circle["members"]) == len(ids) and circle.get("people") is None
+
+    for _ in range(TASKS_EACH - 1):
+        review = call(admin, "my_tasks/add", title="Review")
+        for awaited in ids:
+            call(admin, "my_waits/add", waiting_id=review, awaited_id=awaited, reason="")
+    morning, overview = least_seconds(admin, "morning/mine"), least_seconds(admin, "overview/whole")
+    assert morning < 10 * overview, f"a morning took {morning:.2f} s, and Overview {overview:.2f} s"
 
 
 settings = {"ADMIN_EMAIL": "admin@example.com", "ADMIN_PASSWORD": PASSWORD, "SMTP": "log"}
