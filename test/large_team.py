@@ -2,11 +2,13 @@
 """Fills the built server with a team far larger than a standup, and checks its answers.
 
 Forty people have seven tasks each, all in one chain, which a last wait closes into one circle.
-The admin then waits on that from outside it, and at last on every task in it.
+The admin then waits on that from outside it, and then on every task in it. Last, the others add
+thousands of waits at random.
 """
-import json, os, re, subprocess, time, timeit, urllib.error, urllib.request
+import json, os, random, re, subprocess, time, timeit, urllib.error, urllib.request
 
 PEOPLE, TASKS_EACH = 40, 7
+REFRESH_SECONDS = 2  # An open page may run a query this often, so a slower one never catches up.
 URL, PASSWORD = os.environ["URL"], "a-long-enough-password"
 
 
@@ -21,13 +23,6 @@ def post(path, arguments, cookie=""):
 
 def call(cookie, path, **arguments):
     return json.loads(post(path, arguments, cookie).read() or "null")
-
-
-def timed(cookie, path):
-    start = time.monotonic()
-    answer = call(cookie, path)
-    print(f"{path} took {(time.monotonic() - start) * 1000:.0f} ms")
-    return answer
 
 
 def least_seconds(cookie, path, **arguments):
@@ -61,32 +56,51 @@ def check():
     owners = [invite(admin, number) for number in range(PEOPLE)] * TASKS_EACH
     ids = [call(owner, "my_tasks/add", title="x" * 100) for owner in owners]
 
-    def wait_on_previous(at):
-        call(owners[at], "my_waits/add", waiting_id=ids[at], awaited_id=ids[at - 1], reason="y" * 200)
+    def add_wait(at, awaited):
+        call(owners[at], "my_waits/add", waiting_id=ids[at], awaited_id=ids[awaited], reason="y" * 200)
+
+    def check_queries_keep_up(shape):
+        times = {"overview/whole": least_seconds(admin, "overview/whole")}
+        times["overview/focus"] = least_seconds(admin, "overview/focus", id=ids[0])
+        for path in ["morning/mine", "team/desks", "team/teammates_tasks"]:
+            times[path] = max(least_seconds(reader, path) for reader in [admin, owners[0]])
+        slowest = max(times, key=times.get)
+        print(f"With {shape}, {slowest} took {times[slowest]:.2f} s")
+        assert times[slowest] < REFRESH_SECONDS
 
     for at in range(1, len(ids)):
-        wait_on_previous(at)
-    [top] = timed(admin, "overview/whole")["ranking"]
+        add_wait(at, at - 1)
+    [top] = call(admin, "overview/whole")["ranking"]
     assert top["card"]["id"] == ids[0] and len(top["people"]) == PEOPLE
-    assert len(timed(owners[0], "morning/mine")["teammates_behind"]) == PEOPLE - 1
+    assert len(call(owners[0], "morning/mine")["teammates_behind"]) == PEOPLE - 1
+    check_queries_keep_up("one chain")
 
-    wait_on_previous(0)
-    for answer in [timed(admin, "overview/whole"), timed(owners[0], "morning/mine")]:
+    add_wait(0, -1)
+    for answer in [call(admin, "overview/whole"), call(owners[0], "morning/mine")]:
         [circle] = answer["circles"]
         assert sorted(member["card"]["id"] for member in circle["members"]) == sorted(ids)
         assert len(circle["people"]) == PEOPLE
 
     audit = call(admin, "my_tasks/add", title="Audit")
     call(admin, "my_waits/add", waiting_id=audit, awaited_id=ids[0], reason="")
-    [circle] = timed(admin, "morning/mine")["circles"]
+    [circle] = call(admin, "morning/mine")["circles"]
     assert len(circle["members"]) == len(ids) and circle.get("people") is None
+    check_queries_keep_up("one circle")
 
     for _ in range(TASKS_EACH - 1):
         review = call(admin, "my_tasks/add", title="Review")
         for awaited in ids:
             call(admin, "my_waits/add", waiting_id=review, awaited_id=awaited, reason="")
+    check_queries_keep_up("someone waiting on every task")
     morning, overview = least_seconds(admin, "morning/mine"), least_seconds(admin, "overview/whole")
     assert morning < 10 * overview, f"a morning took {morning:.2f} s, and Overview {overview:.2f} s"
+
+    dice = random.Random(1)
+    for at, owner in enumerate(owners):
+        steps = [step for step in range(2, len(ids)) if owners[at - step] != owner]
+        for step in dice.sample(steps, 8):
+            add_wait(at, at - step)
+    check_queries_keep_up("a tangle")
 
 
 settings = {"ADMIN_EMAIL": "admin@example.com", "ADMIN_PASSWORD": PASSWORD, "SMTP": "log"}
