@@ -59,11 +59,6 @@ pub fn Board.tasks_behind(self, id: Text) -> List<Card> {
   @cards.filter(card => card.id != id and @chains.leads(card.id, id))
 }
 
-// The other tasks that this one waits on, directly or through others.
-pub fn Board.tasks_ahead(self, id: Text) -> List<Card> {
-  @cards.filter(card => card.id != id and @chains.leads(id, card.id))
-}
-
 pub fn Board.people_behind(self, id: Text) -> List<Teammate> {
   claim @are_people_behind(id, result)
 

@@ -124,10 +124,13 @@ fn Morning.new(around: Board, user_id: Text, rows: [OwnRow], finished: [Finished
 
   own_circles = circles_holding_up(around, user_id)
   start_with = most_awaited(around, user_id)
+
+  // These take a search of all the waits for each task, so they're only found once.
+  unblocked = around.cards.filter(card => not around.is_blocked(card.id))
   tasks = rows.map(row => MorningTask {
     own: row.own,
     standing: standing(row, own_circles),
-    waits: row.waits.map(wait => shown_wait(around, own_circles, wait)),
+    waits: row.waits.map(wait => shown_wait(around, unblocked, own_circles, wait)),
     behind: held_up.behind(around, row.own.id),
   })
 
@@ -245,13 +248,20 @@ fn most_awaited(around: Board, user_id: Text) -> FirstTask? {
     .map(row => FirstTask { card: row.card, people: row.people })
 }
 
-fn shown_wait(around: Board, own_circles: [ShownCircle], wait: WaitRow) -> ShownWait {
+fn shown_wait(
+  around: Board,
+  unblocked: [Card],
+  own_circles: [ShownCircle],
+  wait: WaitRow,
+) -> ShownWait {
   awaited_id = wait.own.awaited_id
   ShownWait {
     own: wait.own,
     awaited: wait.awaited,
     reason: wait.reason,
-    comes_down_to: around.tasks_ahead(awaited_id).filter(card => not around.is_blocked(card.id)),
+    comes_down_to: unblocked.filter(
+      card => card.id != awaited_id and around.chains.leads(awaited_id, card.id)
+    ),
     leads_to_circle: own_circles.any(
       circle => circle.members.any(member => around.chains.leads(awaited_id, member.card.id))
     ),
