@@ -88,6 +88,21 @@ test "a late Finish or Delete doesn't undo a newer Reopen" {
   })
 }
 
+test "a late Reopen doesn't undo a newer Finish" with test_tabs {
+  play(() => {
+    ann = joined("Ann")
+    finish_task(ann, add_task(ann, "Schema"))
+    (phone, laptop) = (ann.open_tab("/", browser: "phone"), ann.open_tab("/"))
+    phone.set_network(:late_request(8s))
+    phone.click("Reopen Schema")
+    laptop.click("Reopen Schema")
+    laptop.click("Finish Schema")
+    expect laptop.texts(css(".finished .title")) == ["Schema"]
+    wait(40s)
+    expect laptop.texts(css(".finished .title")) == ["Schema"]
+  })
+}
+
 test "finishing a task makes room for another, and reopening one needs room" with test_tabs {
   play(() => {
     ann = joined("Ann")
