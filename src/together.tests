@@ -10,7 +10,7 @@ import ./my_tasks
 import ./my_waits
 import ./overview
 import ./sample_team { SampleTeam }
-import ./scenes { add_task, finish_task, morning_task, own_task }
+import ./scenes { add_task, add_wait, add_waiting, finish_task, morning_task, own_task }
 
 with scenarios
 
@@ -94,6 +94,44 @@ test "an edit doesn't overwrite one from another device without asking" with tes
     phone.click("Save")
     expect phone.has_text(css("dialog"), "while you were editing")
     expect own_task(ann, page).details.title == "Login page"
+  })
+}
+
+type Decision = finish | delete | reopen | undo | remove_wait
+
+test "no decision that arrives late overrules newer ones, though they've put things back"
+    with test_tabs {
+  play(() => {
+    (ann, decision) = (joined("Ann"), each(Decision.all))
+    (_, api) = (add_task(ann, "Docs"), add_task(joined("Bo"), "API"))
+    page = add_waiting(ann, "Page", api)
+    presses: List<Text> = match decision {
+      :finish => ["Finish Docs"]
+      :delete => ["More for Docs", "Delete", "Delete task"]
+      :reopen => ["Finish Docs", "Reopen Docs"]
+      :undo => ["Finish Docs", "Undo"]
+      :remove_wait => ["Remove the wait on API"]
+    }
+
+    phone = ann.open_tab("/", browser: "phone")
+    for at, button in presses {
+      if at == presses.size - 1 { phone.set_network(:late_request(8s)) }
+      phone.click(button)
+    }
+
+    laptop = ann.open_tab("/")
+    match decision {
+      :finish | :delete => for button in ["Finish Docs", "Reopen Docs"] { laptop.click(button) }
+      :reopen | :undo => for button in ["Reopen Docs", "Finish Docs"] { laptop.click(button) }
+      :remove_wait => {
+        laptop.click("Remove the wait on API")
+        add_wait(ann, page, api)
+      }
+    }
+
+    newest = ann.send(Server.morning.mine())
+    wait(40s)
+    expect ann.send(Server.morning.mine()) == newest
   })
 }
 
