@@ -36,6 +36,7 @@
 ## Other rules
 - A title has up to 100 characters, and a note or a reason up to 200.
 - A finished task is listed for a week, and its owner can reopen it for as long, if they have room. It can't be edited or deleted.
+- Finishing, reopening or deleting a task, or removing a wait, is refused if it has changed since the person saw it, even if it was changed back.
 - In the ranking, a tie goes to the task that has been waited on for longer. Overview's circles are in order of how many people they hold up.
 - A wait on a finished task stops counting, but stays on the waiting person's screen as "done" until they clear it. It counts again if the task is reopened first.
 - An owner can finish a task that's still waiting. Its waits stop counting, and come back if it's reopened.

@@ -21,16 +21,18 @@ pub fn State.own_task(self, user: User, id: Str) -> Task {
   task
 }
 
-pub data Finished { key id: Text, title: Text, at: Moment }
+// A finished task as it was seen. To reopen it, the page passes this back in place of an id.
+pub data Finished { key id: Text, revision: Int, title: Text, at: Moment }
+
+pub fn Finished.new(id: Str, task: Task) -> Finished {
+  at = task.finished_at else panic("the task is finished")
+  Finished { id, revision: task.revision, title: task.title, at }
+}
 
 // What someone has finished in the past week, newest first. The whole team may see that.
 pub fn State.recently_finished(self, owner_id: Str, now: Moment) -> List<Finished> {
   rows = @tasks.all_by(it => it.finished).under(owner_id).from((owner_id, now - recent))
-  rows.reversed().map(row => Finished {
-    id: row.key(),
-    title: row.value().title,
-    at: row.value().finished_at else panic("the index has only finished tasks"),
-  })
+  rows.reversed().map(row => Finished(row.key(), row.value()))
 }
 
 pub fn State.is_current(self, id: Str) -> Bool {

@@ -2,7 +2,7 @@
 import calls { Edit, Seen }
 import server/backend { Now, Tx, User }
 import ../share/limits { max_current_tasks, recent }
-import ./state { Note, State, Task, Title }
+import ./state { Finished, Note, State, Task, Title }
 
 pub data Details { title: Title, note: Note }
 
@@ -30,17 +30,21 @@ export mutation update(user: User, edit db: State, id: Text, change: Edit<Detail
 }
 
 // The waits on the task are left alone, since only the people who are waiting may remove them.
-export mutation finish(user: User, edit db: State, now: Now, seen: Seen<OwnTask>) {
+// Returns what Undo needs to reopen it.
+export mutation finish(user: User, edit db: State, now: Now, seen: Seen<OwnTask>) -> Finished {
   id = seen.value.id
   task = db.own_task(user, id)
   task.check_is_current()
   seen.check_unchanged(OwnTask(id, task))
   save(edit db, id, Task { ..task, finished_at: now })
+  Finished(id, db.own_task(user, id))
 }
 
-export mutation reopen(user: User, edit db: State, now: Now, id: Text) {
+export mutation reopen(user: User, edit db: State, now: Now, seen: Seen<Finished>) {
+  id = seen.value.id
   task = db.own_task(user, id)
   finished_at = task.finished_at else return
+  seen.check_unchanged(Finished(id, task))
   if finished_at < now - recent {
     fail calls.invalid("That was finished over a week ago. Add a new task instead.")
   }

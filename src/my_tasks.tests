@@ -1,7 +1,7 @@
 import test_tabs { css }
 import server/scenarios { anonymous, wait }
 import ./account { joined, signed_in }
-import ./scenes { add_task, finish_task, own_task }
+import ./scenes { add_task, finish_task, last_finished, own_task }
 import ./main { play }
 import ./morning
 
@@ -61,12 +61,13 @@ test "nobody else can edit, finish, reopen or delete a task, not even an admin" 
     finish_task(ann, docs)
     seen = own_task(ann, schema)
     change = Edit.of(seen.details, Details { title: "Mine now", note: "" })
+    reopening = Server.my_tasks.reopen(Seen.of(last_finished(ann)))
     refusal = "Only a task's owner can do that."
     for other in [joined("Bo"), signed_in("admin")] {
       expect other.send(Server.my_tasks.update(schema, change)) fails e and e.message == refusal
       expect other.send(Server.my_tasks.finish(Seen.of(seen))) fails e and e.message == refusal
       expect other.send(Server.my_tasks.delete(Seen.of(seen))) fails e and e.message == refusal
-      expect other.send(Server.my_tasks.reopen(docs)) fails e and e.message == refusal
+      expect other.send(reopening) fails e and e.message == refusal
     }
 
     expect anonymous().send(Server.my_tasks.finish(Seen.of(seen))) fails e and e.kind is :signed_out
@@ -82,7 +83,7 @@ test "a late Finish or Delete doesn't undo a newer Reopen" {
     finish_task(ann, schema)
     expect ann.send(Server.my_tasks.finish(stale)) fails e
       and e.message == "You've already finished that task."
-    ann.send(Server.my_tasks.reopen(schema))
+    ann.send(Server.my_tasks.reopen(Seen.of(last_finished(ann))))
     expect ann.send(Server.my_tasks.finish(stale)) fails e and e.code == "changed_elsewhere"
     expect ann.send(Server.my_tasks.delete(stale)) fails e and e.code == "changed_elsewhere"
   })
@@ -110,7 +111,8 @@ test "finishing a task makes room for another, and reopening one needs room" wit
     for n in 2..=7 { _ = add_task(ann, "Task {n}") }
     finish_task(ann, first)
     _ = add_task(ann, "Task 8")
-    expect ann.send(Server.my_tasks.reopen(first)) fails e and e.message.contains("already have 7")
+    reopening = Server.my_tasks.reopen(Seen.of(last_finished(ann)))
+    expect ann.send(reopening) fails e and e.message.contains("already have 7")
     tab = ann.open_tab("/")
     expect tab.is_disabled("Reopen Task 1") and not tab.is_visible("Add task")
   })
@@ -121,12 +123,12 @@ test "a finished task is listed for a week, newest first, and then can't be reop
     ann = joined("Ann")
     schema = add_task(ann, "Schema")
     finish_task(ann, schema)
+    reopening = Server.my_tasks.reopen(Seen.of(last_finished(ann)))
     wait(167h)
     finish_task(ann, add_task(ann, "Docs"))
     expect ann.send(Server.morning.mine()).finished.map(it => it.title) == ["Docs", "Schema"]
     wait(2h)
     expect ann.send(Server.morning.mine()).finished.map(it => it.title) == ["Docs"]
-    expect ann.send(Server.my_tasks.reopen(schema)) fails e
-      and e.message.contains("over a week ago")
+    expect ann.send(reopening) fails e and e.message.contains("over a week ago")
   })
 }

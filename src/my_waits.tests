@@ -3,7 +3,9 @@ import server/scenarios { TestClient, anonymous, becomes_true }
 import ./account { joined, signed_in }
 import ./main { play }
 import ./my_tasks
-import ./scenes { add_task, add_wait, finish_task, first_wait, morning_task, own_task }
+import ./scenes {
+  add_task, add_wait, finish_task, first_wait, last_finished, morning_task, own_task,
+}
 
 with scenarios
 
@@ -54,7 +56,7 @@ test "finishing a task ends a wait without removing it, and reopening brings it 
     finish_task(bo, api)
     seen = first_wait(ann, page)
     expect seen.is_over
-    bo.send(Server.my_tasks.reopen(api))
+    bo.send(Server.my_tasks.reopen(Seen.of(last_finished(bo))))
     expect ann.send(Server.my_waits.remove(Seen.of(seen))) fails e and e.code == "changed_elsewhere"
     expect not first_wait(ann, page).is_over
   })

@@ -28,6 +28,10 @@ pub fn add_waiting(owner: TestClient, title: Str, awaited_id: Str, reason: Str =
 
 pub fn first_wait(owner: TestClient, id: Str) -> OwnWait { morning_task(owner, id).waits[0].own }
 
+pub fn last_finished(owner: TestClient) -> morning.Finished {
+  owner.send(Server.morning.mine()).finished[0]
+}
+
 pub fn finish_task(owner: TestClient, id: Str) {
-  owner.send(Server.my_tasks.finish(Seen.of(own_task(owner, id))))
+  _ = owner.send(Server.my_tasks.finish(Seen.of(own_task(owner, id))))
 }

@@ -1,4 +1,5 @@
 // Everyone's first screen.
+import calls
 import icons { Icon }
 import widgets/relative_time { RelativeTime }
 import ../../share/limits { max_current_tasks }
@@ -70,25 +71,29 @@ view FinishedList(finished: [morning.Finished], has_room: Bool) {
   <section class="finished">
     <h2>"Finished in the past week"</h2>
     <ul class="list">
-      for done in finished {
-        <li>
-          <Icon name={icons.circle_check} class="success"/>
-          <div>
-            <span class="title">{done.title}</span>
-            <small><RelativeTime at={done.at} is_past={true}/></small>
-          </div>
-          <button
-            class="ghost small"
-            aria-label="Reopen {done.title}"
-            disabled={not has_room}
-            on.click={await Server.my_tasks.reopen(done.id)}
-          >
-            "Reopen"
-          </button>
-        </li>
-      }
+      for done in finished { <FinishedRow done={done} has_room={has_room}/> }
     </ul>
   </section>
+}
+
+view FinishedRow(done: morning.Finished, has_room: Bool) {
+  live decision = calls.deciding_on(done)
+
+  <li>
+    <Icon name={icons.circle_check} class="success"/>
+    <div>
+      <span class="title">{done.title}</span>
+      <small><RelativeTime at={done.at} is_past={true}/></small>
+    </div>
+    <button
+      class="ghost small"
+      aria-label="Reopen {done.title}"
+      disabled={not has_room}
+      on.click={await Server.my_tasks.reopen(@decision.seen)}
+    >
+      "Reopen"
+    </button>
+  </li>
 }
 
 view NewTaskForm() {

@@ -88,13 +88,13 @@ view StandingBadge(standing: Standing) {
 action finish(seen: calls.Seen<OwnTask>) {
   skip if running for seen
 
-  await Server.my_tasks.finish(seen)
+  done = await Server.my_tasks.finish(seen)
   if await toasts.show_with_button(
     "You finished “{seen.value.details.title}”.",
     "Undo",
     kind: :success,
   ) {
-    await Server.my_tasks.reopen(seen.value.id)
+    await Server.my_tasks.reopen(calls.Seen.of(done))
   }
 }
 
