@@ -1,9 +1,10 @@
 // A name or a title may be one long word, such as a link. These run in Chromium.
-import test_tabs { css }
+import calls { Edit }
+import test_tabs { BrowserTab, css }
 import server/scenarios
 import ./account { joined, signed_in }
 import ./main { play }
-import ./scenes { add_task, add_waiting }
+import ./scenes { add_task, add_wait, add_waiting, finish_task }
 
 with scenarios, test_tabs
 
@@ -14,5 +15,39 @@ test "a link as the top task's title doesn't make Overview wider than a phone" {
     tab = signed_in("admin").open_tab("/overview")
     tab.resize(390, 800)
     expect not tab.overflows_horizontally(css("html"))
+  })
+}
+
+fn expect_all_fits(tab: BrowserTab) {
+  boxes = "html, dialog, .card, .circle, .advice, .toast"
+  expect not tab.overflows_horizontally(css(boxes))
+}
+
+test "the longest names, titles and reasons fit every screen and dialog on a phone" {
+  set_time_limit(5m)
+  play(() => {
+    (lead, bo) = (signed_in("admin"), joined("Bo"))
+    (name, title, reason) = ("N".repeat(100), "W".repeat(100), "r".repeat(200))
+    _ = lead.send(Server.account.rename(Edit.of("Admin", name)))
+    _ = bo.send(Server.account.rename(Edit.of("Bo", name)))
+    _ = add_waiting(bo, title, add_task(lead, "M".repeat(100)), reason)
+    in_circle = add_task(lead, title)
+    add_wait(lead, in_circle, add_waiting(bo, title, in_circle, reason), reason)
+    finish_task(lead, add_task(lead, title))
+
+    tab = lead.open_tab("/")
+    tab.resize(390, 800)
+    presses: List<Text> = [
+      "Team", "People", "Your account", "Overview", css(".node.first"), "My morning",
+      "Add a wait to {title}", css("[role=option]"), "Back", "Cancel",
+      "More for {title}", "Edit", "Cancel",
+      "More for {title}", "Delete", "Cancel",
+      "Finish {title}", "Finish anyway",
+    ]
+
+    for target in presses {
+      tab.click(target)
+      expect_all_fits(tab)
+    }
   })
 }
