@@ -24,7 +24,10 @@
 .sign-in-again::backdrop { background: var(--background) }
 fieldset[name=code] { display: contents }
 
-.morning { max-width: 60rem; overflow-wrap: anywhere }
+/* A name or a title may be one long word, such as a link. */
+.morning, .advice, .toast, dialog { overflow-wrap: anywhere }
+
+.morning { max-width: 60rem }
 .new-task > div { flex: 1 }
 .new-task input { width: 100% }
 .advice { display: flex; gap: 0.625rem; align-items: center; max-width: none; padding: 0.875rem 1.25rem; border-radius: calc(var(--radius) + 4px); background: var(--selected); color: var(--primary-text) }
@@ -32,7 +35,6 @@ fieldset[name=code] { display: contents }
 .own-tasks > .empty { border-radius: var(--radius); background: var(--muted) }
 
 /* The list keeps its height, so that the dialog doesn't jump as someone types. */
-.wait-picker { overflow-wrap: anywhere }
 .wait-picker [role=listbox] { grid-auto-rows: max-content; align-content: start; height: min(22rem, 45dvh); overflow-y: auto }
 .wait-picker [role=option] { flex: none; white-space: normal }
 .wait-picker [role=option] .task-line { padding-block: 0.375rem }
