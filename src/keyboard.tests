@@ -23,3 +23,11 @@ test "a lead can find out who could start at once" {
     expect hints_by_keyboard(SampleTeam().dana.open_tab("/overview")).has("Bo and Cy")
   })
 }
+
+test "Tab shows every hint that a pointer can, on every screen" {
+  set_time_limit(5m)
+  play(() => {
+    tab = SampleTeam().dana.open_tab(each("/", "/team", "/overview", "/people", "/account"))
+    expect hints_by_keyboard(tab).size == tab.count(css("[data-tip]:not([data-tip=''])"))
+  })
+}
