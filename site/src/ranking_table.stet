@@ -79,7 +79,7 @@ view Cell(place: Int, ranked: Ranked, field: Str) {
 const most_faces = 6
 
 view Crowd(people: [Teammate], ...span) {
-  <span class="crowd" data-tip={names(people)} ...>
+  <span class="crowd" tabindex={if not people.is_empty() { 0 }} data-tip={names(people)} ...>
     <span class="faces wide-only">
       for person in people[..min(people.size, most_faces)] { <Avatar name={person.name}/> }
     </span>
