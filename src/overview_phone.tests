@@ -120,6 +120,32 @@ test "a wide window still opens on the whole diagram" {
   })
 }
 
+// Each person has seven of its tasks.
+fn add_chain(team_size: Int) {
+  people = List.filled_by(team_size, at => joined("P{at}"))
+  var last = add_task(people[0], "Step 0")
+  for at in 1..7 * team_size {
+    last = add_waiting(people[at % team_size], "Step {at}", last)
+  }
+}
+
+fn width_at_most_zoom(tab: BrowserTab) -> F64 {
+  while tab.is_enabled("Zoom in") {
+    tab.click("Zoom in")
+    wait(1s)
+  }
+
+  tab.bounding_box(node("Step 0")).width
+}
+
+test "in a wide window, a long chain can be enlarged until it can be read" {
+  set_time_limit(5m)
+  play(() => {
+    add_chain(8)
+    expect width_at_most_zoom(signed_in("admin").open_tab("/overview")) > 212.0
+  })
+}
+
 test "the diagram goes with the last wait, and opens afresh with the next" {
   play(() => {
     (ann, bo) = (joined("Ann"), joined("Bo"))
