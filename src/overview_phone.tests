@@ -146,6 +146,18 @@ test "in a wide window, a long chain can be enlarged until it can be read" {
   })
 }
 
+test "the diagram can be enlarged to twice its full size, in any window and after any resize" {
+  set_time_limit(5m)
+  play(() => {
+    add_chain(4)
+    tab = signed_in("admin").open_tab("/")
+    tab.resize(each(390, 1_023, 1_024), 800)
+    tab.visit("/overview")
+    tab.resize(each(320, 1_280), 800)
+    expect width_at_most_zoom(tab) > 2.0 * 212.0
+  })
+}
+
 test "the diagram goes with the last wait, and opens afresh with the next" {
   play(() => {
     (ann, bo) = (joined("Ann"), joined("Bo"))
