@@ -4,7 +4,7 @@ import extra/zoomable { Zoom, Zoomable }
 import ../../src/board { Card }
 import ../../src/chains { Link }
 import ../../src/overview { Focus, Overview }
-import ./diagram_close_up { close_up, padding_bottom, padding_top }
+import ./diagram_close_up { close_up, most_zoom, padding_bottom, padding_top }
 import ./diagram_shapes { Area, Shapes }
 
 pub view Diagram(whole: Overview, focus: Focus?, on.choose: Text) {
@@ -15,10 +15,7 @@ pub view Diagram(whole: Overview, focus: Focus?, on.choose: Text) {
   // This is only set as the diagram appears, so that a teammate's change doesn't undo a pan.
   var zoom = @opening?.zoom else Zoom()
 
-  // However long a chain is, it can be enlarged to twice its full size.
-  live most = max(8.0, 2.0 * (@opening?.zoom.scale else 1.0))
-
-  <Zoomable label="Diagram of waits" class="diagram" zoom={edit @zoom} most={@most}>
+  <Zoomable label="Diagram of waits" class="diagram" zoom={edit @zoom} most={most_zoom(@shapes)}>
     <svg
       viewBox="0 0 {@shapes.width} {@shapes.height}"
       style.max-width="{@shapes.width}px"

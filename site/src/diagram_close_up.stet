@@ -9,6 +9,7 @@ pub const padding_bottom = 48
 const wide_window = 1_024
 const page_margins = 34  // on both sides of the frame together, with its border
 const target_margin = 12
+const smallest_frame = 160  // across or down, on a small phone that's held either way
 
 // `height` is the room that the drawing has, between its paddings.
 pub data CloseUp { height: Int, zoom: Zoom }
@@ -36,4 +37,9 @@ fn from_middle(start: Int, length: Int, frame: Int, drawing: Int) -> F64 {
   if drawing <= frame { return 0.0 }
   frame_start = start - max((frame - length) / 2, target_margin)
   F64(frame_start.clamp(0, drawing - frame)) - F64(drawing - frame) / 2.0
+}
+
+// However far the drawing has been shrunk to fit, it can be enlarged to twice its full size.
+pub fn most_zoom(shapes: Shapes) -> F64 {
+  max(8.0, 2.0 * F64(max(shapes.width, shapes.height)) / F64(smallest_frame))
 }
