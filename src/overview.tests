@@ -1,10 +1,10 @@
 // The answers here are worked out by hand from the top of sample_team.tests.
-import test_tabs { css }
+import test_tabs { BrowserTab, css }
 import server/scenarios { anonymous, becomes_true, wait }
 import ./account { joined, signed_in }
 import ./main { play }
 import ./sample_team { SampleTeam }
-import ./scenes { finish_task }
+import ./scenes { add_task, add_waiting, finish_task }
 import ./morning
 
 with scenarios
@@ -46,6 +46,26 @@ test "the lead's open screen follows a circle being broken" with test_tabs {
     expect becomes_true(3s, () => tab.count(css(".circle")) == 0)
     expect tab.texts(css(".ranking .owner")) == ["Dana", "Fay", "Gus", "Bo"]
     expect tab.texts(css(".ranking .waiting strong")) == ["4", "3", "2", "1"]
+  })
+}
+
+// The ranking's two rows differ in every column.
+fn overview_of_two_tasks() -> BrowserTab {
+  (ann, bo, cy) = (joined("Ann"), joined("Bo"), joined("Cy"))
+  _ = add_waiting(ann, "Page", add_task(bo, "API"))
+  wait(48h)
+  keys = add_task(bo, "Keys")
+  _ = (add_waiting(ann, "Login", keys), add_waiting(cy, "Docs", keys))
+  wait(25h)
+  signed_in("admin").open_tab("/overview")
+}
+
+test "sorting by how long a task has been waited on starts with the shortest" with test_tabs {
+  play(() => {
+    tab = overview_of_two_tasks()
+    tab.click("Waited on for")
+    expect tab.texts(css("[aria-sort=ascending]")) == ["Waited on for"]
+    expect tab.texts(css(".ranking .age")) == ["1 day", "3 days"]
   })
 }
 
