@@ -69,6 +69,21 @@ test "sorting by how long a task has been waited on starts with the shortest" wi
   })
 }
 
+test "each of the ranking's columns sorts by what it shows, in the direction that it says"
+    with test_tabs {
+  play(() => {
+    tab = overview_of_two_tasks()
+    for at, header in tab.texts(css(".ranking th")) {
+      cells = css(".ranking td:nth-child({at + 1}) :is(.title, strong, .age)")
+      tab.click(header)
+      ascending = tab.texts(cells)
+      expect tab.texts(css("[aria-sort=ascending]")) == [header] and ascending[0] < ascending[1]
+      tab.click(header)
+      expect tab.texts(cells) == ascending.reversed()
+    }
+  })
+}
+
 test "the summary can be pasted into a chat" with test_tabs {
   play(() => {
     tab = SampleTeam().dana.open_tab("/overview")
