@@ -7,8 +7,9 @@ import ../../src/ranking { Ranked }
 import ./parts { Age, TaskLine }
 import ./wording { names }
 
-// What the table sorts by. `place` counts from 1, and says which Ranked a row is.
-data Row { place: Int, title: Text, people: Int, ready_next: Int, since: Moment? }
+// What the table sorts by. `place` counts from 1, and says which Ranked a row is. `waited` is
+// measured up to a fixed time, since only its order matters.
+data Row { place: Int, title: Text, people: Int, ready_next: Int, waited: Duration? }
 
 Row is fields.Fields
 
@@ -18,7 +19,7 @@ fn Row.new(place: Int, ranked: Ranked) -> Row {
     title: ranked.card.title,
     people: ranked.people.size,
     ready_next: ranked.ready_next.size,
-    since: ranked.awaited_since,
+    waited: ranked.awaited_since.map(since => Moment.epoch() - since),
   }
 }
 
@@ -33,7 +34,7 @@ pub view RankingTable(ranking: [Ranked]) {
     data_table.column("title", "Task", cell_class: "wrap"),
     data_table.column("people", "People waiting"),
     data_table.column("ready_next", "Could start at once"),
-    data_table.column("since", "Waited on for"),
+    data_table.column("waited", "Waited on for"),
   ]
   live table = data_table.table(@rows, row => "{row.place}", @columns)
 
