@@ -26,7 +26,12 @@ task keep_time {
 
 // How long a wait has lasted. It stands out once it has lasted through two standups.
 pub view Age(since: Moment) {
-  <span class="age" tabindex="0" class.long={@now - since >= 48h} data-tip="Since {locale.date_time(since)}">
+  <span
+    class="age"
+    tabindex="0"
+    class.long={@now - since >= 48h}
+    data-tip="Since {locale.date_time(since)}"
+  >
     {wording.age(@now - since)}
   </span>
 }

@@ -94,6 +94,7 @@ action finish(seen: calls.Seen<OwnTask>) {
     "Undo",
     kind: :success,
   ) {
+    // allow(unchecked-edit): `done` is this Finish's own reply, which no refresh changes.
     await Server.my_tasks.reopen(calls.Seen.of(done))
   }
 }
