@@ -22,6 +22,10 @@ export mutation add(user: User, edit db: State, edit tx: Tx, title: Title) -> Te
 }
 
 export mutation update(user: User, edit db: State, id: Text, change: Edit<Details>) -> Details {
+  claim if succeeds {
+    is_only_change(old db, db, id, task => Task { ..task, title: result.title, note: result.note })
+  }
+
   task = db.own_task(user, id)
   task.check_is_current()
   details = change.over(OwnTask(id, task).details)
@@ -32,6 +36,10 @@ export mutation update(user: User, edit db: State, id: Text, change: Edit<Detail
 // The waits on the task are left alone, since only the people who are waiting may remove them.
 // Returns what Undo needs to reopen it.
 export mutation finish(user: User, edit db: State, now: Now, seen: Seen<OwnTask>) -> Finished {
+  claim if succeeds {
+    is_only_change(old db, db, seen.value.id, task => Task { ..task, finished_at: now })
+  }
+
   id = seen.value.id
   task = db.own_task(user, id)
   task.check_is_current()
@@ -41,6 +49,10 @@ export mutation finish(user: User, edit db: State, now: Now, seen: Seen<OwnTask>
 }
 
 export mutation reopen(user: User, edit db: State, now: Now, seen: Seen<Finished>) {
+  claim if succeeds and not old db.owns(user.id, seen.value.id) {
+    is_only_change(old db, db, seen.value.id, task => Task { ..task, finished_at: none })
+  }
+
   id = seen.value.id
   task = db.own_task(user, id)
   finished_at = task.finished_at else return
@@ -59,6 +71,15 @@ export mutation delete(user: User, edit db: State, seen: Seen<OwnTask>) {
   task.check_is_current()
   seen.check_unchanged(OwnTask(id, task))
   db.delete_task(user, id)
+}
+
+// This task has changed in just that way and has a new revision, and no other task has changed.
+spec fn is_only_change(before: State, after: State, id: Text, changed: fn(Task) -> Task) -> Bool {
+  before.tasks.row(id) is some(previous)
+    and after.tasks.row(id) is some(task)
+    and task == Task { ..changed(previous), revision: task.revision }
+    and task.revision > previous.revision
+    and after.tasks.differs_only_at(before.tasks, id)
 }
 
 fn save(edit db: State, id: Str, task: Task) {
