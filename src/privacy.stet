@@ -1,11 +1,15 @@
-// Proves that no query tells an engineer anything of a wait outside their own chains, or of someone
-// else's reason, not even by a number, an order or a refusal. Nothing calls this code.
+// Proves that the queries and mutations listed here tell an engineer nothing of a wait outside
+// their own chains, or of someone else's reason, not even by a number, an order or a refusal.
+// Nothing calls this code.
+import calls { Edit, Seen }
 import server/backend { Now, User }
 import ./account
 import ./morning
+import ./my_tasks { Details, OwnTask }
+import ./my_waits { OwnWait }
 import ./overview
 import ./roles { Role }
-import ./state { State }
+import ./state { Finished, Note, State }
 import ./team
 
 // Every query that takes a `User` and the State. Add a case for each new one.
@@ -37,6 +41,52 @@ pub fn hidden_waits_change_no_reply(
     :overview => is_same(one, other, db => overview.whole(user, db))
     :focus(id) => is_same(one, other, db => overview.focus(user, db, id))
   }
+}
+
+// Every mutation that's given a saved task or wait. Add a case for each new one.
+pub type Mutation =
+  | update(id: Text, change: Edit<Details>)
+  | finish(Seen<OwnTask>)
+  | reopen(Seen<Finished>)
+  | delete(Seen<OwnTask>)
+  | add_wait(waiting_id: Text, awaited_id: Text, reason: Note)
+  | remove_wait(Seen<OwnWait>)
+
+pub fn hidden_waits_change_no_outcome(
+  one: State,
+  other: State,
+  user: User,
+  now: Now,
+  mutation: Mutation,
+) -> ProofOnly<Bool> fails nothing {
+  // This is the exception that NOTES.md asks about.
+  spec may_tell = mutation is :delete(seen)
+    and one.has_wait_on(seen.value.id) != other.has_wait_on(seen.value.id)
+    and one.owns(user.id, seen.value.id)
+  claim if one.looks_the_same_as(other, user.id) and not may_tell { result }
+
+  is_same(one, other, db => {
+    var draft = copy db
+
+    // allow(lost-edit): Only the reply is wanted.
+    run(edit draft, user, now, mutation)
+  })
+}
+
+type Reply = details(Details) | finished(Finished) | empty
+
+fn run(edit db: State, user: User, now: Now, mutation: Mutation) -> Reply {
+  match mutation {
+    :update(id, change) => return :details(my_tasks.update(user, edit db, id, change))
+    :finish(seen) => return :finished(my_tasks.finish(user, edit db, now, seen))
+    :reopen(seen) => my_tasks.reopen(user, edit db, now, seen)
+    :delete(seen) => my_tasks.delete(user, edit db, seen)
+    :add_wait(waiting_id, awaited_id, reason) =>
+      my_waits.add(user, edit db, now, waiting_id, awaited_id, reason)
+    :remove_wait(seen) => my_waits.remove(user, edit db, seen)
+  }
+
+  :empty
 }
 
 inline fn is_same<T, E>(one: State, other: State, ask: fn(State) -> T fails E) -> ProofOnly<Bool>
