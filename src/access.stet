@@ -281,7 +281,7 @@ pub fn State.delete_task(edit self, user: User, id: Str) {
   _ = @waits.remove_range(:under(id))
   if @waits.count_by(it => it.awaited, id) > 0 {
     fail calls.invalid(
-      "A teammate has marked a wait on this task, and only they can remove it. You can finish the task instead."
+      "A teammate has marked a wait on this task, and only they can remove it. A wait stays even if they've since finished their own task or left. You can finish the task instead."
     )
   }
 
