@@ -1,7 +1,13 @@
 # Notes
 
 ## Open questions
-- May a refused delete tell of a wait that no longer counts? Deleting a task is refused while a finished task or a leaver's has a wait on it, though the owner's morning doesn't show that wait. The rule that nobody gets rid of a wait by deleting needs that, so it stays, as the one known exception to "nothing that an engineer is sent depends on a wait outside their own chains". The refusal names nobody.
+The first two bear on the rule about hidden waits, so settle them before a release.
+
+- **Should a wait that no longer counts stop a delete?** Today a task can't be deleted while a finished task or a leaver's has a wait on it. The refusal names nobody, but it tells the owner of a wait that their morning hides, which is the one known exception to "nothing that an engineer is sent depends on a wait outside their own chains". A week after the waiting task is finished, nobody can remove that wait, so the owner can only be rid of their task by calling it finished. The alternative is to allow the delete and keep the wait, which would show as "deleted" if it came back. That gives up "nobody gets rid of a wait by deleting", for such waits.
+- **May an engineer look down a chain by waiting on it for a moment?** Today anyone can mark a wait on any teammate's task, read what it comes down to or that it's stuck on a circle, and remove the wait, which leaves nothing on the board. The alternative is that a new wait shows nothing beyond its own task until the next day.
+- **Should there be a limit on how much one account can add?** Today there's none on finished tasks, which are kept for good, so a teammate's script can add a thousand a second until the server is full. Nor is there one on a task's waits. If 40 people mark every possible wait, a morning takes about 4 seconds. The alternative is a quota on each.
+- **Should a late change to an account, or a late new wait, be refused?** Today the last to arrive wins. So a delayed Enable undoes another lead's newer Disable, and a delayed wait is added even if the same one has been added and removed since. The alternative is to save a revision for each, as for tasks.
+- **Must names differ?** Today anyone can take a teammate's name, or end theirs with "(has left)", and only leads see the email addresses that tell them apart. The alternative is to refuse both.
 
 ## Rules that always hold
 
@@ -40,7 +46,7 @@
 - In the ranking, a tie goes to the task that has been waited on for longer. Overview's circles are in order of how many people they hold up.
 - A wait on a finished task stops counting, but stays on the waiting person's screen as "done" until they clear it. It counts again if the task is reopened first.
 - An owner can finish a task that's still waiting. Its waits stop counting, and come back if it's reopened.
-- Deleting a task removes its own waits. It's refused while a teammate has a wait on the task, even from a task that they've finished.
+- Deleting a task removes its own waits. It's refused while a teammate has a wait on the task, even if they've finished their task or left.
 - A wait that closes a circle is accepted.
 - The morning view shows a circle to everyone whom it holds up. Those in which they own a task come first, by most people. The others follow by most tasks, and then by most people in the reader's own chains.
 - The morning view's tasks begin with the unblocked one that has the most people behind it, and go on by how many are behind each.

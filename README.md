@@ -36,13 +36,16 @@ For what the queries return, whatever is saved:
 - **An engineer is sent no hidden wait, and nobody else's reason.** However those change, the queries for My morning, Team, the task picker and their own account give the same replies, and Overview's give the same refusals (src/privacy.stet).
 
 For single changes:
+- Editing, finishing or reopening a task changes nothing else about it but its revision, and no other task (src/my_tasks.stet).
+- No hidden wait or reason changes the reply to any of those three, or to adding or removing a wait. The reply to a delete tells the owner only whether some wait on the task is saved (src/privacy.stet).
 - Disabling an account makes that person a leaver, and enabling it or withdrawing its invitation undoes that. Nobody else is affected, and no other mutation can disable, enable or remove an account (src/people.stet and main.stet).
 - The functions that add and remove a wait accept every valid request, and change no other wait (src/access.stet).
 
 ### Where the proofs stop
 - They end at the value that a query returns. Signing in, sending the reply and drawing it aren't proved.
 - They cover calls that return. They don't rule out a panic, as when a task's owner has no name, and say nothing of how long a reply takes.
-- The proof about hidden waits covers the queries that src/privacy.stet lists, and no mutation. A refused delete can tell of a wait that no longer counts (see NOTES.md).
+- The proof about hidden waits covers the calls that src/privacy.stet lists, one at a time. A refused delete can tell of a wait that no longer counts, and by adding a wait, an engineer brings others into their own chains (see NOTES.md).
+- The limit of seven tasks and the roles' ranks come from the code, so only tests would notice a change to those.
 - They take Stet's word for what its store does, and that its calls to disable and enable an account do just that.
 - The rules in src/state.stet, and the claims about leavers, are about this build's changes. Rows that were saved earlier aren't checked again.
 
@@ -52,11 +55,12 @@ A change isn't saved if it breaks one of the proved rules in src/state.stet, or 
 - Whoever is added to the leavers has a disabled account, and whoever is taken off has an enabled one, unless they have none.
 
 ## What's only tested
-- On My morning: each task's standing, its own waits and what they come down to, the order of the tasks, and a tie between two circles that the reader is only behind. src/morning_drawn.tests compares generated teams' standings and waits with a slow model, and their people and circles too.
+- On My morning: each task's title, note and standing, its own waits and what they come down to, the order of the tasks, and a tie between two circles that the reader is only behind. src/morning_drawn.tests compares generated teams' standings and waits with a slow model, and their people and circles too.
 - The route and the wait that are shown for each person behind a task, the order of those people, and the order of the tasks in a circle.
-- The lists of finished tasks, and the order of Team.
-- That mutations accept valid requests and save what was asked, and that their replies don't tell of a hidden wait or reason. src/access.tests compares what an engineer is sent with a secret and without it.
-- The whole page, including the diagram's layout and where it opens on a phone. Scenes read its figures back, and cover stale screens, people acting at once, lost replies and restarts. test/large_team.py runs 40 people and 280 tasks through the built server.
+- The lists of finished tasks, and Team's names, its order, and that it lists no task twice.
+- That mutations accept valid requests, save the words that were typed, and refuse a decision that's out of date. Also that adding a task or changing an account doesn't tell of a hidden wait or reason. src/access.tests compares what an engineer is sent with a secret and without it.
+- The whole page, including the diagram's layout and where it opens on a phone. Scenes read its figures back, and cover stale screens, people acting at once, lost replies, restarts, long words and the keyboard.
+- Speed. test/large_team.py gives the built server 40 people, 280 tasks and up to 4,200 waits, and each query about the board has to answer within two seconds.
 - Accounts, invitations and roles. On generated runs of disabling, enabling, inviting, withdrawing and restarting, Team has to list just the enabled accounts.
 
 ## Finding your way
