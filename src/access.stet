@@ -275,7 +275,7 @@ pub fn State.remove_wait(edit self, user: User, waiting_id: Str, awaited_id: Str
 
 // A task's own waits go with it, since its owner is the person who was waiting.
 pub fn State.delete_task(edit self, user: User, id: Str) {
-  claim succeeds == (old @owns(user.id, id) and not old @has_wait_on(id))
+  claim succeeds == (old @owns(user.id, id) and not old @is_awaited(id))
 
   @check_may_change_waits(user, id)
   _ = @waits.remove_range(:under(id))

@@ -115,9 +115,7 @@ pub spec fn State.looks_the_same_as(self, other: State, person_id: Text) -> Bool
     and every link: Link { @may_see(person_id, link) == other.may_see(person_id, link) }
 }
 
-// Some wait on the task is saved, whether or not it counts.
-pub spec fn State.has_wait_on(self, id: Text) -> Bool {
-  any waiting_id: Text {
-    waiting_id != id and @waits.row((waiting_id, id)) is not none
-  }
+// Another task has a wait on this one, and that wait counts.
+spec fn State.is_awaited(self, id: Text) -> Bool {
+  any waiting_id: Text { waiting_id != id and @counts(waiting_id, id) }
 }

@@ -59,11 +59,7 @@ pub fn hidden_waits_change_no_outcome(
   now: Now,
   mutation: Mutation,
 ) -> ProofOnly<Bool> fails nothing {
-  // This is the exception that NOTES.md asks about.
-  spec may_tell = mutation is :delete(seen)
-    and one.has_wait_on(seen.value.id) != other.has_wait_on(seen.value.id)
-    and one.owns(user.id, seen.value.id)
-  claim if one.looks_the_same_as(other, user.id) and not may_tell { result }
+  claim if one.looks_the_same_as(other, user.id) { result }
 
   is_same(one, other, db => {
     var draft = copy db
