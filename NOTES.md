@@ -1,9 +1,6 @@
 # Notes
 
 ## Open questions
-The first two bear on the rule about hidden waits, so settle them before a release.
-
-- **Should a wait that no longer counts stop a delete?** Today a task can't be deleted while a finished task or a leaver's has a wait on it. The refusal names nobody, but it tells the owner of a wait that their morning hides, which is the one known exception to "nothing that an engineer is sent depends on a wait outside their own chains". A week after the waiting task is finished, nobody can remove that wait, so the owner can only be rid of their task by calling it finished. The alternative is to allow the delete and keep the wait, which would show as "deleted" if it came back. That gives up "nobody gets rid of a wait by deleting", for such waits.
 - **May an engineer look down a chain by waiting on it for a moment?** Today anyone can mark a wait on any teammate's task, read what it comes down to or that it's stuck on a circle, and remove the wait, which leaves nothing on the board. The alternative is that a new wait shows nothing beyond its own task until the next day.
 - **Should there be a limit on how much one account can add?** Today there's none on finished tasks, which are kept for good, so a teammate's script can add a thousand a second until the server is full. Nor is there one on a task's waits. If 40 people mark every possible wait, a morning takes about 4 seconds. The alternative is a quota on each.
 - **Should a late change to an account, or a late new wait, be refused?** Today the last to arrive wins. So a delayed Enable undoes another lead's newer Disable, and a delayed wait is added even if the same one has been added and removed since. The alternative is to save a revision for each, as for tasks.
@@ -14,7 +11,7 @@ The first two bear on the rule about hidden waits, so settle them before a relea
 ### Who may see and do what
 - A visitor sees only the sign-in form. A server has one team, and people join it by invitation.
 - An engineer sees everyone's tasks and notes, but only the chains of waits that lead to or from their own tasks. So by waiting on a task, they learn what that task waits on.
-- Nothing that an engineer is sent depends on a wait outside their own chains, not even a number or an order.
+- Nothing that an engineer is sent depends on a wait outside their own chains, not even a number, an order or the reply to a delete.
 - On My morning, only someone who owns a task in a circle is sent its number of people and their names. Anyone else whom it holds up, even a lead, gets its tasks and "This circle holds you up."
 - The reason for a wait is seen only by the two people that it's between, and by leads.
 - A lead is an engineer who also sees the whole diagram and the ranking, and who can invite and disable engineers.
@@ -23,7 +20,8 @@ The first two bear on the rule about hidden waits, so settle them before a relea
 ### Tasks and waits
 - Only a task's owner can add, edit, finish, reopen or delete it. A lead can't, and a task never changes hands.
 - Only the waiting person can add or remove a wait. A lead can't, and nor can the person who is waited on.
-- Nobody gets rid of a wait by deleting the task that it's on.
+- Nobody gets rid of a wait by deleting the task that it's on. Only a wait that counts stops a delete, and any other survives it.
+- A deleted task appears only in the waits that are on it. It takes none of its owner's places, and can't be edited, finished, reopened or waited on.
 - A wait is between two different people's tasks, so a task can't wait on another of its owner's. Both are current when it begins.
 - Nobody has more than seven current tasks. Finished tasks don't count.
 - Someone has left exactly while their account is disabled.
@@ -46,7 +44,7 @@ The first two bear on the rule about hidden waits, so settle them before a relea
 - In the ranking, a tie goes to the task that has been waited on for longer. Overview's circles are in order of how many people they hold up.
 - A wait on a finished task stops counting, but stays on the waiting person's screen as "done" until they clear it. It counts again if the task is reopened first.
 - An owner can finish a task that's still waiting. Its waits stop counting, and come back if it's reopened.
-- Deleting a task removes its own waits. It's refused while a teammate has a wait on the task, even if they've finished their task or left.
+- Deleting a task removes its own waits. A wait on it from a finished task or a leaver's is shown again if that task is reopened or its owner is enabled, with its reason and the deleted task's last title and owner. It's marked "Deleted", blocks nothing, counts nowhere, and stays until they clear it.
 - A wait that closes a circle is accepted.
 - The morning view shows a circle to everyone whom it holds up. Those in which they own a task come first, by most people. The others follow by most tasks, and then by most people in the reader's own chains.
 - The morning view's tasks begin with the unblocked one that has the most people behind it, and go on by how many are behind each.

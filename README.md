@@ -19,7 +19,8 @@ To check a change, run `stet prove --thorough` and `stet test --thorough --scrip
 ## What's proved
 For every mutation, in src/state.stet:
 - Only a task's owner can add, change, finish or delete it, and it never changes hands.
-- Only the waiting person can add or remove a wait, and no task is deleted from under one.
+- Only the waiting person can add or remove a wait, and no task is deleted from under one that counts.
+- A deleted task's last title and owner are kept for as long as any other wait is on it.
 - A wait begins between two different people's current tasks.
 - Nobody adds or reopens a task that would give them more than seven current ones.
 - Only a lead or an admin can say who has left.
@@ -37,14 +38,14 @@ For what the queries return, whatever is saved:
 
 For single changes:
 - Editing, finishing or reopening a task changes nothing else about it but its revision, and no other task (src/my_tasks.stet).
-- No hidden wait or reason changes the reply to any of those three, or to adding or removing a wait. The reply to a delete tells the owner only whether some wait on the task is saved (src/privacy.stet).
+- No hidden wait or reason changes the reply to any of those three, to a delete, or to adding or removing a wait (src/privacy.stet).
 - Disabling an account makes that person a leaver, and enabling it or withdrawing its invitation undoes that. Nobody else is affected, and no other mutation can disable, enable or remove an account (src/people.stet and main.stet).
-- The functions that add and remove a wait accept every valid request, and change no other wait (src/access.stet).
+- The functions that add and remove a wait accept every valid request, and change no other wait. The one that deletes a task accepts its owner's request just when the task is current and no wait on it counts, and changes no other task (src/access.stet).
 
 ### Where the proofs stop
 - They end at the value that a query returns. Signing in, sending the reply and drawing it aren't proved.
 - They cover calls that return. They don't rule out a panic, as when a task's owner has no name, and say nothing of how long a reply takes.
-- The proof about hidden waits covers the calls that src/privacy.stet lists, one at a time. A refused delete can tell of a wait that no longer counts, and by adding a wait, an engineer brings others into their own chains (see NOTES.md).
+- The proof about hidden waits covers the calls that src/privacy.stet lists, one at a time. By adding a wait, an engineer brings others into their own chains (see NOTES.md).
 - The limit of seven tasks and the roles' ranks come from the code, so only tests would notice a change to those.
 - They take Stet's word for what its store does, and that its calls to disable and enable an account do just that.
 - The rules in src/state.stet, and the claims about leavers, are about this build's changes. Rows that were saved earlier aren't checked again.
@@ -57,6 +58,7 @@ A change isn't saved if it breaks one of the proved rules in src/state.stet, or 
 ## What's only tested
 - On My morning: each task's title, note and standing, its own waits and what they come down to, the order of the tasks, and a tie between two circles that the reader is only behind. src/morning_drawn.tests compares generated teams' standings and waits with a slow model, and their people and circles too.
 - The route and the wait that are shown for each person behind a task, the order of those people, and the order of the tasks in a circle.
+- That an owner's screens after a delete are as if no hidden wait had been on the task, and that a deleted task is no longer saved once the last wait on it has gone.
 - The lists of finished tasks, and Team's names, its order, and that it lists no task twice.
 - That mutations accept valid requests, save the words that were typed, and refuse a decision that's out of date. Also that adding a task or changing an account doesn't tell of a hidden wait or reason. src/access.tests compares what an engineer is sent with a secret and without it.
 - The whole page, including the diagram's layout and where it opens on a phone. Scenes read its figures back, and cover stale screens, people acting at once, lost replies, restarts, long words and the keyboard.

@@ -46,6 +46,13 @@ pub fn State.card(self, id: Str) -> Card {
   Card { id, owner: @teammate(task.owner_id), title: task.title, note: task.note }
 }
 
+// The task that a wait is on, even if it has been finished or deleted.
+pub fn State.awaited_card(self, id: Str) -> Card {
+  if @tasks.has(id) { return @card(id) }
+  task = @deleted_tasks.get(id) else panic("a deleted task is kept while a wait is on it")
+  Card { id, owner: @teammate(task.owner_id), title: task.title }
+}
+
 // The current tasks of those who are still on the team.
 pub fn State.current_cards(self) -> List<Card> {
   claim every card in result { @is_saved_task(card) and @is_worked_on(card.id) }
@@ -271,21 +278,53 @@ pub fn State.remove_wait(edit self, user: User, waiting_id: Str, awaited_id: Str
 
   @check_may_change_waits(user, waiting_id)
   @waits.remove((waiting_id, awaited_id))
+  @forget_unless_awaited(awaited_id)
 }
 
-// A task's own waits go with it, since its owner is the person who was waiting.
+// Only a wait that counts stops this, since the owner mustn't be able to tell that there's another.
 pub fn State.delete_task(edit self, user: User, id: Str) {
   claim succeeds == (old @owns(user.id, id) and not old @is_awaited(id))
+  claim if succeeds {
+    @tasks.row(id) is none and @tasks.differs_only_at(old @tasks, id)
+  }
 
-  @check_may_change_waits(user, id)
-  _ = @waits.remove_range(:under(id))
-  if @waits.count_by(it => it.awaited, id) > 0 {
+  task = @own_task(user, id)
+  task.check_is_current()
+  if @has_active_waiter(id) {
     fail calls.invalid(
-      "A teammate has marked a wait on this task, and only they can remove it. A wait stays even if they've since finished their own task or left. You can finish the task instead."
+      "A teammate is waiting on this task, and only they can remove the wait. You can finish the task instead."
     )
   }
 
+  @remove_task(id, task)
+}
+
+// A task's own waits go with it, since its owner is the person who was waiting. Those on it stay.
+fn State.remove_task(edit self, id: Str, task: Task) {
+  for ((_, awaited_id), _) in @waits.remove_range(:under(id)) { @forget_unless_awaited(awaited_id) }
   @tasks.remove(id)
+  if @has_wait_on(id) {
+    @deleted_tasks.put(id, DeletedTask { owner_id: task.owner_id, title: task.title })
+  }
+}
+
+fn State.has_wait_on(self, id: Str) -> Bool { @waits.count_by(it => it.awaited, id) > 0 }
+
+// Whether someone who is on the team has a current task with a wait on this one.
+fn State.has_active_waiter(self, id: Str) -> Bool {
+  claim result == any waiting_id: Text {
+    @waits.row((waiting_id, id)) is not none and @is_worked_on(waiting_id)
+  }
+
+  @waits.all_with_key(it => it.awaited, id).keys().any(((waiting_id, _)) => {
+    @tasks.get(waiting_id) is some(task)
+      and task.finished_at is none
+      and not @leavers.has(task.owner_id)
+  })
+}
+
+fn State.forget_unless_awaited(edit self, id: Str) {
+  if not @has_wait_on(id) { @deleted_tasks.remove(id) }
 }
 
 fn State.check_may_change_waits(self, user: User, waiting_id: Str) {

@@ -143,3 +143,24 @@ pub proof fn State.has_same_board_around(self, other: State, user: User) {
     )
   }
 }
+
+// A wait that counts is never hidden from the owner of the task that it's on.
+pub proof fn State.has_same_waits_on(self, other: State, person_id: Text, id: Text) {
+  require @looks_the_same_as(other, person_id)
+  claim if @owns(person_id, id) { @is_awaited(id) == other.is_awaited(id) }
+
+  if not @owns(person_id, id) { return }
+  prove every waiting_id: Text { @counts(waiting_id, id) == other.counts(waiting_id, id) } by {
+    @sees_wait_on(person_id, waiting_id, id)
+    other.sees_wait_on(person_id, waiting_id, id)
+  }
+}
+
+proof fn State.sees_wait_on(self, person_id: Text, waiting_id: Text, awaited_id: Text) {
+  require @owns(person_id, awaited_id)
+  claim if @counts(waiting_id, awaited_id) and @waits.row((waiting_id, awaited_id)) is some(wait) {
+    @may_see(person_id, Link { waiting_id, awaited_id, since: wait.since, reason: wait.reason })
+  }
+
+  prove @leads_within(awaited_id, awaited_id, 0)
+}

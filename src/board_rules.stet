@@ -98,12 +98,16 @@ spec fn State.leads_within(self, from: Text, to: Text, length: Int) -> Bool {
 }
 
 // The two differ only in waits that the person may not see, and in reasons that they may not read.
-// They may see all the waits of their own current tasks, even those that are over.
+// They may see all the waits of their own current tasks, even those that are over, and the deleted
+// tasks that those are on.
 pub spec fn State.looks_the_same_as(self, other: State, person_id: Text) -> Bool {
   has_same_own_waits = every waiting_id: Text {
     every awaited_id: Text {
       if @owns(person_id, waiting_id) {
-        @waits.row((waiting_id, awaited_id)) == other.waits.row((waiting_id, awaited_id))
+        wait = @waits.row((waiting_id, awaited_id))
+        wait == other.waits.row((waiting_id, awaited_id))
+          and (wait is none
+            or @deleted_tasks.row(awaited_id) == other.deleted_tasks.row(awaited_id))
       }
     }
   }
@@ -115,7 +119,7 @@ pub spec fn State.looks_the_same_as(self, other: State, person_id: Text) -> Bool
     and every link: Link { @may_see(person_id, link) == other.may_see(person_id, link) }
 }
 
-// Another task has a wait on this one, and that wait counts.
+// A wait that counts is on the task.
 spec fn State.is_awaited(self, id: Text) -> Bool {
-  any waiting_id: Text { waiting_id != id and @counts(waiting_id, id) }
+  any waiting_id: Text { @counts(waiting_id, id) }
 }

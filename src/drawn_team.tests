@@ -11,7 +11,7 @@ const task_count = 2 * team_size
 // The first task waits on the second. A task's id, and a person's, is its number as text.
 pub type Pair = (Int, Int)
 
-pub data DrawnTeam { waits: List<Pair>, finished: Int?, leaver: Int? }
+pub data DrawnTeam { waits: List<Pair>, finished: Int?, leaver: Int?, deleted: Int? = none }
 
 // Generated lists are too short and too alike to put several people behind a circle, so this draws
 // the waits itself. Some go both ways, and some tasks also wait on all of a leaver's.
@@ -29,7 +29,11 @@ pub fn DrawnTeam.new(seed: u32) -> DrawnTeam {
   }
 
   waits.retain(((from, to)) => owner_of(from) != owner_of(to))
-  DrawnTeam { waits: Set.of(waits).keys(), finished, leaver }
+  team = DrawnTeam { waits: Set.of(waits).keys(), finished, leaver }
+
+  // The waits that are on this task don't count, so its owner may delete it.
+  deleted = team.waits.map(((_, to)) => to).first_where(task => team.may_delete(task))
+  if dice.below(4) == 0 { team } else { DrawnTeam { ..team, deleted } }
 }
 
 // What the real query sends this person.
@@ -54,6 +58,7 @@ fn DrawnTeam.saved(self) -> State {
   }
 
   if @leaver is some(person) { db.set_left_at("{person}", Moment.epoch()) }
+  if @deleted is some(task) { db.delete_task(fake_user("{owner_of(task)}"), "{task}") }
   db
 }
 
@@ -68,7 +73,13 @@ pub fn DrawnTeam.people(self) -> List<Int> {
 }
 
 fn DrawnTeam.counted_waits(self) -> List<Pair> {
-  @waits.filter(((from, to)) => @finished != from and @finished != to and @leaver != owner_of(from))
+  @waits.filter(((from, to)) => @is_current(from) and @is_current(to) and @leaver != owner_of(from))
+}
+
+fn DrawnTeam.is_current(self, task: Int) -> Bool { @finished != task and @deleted != task }
+
+fn DrawnTeam.may_delete(self, task: Int) -> Bool {
+  @is_current(task) and @leaver != owner_of(task) and @leading_to(task) == [task]
 }
 
 // This task, and each one whose chain leads to it.

@@ -111,7 +111,7 @@ fn own_tasks(db: State, user: User) -> List<OwnTask> {
 fn wait_rows(db: State, user: User, id: Text) -> List<WaitRow> {
   db.own_waits(user, id).map((awaited_id, wait) => WaitRow {
     own: OwnWait(db, id, awaited_id, wait),
-    awaited: db.card(awaited_id),
+    awaited: db.awaited_card(awaited_id),
     reason: wait.reason,
   })
 }

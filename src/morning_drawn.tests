@@ -79,7 +79,8 @@ test "a task's standing, and what each of its waits comes down to, are those of 
       awaited = number(wait.awaited.id)
       ahead = all_tasks().filter(other => other != awaited and team.leading_to(other).has(awaited))
       expect wait.reason == "{waiting} needs {awaited}"
-      expect wait.own.is_over == (team.finished == awaited)
+      expect wait.own.is_over == (team.finished == awaited or team.deleted == awaited)
+      expect wait.own.is_deleted == (team.deleted == awaited)
       expect wait.comes_down_to.map(card => number(card.id)).sorted()
         == ahead.filter(other => not team.is_blocked(other))
       expect wait.leads_to_circle == ahead.any(other => in_circles.has(other))

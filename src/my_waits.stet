@@ -3,12 +3,24 @@ import calls { Seen }
 import server/backend { Now, User }
 import ./state { Note, State, Wait }
 
-// A wait as the waiting person saw it. It's over once the task that it's on is finished. If that
-// has been reopened since, they shouldn't clear the wait away without knowing.
-pub data OwnWait { waiting_id: Text, awaited_id: Text, since: Moment, is_over: Bool }
+// A wait as the waiting person saw it. It's over once the task that it's on is finished or deleted.
+// If that has been reopened since, they shouldn't clear the wait away without knowing.
+pub data OwnWait {
+  waiting_id: Text,
+  awaited_id: Text,
+  since: Moment,
+  is_over: Bool,
+  is_deleted: Bool,
+}
 
 pub fn OwnWait.new(db: State, waiting_id: Str, awaited_id: Str, wait: Wait) -> OwnWait {
-  OwnWait { waiting_id, awaited_id, since: wait.since, is_over: not db.is_current(awaited_id) }
+  OwnWait {
+    waiting_id,
+    awaited_id,
+    since: wait.since,
+    is_over: not db.is_current(awaited_id),
+    is_deleted: not db.tasks.has(awaited_id),
+  }
 }
 
 // A wait that closes a circle is accepted, since the board is there to show such things.

@@ -3,7 +3,6 @@ import server/scenarios { TestClient, anonymous, becomes_true }
 import ./account { joined, signed_in }
 import ./main { play }
 import ./my_tasks
-import ./people { invited }
 import ./scenes {
   add_task, add_wait, finish_task, first_wait, last_finished, morning_task, own_task,
 }
@@ -68,28 +67,10 @@ test "deleting a task removes its own waits, and never a teammate's" {
     Pair { ann, bo, page, api } = waiting_pair()
     deleting_api = Server.my_tasks.delete(Seen.of(own_task(bo, api)))
     add_wait(bo, api, add_task(ann, "Docs"))
-    expect bo.send(deleting_api) fails e and e.message.contains("only they can remove it")
+    expect bo.send(deleting_api) fails e and e.message.contains("only they can remove the wait")
     expect morning_task(bo, api).waits.size == 1
     ann.send(Server.my_tasks.delete(Seen.of(own_task(ann, page))))
     bo.send(deleting_api)
-  })
-}
-
-test "an owner is told why a wait that their morning doesn't show stops a delete" {
-  play(() => {
-    ((ann, ann_id), bo) = (invited("Ann"), joined("Bo"))
-    (page, api) = (add_task(ann, "Page"), add_task(bo, "API"))
-    add_wait(ann, page, api)
-    cause = each("finished their own task", "left")
-    if cause == "left" {
-      signed_in("admin").send(Server.people.set_disabled(ann_id, true))
-    } else {
-      finish_task(ann, page)
-    }
-
-    expect morning_task(bo, api).behind.is_empty()
-    deleting = Server.my_tasks.delete(Seen.of(own_task(bo, api)))
-    expect bo.send(deleting) fails e and e.message.contains(cause)
   })
 }
 
@@ -133,6 +114,7 @@ test "an owner is told why a task that's waited on can't be deleted" with test_t
     tab.click("More for API")
     tab.click("Delete")
     tab.click("Delete task")
-    expect tab.has_text(css("body"), "only they can remove it") and tab.count(css(".task")) == 1
+    expect tab.has_text(css("body"), "only they can remove the wait")
+      and tab.count(css(".task")) == 1
   })
 }

@@ -61,6 +61,12 @@ pub fn hidden_waits_change_no_outcome(
 ) -> ProofOnly<Bool> fails nothing {
   claim if one.looks_the_same_as(other, user.id) { result }
 
+  proof {
+    if one.looks_the_same_as(other, user.id) and mutation is :delete(seen) {
+      one.has_same_waits_on(other, user.id, seen.value.id)
+    }
+  }
+
   is_same(one, other, db => {
     var draft = copy db
 

@@ -46,6 +46,9 @@ pub TaskIndexes is store.Indexes<Text, Task> {
   }
 }
 
+// What those who waited on a task are shown once it has been deleted.
+data DeletedTask { owner_id: Text, title: Title }
+
 pub data Wait { reason: Note, since: Moment }
 
 // The id of the task that's waiting, and then that of the task that it's waiting on.
@@ -67,6 +70,9 @@ pub type State {
 
   // This is private, so a query only gets the waits that access.stet hands it.
   waits: store.Table<WaitKey, Wait, store.InMemory, WaitIndexes> = store.Table(),
+
+  // By id. Each is kept only while a wait is on it, so this is as private as the waits are.
+  deleted_tasks: store.Table<Text, DeletedTask> = store.Table(),
 }
 
 pub State is store.Tables
@@ -92,7 +98,7 @@ pub State is saved_state.Stored {
   // This runs after every change, whichever mutation, job or sign-up made it. If a rule is broken,
   // nothing is saved. Each `proved require` also has `stet prove` show that no mutation breaks it.
   fn rules(before: State, after: State, edit tx: saved_state.Tx) {
-    State { names, leavers, tasks, waits } = after
+    State { names, leavers, tasks, waits, deleted_tasks } = after
 
     only_own_name = names.all_changes(before.names, (member_id, _, _) => member_id == tx.user_id)
     tx.guard_rule(
@@ -151,11 +157,30 @@ pub State is saved_state.Stored {
       tx.keeps_rule("a wait begins between two people's current tasks", begins_between_teammates)
     proved require kept_between_teammates
 
-    leaves_no_waits = tasks.all_changes(before.tasks, (id, _, task) => {
-      task is not none or (waits.count_under(id) == 0 and waits.count_by(it => it.awaited, id) == 0)
+    holds_nobody_up = tasks.all_changes(before.tasks, (id, _, task) => {
+      task is not none or (waits.count_under(id) == 0 and not after.has_active_waiter(id))
     })
 
-    kept_no_waits = tx.keeps_rule("a task isn't deleted while it's part of a wait", leaves_no_waits)
-    proved require kept_no_waits
+    kept_nobody_held_up = tx.keeps_rule(
+      "a deleted task has no waits of its own, and none that counted was on it",
+      holds_nobody_up,
+    )
+    proved require kept_nobody_held_up
+
+    remembers_task = tasks.all_changes(before.tasks, (id, old_task, task) => {
+      (some(last), none) = (old_task, task) else return true
+      not after.has_wait_on(id)
+        or deleted_tasks.get(id) == DeletedTask { owner_id: last.owner_id, title: last.title }
+    })
+
+    stays_remembered = deleted_tasks.all_changes(before.deleted_tasks, (id, _, _) => {
+      not after.has_wait_on(id) or (before.tasks.has(id) and not tasks.has(id))
+    })
+
+    kept_remembered = tx.keeps_rule(
+      "a deleted task's last title and owner are kept while a wait is on it",
+      remembers_task and stays_remembered,
+    )
+    proved require kept_remembered
   }
 }

@@ -112,10 +112,41 @@ test "a wait doesn't begin on a finished task" {
   expect tx.broken_rule is not none
 }
 
-test "a task isn't deleted while it's part of a wait" {
+test "a task isn't deleted while it has a wait, or while one that counts is on it" {
   expect is_allowed("cy", db => db.tasks.remove("c"))
-  expect not is_allowed("bo", db => db.tasks.remove("b"))
   expect not is_allowed("ann", db => db.tasks.remove("a"))
+  expect not is_allowed("bo", db => db.tasks.remove("b"))
+  expect not is_allowed("bo", db => {
+    db.tasks.remove("b")
+    db.deleted_tasks.put("b", DeletedTask { owner_id: "bo", title: "A task" })
+  })
+}
+
+// Returns whether the rules let Bo make this edit, when a finished task of Ann's has waits on his
+// current task, "b", and on one that he has deleted, "gone".
+fn may_bo_edit(make_edit: fn(edit State)) -> Bool {
+  var before = State {}
+  before.tasks.insert("a", finished_by("ann"))
+  before.tasks.insert("b", task_of("bo"))
+  before.deleted_tasks.insert("gone", DeletedTask { owner_id: "bo", title: "A task" })
+  for id in ["b", "gone"] { before.waits.insert(("a", id), a_wait()) }
+  var after = copy before, tx = saved_state.fake_tx("bo", Moment.epoch())
+  make_edit(edit after)
+  saved_state.run_rules(before, after, edit tx)
+  tx.broken_rule is none
+}
+
+test "a deleted task's last title and owner are kept while a wait is on it" {
+  kept = DeletedTask { owner_id: each("bo", "cy"), title: each("A task", "Another") }
+  is_right = kept.owner_id == "bo" and kept.title == "A task"
+  expect is_right == may_bo_edit(db => {
+    db.tasks.remove("b")
+    db.deleted_tasks.put("b", kept)
+  })
+
+  expect is_right == may_bo_edit(db => db.deleted_tasks.put("gone", kept))
+  expect not may_bo_edit(db => db.tasks.remove("b"))
+  expect not may_bo_edit(db => db.deleted_tasks.remove("gone"))
 }
 
 // For other files' tests, which can't build a State themselves.

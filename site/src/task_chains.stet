@@ -28,7 +28,11 @@ view WaitRow(wait: ShownWait) {
           " · " <Age since={wait.own.since}/>
         }
       </TaskLine>
-      if wait.own.is_over { <span class="badge success">"Done"</span> }
+      if wait.own.is_deleted {
+        <span class="badge">"Deleted"</span>
+      } else if wait.own.is_over {
+        <span class="badge success">"Done"</span>
+      }
       <button
         class="ghost small"
         aria-label="{@verb} the wait on {wait.awaited.title}"
