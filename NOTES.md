@@ -3,7 +3,6 @@
 ## Open questions
 - **May an engineer look down a chain by waiting on it for a moment?** Today anyone can mark a wait on any teammate's task, read what it comes down to or that it's stuck on a circle, and remove the wait, which leaves nothing on the board. The alternative is that a new wait shows nothing beyond its own task until the next day.
 - **Should there be a limit on how much one account can add?** Today there's none on finished tasks, which are kept for good, so a teammate's script can add a thousand a second until the server is full. Nor is there one on a task's waits. If 40 people mark every possible wait, a morning takes about 4 seconds. The alternative is a quota on each.
-- **Should a late change to an account, or a late new wait, be refused?** Today the last to arrive wins. So a delayed Enable undoes another lead's newer Disable, and a delayed wait is added even if the same one has been added and removed since. The alternative is to save a revision for each, as for tasks.
 - **Must names differ?** Today anyone can take a teammate's name, or end theirs with "(has left)", and only leads see the email addresses that tell them apart. The alternative is to refuse both.
 
 ## Rules that always hold
@@ -16,6 +15,7 @@
 - The reason for a wait is seen only by the two people that it's between, and by leads.
 - A lead is an engineer who also sees the whole diagram and the ranking, and who can invite and disable engineers.
 - An admin is a lead who also gives out roles.
+- A late request never undoes a newer change to someone's access.
 
 ### Tasks and waits
 - Only a task's owner can add, edit, finish, reopen or delete it. A lead can't, and a task never changes hands.
@@ -41,6 +41,9 @@
 - A title has up to 100 characters, and a note or a reason up to 200.
 - A finished task is listed for a week, and its owner can reopen it for as long, if they have room. It can't be edited or deleted.
 - Finishing, reopening or deleting a task, or removing a wait, is refused if it has changed since the person saw it, even if it was changed back.
+- Enabling or disabling an account, changing its role or withdrawing its invitation is refused if it has been enabled, disabled, given another role or invited again since the person saw it, even if it was changed back. A new name doesn't count.
+- An invitation from People is refused if its address has been invited, withdrawn or changed in one of those ways since the screen was drawn. So a withdrawn address stays saved, though nobody is shown it.
+- A delayed new wait is accepted, even if the same one has been added and removed since.
 - In the ranking, a tie goes to the task that has been waited on for longer. Overview's circles are in order of how many people they hold up.
 - A wait on a finished task stops counting, but stays on the waiting person's screen as "done" until they clear it. It counts again if the task is reopened first.
 - An owner can finish a task that's still waiting. Its waits stop counting, and come back if it's reopened.

@@ -24,6 +24,7 @@ For every mutation, in src/state.stet:
 - A wait begins between two different people's current tasks.
 - Nobody adds or reopens a task that would give them more than seven current ones.
 - Only a lead or an admin can say who has left.
+- The revision of someone's access never goes down.
 
 For what the queries return, whatever is saved:
 - **The board** has exactly the waits between current tasks whose waiting person hasn't left. It has the current tasks of those on the team, and a leaver's only while one of those waits is on it.
@@ -40,6 +41,7 @@ For single changes:
 - Editing, finishing or reopening a task changes nothing else about it but its revision, and no other task (src/my_tasks.stet).
 - No hidden wait or reason changes the reply to any of those three, to a delete, or to adding or removing a wait (src/privacy.stet).
 - Disabling an account makes that person a leaver, and enabling it or withdrawing its invitation undoes that. Nobody else is affected, and no other mutation can disable, enable or remove an account (src/people.stet and main.stet).
+- Enabling, disabling, changing a role and withdrawing an invitation only succeed on the revision of the account that the person saw, and each gives it a higher one. No other mutation but an invitation gives out a role (src/people.stet and main.stet).
 - The functions that add and remove a wait accept every valid request, and change no other wait. The one that deletes a task accepts its owner's request just when the task is current and no wait on it counts, and changes no other task (src/access.stet).
 
 ### Where the proofs stop
@@ -51,9 +53,10 @@ For single changes:
 - The rules in src/state.stet, and the claims about leavers, are about this build's changes. Rows that were saved earlier aren't checked again.
 
 ## What's checked at run time
-A change isn't saved if it breaks one of the proved rules in src/state.stet, or one of these two, which aren't proved:
+A change isn't saved if it breaks one of the proved rules in src/state.stet, or one of these, which aren't proved:
 - Only a lead or an admin can set someone else's name.
 - Whoever is added to the leavers has a disabled account, and whoever is taken off has an enabled one, unless they have none.
+- Whoever is given a role, or joins or leaves the leavers, gets a new revision of their access.
 
 ## What's only tested
 - On My morning: each task's title, note and standing, its own waits and what they come down to, the order of the tasks, and a tie between two circles that the reader is only behind. src/morning_drawn.tests compares generated teams' standings and waits with a slow model, and their people and circles too.
@@ -63,7 +66,7 @@ A change isn't saved if it breaks one of the proved rules in src/state.stet, or 
 - That mutations accept valid requests, save the words that were typed, and refuse a decision that's out of date. Also that adding a task or changing an account doesn't tell of a hidden wait or reason. src/access.tests compares what an engineer is sent with a secret and without it.
 - The whole page, including the diagram's layout and where it opens on a phone. Scenes read its figures back, and cover stale screens, people acting at once, lost replies, restarts, long words and the keyboard.
 - Speed. test/large_team.py gives the built server 40 people, 280 tasks and up to 4,200 waits, and each query about the board has to answer within two seconds.
-- Accounts, invitations and roles. On generated runs of disabling, enabling, inviting, withdrawing and restarting, Team has to list just the enabled accounts.
+- Accounts, invitations and roles. On generated runs of disabling, enabling, inviting, withdrawing and restarting, Team has to list just the enabled accounts. src/late_access.tests delays each change that People can make, including an invitation, behind newer ones.
 
 ## Finding your way
 src/ is the server. Start at state.stet, which has the data and its rules, and access.stet, which says who may see and do what. site/src/ is the page, with a file for each screen.

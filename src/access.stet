@@ -83,6 +83,22 @@ pub fn State.set_left_at(edit self, id: Str, left_at: Moment?) {
   if left_at is some(time) { @leavers.put(id, time) } else { @leavers.remove(id) }
 }
 
+pub fn State.access_revision(self, email: Str) -> Int {
+  @access_revisions.get(unicode.name_key(email)) else 0
+}
+
+pub fn State.newest_access_revision(self) -> Int {
+  claim result >= 0 and every email: Text { result >= @access_revision(email) }
+
+  max(0, @access_revisions.all().values().max() else 0)
+}
+
+pub fn State.revise_access(edit self, email: Str) {
+  claim @access_revision(email) > old @newest_access_revision()
+
+  @access_revisions.put(unicode.name_key(email), @newest_access_revision() + 1)
+}
+
 fn State.teammate(self, id: Str) -> Teammate {
   name = @names.get(id) else panic("every account is given a name")
   Teammate { id, name: if @leavers.has(id) { "{name} (has left)" } else { name } }

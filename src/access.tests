@@ -4,7 +4,7 @@ import server/two_worlds
 import ./account { joined, signed_in }
 import ./login_team { LoginTeam }
 import ./main { play }
-import ./people { invited }
+import ./people { invited, seen_by }
 import ./scenes { add_task, add_wait, add_waiting }
 import ./my_waits
 
@@ -90,7 +90,7 @@ test "an engineer behind two circles of equal size can't tell who else is behind
 // List what a lower role may use after `except`, so that a route that's added later is refused too.
 const only_for_admins = """
   /_calls/people/* except /_calls/people/list /_calls/people/invite /_calls/people/withdraw
-  /_calls/people/set_disabled
+  /_calls/people/set_disabled /_calls/people/newest_revision
   """
 
 // This is called for each of two users, on one server. If the test can't make an export work, it
@@ -112,6 +112,8 @@ fn set_up_users(name: Str) -> Customer {
     staff: [copy admin, copy clerk],  // They may see every user's data.
     staff_only: ["/_calls/people/*", "/_calls/overview/*"],
     refused: [(signed_out, "/_calls/account/me"), (clerk, only_for_admins)],
-    leavers: [(leaver, admin.new_call(Server.people.set_disabled(leaver_id, true)))],
+    leavers: [
+      (leaver, admin.new_call(Server.people.set_disabled(seen_by(admin, leaver_id), true))),
+    ],
   }
 }

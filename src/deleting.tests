@@ -10,7 +10,7 @@ import ./morning
 import ./my_tasks { Details }
 import ./my_waits
 import ./overview
-import ./people { invited }
+import ./people { disable, enable, invited }
 import ./scenes {
   add_task, add_wait, add_waiting, finish_task, first_wait, last_finished, morning_task, own_task,
 }
@@ -121,9 +121,9 @@ test "a leaver's wait survives a delete, and counts nowhere when they're back" w
   play(() => {
     Trio { ann, bo, dana, ann_id, page, api } = Trio()
     add_wait(ann, page, add_task(joined("Cy"), "Schema"))
-    dana.send(Server.people.set_disabled(ann_id, true))
+    disable(dana, ann_id)
     delete_task(bo, api)
-    dana.send(Server.people.set_disabled(ann_id, false))
+    enable(dana, ann_id)
 
     morning_tab = signed_in("Ann").open_tab("/")
     expect morning_tab.texts(css(".standing")) == ["Waiting"]

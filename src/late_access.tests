@@ -1,9 +1,10 @@
 // A change to an account that arrives after a newer one.
-import test_tabs { BrowserTab }
+import calls { Edit }
+import test_tabs { BrowserTab, css }
 import server/scenarios { anonymous, wait }
 import ./account { signed_in }
 import ./main { play }
-import ./people { invited }
+import ./people { disable, enable, invited, seen_by }
 
 with scenarios, test_tabs
 
@@ -11,14 +12,50 @@ test "a late Enable doesn't let a leaver back in" {
   play(() => {
     ((dana, _), (fay, _), (_, cy_id)) =
       (invited("Dana", :lead), invited("Fay", :lead), invited("Cy"))
-    fay.send(Server.people.set_disabled(cy_id, true))
+    disable(fay, cy_id)
     tab = dana.open_tab("/people")
     tab.set_network(:late_request(8s))
     tab.click("Change Cy@example.com")
     tab.click("Enable")
-    for is_disabled in [false, true] { fay.send(Server.people.set_disabled(cy_id, is_disabled)) }
+    enable(fay, cy_id)
+    disable(fay, cy_id)
     wait(40s)
     expect anonymous().send(Server.account.sign_in("Cy@example.com", "a-password")) fails _
+  })
+}
+
+test "a lead whose screen is behind is told so, and can then decide again" {
+  play(() => {
+    ((dana, _), (fay, _), (_, cy_id)) =
+      (invited("Dana", :lead), invited("Fay", :lead), invited("Cy"))
+    disable(fay, cy_id)
+    tab = dana.open_tab("/people")
+    enable(fay, cy_id)
+    disable(fay, cy_id)
+
+    // If the screen has caught up, it looks no different, and the page stops the press itself.
+    (delay, since) = each((0s, "since you saw it"), (5s, "since you opened it"))
+    wait(delay)
+    for button in ["Change Cy@example.com", "Enable"] { tab.click(button) }
+    expect tab.has_text(css("#notices"), "this has changed {since}")
+    expect anonymous().send(Server.account.sign_in("Cy@example.com", "a-password")) fails _
+
+    admin = signed_in("admin")
+    promoting = Server.people.set_role(seen_by(admin, cy_id), :lead)
+    for button in ["Change Cy@example.com", "Enable"] { tab.click(button) }
+    expect admin.send(promoting) fails e and e.code == "changed_elsewhere"
+    expect not signed_in("Cy").send(Server.account.me()).is_lead
+  })
+}
+
+test "neither a new name nor a change to someone else puts a screen out of date" {
+  play(() => {
+    (admin, (bo, bo_id), (_, cy_id)) = (signed_in("admin"), invited("Bo"), invited("Cy"))
+    (seen, revision) = (seen_by(admin, bo_id), admin.send(Server.people.newest_revision()))
+    _ = bo.send(Server.account.rename(Edit.of("Bo", "Bo K")))
+    disable(admin, cy_id)
+    admin.send(Server.people.set_role(seen, :lead))
+    admin.send(Server.people.invite("Gus", "gus@example.com", :engineer, revision))
   })
 }
 
@@ -50,7 +87,12 @@ fn expect_newer_stands(set_up: [Change], late: Change, newer: [Change]) {
     press(slow, late)
 
     quick = other.open_tab("/people")
-    for change in newer { press(quick, change) }
+    for change in newer {
+      earlier = other.send(Server.people.list())
+      press(quick, change)
+      expect other.send(Server.people.list()) != earlier
+    }
+
     newest = other.send(Server.people.list())
     wait(40s)
     expect other.send(Server.people.list()) == newest
@@ -78,6 +120,10 @@ test "nor does a late change to a disabled account" {
 }
 
 test "nor does a late invitation to an address that had no account" {
-  newer: List<Change> = each([:invite("engineer")], [:invite("engineer"), :withdraw])
+  newer: List<Change> = each(
+    [:invite("engineer")],
+    [:invite("engineer"), :withdraw],
+    [:invite("engineer"), :withdraw, :invite("admin")],
+  )
   expect_newer_stands([], :invite("lead"), newer)
 }

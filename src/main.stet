@@ -25,6 +25,9 @@ claim never uses members.remove_account
 claim never uses members.delete_account
 claim never uses state.State.set_left_at except [people.set_disabled, people.withdraw]
 
+// Only these two give out a role, and each refuses a request that's out of date.
+claim never uses members.set_role except [people.set_role, people.Invitation.save]
+
 fn main() {
   system.private_file_modes()  // so that this machine's other users can't read what it saves
   host = settings.host("HOST") else "127.0.0.1"

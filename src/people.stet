@@ -4,6 +4,7 @@
 //
 // Nothing here sets a password or an address, since whoever can do that can sign in as anyone, and
 // read what's private to them. People choose their own passwords, by a link that's mailed to them.
+import calls { Seen }
 import fields
 import server/backend { After, Staff, Tx }
 import server/members
@@ -27,6 +28,33 @@ pub fn add_first_admin() {
   )
 }
 
+// What someone could do when a lead saw them. To change that, the page passes this back in place of
+// an id.
+pub data Access { key id: Text, revision: Int, role: Role, is_disabled: Bool }
+
+fn Access.new(db: State, member: members.Member) -> Access {
+  Access {
+    id: member.id,
+    revision: db.access_revision(member.name),
+    role: roles.with_rank(member.role),
+    is_disabled: member.disabled,
+  }
+}
+
+// Every change to an account begins with this, so that a late one can't undo a newer one.
+fn check_and_revise(edit db: State, tx: Tx, seen: Seen<Access>) {
+  claim if succeeds {
+    tx.members.get(seen.value.id) is some(member)
+      and seen.value.revision == old db.access_revision(member.name)
+      and seen.value.revision < db.access_revision(member.name)
+  }
+
+  member =
+    tx.members.get(seen.value.id) else fail calls.not_found("That invitation has been withdrawn.")
+  seen.check_unchanged(Access(db, member))
+  db.revise_access(member.name)
+}
+
 pub data Person {
   key id: Text,
   name: Text,
@@ -35,6 +63,7 @@ pub data Person {
   is_invited: Bool,
   is_disabled: Bool,
   may_change: Bool,
+  access: Access,
 }
 
 pub Person is fields.Fields
@@ -49,45 +78,79 @@ export query list(staff: Staff) -> List<Person> {
     is_disabled: member.disabled,
     may_change: member.role < staff.role
       or (member.role == staff.role and staff.role >= Role.admin.rank() and member.id != staff.id),
+    access: Access(database.state(), member),
   })
 }
+
+// An invitation is to an address that may not be listed, so the page passes this to say how much it
+// had seen.
+export query newest_revision(_: Staff, db: State) -> Int { db.newest_access_revision() }
 
 // Adds a member, and mails them a link. Until they've used it, inviting them again sends a new one.
 // Checking the mail settings needs a port, which a transaction can't use. So this returns `After`,
 // and Invitation's `save` is the transaction.
-export mutation invite(_: Staff, name: UserName, email: Text, role: Role) -> After<Invitation, ()> {
+export mutation invite(
+  _: Staff,
+  name: UserName,
+  email: Text,
+  role: Role,
+  seen_revision: Int? = none,  // A script has no screen that could be out of date.
+) -> After<Invitation, ()> {
   account_mail.check_can_send()
-  After(Invitation { name, email, role })
+  After(Invitation { name, email, role, seen_revision })
 }
 
-data Invitation { name: UserName, email: Text, role: Role }
+data Invitation { name: UserName, email: Text, role: Role, seen_revision: Int? }
 
 Invitation is backend.Change {
   fn save(self, staff: Staff, edit db: State, edit tx: Tx) {
     if @role is not :engineer { roles.check_at_least(staff.role, :admin) }
     member = password_reset.invite(edit tx, @email, members.as_staff(staff), database)
+    if @seen_revision is some(seen) and db.access_revision(member.name) > seen {
+      fail calls.invalid(
+        "That address's account has changed since you saw the list. Check it, and try again."
+      )
+    }
+
+    db.revise_access(member.name)
     members.set_role(edit tx, member.id, @role.rank(), members.as_staff(staff), database)
     db.names.put(member.id, @name)
   }
 }
 
 // Removes someone who hasn't accepted, which ends their link and frees their address.
-export mutation withdraw(staff: Staff, edit db: State, edit tx: Tx, id: Text) {
-  // The account and its place among the leavers go together.
-  claim if succeeds { members.withdraw_invitation(id: id) returned _ }
-  claim before members.withdraw_invitation(_, member_id, _, _) { member_id == id }
-  claim if succeeds {
-    not db.leavers.has(id) and db.leavers.differs_only_at(old db.leavers, id)
+export mutation withdraw(staff: Staff, edit db: State, edit tx: Tx, seen: Seen<Access>) {
+  claim before members.withdraw_invitation(_, member_id, _, _) {
+    member_id == seen.value.id and check_and_revise(seen: seen) returned _
   }
 
+  // The account and its place among the leavers go together.
+  claim if succeeds { members.withdraw_invitation(id: seen.value.id) returned _ }
+  claim if succeeds {
+    not db.leavers.has(seen.value.id) and db.leavers.differs_only_at(old db.leavers, seen.value.id)
+  }
+
+  id = seen.value.id
+  check_and_revise(edit db, tx, seen)
   members.withdraw_invitation(edit tx, id, members.as_staff(staff), database)
   db.names.remove(id)
   db.set_left_at(id, none)
 }
 
-export mutation set_role(staff: Staff, edit _db: State, edit tx: Tx, id: Text, role: Role) {
+export mutation set_role(
+  staff: Staff,
+  edit db: State,
+  edit tx: Tx,
+  seen: Seen<Access>,
+  role: Role,
+) {
+  claim before members.set_role(_, member_id, _, _, _) {
+    member_id == seen.value.id and check_and_revise(seen: seen) returned _
+  }
+
   roles.check_at_least(staff.role, :admin)
-  members.set_role(edit tx, id, role.rank(), members.as_staff(staff), database)
+  check_and_revise(edit db, tx, seen)
+  members.set_role(edit tx, seen.value.id, role.rank(), members.as_staff(staff), database)
 }
 
 // For someone who has left. They're signed out and can't sign in, and their rows stay.
@@ -95,17 +158,22 @@ export mutation set_disabled(
   staff: Staff,
   edit db: State,
   edit tx: Tx,
-  id: Text,
+  seen: Seen<Access>,
   is_disabled: Bool,
 ) {
+  claim if succeeds { check_and_revise(seen: seen) returned _ }
+
   // The account and the leavers change together, in the same way, and for nobody else.
-  claim before members.disable(_, member_id, _, _) { is_disabled and member_id == id }
-  claim before members.enable(_, member_id, _, _) { not is_disabled and member_id == id }
+  claim before members.disable(_, member_id, _, _) { is_disabled and member_id == seen.value.id }
+  claim before members.enable(_, member_id, _, _) { not is_disabled and member_id == seen.value.id }
   claim if succeeds { members.disable returned _ or members.enable returned _ }
   claim if succeeds {
-    db.leavers.has(id) == is_disabled and db.leavers.differs_only_at(old db.leavers, id)
+    db.leavers.has(seen.value.id) == is_disabled
+      and db.leavers.differs_only_at(old db.leavers, seen.value.id)
   }
 
+  id = seen.value.id
+  check_and_revise(edit db, tx, seen)
   if is_disabled {
     members.disable(edit tx, id, members.as_staff(staff), database)
     db.set_left_at(id, tx.now)

@@ -21,6 +21,20 @@ fn id_of(staff: TestClient, name: Str) -> Text {
   copy (everyone.first_where(it => it.email == "{name}@example.com") else panic("not listed")).id
 }
 
+// The account as it is now.
+pub fn seen_by(staff: TestClient, id: Str) -> Seen<Access> {
+  everyone = staff.send(Server.people.list())
+  Seen.of((everyone.first_where(it => it.id == id) else panic("not listed")).access)
+}
+
+pub fn disable(staff: TestClient, id: Str) {
+  staff.send(Server.people.set_disabled(seen_by(staff, id), true))
+}
+
+pub fn enable(staff: TestClient, id: Str) {
+  staff.send(Server.people.set_disabled(seen_by(staff, id), false))
+}
+
 test "an admin invites someone as a lead, demotes them, and disables them"
     with scenarios, test_tabs {
   play(() => {
@@ -49,7 +63,7 @@ test "a lead can't give a role, or change their equals or an admin" with scenari
     inviting = Server.people.invite("cy", "cy@example.com", :lead)
     expect ann.send(inviting) fails e and e.kind is :forbidden
     for person in ann.send(Server.people.list()) {
-      expect ann.send(Server.people.set_disabled(person.id, true)) fails e and e.kind is :forbidden
+      expect disable(ann, person.id) fails e and e.kind is :forbidden
     }
   })
 }
@@ -57,9 +71,9 @@ test "a lead can't give a role, or change their equals or an admin" with scenari
 test "an admin can disable another, even the first, but not themselves" with scenarios {
   play(() => {
     ((ann, ann_id), first) = (invited("ann", :admin), signed_in("admin"))
-    ann.send(Server.people.set_disabled(id_of(ann, "admin"), true))
+    disable(ann, id_of(ann, "admin"))
     expect first.send(Server.people.list()) fails e and e.kind is :signed_out
-    expect ann.send(Server.people.set_disabled(ann_id, true)) fails e and e.kind is :forbidden
+    expect disable(ann, ann_id) fails e and e.kind is :forbidden
   })
 }
 
@@ -86,17 +100,16 @@ fn check_each_step(steps: [AccountStep]) {
     ((ann, _), _) = (invited("ann", :admin), invited("bo"))
     ann.send(Server.people.invite("cy", "cy@example.com", :engineer))
     names = ["admin", "bo", "cy"]
-    var ids = names.map(name => id_of(ann, name))
+    var seen = names.map(name => seen_by(ann, id_of(ann, name)))
     for step in steps {
       // Some of these are refused, which mustn't leave half of a change behind.
       match step {
-        :disable(who) => _ = ann.post_call(Server.people.set_disabled(ids[Int(who)], true))
-        :enable(who) => _ = ann.post_call(Server.people.set_disabled(ids[Int(who)], false))
-        :withdraw(who) => _ = ann.post_call(Server.people.withdraw(ids[Int(who)]))
+        :disable(who) => _ = ann.post_call(Server.people.set_disabled(seen[Int(who)], true))
+        :enable(who) => _ = ann.post_call(Server.people.set_disabled(seen[Int(who)], false))
+        :withdraw(who) => _ = ann.post_call(Server.people.withdraw(seen[Int(who)]))
         :invite(who) => {
           name = names[Int(who)]
-          reply = ann.post_call(Server.people.invite(name, "{name}@example.com", :engineer))
-          if reply.status() == 200 { ids[Int(who)] = id_of(ann, name) }
+          _ = ann.post_call(Server.people.invite(name, "{name}@example.com", :engineer))
         }
         :restart => {
           kill()
@@ -105,6 +118,11 @@ fn check_each_step(steps: [AccountStep]) {
       }
 
       expect_team_follows_accounts(ann)
+      for person in ann.send(Server.people.list()) {
+        if names.find_where(name => person.email == "{name}@example.com") is some(at) {
+          seen[at] = Seen.of(person.access)
+        }
+      }
     }
   })
 }
@@ -127,9 +145,11 @@ test "a new invitation or a restart doesn't put the team out of step with a disa
 test "the team follows the accounts when someone is disabled and enabled at once" with scenarios {
   play(() => {
     (admin, (_, id)) = (signed_in("admin"), invited("bo"))
+    seen = seen_by(admin, id)
     simulate(only: [], () => {
-      replies = tasks.map_index(3, at => admin.post_call(Server.people.set_disabled(id, at != 1)))
-      expect replies.all(reply => reply.status() == 200)
+      replies = tasks.map_index(3, at => admin.post_call(Server.people.set_disabled(seen, at != 1)))
+      expect replies.count(reply => reply.status() == 200) == 1
+      expect replies.count(reply => reply.contains("changed_elsewhere")) == 2
     })
 
     expect_team_follows_accounts(admin)

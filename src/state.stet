@@ -5,6 +5,7 @@ part board_rules
 part board_lemmas
 
 import calls
+import unicode
 import server/backend { User }
 import server/members
 import server/saved_state
@@ -66,6 +67,10 @@ pub type State {
 
   // When each disabled account was disabled, by user id.
   pub readonly leavers: store.Table<Text, Moment> = store.Table(),
+
+  // Changes to people's access are numbered, and this has the newest for each email address. So a
+  // screen that's out of date is noticed even if an account was changed back, or was withdrawn.
+  access_revisions: store.Table<Text, Int> = store.Table(),
   pub tasks: store.Table<Text, Task, store.InMemory, TaskIndexes> = store.Table(),
 
   // This is private, so a query only gets the waits that access.stet hands it.
@@ -98,7 +103,7 @@ pub State is saved_state.Stored {
   // This runs after every change, whichever mutation, job or sign-up made it. If a rule is broken,
   // nothing is saved. Each `proved require` also has `stet prove` show that no mutation breaks it.
   fn rules(before: State, after: State, edit tx: saved_state.Tx) {
-    State { names, leavers, tasks, waits, deleted_tasks } = after
+    State { names, leavers, access_revisions, tasks, waits, deleted_tasks } = after
 
     only_own_name = names.all_changes(before.names, (member_id, _, _) => member_id == tx.user_id)
     tx.guard_rule(
@@ -118,6 +123,19 @@ pub State is saved_state.Stored {
     })
 
     tx.guard_rule("someone has left just while their account is disabled", follows_accounts)
+
+    is_revised = leavers.all_changes(
+      before.leavers,
+      (id, _, _) => after.has_revised(before, tx, id),
+    ) and tx.members.new_roles().all(change => after.has_revised(before, tx, change.id))
+    tx.guard_rule("a change to someone's access has a new revision", is_revised)
+
+    only_go_up = access_revisions.all_changes(before.access_revisions, (_, old_one, new_one) => {
+      new_one is some(revision) and revision > (old_one else 0)
+    })
+
+    kept_going_up = tx.keeps_rule("a revision of someone's access never comes back", only_go_up)
+    proved require kept_going_up
 
     only_own_tasks = tasks.all_old_rows(before.tasks, task => task.owner_id == tx.user_id)
       and tasks.all_new_values(before.tasks, task => task.owner_id, id => id == tx.user_id)
@@ -183,4 +201,9 @@ pub State is saved_state.Stored {
     )
     proved require kept_remembered
   }
+}
+
+fn State.has_revised(self, before: State, tx: saved_state.Tx, member_id: Str) -> Bool {
+  member = tx.members.get(member_id) else return true
+  @access_revision(member.name) > before.access_revision(member.name)
 }

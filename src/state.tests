@@ -7,6 +7,7 @@ fn is_allowed(user_id: Str, role: Int = 0, make_edit: fn(edit State)) -> Bool {
   var before = State {}
   for name in ["ann", "bo", "cy"] { before.tasks.insert(name.first_bytes(1), task_of(name)) }
   before.waits.insert(("a", "b"), a_wait())
+  before.access_revisions.insert("ann", 2)
   var after = copy before, tx = saved_state.fake_tx(user_id, Moment.epoch(), role)
   make_edit(edit after)
   saved_state.run_rules(before, after, edit tx)
@@ -25,7 +26,7 @@ test "only a lead can say who has left" {
 }
 
 // Returns whether the rules let a lead say that someone has left, or is back.
-fn may_say(has_left: Bool, is_disabled: Bool) -> Bool {
+fn may_say(has_left: Bool, is_disabled: Bool, is_revised: Bool = true) -> Bool {
   var tx = saved_state.fake_tx("bo", Moment.epoch(), Role.lead.rank())
   id = members.add_account(edit tx, "ann", members.no_password(), database).id
   if is_disabled {
@@ -34,7 +35,9 @@ fn may_say(has_left: Bool, is_disabled: Bool) -> Bool {
 
   var left = State {}
   left.leavers.put(id, Moment.epoch())
-  (before, after) = if has_left { (State {}, left) } else { (left, State {}) }
+  before = if has_left { State {} } else { copy left }
+  var after = if has_left { left } else { State {} }
+  if is_revised { after.revise_access("ann") }
   saved_state.run_rules(before, after, edit tx)
   tx.broken_rule is none
 }
@@ -42,6 +45,27 @@ fn may_say(has_left: Bool, is_disabled: Bool) -> Bool {
 test "someone has left just while their account is disabled" {
   (has_left, is_disabled) = (each(true, false), each(true, false))
   expect may_say(has_left, is_disabled) == (has_left == is_disabled)
+}
+
+test "disabling or enabling an account needs a new revision" {
+  has_left = each(true, false)
+  expect not may_say(has_left, has_left, is_revised: false)
+}
+
+test "giving an account a role needs a new revision" {
+  var after = State {}, tx = saved_state.fake_tx("bo", Moment.epoch(), Role.admin.rank())
+  id = members.add_account(edit tx, "ann", members.no_password(), database).id
+  members.set_role(edit tx, id, Role.lead.rank(), members.allowed_by_app(), database)
+  is_revised = each(true, false)
+  if is_revised { after.revise_access("ann") }
+  saved_state.run_rules(State {}, after, edit tx)
+  expect (tx.broken_rule is none) == is_revised
+}
+
+test "a revision of someone's access never comes back" {
+  expect is_allowed("bo", db => db.access_revisions.put("ann", 3))
+  expect not is_allowed("bo", db => db.access_revisions.put("ann", 1))
+  expect not is_allowed("bo", db => db.access_revisions.remove("ann"))
 }
 
 fn task_of(owner_id: Str) -> Task { Task { owner_id, title: "A task" } }

@@ -4,7 +4,7 @@ import ./account { joined, signed_in }
 import ./main { play }
 import ./morning
 import ./overview
-import ./people { invited }
+import ./people { disable, enable, invited }
 import ./scenes { add_task, add_wait, add_waiting, finish_task }
 
 with scenarios
@@ -37,7 +37,7 @@ test "someone who has left isn't counted as waiting, but is shown to those who w
     add_wait(ann, page, api)
     add_wait(bo, api, add_task(cy, "Schema"))
 
-    admin.send(Server.people.set_disabled(bo_id, true))
+    disable(admin, bo_id)
     expect ranked(admin) == ["API 1", "Schema 0"]
     expect ann.open_tab("/").texts(css(".waiting-on .owner")) == ["Bo (has left)"]
     expect cy.send(Server.morning.mine()).teammates_behind.is_empty()
@@ -45,7 +45,7 @@ test "someone who has left isn't counted as waiting, but is shown to those who w
     expect ann.send(Server.team.teammates_tasks()).map(card => card.title) == ["Schema"]
     expect add_wait(ann, page, docs) fails e and e.message == "That task's owner has left the team."
 
-    admin.send(Server.people.set_disabled(bo_id, false))
+    enable(admin, bo_id)
     expect ranked(admin) == ["Schema 2", "Docs 0"]
   })
 }
@@ -57,7 +57,7 @@ test "a wait outside someone's chains doesn't change the order of a leaver's tas
     api = add_waiting(bo, "API", schema)
     add_wait(bo, api, keys)
     _ = (add_waiting(cy, "Docs", api), add_waiting(ann, "Page", keys))
-    signed_in("admin").send(Server.people.set_disabled(dee_id, true))
+    disable(signed_in("admin"), dee_id)
 
     cause = "Comes down to Dee (has left)'s “Schema” and Dee (has left)'s “Keys”"
     expect cy.open_tab("/").texts(css(".cause")) == [cause]

@@ -1,5 +1,6 @@
 // The leads' list of accounts. For anyone else the query is refused, and they get the error page.
 import avatar { Avatar }
+import calls
 import icons { Icon }
 import extra/data_table
 import widgets/menus { Menu, MenuItem }
@@ -10,6 +11,7 @@ import ./layout { Field, Shell }
 
 view PeopleScreen() at "/people" in Shell {
   live everyone = await Server.people.list()
+  live revision = await Server.people.newest_revision()
   live me = await Server.account.me()
 
   <title>"People"</title>
@@ -25,7 +27,7 @@ view PeopleScreen() at "/people" in Shell {
       </section>
       <section>
         <h2>"Invite someone"</h2>
-        <InviteForm is_admin={@me.is_admin}/>
+        <InviteForm revision={@revision} is_admin={@me.is_admin}/>
       </section>
     </div>
   </main>
@@ -62,27 +64,33 @@ view RoleBadges(person: Person) {
 }
 
 view PersonMenu(person: Person, is_admin: Bool) {
+  live decision = calls.deciding_on(person.access)
+
   <Menu class="ghost icon" aria-label="Change {person.email}">
     view label() { <Icon name={icons.ellipsis}/> }
     for role in Role.all.filter(it => is_admin and it != person.role) key role {
-      <MenuItem on.click={Server.people.set_role(person.id, role)}>"Make {role.name}"</MenuItem>
+      <MenuItem on.click={Server.people.set_role(@decision.seen, role)}>
+        "Make {role.name}"
+      </MenuItem>
     }
-    <MenuItem on.click={Server.people.set_disabled(person.id, not person.is_disabled)}>
+    <MenuItem on.click={Server.people.set_disabled(@decision.seen, not person.is_disabled)}>
       if person.is_disabled { "Enable" } else { "Disable" }
     </MenuItem>
     if person.is_invited {
-      <MenuItem on.click={Server.people.withdraw(person.id)}>"Withdraw invitation"</MenuItem>
+      <MenuItem on.click={Server.people.withdraw(@decision.seen)}>"Withdraw invitation"</MenuItem>
     }
   </Menu>
 }
 
-view InviteForm(is_admin: Bool) {
+view InviteForm(revision: Int, is_admin: Bool) {
+  // allow(unchecked-edit): The only saved value is the revision, which the server checks.
   <form
     on.submit={
       await Server.people.invite(form)
       form.reset()
     }
   >
+    <input type="hidden" name="seen_revision" value="{revision}"/>
     <Field label="Their name" name="name" required autocomplete="off"/>
     <Field label="Their email" name="email" type="email" required autocomplete="off"/>
     <label>
