@@ -83,6 +83,22 @@ pub fn State.set_left_at(edit self, id: Str, left_at: Moment?) {
   if left_at is some(time) { @leavers.put(id, time) } else { @leavers.remove(id) }
 }
 
+// Names are compared without their case, or the spaces at either end.
+fn State.is_anothers_name(self, id: Str, name: Str) -> Bool {
+  claim result == any other_id: Text {
+    other_id != id
+      and @names.row(other_id) is some(other)
+      and unicode.name_key(other) == unicode.name_key(name)
+  }
+
+  wanted = unicode.name_key(name)
+  @names.all()
+    .to_map()
+    .any((other_id, other) => other_id != id and unicode.name_key(other) == wanted)
+}
+
+fn says_has_left(name: Str) -> Bool { unicode.name_key(name).ends_with("(has left)") }
+
 pub fn State.access_revision(self, email: Str) -> Int {
   @access_revisions.get(unicode.name_key(email)) else 0
 }

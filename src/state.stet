@@ -20,6 +20,10 @@ import ./roles { Role }
 pub type UserName = Text
   where not it.is_blank() and it.char_count() <= 100, "Enter a name of up to 100 characters."
 
+// The server's settings are the way back in when no admin can sign in, so they may add one by this
+// name even if it's taken.
+pub const added_admins_name = "Admin"
+
 pub type Title = Text
   where not it.is_blank() and it.char_count() <= 100, "Name the task in up to 100 characters."
 
@@ -110,6 +114,17 @@ pub State is saved_state.Stored {
       "only a lead can set someone else's name",
       only_own_name or tx.role >= Role.lead.rank(),
     )
+
+    are_told_apart = names.all_changes(before.names, (id, old_name, new_name) => {
+      name = new_name else return true
+
+      may_be_from_settings = old_name is none and name == added_admins_name
+      may_be_from_settings or not (says_has_left(name) or after.is_anothers_name(id, name))
+    })
+
+    kept_told_apart =
+      tx.keeps_rule("a new name is nobody else's, and doesn't look like a leaver's", are_told_apart)
+    proved require kept_told_apart
 
     same_leavers = leavers.all_changes(before.leavers, (_, _, _) => false)
     kept_leavers =

@@ -7,6 +7,7 @@ fn is_allowed(user_id: Str, role: Int = 0, make_edit: fn(edit State)) -> Bool {
   var before = State {}
   for name in ["ann", "bo", "cy"] { before.tasks.insert(name.first_bytes(1), task_of(name)) }
   before.waits.insert(("a", "b"), a_wait())
+  before.names.insert("cy", "Cy")
   before.access_revisions.insert("ann", 2)
   var after = copy before, tx = saved_state.fake_tx(user_id, Moment.epoch(), role)
   make_edit(edit after)
@@ -18,6 +19,12 @@ test "only a lead can set someone else's name" {
   expect is_allowed("ann", current => current.names.put("ann", "Ann"))
   expect not is_allowed("bo", current => current.names.put("ann", "Ann"))
   expect is_allowed("bo", Role.lead.rank(), current => current.names.put("ann", "Ann"))
+}
+
+test "a new name is nobody else's, and doesn't look like a leaver's" {
+  expect is_allowed("cy", db => db.names.put("cy", "CY"))
+  expect is_allowed("bo", db => db.names.put("bo", added_admins_name))
+  expect not is_allowed("bo", db => db.names.put("bo", each("Cy", " cY ", "Bo (Has Left) ")))
 }
 
 test "only a lead can say who has left" {
