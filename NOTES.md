@@ -3,7 +3,6 @@
 ## Open questions
 - **May an engineer look down a chain by waiting on it for a moment?** Today anyone can mark a wait on any teammate's task, read what it comes down to or that it's stuck on a circle, and remove the wait, which leaves nothing on the board. The alternative is that a new wait shows nothing beyond its own task until the next day.
 - **Should there be a limit on how much one account can add?** Today there's none on finished tasks, which are kept for good, so a teammate's script can add a thousand a second until the server is full. Nor is there one on a task's waits. If 40 people mark every possible wait, a morning takes about 4 seconds. The alternative is a quota on each.
-- **Must names differ?** Today anyone can take a teammate's name, or end theirs with "(has left)", and only leads see the email addresses that tell them apart. The alternative is to refuse both.
 
 ## Rules that always hold
 
@@ -39,6 +38,7 @@
 
 ## Other rules
 - A title has up to 100 characters, and a note or a reason up to 200.
+- An invitation or a rename is refused if another account has that name, even an invited or disabled one, or if it ends in "(has left)". Case and spaces at either end are ignored. A name that's already saved stays until it's changed, and an admin whom the server's settings add is never refused.
 - A finished task is listed for a week, and its owner can reopen it for as long, if they have room. It can't be edited or deleted.
 - Finishing, reopening or deleting a task, or removing a wait, is refused if it has changed since the person saw it, even if it was changed back.
 - Enabling or disabling an account, changing its role or withdrawing its invitation is refused if it has been enabled, disabled, given another role or invited again since the person saw it, even if it was changed back. A new name doesn't count.

@@ -24,6 +24,7 @@ For every mutation, in src/state.stet:
 - A wait begins between two different people's current tasks.
 - Nobody adds or reopens a task that would give them more than seven current ones.
 - Only a lead or an admin can say who has left.
+- No name is changed to another account's, or to one that ends in "(has left)". Nor is a new account given such a name, unless it's "Admin". That only the server's settings can add a second "Admin" is tested.
 - The revision of someone's access never goes down.
 
 For what the queries return, whatever is saved:

@@ -83,6 +83,20 @@ pub fn State.set_left_at(edit self, id: Str, left_at: Moment?) {
   if left_at is some(time) { @leavers.put(id, time) } else { @leavers.remove(id) }
 }
 
+// Someone can keep the name that they have, even if it wouldn't be accepted as a new one.
+pub fn State.set_name(edit self, id: Str, name: UserName) {
+  if @names.get(id) == name { return }
+  if says_has_left(name) {
+    fail calls.invalid("A name can't end in “(has left)”.", field: "name")
+  }
+
+  if @is_anothers_name(id, name) {
+    fail calls.invalid("Someone else has that name. Add an initial or a surname.", field: "name")
+  }
+
+  @names.put(id, name)
+}
+
 // Names are compared without their case, or the spaces at either end.
 fn State.is_anothers_name(self, id: Str, name: Str) -> Bool {
   claim result == any other_id: Text {

@@ -29,7 +29,7 @@ test "the longest names, titles and reasons fit every screen and dialog on a pho
     (lead, bo) = (signed_in("admin"), joined("Bo"))
     (name, title, reason) = ("N".repeat(100), "W".repeat(100), "r".repeat(200))
     _ = lead.send(Server.account.rename(Edit.of("Admin", name)))
-    _ = bo.send(Server.account.rename(Edit.of("Bo", name)))
+    _ = bo.send(Server.account.rename(Edit.of("Bo", "H".repeat(100))))
     _ = add_waiting(bo, title, add_task(lead, "M".repeat(100)), reason)
     in_circle = add_task(lead, title)
     add_wait(lead, in_circle, add_waiting(bo, title, in_circle, reason), reason)

@@ -114,7 +114,7 @@ Invitation is backend.Change {
 
     db.revise_access(member.name)
     members.set_role(edit tx, member.id, @role.rank(), members.as_staff(staff), database)
-    db.names.put(member.id, @name)
+    db.set_name(member.id, @name)
   }
 }
 
