@@ -171,3 +171,12 @@ test "the diagram goes with the last wait, and opens afresh with the next" {
     expect_readable(tab, ["Page"])
   })
 }
+
+test "after a phone is turned, the diagram's frame is shorter than the window" {
+  play(() => {
+    tab = overview_on_phone(SampleTeam().dana)
+    tab.resize(800, 390)
+    wait(1s)
+    expect tab.bounding_box(css(".diagram")).height < 390.0
+  })
+}
