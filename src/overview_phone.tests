@@ -180,3 +180,76 @@ test "after a phone is turned, the diagram's frame is shorter than the window" {
     expect tab.bounding_box(css(".diagram")).height < 390.0
   })
 }
+
+// Login and Tokens wait on each other, and a chain of five more tasks waits on Login. Returns Ann.
+fn add_circle_and_chain() -> TestClient {
+  (ann, bo) = (joined("Ann"), joined("Bo"))
+  var last = add_task(ann, "Login")
+  add_wait(ann, last, add_waiting(bo, "Tokens", last))
+  for at in 1..=5 {
+    last = add_waiting(if at % 2 == 0 { ann } else { bo }, "Step {at}", last)
+  }
+
+  ann
+}
+
+fn overview_at(size: (Int, Int)) -> BrowserTab {
+  tab = signed_in("admin").open_tab("/")
+  tab.resize(size.0, size.1)
+  tab.visit("/overview")
+  tab
+}
+
+// The frame's size, and then each task's place in it and its width, to the nearest pixel.
+fn layout(tab: BrowserTab) -> List<F64> {
+  wait(1s)
+  frame = tab.bounding_box(css(".diagram"))
+  var lengths: List<F64> = [frame.width, frame.height]
+  for box in tab.bounding_boxes(css(".node")) {
+    lengths.extend([box.x - frame.x, box.y - frame.y, box.width])
+  }
+
+  lengths.map(length => length.round())
+}
+
+fn zoom_in_and_pan(tab: BrowserTab) {
+  tab.click("Zoom in")
+  for _ in 0..3 { tab.press_in(css(".zoomable-frame"), "right") }
+}
+
+test "after a turn, or any resize of a close-up, the diagram is as it would have opened" {
+  set_time_limit(5m)
+  play(() => {
+    _ = add_circle_and_chain()
+    (from, to) = each(
+      ((390, 800), (800, 390)),
+      ((800, 390), (390, 800)),
+      ((768, 1_024), (1_024, 768)),
+      ((1_024, 768), (768, 1_024)),
+      ((1_024, 1_366), (1_366, 1_024)),
+      ((900, 800), (500, 800)),
+      ((900, 800), (900, 240)),
+    )
+    tab = overview_at(from)
+    zoom_in_and_pan(tab)
+    tab.resize(to.0, to.1)
+    expect layout(tab) == layout(overview_at(to))
+  })
+}
+
+test "a pan outlasts a phone's toolbar and a teammate's change, even after a turn" {
+  play(() => {
+    ann = add_circle_and_chain()
+    tab = overview_at((800, 390))
+    tab.resize(390, 800)
+    opened = layout(tab)
+    zoom_in_and_pan(tab)
+    panned = layout(tab)
+    expect panned != opened
+
+    tab.resize(390, 744)
+    _ = add_task(ann, "Docs")
+    expect becomes_true(3s, () => tab.has_text(css(".totals"), "8 current tasks"))
+    expect layout(tab) == panned
+  })
+}
