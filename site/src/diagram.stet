@@ -4,16 +4,25 @@ import extra/zoomable { Zoom, Zoomable }
 import ../../src/board { Card }
 import ../../src/chains { Link }
 import ../../src/overview { Focus, Overview }
-import ./diagram_close_up { close_up, most_zoom, padding_bottom, padding_top }
+import ./diagram_close_up { close_up, has_to_reopen, most_zoom, padding_bottom, padding_top }
 import ./diagram_shapes { Area, Shapes }
 
 pub view Diagram(whole: Overview, focus: Focus?, on.choose: Text) {
   live shapes = Shapes(groups(whole), whole.links)
-  var window = Window.size()
+  var window = Window.size()  // as it was when the diagram opened
   live opening = close_up(@shapes, first_area(whole, @shapes), @window.0, @window.1)
 
-  // This is only set as the diagram appears, so that a teammate's change doesn't undo a pan.
+  // This is only set as the diagram opens, so that a teammate's change doesn't undo a pan.
   var zoom = @opening?.zoom else Zoom()
+
+  task follow_window {
+    loop {
+      await Window.wait_for(["resize"])
+      if not has_to_reopen(@window, Window.size()) { continue }
+      @window = Window.size()
+      @zoom = @opening?.zoom else Zoom()
+    }
+  }
 
   <Zoomable label="Diagram of waits" class="diagram" zoom={edit @zoom} most={most_zoom(@shapes)}>
     <svg

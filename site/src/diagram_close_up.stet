@@ -18,8 +18,7 @@ pub data CloseUp { height: Int, zoom: Zoom }
 pub fn close_up(shapes: Shapes, target: Area, window_width: Int, window_height: Int) -> CloseUp? {
   if window_width >= wide_window { return none }
 
-  // A finger on the diagram pans it, so some of the window is left for scrolling the page.
-  height = max(1, min(shapes.height, window_height * 3 / 5))
+  height = max(1, min(shapes.height, most_height(window_height)))
   (frame_width, frame_height) =
     (max(1, window_width - page_margins), padding_top + height + padding_bottom)
 
@@ -29,6 +28,21 @@ pub fn close_up(shapes: Shapes, target: Area, window_width: Int, window_height: 
   down = from_middle(target.top, target.height, frame_height, shapes.height) / scale
   level = F64(padding_top) + F64(height) / 2.0 + down
   CloseUp { height, zoom: Zoom(scale, 0.5 + across / F64(frame_width), level / F64(frame_height)) }
+}
+
+// A finger on the diagram pans it, so some of the window is left for scrolling the page.
+fn most_height(window_height: Int) -> Int { window_height * 3 / 5 }
+
+// Whether the diagram has to open again, now that the window has another width and height. A
+// phone's toolbars change its height a little as the page scrolls, and that mustn't undo a pan.
+pub fn has_to_reopen(opened: (Int, Int), window: (Int, Int)) -> Bool {
+  is_narrow = min(opened.0, window.0) < wide_window
+  if opened.0 == window.0 {
+    return is_narrow and padding_top + most_height(opened.1) + padding_bottom >= window.1
+  }
+
+  is_turned = (opened.0 > opened.1) != (window.0 > window.1)
+  is_narrow or is_turned
 }
 
 // How far the frame's middle goes from the drawing's, in one direction. A target that doesn't fit
