@@ -253,3 +253,10 @@ test "a pan outlasts a phone's toolbar and a teammate's change, even after a tur
     expect layout(tab) == panned
   })
 }
+
+test "on a phone that's on its side, the diagram opens at full size too" {
+  play(() => {
+    _ = add_circle_and_chain()
+    expect_readable(overview_at((800, 390)), ["Login", "Tokens"])
+  })
+}
