@@ -254,9 +254,12 @@ test "a pan outlasts a phone's toolbar and a teammate's change, even after a tur
   })
 }
 
-test "on a phone that's on its side, the diagram opens at full size too" {
+test "the diagram opens on the whole circle at full size, at each width that has a close-up" {
+  set_time_limit(5m)
   play(() => {
     _ = add_circle_and_chain()
-    expect_readable(overview_at((800, 390)), ["Login", "Tokens"])
+    tab = overview_at(each((320, 640), (768, 1_024), (769, 1_024), (800, 390), (1_023, 768)))
+    expect_readable(tab, ["Login", "Tokens"])
+    expect count_in_frame(tab, css(".frame")) == 1
   })
 }
