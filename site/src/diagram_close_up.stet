@@ -7,7 +7,6 @@ pub const padding_top = 16
 pub const padding_bottom = 48
 
 const wide_window = 1_024
-const page_margins = 34  // on both sides of the frame together, with its border
 const target_margin = 12
 const smallest_frame = 160  // across or down, on a small phone that's held either way
 
@@ -20,7 +19,7 @@ pub fn close_up(shapes: Shapes, target: Area, window_width: Int, window_height: 
 
   height = max(1, min(shapes.height, most_height(window_height)))
   (frame_width, frame_height) =
-    (max(1, window_width - page_margins), padding_top + height + padding_bottom)
+    (max(1, window_width - page_margins(window_width)), padding_top + height + padding_bottom)
 
   // With no zoom, the drawing is shrunk by this much to fit, and is in the middle of its room.
   scale = max(1.0, max(F64(shapes.width) / F64(frame_width), F64(shapes.height) / F64(height)))
@@ -29,6 +28,9 @@ pub fn close_up(shapes: Shapes, target: Area, window_width: Int, window_height: 
   level = F64(padding_top) + F64(height) / 2.0 + down
   CloseUp { height, zoom: Zoom(scale, 0.5 + across / F64(frame_width), level / F64(frame_height)) }
 }
+
+// The space on both sides of the frame together, with its border, that Stet's look leaves.
+fn page_margins(window_width: Int) -> Int { if window_width <= 768 { 34 } else { 82 } }
 
 // A finger on the diagram pans it, so some of the window is left for scrolling the page.
 fn most_height(window_height: Int) -> Int { window_height * 3 / 5 }
