@@ -263,3 +263,18 @@ test "the diagram opens on the whole circle at full size, at each width that has
     expect count_in_frame(tab, css(".frame")) == 1
   })
 }
+
+// ## Tab
+
+test "on a phone, Tab brings each task into the frame at full size" {
+  play(() => {
+    _ = add_circle_and_chain()
+    tab = overview_at((390, 800))
+    tab.focus(css(".zoomable-frame"))
+    for _ in 0..7 {
+      tab.press("tab")
+      wait(1s)
+      expect_readable(tab, [tab.attribute(css(".node:focus"), "data-tip") else ""])
+    }
+  })
+}
