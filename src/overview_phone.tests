@@ -278,3 +278,44 @@ test "on a phone, Tab brings each task into the frame at full size" {
     }
   })
 }
+
+// In one direction, the box is inside the frame, or else it fills the frame.
+fn shows_all_that_fits(start: F64, length: F64, frame_start: F64, frame: F64) -> Bool {
+  shown = min(start + length, frame_start + frame) - max(start, frame_start)
+  shown > min(length, frame) - 1.0
+}
+
+test "Tab shows as much of each task as fits, in any window, at any zoom and in either direction" {
+  set_time_limit(5m)
+  play(() => {
+    _ = SampleTeam()
+    (window, zooms) = each(((390, 800), 0), ((390, 800), 1), ((800, 390), 0), ((1_280, 800), 2))
+    tab = overview_at(window)
+    for _ in 0..zooms { tab.click("Zoom in") }
+    wait(1s)
+    width = tab.bounding_box(css(".node.first")).width
+
+    tab.focus(css(".zoomable-frame"))
+    for step in 0..25 {
+      tab.press(if step < 13 { "tab" } else { "shift+tab" })
+      wait(1s)
+      (box, frame) = (tab.bounding_box(css(":focus")), tab.bounding_box(css(".zoomable-frame")))
+      expect (box.width - width).abs() < 1.0
+      expect shows_all_that_fits(box.x, box.width, frame.x, frame.width)
+      expect shows_all_that_fits(box.y, box.height, frame.y, frame.height)
+      expect shows_all_that_fits(box.y, box.height, 0.0, F64(window.1))
+    }
+  })
+}
+
+test "a click on a task that's partly in the frame chooses it, and doesn't pan" {
+  play(() => {
+    _ = add_circle_and_chain()
+    tab = overview_at((390, 800))
+    opened = layout(tab)
+    tab.point_at(node("Step 1"), 8.0, 30.0)
+    tab.pointer_down()
+    tab.pointer_up()
+    expect layout(tab) == opened and tab.texts(css(".focus .title")) == ["Step 1"]
+  })
+}
