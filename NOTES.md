@@ -56,3 +56,4 @@
 - The diagram leaves out a task that's part of no wait. The ranking lists those when the lead asks for them.
 - In a window under 1,024 pixels wide, the diagram opens at full size on the first circle, or else on the top-ranked task, in a frame that's shorter than the window. A circle that's too tall for that is shown from its top. A wider window opens on the whole diagram, and "Show all" fits the whole in any.
 - The diagram opens again, as it would in a new tab, when the window is turned, when a close-up's window changes width or becomes too short for its frame, and when a wide window becomes narrow. A teammate's change, or a phone's toolbar coming and going, doesn't undo a pan.
+- A task that gets the keyboard's focus is panned into the diagram's frame, with no change of zoom. One that doesn't fit is shown from its top left. A click doesn't pan.

@@ -65,7 +65,7 @@ A change isn't saved if it breaks one of the proved rules in src/state.stet, or 
 - That an owner's screens after a delete are as if no hidden wait had been on the task, and that a deleted task is no longer saved once the last wait on it has gone.
 - The lists of finished tasks, and Team's names, its order, and that it lists no task twice.
 - That mutations accept valid requests, save the words that were typed, and refuse a decision that's out of date. Also that adding a task or changing an account doesn't tell of a hidden wait or reason. src/access.tests compares what an engineer is sent with a secret and without it.
-- The whole page, including the diagram's layout and where it opens on a phone. Scenes read its figures back, and cover stale screens, people acting at once, lost replies, restarts, long words and the keyboard.
+- The whole page, including the diagram's layout, where it opens on a phone, and how it follows a turn and Tab. Scenes read its figures back, and cover stale screens, people acting at once, lost replies, restarts, long words and the keyboard.
 - Speed. test/large_team.py gives the built server 40 people, 280 tasks and up to 4,200 waits, and each query about the board has to answer within two seconds.
 - Accounts, invitations and roles. On generated runs of disabling, enabling, inviting, withdrawing and restarting, Team has to list just the enabled accounts. src/late_access.tests delays each change that People can make, including an invitation, behind newer ones.
 

@@ -1,6 +1,9 @@
 .diagram { overflow: hidden; border: 1px solid var(--border); border-radius: calc(var(--radius) + 4px); background: var(--muted) }
 svg { display: block; box-sizing: content-box; width: 100%; margin-inline: auto }
 
+/* The page scrolls to where a focused task is drawn, so the pan to it can't take any time. */
+.diagram:has(.node:focus-visible) :global(.zoomable-picture) { transition: none }
+
 .arrow { fill: none; stroke: var(--input); stroke-width: 1.75 }
 .arrow.in-circle { stroke: var(--destructive) }
 .arrow.faded { opacity: 0.2 }

@@ -1,10 +1,12 @@
 // The lead's diagram of every wait. Choosing a task picks out its chains.
 import avatar { Avatar }
+import page
 import extra/zoomable { Zoom, Zoomable }
 import ../../src/board { Card }
 import ../../src/chains { Link }
 import ../../src/overview { Focus, Overview }
 import ./diagram_close_up { close_up, has_to_reopen, most_zoom, padding_bottom, padding_top }
+import ./diagram_focus { panned_to }
 import ./diagram_shapes { Area, Shapes }
 
 pub view Diagram(whole: Overview, focus: Focus?, on.choose: Text) {
@@ -22,6 +24,20 @@ pub view Diagram(whole: Overview, focus: Focus?, on.choose: Text) {
       @window = Window.size()
       @zoom = @opening?.zoom else Zoom()
     }
+  }
+
+  // A click isn't `:focus-visible`, so it doesn't move a task from under the pointer.
+  action show_focused(id: Text) {
+    restart if running
+
+    node = page.rect(".diagram .node:focus-visible") else return
+    (some(picture), some(frame)) = (page.rect(".zoomable-picture"), page.rect(".zoomable-frame"))
+      else panic("the task is in a Zoomable")
+    @zoom = panned_to(@zoom, node, picture, frame)
+
+    // The browser has scrolled the page to where the task was.
+    await next_draw()
+    Window.scroll_into_view("node-{id}")
   }
 
   <Zoomable label="Diagram of waits" class="diagram" zoom={edit @zoom} most={most_zoom(@shapes)}>
@@ -60,7 +76,13 @@ pub view Diagram(whole: Overview, focus: Focus?, on.choose: Text) {
       }
       for id, box in @shapes.boxes {
         <foreignObject x={box.left} y={box.top} width={box.width} height={box.height}>
-          <Node whole={whole} card={card_of(whole, id)} focus={focus} on.choose={on.choose(id)}/>
+          <Node
+            whole={whole}
+            card={card_of(whole, id)}
+            focus={focus}
+            on.choose={on.choose(id)}
+            on.focus={show_focused(id)}
+          />
         </foreignObject>
       }
     </svg>
@@ -74,10 +96,11 @@ view CircleFrame(frame: Area) {
   </g>
 }
 
-view Node(whole: Overview, card: Card, focus: Focus?, on.choose) {
+view Node(whole: Overview, card: Card, focus: Focus?, on.choose, on.focus) {
   live place = whole.ranking.find_where(row => row.card.id == card.id)
 
   <button
+    id="node-{card.id}"
     class="plain node"
     class.unblocked={@place is not none}
     class.first={@place == 0}
@@ -86,6 +109,7 @@ view Node(whole: Overview, card: Card, focus: Focus?, on.choose) {
     aria-pressed={focus?.card.id == card.id}
     data-tip={card.title}
     on.click={on.choose()}
+    on.focus={on.focus()}
   >
     <span class="title">{card.title}</span>
     <span class="foot">

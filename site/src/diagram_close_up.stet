@@ -7,7 +7,7 @@ pub const padding_top = 16
 pub const padding_bottom = 48
 
 const wide_window = 1_024
-const target_margin = 12
+pub const target_margin = 12
 const smallest_frame = 160  // across or down, on a small phone that's held either way
 
 // `height` is the room that the drawing has, between its paddings.
@@ -30,7 +30,9 @@ pub fn close_up(shapes: Shapes, target: Area, window_width: Int, window_height: 
 }
 
 // The space on both sides of the frame together, with its border, that Stet's look leaves.
-fn page_margins(window_width: Int) -> Int { if window_width <= 768 { 34 } else { 82 } }
+fn page_margins(window_width: Int) -> Int {
+  if window_width <= 768 { 34 } else { 82 }
+}
 
 // A finger on the diagram pans it, so some of the window is left for scrolling the page.
 fn most_height(window_height: Int) -> Int { window_height * 3 / 5 }
