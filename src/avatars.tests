@@ -1,10 +1,11 @@
 // Someone's avatar looks the same wherever it's drawn, even once they've left.
-import test_tabs { css }
+import calls { Edit }
+import test_tabs { BrowserTab, css }
 import server/scenarios
 import ./account { joined, signed_in }
 import ./main { play }
 import ./people { disable, invited }
-import ./scenes { add_task, add_waiting }
+import ./scenes { add_task, add_wait, add_waiting, finish_task }
 
 with scenarios, test_tabs
 
@@ -18,5 +19,28 @@ test "a leaver's name says that they've left, and their avatar doesn't" {
     tab = lead.open_tab("/overview")
     expect tab.texts(css(".ranking .task-line :is(.avatar, .owner)")) == shown
     expect tab.texts(css(".node.first :is(.avatar, .owner)")) == shown
+  })
+}
+
+// The letters of the screen's avatars, in a list for each color.
+fn avatars_by_color(tab: BrowserTab) -> List<List<Text>> {
+  found = List.filled_by(16, hue => tab.texts(css(".avatar.hue-{hue}")))
+  expect found.sum(letters => letters.size) == tab.texts(css(".avatar")).size
+  found
+}
+
+test "no avatar on any screen changes when someone leaves" {
+  play(() => {
+    (lead, (bo, bo_id)) = (signed_in("admin"), invited("Bo"))
+    _ = bo.send(Server.account.rename(Edit.of("Bo", each("Bo", "Bo van Kim"))))
+    (api, keys) = (add_task(bo, "API"), add_task(bo, "Keys"))
+    add_wait(lead, add_waiting(lead, "Page", api), keys)
+    finish_task(bo, keys)
+
+    tab = lead.open_tab(each("/", "/overview?chosen={api}", "/people"))
+    before = avatars_by_color(tab)
+    disable(lead, bo_id)
+    tab.reload()
+    expect avatars_by_color(tab) == before
   })
 }
