@@ -51,6 +51,7 @@
 - A wait that closes a circle is accepted.
 - The morning view shows a circle to everyone whom it holds up. Those in which they own a task come first, by most people. The others follow by most tasks, and then by most people in the reader's own chains.
 - The morning view's tasks begin with the unblocked one that has the most people behind it, and go on by how many are behind each.
+- A leaver's name is shown with "(has left)" after it, and their avatar stays as it was.
 - A wait's age stands out after 48 hours, weekends included.
 - The Team screen lists people by name, each with their current tasks and the last three that they finished in the past week.
 - The diagram leaves out a task that's part of no wait. The ranking lists those when the lead asks for them.

@@ -131,7 +131,7 @@ pub fn State.revise_access(edit self, email: Str) {
 
 fn State.teammate(self, id: Str) -> Teammate {
   name = @names.get(id) else panic("every account is given a name")
-  Teammate { id, name: if @leavers.has(id) { "{name} (has left)" } else { name } }
+  Teammate { id, name: if @leavers.has(id) { "{name} (has left)" } else { name }, own_name: name }
 }
 
 // ## Seeing waits

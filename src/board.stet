@@ -2,7 +2,8 @@
 // values. access.stet decides what goes on the board that someone is shown.
 import ./chains { Chains, Link, chain_begins_with_link, chain_ends_with_link, has_chain }
 
-pub data Teammate { key id: Text, name: Text }
+// `name` says so if they've left. `own_name` doesn't, so their avatar is drawn from that.
+pub data Teammate { key id: Text, name: Text, own_name: Text }
 
 // A task as the whole team sees it.
 pub data Card { key id: Text, owner: Teammate, title: Text, note: Text = "" }

@@ -16,7 +16,7 @@ pub fn sketch(words: Str) -> Board {
 
 fn sketched_card(id: Str) -> Card {
   owner = id.first_bytes(1)
-  Card { id, owner: Teammate { id: owner, name: owner }, title: id }
+  Card { id, owner: Teammate { id: owner, name: owner, own_name: owner }, title: id }
 }
 
 pub type TaskNumber = Int where 0 <= it < 12
@@ -48,6 +48,11 @@ test "an owner is behind their own task only by another task of theirs" {
 }
 
 test "two people who have the same name are two people" {
-  cards = ["1", "2"].map(id => Card { id, owner: Teammate { id, name: "Sam" }, title: "A task" })
+  cards = ["1", "2"].map(id => Card {
+    id,
+    owner: Teammate { id, name: "Sam", own_name: "Sam" },
+    title: "A task",
+  })
+
   expect owners(cards).size == 2
 }

@@ -51,6 +51,7 @@ pub spec fn State.is_saved_task(self, card: Card) -> Bool {
     and card.owner.id == task.owner_id
     and card.owner.name
       == (if @leavers.row(task.owner_id) is none { name } else { "{name} (has left)" })
+    and card.owner.own_name == name
     and card.title == task.title
     and card.note == task.note
 }

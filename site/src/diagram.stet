@@ -113,7 +113,7 @@ view Node(whole: Overview, card: Card, focus: Focus?, on.choose, on.focus) {
   >
     <span class="title">{card.title}</span>
     <span class="foot">
-      <Avatar name={card.owner.name} class="face"/>
+      <Avatar name={card.owner.own_name} class="face"/>
       <span class="owner">{card.owner.name}</span>
       if @place is some(at) {
         <span class="count">"Holds up {whole.ranking[at].people.size}"</span>

@@ -7,7 +7,7 @@ import ./wording
 // A task and its owner. The children go after the owner's name.
 pub view TaskLine(card: Card, children: view()) {
   <div class="task-line">
-    <Avatar name={card.owner.name}/>
+    <Avatar name={card.owner.own_name}/>
     <div>
       <span class="title">{card.title}</span>
       <small><span class="owner">{card.owner.name}</span>children()</small>

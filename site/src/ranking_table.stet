@@ -82,7 +82,7 @@ const most_faces = 6
 view Crowd(people: [Teammate], ...span) {
   <span class="crowd" tabindex={if not people.is_empty() { 0 }} data-tip={names(people)} ...>
     <span class="faces wide-only">
-      for person in people[..min(people.size, most_faces)] { <Avatar name={person.name}/> }
+      for person in people[..min(people.size, most_faces)] { <Avatar name={person.own_name}/> }
     </span>
     <strong>"{people.size}"</strong>
   </span>

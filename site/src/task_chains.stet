@@ -56,7 +56,7 @@ pub view Behind(everyone: [HeldUp]) {
     <ul>
       for held in everyone key held.person.id {
         <li class="held">
-          <Avatar name={held.person.name}/>
+          <Avatar name={held.person.own_name}/>
           <div>
             <span class="name">{held.person.name}</span>
             for task in held.tasks key task.card.id { <HeldTaskLines held={task}/> }

@@ -22,7 +22,7 @@ view TeamScreen() at "/team" in Shell {
 
 view DeskCard(desk: Desk) {
   <article class="card desk">
-    <div class="person"><Avatar name={desk.person.name}/><h2>{desk.person.name}</h2></div>
+    <div class="person"><Avatar name={desk.person.own_name}/><h2>{desk.person.name}</h2></div>
     <ul>
       for card in desk.current {
         <li class="current">
