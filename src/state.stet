@@ -13,6 +13,7 @@ import server/store
 import ../share/limits { max_current_tasks, recent }
 import ./board { Board, Card, Teammate, chain_is_on_board, has_card }
 import ./chains { Link, has_chain, has_chain_within, has_link }
+import ./one_line { is_one_line }
 import ./own_chains { has_chains_of, is_in_chains_of }
 import ./roles { Role }
 
@@ -125,6 +126,14 @@ pub State is saved_state.Stored {
     kept_told_apart =
       tx.keeps_rule("a new name is nobody else's, and doesn't look like a leaver's", are_told_apart)
     proved require kept_told_apart
+
+    only_single_lines = names.all_new_values(before.names, name => name, name => is_one_line(name))
+      and tasks.all_new_values(before.tasks, task => task.title, title => is_one_line(title))
+      and tasks.all_new_values(before.tasks, task => task.note, note => is_one_line(note))
+      and waits.all_new_values(before.waits, wait => wait.reason, reason => is_one_line(reason))
+    kept_single_lines =
+      tx.keeps_rule("new text has no line break or control character", only_single_lines)
+    proved require kept_single_lines
 
     same_leavers = leavers.all_changes(before.leavers, (_, _, _) => false)
     kept_leavers =

@@ -27,6 +27,18 @@ test "a new name is nobody else's, and doesn't look like a leaver's" {
   expect not is_allowed("bo", db => db.names.put("bo", each("Cy", " cY ", "Bo (Has Left) ")))
 }
 
+test "new text has no line break or control character" {
+  text = each("a\tb", "a\nb")
+  is_fine = text == "a\tb"
+  expect is_fine == is_allowed("ann", db => db.names.put("ann", text))
+  expect is_fine
+    == is_allowed("ann", db => db.tasks.put("a", Task { ..task_of("ann"), title: text }))
+  expect is_fine
+    == is_allowed("ann", db => db.tasks.put("a", Task { ..task_of("ann"), note: text }))
+  expect is_fine
+    == is_allowed("ann", db => db.waits.put(("a", "c"), Wait { ..a_wait(), reason: text }))
+}
+
 test "only a lead can say who has left" {
   expect not is_allowed("bo", db => db.leavers.put("ann", Moment.epoch()))
   expect is_allowed("bo", Role.lead.rank(), db => db.leavers.put("ann", Moment.epoch()))
