@@ -38,6 +38,7 @@
 
 ## Other rules
 - A title has up to 100 characters, and a note or a reason up to 200.
+- A title, a note, a reason or a name that's entered can't have a line break, or any other control character but a tab. Text that's already saved stays until it's changed.
 - An invitation or a rename is refused if another account has that name, even an invited or disabled one, or if it ends in "(has left)". Case and spaces at either end are ignored. A name that's already saved stays until it's changed, and an admin whom the server's settings add is never refused.
 - A finished task is listed for a week, and its owner can reopen it for as long, if they have room. It can't be edited or deleted.
 - Finishing, reopening or deleting a task, or removing a wait, is refused if it has changed since the person saw it, even if it was changed back.

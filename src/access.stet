@@ -86,6 +86,7 @@ pub fn State.set_left_at(edit self, id: Str, left_at: Moment?) {
 // Someone can keep the name that they have, even if it wouldn't be accepted as a new one.
 pub fn State.set_name(edit self, id: Str, name: UserName) {
   if @names.get(id) == name { return }
+  check_one_line(name, "name")
   if says_has_left(name) {
     fail calls.invalid("A name can't end in “(has left)”.", field: "name")
   }

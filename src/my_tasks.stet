@@ -2,6 +2,7 @@
 import calls { Edit, Seen }
 import server/backend { Now, Tx, User }
 import ../share/limits { max_current_tasks, recent }
+import ./one_line { check_one_line }
 import ./state { Finished, Note, State, Task, Title }
 
 pub data Details { title: Title, note: Note }
@@ -15,6 +16,7 @@ pub fn OwnTask.new(id: Str, task: Task) -> OwnTask {
 
 // Returns the new task's id.
 export mutation add(user: User, edit db: State, edit tx: Tx, title: Title) -> Text {
+  check_one_line(title, "title")
   check_has_room(db, user)
   id = tx.new_id()
   db.tasks.insert(id, Task { owner_id: user.id, title })
@@ -29,6 +31,8 @@ export mutation update(user: User, edit db: State, id: Text, change: Edit<Detail
   task = db.own_task(user, id)
   task.check_is_current()
   details = change.over(OwnTask(id, task).details)
+  if details.title != task.title { check_one_line(details.title, "title") }
+  if details.note != task.note { check_one_line(details.note, "note") }
   save(edit db, id, Task { ..task, title: details.title, note: details.note })
   details
 }

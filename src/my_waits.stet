@@ -1,6 +1,7 @@
 // Saying that a task is waiting on a teammate's, and taking that back.
 import calls { Seen }
 import server/backend { Now, User }
+import ./one_line { check_one_line }
 import ./state { Note, State, Wait }
 
 // A wait as the waiting person saw it. It's over once the task that it's on is finished or deleted.
@@ -32,6 +33,7 @@ export mutation add(
   awaited_id: Text,
   reason: Note,
 ) {
+  check_one_line(reason, "reason")
   db.add_wait(user, waiting_id, awaited_id, Wait { reason, since: now })
 }
 

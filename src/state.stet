@@ -13,7 +13,7 @@ import server/store
 import ../share/limits { max_current_tasks, recent }
 import ./board { Board, Card, Teammate, chain_is_on_board, has_card }
 import ./chains { Link, has_chain, has_chain_within, has_link }
-import ./one_line { is_one_line }
+import ./one_line { check_one_line, is_one_line }
 import ./own_chains { has_chains_of, is_in_chains_of }
 import ./roles { Role }
 

@@ -1,0 +1,63 @@
+// Opens data that was saved before names had to differ, or text had to be one line.
+//
+// It has an admin, two people called "Bo", and a third called "Cy\n(has left)". Their addresses
+// begin with bo, other-bo and cy. The first Bo has a task called "a\nb", and Cy's Page waits on it
+// for the reason "a\0b".
+import calls { Edit }
+import test_tabs { css }
+import server/scenarios { TestClient, anonymous, checkpoint }
+import ./account { mailed_code, signed_in }
+import ./main { play_on }
+import ./morning
+import ./people { disable, enable }
+import ./reset
+
+with scenarios, test_tabs
+
+const first_file: [u8] = embed "../test/old_data/state.0"
+const second_file: [u8] = embed "../test/old_data/state.1"
+
+fn play_on_old_data(scene: fn()) {
+  play_on([("data/state.0", first_file), ("data/state.1", second_file)], scene)
+}
+
+// A scene can't check a password that a real server saved.
+fn with_new_password(name: Str) -> TestClient {
+  since = checkpoint()
+  anonymous().send(Server.reset.send_link("{name}@example.com"))
+  anonymous().send(Server.reset.set_password(mailed_code(name, since), "a-password"))
+  signed_in(name)
+}
+
+test "an old task with a line break can be given a note, finished and reopened" {
+  play_on_old_data(() => {
+    bo = with_new_password("bo")
+    tab = bo.open_tab("/")
+    for button in [css("[aria-label^=More]"), "Edit"] { tab.click(button) }
+    tab.type("Note for the team", "In review")
+    tab.click("Save")
+    tab.click(css("[aria-label^=Finish]"))
+    expect bo.send(Server.morning.mine()).finished.map(it => it.title) == ["a\nb"]
+
+    tab.click("Undo")
+    task = bo.send(Server.morning.mine()).tasks[0]
+    expect task.own.details.note == "In review" and task.behind[0].tasks[0].reason == "a\0b"
+  })
+}
+
+test "old names stay until they're changed, and old accounts can be disabled" {
+  play_on_old_data(() => {
+    (admin, bo, cy) = (with_new_password("admin"), with_new_password("bo"), with_new_password("cy"))
+    everyone = admin.send(Server.people.list())
+    expect everyone.map(it => it.name) == ["Admin", "Bo", "Bo", "Cy\n(has left)"]
+    disable(admin, everyone[2].id)
+    enable(admin, everyone[2].id)
+
+    expect bo.send(Server.account.rename(Edit.of("Bo", "Bo"))) == "Bo"
+    expect bo.send(Server.account.rename(Edit.of("Bo", "BO"))) fails e and e.field == "name"
+    tab = cy.open_tab("/account")
+    tab.type("Name", "Cy")
+    tab.click("Save name")
+    expect tab.texts(css(".own-name")) == ["Cy"]
+  })
+}
