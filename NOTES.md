@@ -1,14 +1,13 @@
 # Notes
 
 ## Open questions
-- **May an engineer look down a chain by waiting on it for a moment?** Today anyone can mark a wait on any teammate's task, read what it comes down to or that it's stuck on a circle, and remove the wait, which leaves nothing on the board. The alternative is that a new wait shows nothing beyond its own task until the next day.
-- **Should there be a limit on how much one account can add?** Today there's none on finished tasks, which are kept for good, so a teammate's script can add a thousand a second until the server is full. Nor is there one on a task's waits. If 40 people mark every possible wait, a morning takes about 4 seconds. The alternative is a quota on each.
+- **Should names that only look alike be refused too?** Today only case, spaces at either end and the way that an accent was typed are ignored. So "Bo" with an invisible character in it, or with a Cyrillic "о", is another name, and so is one that ends in "(has  left)" with two spaces. The alternative is to compare how names look, which would also refuse a few honest ones.
 
 ## Rules that always hold
 
 ### Who may see and do what
 - A visitor sees only the sign-in form. A server has one team, and people join it by invitation.
-- An engineer sees everyone's tasks and notes, but only the chains of waits that lead to or from their own tasks. So by waiting on a task, they learn what that task waits on.
+- An engineer sees everyone's tasks and notes, but only the chains of waits that lead to or from their own tasks. So by waiting on a task, even for a moment, they learn what that task waits on, and that's allowed.
 - Nothing that an engineer is sent depends on a wait outside their own chains, not even a number, an order or the reply to a delete.
 - On My morning, only someone who owns a task in a circle is sent its number of people and their names. Anyone else whom it holds up, even a lead, gets its tasks and "This circle holds you up."
 - The reason for a wait is seen only by the two people that it's between, and by leads.
@@ -49,6 +48,7 @@
 - A wait on a finished task stops counting, but stays on the waiting person's screen as "done" until they clear it. It counts again if the task is reopened first.
 - An owner can finish a task that's still waiting. Its waits stop counting, and come back if it's reopened.
 - Deleting a task removes its own waits. A wait on it from a finished task or a leaver's is shown again if that task is reopened or its owner is enabled, with its reason and the deleted task's last title and owner. It's marked "Deleted", blocks nothing, counts nowhere, and stays until they clear it.
+- There's no quota on finished tasks or on waits.
 - A wait that closes a circle is accepted.
 - The morning view shows a circle to everyone whom it holds up. Those in which they own a task come first, by most people. The others follow by most tasks, and then by most people in the reader's own chains.
 - The morning view's tasks begin with the unblocked one that has the most people behind it, and go on by how many are behind each.

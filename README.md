@@ -8,6 +8,8 @@ A daily standup board for one team. Each engineer keeps a few tasks, and marks a
 
 Open screens follow other people's changes. NOTES.md has the rules.
 
+There's no quota on finished tasks, which are kept for good, or on waits. A lead can disable whoever abuses that.
+
 ## Starting it
 
     ADMIN_EMAIL=you@example.com ADMIN_PASSWORD=choose-a-long-one stet run --watch
