@@ -42,7 +42,7 @@
 - A finished task is listed for a week, and its owner can reopen it for as long, if they have room. It can't be edited or deleted.
 - Finishing, reopening or deleting a task, or removing a wait, is refused if it has changed since the person saw it, even if it was changed back.
 - Enabling or disabling an account, changing its role or withdrawing its invitation is refused if it has been enabled, disabled, given another role or invited again since the person saw it, even if it was changed back. A new name doesn't count.
-- An invitation from People is refused if its address has been invited, withdrawn or changed in one of those ways since the screen was drawn. So a withdrawn address stays saved, though nobody is shown it.
+- An invitation from People is refused if its address has been invited, withdrawn or changed in one of those ways since the screen was drawn. So a withdrawn address stays saved, though nobody is shown it. One that a script sends with no revision isn't checked.
 - A delayed new wait is accepted, even if the same one has been added and removed since.
 - In the ranking, a tie goes to the task that has been waited on for longer. Overview's circles are in order of how many people they hold up.
 - A wait on a finished task stops counting, but stays on the waiting person's screen as "done" until they clear it. It counts again if the task is reopened first.

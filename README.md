@@ -26,7 +26,7 @@ For every mutation, in src/state.stet:
 - A wait begins between two different people's current tasks.
 - Nobody adds or reopens a task that would give them more than seven current ones.
 - Only a lead or an admin can say who has left.
-- No name is changed to another account's, or to one that ends in "(has left)". Nor is a new account given such a name, unless it's "Admin". That only the server's settings can add a second "Admin" is tested.
+- No name is changed to another account's, or to one that ends in "(has left)". Nor is a new account given such a name, unless it's "Admin". That only the server's settings can add a second "Admin", and how names are compared, are only tested.
 - No new or changed title, note, reason or name has a line break or a control character, apart from tabs. Which characters those are is tested against Unicode's list.
 - The revision of someone's access never goes down.
 
@@ -71,7 +71,7 @@ A change isn't saved if it breaks one of the proved rules in src/state.stet, or 
 - The whole page, including the diagram's layout, where it opens on a phone, and how it follows a turn and Tab. Scenes read its figures back, and cover stale screens, people acting at once, lost replies, restarts, long words and the keyboard.
 - That data from before the rules about names and line breaks still opens, and can be worked on (src/old_data.tests).
 - Speed. test/large_team.py gives the built server 40 people, 280 tasks and up to 4,200 waits, and each query about the board has to answer within two seconds.
-- Accounts, invitations and roles. On generated runs of disabling, enabling, inviting, withdrawing and restarting, Team has to list just the enabled accounts. src/late_access.tests delays each change that People can make, including an invitation, behind newer ones.
+- Accounts, invitations and roles. On generated runs of disabling, enabling, inviting, withdrawing and restarting, Team has to list just the enabled accounts. src/late_access.tests delays each change that People can make, behind newer ones. That a late invitation is refused is only tested there.
 
 ## Finding your way
 src/ is the server. Start at state.stet, which has the data and its rules, and access.stet, which says who may see and do what. site/src/ is the page, with a file for each screen.

@@ -118,7 +118,6 @@ pub State is saved_state.Stored {
 
     are_told_apart = names.all_changes(before.names, (id, old_name, new_name) => {
       name = new_name else return true
-
       may_be_from_settings = old_name is none and name == added_admins_name
       may_be_from_settings or not (says_has_left(name) or after.is_anothers_name(id, name))
     })
@@ -148,11 +147,13 @@ pub State is saved_state.Stored {
 
     tx.guard_rule("someone has left just while their account is disabled", follows_accounts)
 
-    is_revised = leavers.all_changes(
-      before.leavers,
-      (id, _, _) => after.has_revised(before, tx, id),
-    ) and tx.members.new_roles().all(change => after.has_revised(before, tx, change.id))
-    tx.guard_rule("a change to someone's access has a new revision", is_revised)
+    revises_leavers =
+      leavers.all_changes(before.leavers, (id, _, _) => after.has_revised(before, tx, id))
+    revises_roles = tx.members.new_roles().all(change => after.has_revised(before, tx, change.id))
+    tx.guard_rule(
+      "a change to someone's access has a new revision",
+      revises_leavers and revises_roles,
+    )
 
     only_go_up = access_revisions.all_changes(before.access_revisions, (_, old_one, new_one) => {
       new_one is some(revision) and revision > (old_one else 0)
