@@ -1,34 +1,45 @@
 # Notes
 
 ## Open questions
-- **Should names that only look alike be refused too?** Today only case, spaces at either end and the way that an accent was typed are ignored. So "Bo" with an invisible character in it, or with a Cyrillic "о", is another name, and so is one that ends in "(has  left)" with two spaces. The alternative is to compare how names look, which would also refuse a few honest ones.
+- **Should a lead's offer end when that lead is disabled or demoted?** The ticket only ends an offer for the accounts of the task's owner and its recipient. So today it stands, and any lead can withdraw it.
 
 ## Rules that always hold
 
 ### Who may see and do what
 - A visitor sees only the sign-in form. A server has one team, and people join it by invitation.
 - An engineer sees everyone's tasks and notes, but only the chains of waits that lead to or from their own tasks. So by waiting on a task, even for a moment, they learn what that task waits on, and that's allowed.
-- Nothing that an engineer is sent depends on a wait outside their own chains, not even a number, an order or the reply to a delete.
+- Nothing that an engineer is sent depends on a wait outside their own chains, not even a number, an order or the reply to a delete, and not even for a task that's offered to them.
 - On My morning, only someone who owns a task in a circle is sent its number of people and their names. Anyone else whom it holds up, even a lead, gets its tasks and "This circle holds you up."
-- The reason for a wait is seen only by the two people that it's between, and by leads.
+- The reason for a wait is seen only by those who now own its two tasks, and by leads.
+- An offer is sent only to the task's owner, to leads, and to its recipient while it stands. No refusal tells anyone else of it.
 - A lead is an engineer who also sees the whole diagram and the ranking, and who can invite and disable engineers.
 - An admin is a lead who also gives out roles.
 - A late request never undoes a newer change to someone's access.
 
 ### Tasks and waits
-- Only a task's owner can add, edit, finish, reopen or delete it. A lead can't, and a task never changes hands.
+- Only a task's owner can add, edit, finish, reopen or delete it. A lead can't.
 - Only the waiting person can add or remove a wait. A lead can't, and nor can the person who is waited on.
 - Nobody gets rid of a wait by deleting the task that it's on. Only a wait that counts stops a delete, and any other survives it.
 - A deleted task appears only in the waits that are on it. It takes none of its owner's places, and can't be edited, finished, reopened or waited on.
-- A wait is between two different people's tasks, so a task can't wait on another of its owner's. Both are current when it begins.
+- A wait begins between two different people's current tasks. If a handover gives both to one person, it stays and counts.
 - Nobody has more than seven current tasks. Finished tasks don't count.
 - Someone has left exactly while their account is disabled.
-- Nobody may finish the tasks or remove the waits of someone who has left. While their account is disabled, their waits are kept but not counted, and a task of theirs is shown only while someone still waits on it.
+- Nobody may finish the tasks or remove the waits of someone who has left. While their account is disabled, their waits are kept but not counted, and a task of theirs is on the board only while someone still waits on it.
+
+### Handing a task over
+- A task changes hands only when its recipient accepts a standing offer, made by its owner or, for a leaver's, by a lead.
+- Only a current task can be offered, and only to someone on Team who isn't its owner. It has one offer at most, and whoever may offer it can withdraw or replace that.
+- Only the recipient can accept or decline, and a declined offer can't be accepted.
+- No offer or handover adds, removes or alters a wait. The new owner is the waiting person for the task's own waits, and the old one has no more rights or sight of it than any teammate.
+- Until it's accepted, an offer moves nothing, takes none of its recipient's places, and adds nothing to their chains.
+- An offer, declined or not, ends for good when the task is finished or deleted, or when the account of its owner or its recipient is disabled, enabled or withdrawn.
+- Offering, withdrawing, declining and accepting are refused if the task or its offer has changed since the person saw it, even if it was changed back. A change to a wait doesn't count, and a handover is a change to the task.
 
 ### What the board says
 - Whenever a screen says how many people a task or a circle holds up, or names them, that's true of the whole team's board.
 - A person is behind a task if a chain of waits leads there from another current task that's theirs. They count once, however many chains or tasks of theirs lead there.
-- Someone counts behind their own task, once, if another task of theirs waits on it through a teammate. The headline of their morning view counts only teammates.
+- Someone counts behind their own task, once, if another task of theirs waits on it, directly or through others. They can be among those who could start at once.
+- No screen or refusal calls someone their own teammate. The headline of their morning view counts only teammates, and Overview's leaves out someone who waits only on their own tasks.
 - Someone who waits on two tasks counts behind both. Beside each ranked task, the lead also sees how many people could start as soon as it's finished.
 - A finished task holds nobody up, and no chain passes through it.
 - A circle is reported once, with every task in it, and without the tasks that merely wait on it. Circles that share a task are one circle.
@@ -43,6 +54,11 @@
 - Finishing, reopening or deleting a task, or removing a wait, is refused if it has changed since the person saw it, even if it was changed back.
 - Enabling or disabling an account, changing its role or withdrawing its invitation is refused if it has been enabled, disabled, given another role or invited again since the person saw it, even if it was changed back. A new name doesn't count.
 - An invitation from People is refused if its address has been invited, withdrawn or changed in one of those ways since the screen was drawn. So a withdrawn address stays saved, though nobody is shown it. One that a script sends with no revision isn't checked.
+- An offer isn't a change to the task, so it doesn't make its owner's Finish or Delete out of date. A rename or a note leaves the offer standing.
+- A morning lists the offers to its reader between the circles and their tasks, oldest first. One that's made again goes to the end. With seven current tasks, Accept is refused and the offer stays.
+- The owner sees "Offered to Eli", or "Eli declined" until that's withdrawn or replaced. Leads see the same in the ranking, on the diagram's chosen task, and on People, which lists every unfinished task of each leaver and no others.
+- A wait on a handed-over task that doesn't count is kept, and is hidden from the new owner until it counts again, as it was from the old one.
+- A chain's route names someone once for a run of their own tasks.
 - A delayed new wait is accepted, even if the same one has been added and removed since.
 - In the ranking, a tie goes to the task that has been waited on for longer. Overview's circles are in order of how many people they hold up.
 - A wait on a finished task stops counting, but stays on the waiting person's screen as "done" until they clear it. It counts again if the task is reopened first.
