@@ -35,10 +35,10 @@ fieldset[name=code] { display: contents }
 .own-tasks > .empty { border-radius: var(--radius); background: var(--muted) }
 
 /* The list keeps its height, so that the dialog doesn't jump as someone types. */
-.wait-picker [role=listbox] { grid-auto-rows: max-content; align-content: start; height: min(22rem, 45dvh); overflow-y: auto }
-.wait-picker [role=option] { flex: none; white-space: normal }
-.wait-picker [role=option] .task-line { padding-block: 0.375rem }
-.wait-picker .badge { flex: none }
+.picker [role=listbox] { grid-auto-rows: max-content; align-content: start; height: min(22rem, 45dvh); overflow-y: auto }
+.picker [role=option] { flex: none; white-space: normal }
+.picker [role=option] .task-line { padding-block: 0.375rem }
+.picker .badge { flex: none }
 
 /* On a phone the navigation is along the bottom. */
 @media (width < 48rem) {

@@ -67,6 +67,82 @@ pub fn State.current_cards(self) -> List<Card> {
   ids.map(id => @card(id)).filter(card => not @leavers.has(card.owner.id))
 }
 
+// ## Offers
+
+// A task and its offer as someone saw them. To offer it, withdraw, decline or accept, the page
+// passes this back in place of an id.
+pub data Version { key task_id: Text, revision: Int, offer: OfferVersion? }
+
+pub data OfferVersion { id: Text, status: OfferStatus }
+
+// A task as it's shown to its owner and to leads, with its offer unless that has ended.
+pub data Handover { card: Card, version: Version, offer: SentOffer? }
+
+pub data SentOffer { recipient: Teammate, is_declined: Bool }
+
+pub fn State.own_handover(self, user: User, id: Str) -> Handover {
+  _ = @own_task(user, id)
+  @handover(id)
+}
+
+fn State.handover(self, id: Str) -> Handover {
+  offer: SentOffer? = if @offers.get(id) is some(saved) and saved.status is not :ended {
+    SentOffer { recipient: @teammate(saved.recipient_id), is_declined: saved.status is :declined }
+  } else {
+    none
+  }
+
+  Handover { card: @card(id), version: @version(id), offer }
+}
+
+fn State.version(self, id: Str) -> Version {
+  task = @tasks.get(id) else panic("a task that's shown exists")
+  offer = @offers.get(id).map(saved => OfferVersion { id: saved.id, status: saved.status })
+  Version { task_id: id, revision: task.revision, offer }
+}
+
+pub fn State.make_offer(edit self, user: User, seen: Seen<Version>, recipient_id: Str, id: Str) {
+  task = @task_to_offer(user, seen)
+  if recipient_id == task.owner_id { fail calls.invalid("Choose someone other than its owner.") }
+  if not @names.has(recipient_id) or @leavers.has(recipient_id) {
+    fail calls.invalid("That person isn't on the team.")
+  }
+
+  @offers.put(seen.value.task_id, Offer { id, offerer_id: user.id, recipient_id })
+}
+
+pub fn State.withdraw_offer(edit self, user: User, seen: Seen<Version>) {
+  _ = @task_to_offer(user, seen)
+  @end_offer(seen.value.task_id)
+}
+
+// Who is asking is tested first, so that nobody else can find out about an offer by guessing.
+fn State.task_to_offer(self, user: User, seen: Seen<Version>) -> Task {
+  id = seen.value.task_id
+  task = @tasks.get(id) else fail calls.not_found("That task has been deleted.")
+  may_offer = if @leavers.has(task.owner_id) {
+    user.role >= Role.lead.rank()
+  } else {
+    task.owner_id == user.id
+  }
+
+  if not may_offer {
+    fail calls.forbidden("Only a task's owner can hand it over, or a lead if they've left.")
+  }
+
+  if task.finished_at is not none { fail calls.invalid("That task has been finished.") }
+  seen.check_unchanged(@version(id))
+  task
+}
+
+// The row stays, so that a screen from before the offer was made is still out of date.
+fn State.end_offer(edit self, task_id: Str) {
+  _ = @offers.update(task_id, offer => { offer.status = :ended })
+}
+
+// This is for a change to the task itself, which makes every earlier screen out of date.
+pub fn State.forget_offer(edit self, task_id: Str) { @offers.remove(task_id) }
+
 // ## People
 
 pub fn State.teammates(self) -> List<Teammate> {
@@ -350,6 +426,7 @@ pub fn State.delete_task(edit self, user: User, id: Str) {
 fn State.remove_task(edit self, id: Str, task: Task) {
   for ((_, awaited_id), _) in @waits.remove_range(:under(id)) { @forget_unless_awaited(awaited_id) }
   @tasks.remove(id)
+  @forget_offer(id)
   if @has_wait_on(id) {
     @deleted_tasks.put(id, DeletedTask { owner_id: task.owner_id, title: task.title })
   }

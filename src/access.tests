@@ -7,6 +7,7 @@ import ./main { play }
 import ./people { invited, seen_by }
 import ./scenes { add_task, add_wait, add_waiting }
 import ./my_waits
+import ./schema_team { offer }
 
 // This fails if a user can see or change what's another's, or use what's only for leads. It finds
 // each export by itself, and what the app is meant to share is listed here.
@@ -16,7 +17,8 @@ test "each route keeps users apart" with scenarios {
     :shared("/_calls/account/join"),
     :shared("/_calls/reset/*"),
     :shared_reply("/_calls/team/*"),
-    :shared_input("POST /_calls/my_waits/add", "awaited_id"),  // Anyone may wait on any teammate.
+    :shared_input("POST /_calls/my_waits/add", "awaited_id"),   // Anyone may wait on any teammate.
+    :shared_input("POST /_calls/offers/make", "recipient_id"),  // or offer them a task
   ])
 }
 
@@ -107,6 +109,7 @@ fn set_up_users(name: Str) -> Customer {
     "{name} needs it",
   )
   _ = add_task(leaver, "{name}'s docs")
+  offer(user, add_task(user, "{name}'s keys"), clerk)
   Customer {
     people: [user],
     staff: [copy admin, copy clerk],  // They may see every user's data.

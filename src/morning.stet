@@ -17,7 +17,7 @@ import ./my_tasks { OwnTask }
 import ./my_waits { OwnWait }
 import ./own_chains { has_chains_of, has_same_chain, has_same_tasks_behind }
 import ./ranking
-import ./state { State }
+import ./state { Handover, State }
 
 pub type Finished = state.Finished
 
@@ -50,6 +50,7 @@ pub data MorningTask {
   standing: Standing,
   waits: List<ShownWait>,
   behind: List<HeldUp>,
+  handover: Handover,
 }
 
 pub data ShownWait {
@@ -85,7 +86,7 @@ export query mine(user: User, db: State, now: Now) -> Morning {
 }
 
 // One of the user's current tasks, with all of its waits, even those that are over.
-data OwnRow { own: OwnTask, waits: List<WaitRow> }
+data OwnRow { own: OwnTask, waits: List<WaitRow>, handover: Handover }
 
 data WaitRow { own: OwnWait, awaited: Card, reason: Text }
 
@@ -95,13 +96,21 @@ fn own_rows(db: State, user: User) -> List<OwnRow> {
     (any row in result { row.own.id == id }) == db.owns(user.id, id)
   }
 
-  // These two let `has_same_rows` compare the rows of two States.
+  // These three let `has_same_rows` compare the rows of two States.
   claim succeeds and result.map(row => row.own) == own_tasks(db, user)
   claim succeeds and every row in result {
     wait_rows(db, user, row.own.id) returns _ and row.waits == wait_rows(db, user, row.own.id)
   }
 
-  own_tasks(db, user).map(own => OwnRow { own, waits: wait_rows(db, user, own.id) })
+  claim succeeds and every row in result {
+    db.own_handover(user, row.own.id) returns handover and row.handover == handover
+  }
+
+  own_tasks(db, user).map(own => OwnRow {
+    own,
+    waits: wait_rows(db, user, own.id),
+    handover: db.own_handover(user, own.id),
+  })
 }
 
 fn own_tasks(db: State, user: User) -> List<OwnTask> {
@@ -132,6 +141,7 @@ fn Morning.new(around: Board, user_id: Text, rows: [OwnRow], finished: [Finished
     standing: standing(row, own_circles),
     waits: row.waits.map(wait => shown_wait(around, unblocked, own_circles, wait)),
     behind: held_up.behind(around, row.own.id),
+    handover: row.handover,
   })
 
   prove every task in tasks {

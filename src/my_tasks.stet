@@ -49,6 +49,7 @@ export mutation finish(user: User, edit db: State, now: Now, seen: Seen<OwnTask>
   task.check_is_current()
   seen.check_unchanged(OwnTask(id, task))
   save(edit db, id, Task { ..task, finished_at: now })
+  db.forget_offer(id)
   Finished(id, db.own_task(user, id))
 }
 

@@ -6,6 +6,7 @@ import ./account_mail
 import ./morning
 import ./my_tasks
 import ./my_waits
+import ./offers
 import ./overview
 import ./people
 import ./reset
@@ -25,6 +26,7 @@ pub fn add(edit router: backend.Router) {
   morning.add_routes(edit router)
   my_tasks.add_routes(edit router)
   my_waits.add_routes(edit router)
+  offers.add_routes(edit router)
   overview.add_routes(edit router)
   people.add_routes(edit router)
   reset.add_routes(edit router)

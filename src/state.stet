@@ -4,7 +4,7 @@ part access
 part board_rules
 part board_lemmas
 
-import calls
+import calls { Seen }
 import unicode
 import server/backend { User }
 import server/members
@@ -66,6 +66,13 @@ pub WaitIndexes is store.Indexes<WaitKey, Wait> {
   fn add_keys(edit self, key: WaitKey, _wait: Wait) { @awaited.add(key.1) }
 }
 
+// An offer only ever moves down this list, and each has an id of its own. So a screen that's out of
+// date is noticed even if the offer was withdrawn and made again.
+pub type OfferStatus = standing | declined | ended
+
+// A later offer has a higher id. Unlike a count, that doesn't tell its recipient of earlier ones.
+data Offer { id: Text, offerer_id: Text, recipient_id: Text, status: OfferStatus = :standing }
+
 pub type State {
   // By user id. These are shown to others, where email addresses aren't.
   pub names: store.Table<Text, UserName> = store.Table(),
@@ -83,6 +90,9 @@ pub type State {
 
   // By id. Each is kept only while a wait is on it, so this is as private as the waits are.
   deleted_tasks: store.Table<Text, DeletedTask> = store.Table(),
+
+  // Each current task's newest offer, by the task's id. This is private too.
+  offers: store.Table<Text, Offer> = store.Table(),
 }
 
 pub State is store.Tables
@@ -108,7 +118,7 @@ pub State is saved_state.Stored {
   // This runs after every change, whichever mutation, job or sign-up made it. If a rule is broken,
   // nothing is saved. Each `proved require` also has `stet prove` show that no mutation breaks it.
   fn rules(before: State, after: State, edit tx: saved_state.Tx) {
-    State { names, leavers, access_revisions, tasks, waits, deleted_tasks } = after
+    State { names, leavers, access_revisions, tasks, waits, deleted_tasks, offers } = after
 
     only_own_name = names.all_changes(before.names, (member_id, _, _) => member_id == tx.user_id)
     tx.guard_rule(
@@ -225,6 +235,32 @@ pub State is saved_state.Stored {
       remembers_task and stays_remembered,
     )
     proved require kept_remembered
+
+    made_by_right = offers.all_changes(before.offers, (id, _, new_offer) => {
+      offer = new_offer else return true
+      if offer.status is not :standing { return true }
+      task = before.tasks.get(id) else return false
+      is_leavers = before.leavers.has(task.owner_id)
+      (if is_leavers { tx.role >= Role.lead.rank() } else { task.owner_id == tx.user_id })
+        and offer.offerer_id == tx.user_id
+        and after.is_current(id)
+        and offer.recipient_id != task.owner_id
+        and names.has(offer.recipient_id)
+        and not leavers.has(offer.recipient_id)
+    })
+
+    kept_made_by_right = tx.keeps_rule(
+      "a current task is offered to a teammate by its owner, or for a leaver by a lead",
+      made_by_right,
+    )
+    proved require kept_made_by_right
+
+    ends_with_task =
+      tasks.all_changes(before.tasks, (id, _, _) => { after.is_current(id) or not offers.has(id) })
+
+    kept_ending_with_task =
+      tx.keeps_rule("an offer ends when its task is finished or deleted", ends_with_task)
+    proved require kept_ending_with_task
   }
 }
 

@@ -192,5 +192,55 @@ test "a deleted task's last title and owner are kept while a wait is on it" {
   expect not may_bo_edit(db => db.deleted_tasks.remove("gone"))
 }
 
+// Returns whether the rules let `user_id` make this edit. Ann, Bo and Eli are on the team, and Cy
+// has left. Ann's task, "a", is offered to Bo, and waits on Cy's, "c".
+fn may_edit_offers(user_id: Str, role: Role = :engineer, make_edit: fn(edit State)) -> Bool {
+  var before = State {}
+  for name in ["ann", "bo", "cy", "eli"] { before.names.insert(name, name) }
+  before.leavers.insert("cy", Moment.epoch())
+  for name in ["ann", "cy"] { before.tasks.insert(name.first_bytes(1), task_of(name)) }
+  before.tasks.insert("done", finished_by("ann"))
+  before.waits.insert(("a", "c"), a_wait())
+  before.offers.insert("a", offer_of("ann", "bo"))
+  var after = copy before, tx = saved_state.fake_tx(user_id, Moment.epoch(), role.rank())
+  make_edit(edit after)
+  saved_state.run_rules(before, after, edit tx)
+  tx.broken_rule is none
+}
+
+fn offer_of(offerer_id: Str, recipient_id: Str) -> Offer {
+  Offer { id: "1", offerer_id, recipient_id }
+}
+
+test "a task is offered by its owner, or for a leaver by a lead" {
+  (user_id, role) = (each("ann", "bo"), each(Role.all))
+  offer = offer_of(user_id, "eli")
+  expect may_edit_offers(user_id, role, db => db.offers.put("a", offer)) == (user_id == "ann")
+  expect may_edit_offers(user_id, role, db => db.offers.put("c", offer)) == (role != :engineer)
+}
+
+test "an offer is of a current task, to someone else on the team, and says who made it" {
+  expect not may_edit_offers(
+    "ann",
+    db => db.offers.put("a", offer_of("ann", each("ann", "cy", "?"))),
+  )
+  expect not may_edit_offers("ann", db => db.offers.put(each("done", "?"), offer_of("ann", "bo")))
+  expect not may_edit_offers("ann", db => db.offers.put("a", offer_of("bo", "eli")))
+}
+
+test "an offer ends when its task is finished or deleted" {
+  (is_deleted, is_ended) = (each(true, false), each(true, false))
+  expect is_ended == may_edit_offers("ann", db => {
+    if is_deleted {
+      db.tasks.remove("a")
+      db.waits.remove(("a", "c"))
+    } else {
+      db.tasks.put("a", finished_by("ann"))
+    }
+
+    if is_ended { db.offers.remove("a") }
+  })
+}
+
 // For other files' tests, which can't build a State themselves.
 pub fn empty_state() -> State { State {} }

@@ -7,6 +7,7 @@ import widgets/menus { Menu, MenuItem }
 import widgets/toasts
 import ../../src/morning { MorningTask, Standing }
 import ../../src/my_tasks { OwnTask }
+import ./handover { HandoverDialog, OfferLine }
 import ./layout { Field }
 import ./task_chains { Behind, WaitingOn }
 import ./wait_picker { WaitPicker }
@@ -17,6 +18,7 @@ pub view TaskCard(shown: MorningTask) {
   live decision = calls.deciding_on(shown.own)
   var is_editing = false
   var is_adding_wait = false
+  var is_handing_over = false
 
   fn is_sure() -> Bool {
     if shown.standing is :under_way | :ready { return true }
@@ -56,10 +58,12 @@ pub view TaskCard(shown: MorningTask) {
         <Menu class="ghost icon small" aria-label="More for {@title}">
           view label() { <Icon name={icons.ellipsis}/> }
           <MenuItem on.click={@is_editing = true}><Icon name={icons.pencil}/>"Edit"</MenuItem>
+          <MenuItem on.click={@is_handing_over = true}><Icon name={icons.forward}/>"Hand over"</MenuItem>
           <MenuItem on.click={delete()}><Icon name={icons.trash}/>"Delete"</MenuItem>
         </Menu>
       </div>
     </header>
+    <OfferLine handover={shown.handover} may_withdraw={true}/>
     if not (shown.behind.is_empty() and shown.waits.is_empty()) {
       <div class="sides">
         if not shown.behind.is_empty() { <Behind everyone={shown.behind}/> }
@@ -69,6 +73,9 @@ pub view TaskCard(shown: MorningTask) {
   </article>
   if @is_adding_wait {
     <WaitPicker shown={shown} on.close={@is_adding_wait = false}/>
+  }
+  if @is_handing_over {
+    <HandoverDialog handover={shown.handover} on.close={@is_handing_over = false}/>
   }
   if @is_editing {
     <TaskEditor own={shown.own} on.close={@is_editing = false}/>

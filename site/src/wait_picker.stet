@@ -13,7 +13,7 @@ pub view WaitPicker(shown: MorningTask, on.close) {
   var chosen: Card? = none
 
   <dialog.Dialog aria-label="Add a wait" on.close={on.close()}>
-    <div class="stack wait-picker">
+    <div class="stack picker">
       <h2>"What is “{shown.own.details.title}” waiting on?"</h2>
       if @chosen is some(card) {
         // allow(unchecked-edit): This adds a wait, and the server refuses to replace one.

@@ -1,0 +1,94 @@
+// Offering a task to a teammate, and what has come of that.
+import calls
+import text_search
+import widgets/combobox { Combobox }
+import widgets/dialog
+import ../../src/board { Teammate }
+import ../../src/offers { Handover }
+import ../../src/team
+import avatar { Avatar }
+
+// Draws nothing if the task has no offer.
+pub view OfferLine(handover: Handover, may_withdraw: Bool) {
+  live decision = calls.deciding_on(handover.version)
+
+  if handover.offer is some(offer) {
+    <div class="row offer-line">
+      if offer.is_declined {
+        <span class="offer-status badge warning">"{offer.recipient.name} declined"</span>
+      } else {
+        <span class="offer-status badge primary">"Offered to {offer.recipient.name}"</span>
+      }
+      if may_withdraw {
+        <button
+          class="ghost small"
+          aria-label="Withdraw the offer of {handover.card.title}"
+          on.click={await Server.offers.withdraw(@decision.seen)}
+        >
+          "Withdraw"
+        </button>
+      }
+    </div>
+  }
+}
+
+// This shows the task and its offer again, so only a change while it's open stops the new offer.
+pub view HandoverDialog(handover: Handover, on.close) {
+  live decision = calls.deciding_on(handover.version)
+  var chosen: Teammate? = none
+
+  <dialog.Dialog aria-label="Hand over" on.close={on.close()}>
+    <div class="stack picker">
+      <h2>"Who should take “{handover.card.title}”?"</h2>
+      <OfferLine handover={handover} may_withdraw={false}/>
+      if @chosen is some(person) {
+        <form
+          on.submit={
+            await Server.offers.make(@decision.seen, person.id)
+            on.close()
+          }
+        >
+          <Person person={person}/>
+          <small class="muted">
+            "Nothing moves until they accept. They'll then own the task, and see its waits and their reasons."
+            if handover.offer is not none { " This replaces the earlier offer." }
+          </small>
+          <footer>
+            <button type="button" on.click={@chosen = none}>"Back"</button>
+            <button class="primary" autofocus>"Offer"</button>
+          </footer>
+        </form>
+      } else {
+        <PersonSearch owner_id={handover.card.owner.id} on.pick={@chosen = value}/>
+        <div class="row"><button class="end" on.click={on.close()}>"Cancel"</button></div>
+      }
+    </div>
+  </dialog.Dialog>
+}
+
+view PersonSearch(owner_id: Str, on.pick: Teammate) {
+  var typed = ""
+  live desks = Server.team.desks()
+  live choices = (@desks else []).map(desk => desk.person).filter(person => person.id != owner_id)
+
+  if @desks is not none and @choices.is_empty() {
+    <p class="empty">"Nobody else is on the team yet."</p>
+  } else {
+    <Combobox
+      aria-label="Find a person"
+      placeholder="Search by name"
+      autofocus
+      mode={:always_open}
+      text={@typed}
+      options={@choices.filter(person => text_search.contains(person.name, @typed))}
+      on.input={@typed = value}
+      on.pick={on.pick(value)}
+    >
+      view row(person) { <Person person={person}/> }
+    </Combobox>
+  }
+}
+
+view Person(person: Teammate) {
+  <span class="person"><Avatar name={person.own_name}/><span class="name">{person.name}</span></span>
+}

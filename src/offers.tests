@@ -1,0 +1,98 @@
+// Making and withdrawing an offer.
+import test_tabs { css }
+import server/scenarios { stored_rows }
+import ./account { signed_in }
+import ./main { play }
+import ./morning
+import ./my_tasks
+import ./people { disable }
+import ./scenes { add_task, finish_task, last_finished, morning_task, own_task }
+import ./schema_team { SchemaTeam, offer, offer_in_dialog, retitle, statuses, user_id, version }
+
+with scenarios
+
+test "an owner offers a task to anyone else on Team, replaces the offer, and withdraws it"
+    with test_tabs {
+  play(() => {
+    SchemaTeam { ann, cy, dana, .. } = SchemaTeam()
+    disable(dana, user_id(ann))
+    tab = cy.open_tab("/")
+    for name in ["Eli", "Gus"] {
+      for button in ["More for Schema", "Hand over"] { tab.click(button) }
+      expect tab.texts(css("[role=option] .name")) == ["Admin", "Bo", "Dana", "Eli", "Gus"]
+      offer_in_dialog(tab, name)
+      expect statuses(tab) == ["Offered to {name}"]
+    }
+
+    tab.click("Withdraw the offer of Schema")
+    expect statuses(tab).is_empty() and tab.texts(css(".task h3")) == ["Schema"]
+  })
+}
+
+test "a task isn't offered to its owner, a leaver or a stranger, or once it's finished" {
+  play(() => {
+    SchemaTeam { cy, dana, eli, gus, schema, .. } = SchemaTeam()
+    (seen, gus_id) = (version(cy, schema), user_id(gus))
+    disable(dana, gus_id)
+    expect offer(cy, schema, cy) fails e and e.message == "Choose someone other than its owner."
+    for id in [gus_id, "nobody"] {
+      expect cy.send(Server.offers.make(seen, id)) fails e
+        and e.message == "That person isn't on the team."
+    }
+
+    finish_task(cy, schema)
+    as_finished = Seen.of(Version { ..seen.value, revision: last_finished(cy).revision })
+    expect cy.send(Server.offers.make(as_finished, user_id(eli))) fails e
+      and e.message == "That task has been finished."
+  })
+}
+
+test "nobody else can offer a teammate's task or withdraw its offer, not even an admin" {
+  play(() => {
+    SchemaTeam { bo, cy, dana, eli, schema, .. } = SchemaTeam()
+    offer(cy, schema, eli)
+    seen = version(cy, schema)
+    for other in [bo, eli, dana, signed_in("admin")] {
+      expect other.send(Server.offers.make(seen, user_id(other))) fails e and e.kind is :forbidden
+      expect other.send(Server.offers.withdraw(seen)) fails e and e.kind is :forbidden
+    }
+  })
+}
+
+type Change = renamed | reopened | offered_again
+
+test "a late offer or withdrawal is refused, even if the task and its offer were put back" {
+  play(() => {
+    SchemaTeam { cy, eli, gus, schema, .. } = SchemaTeam()
+    is_offered = each(true, false)
+    if is_offered { offer(cy, schema, eli) }
+    seen = version(cy, schema)
+    match each(Change.all) {
+      :renamed => for title in ["Tables", "Schema"] { retitle(cy, schema, title) }
+      :reopened => {
+        finish_task(cy, schema)
+        cy.send(Server.my_tasks.reopen(Seen.of(last_finished(cy))))
+      }
+      :offered_again => {
+        offer(cy, schema, eli)
+        if not is_offered { cy.send(Server.offers.withdraw(version(cy, schema))) }
+      }
+    }
+
+    for late in [Server.offers.make(seen, user_id(gus)), Server.offers.withdraw(seen)] {
+      expect cy.send(late) fails e and e.code == "changed_elsewhere"
+    }
+  })
+}
+
+test "an offer doesn't make a Finish or a Delete out of date, and isn't saved after either" {
+  play(() => {
+    SchemaTeam { cy, eli, schema, .. } = SchemaTeam()
+    docs = add_task(cy, "Docs")
+    (to_finish, to_delete) = (own_task(cy, schema), own_task(cy, docs))
+    for id in [schema, docs] { offer(cy, id, eli) }
+    _ = cy.send(Server.my_tasks.finish(Seen.of(to_finish)))
+    cy.send(Server.my_tasks.delete(Seen.of(to_delete)))
+    expect stored_rows("offers").is_empty()
+  })
+}
