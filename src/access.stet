@@ -140,6 +140,19 @@ fn State.end_offer(edit self, task_id: Str) {
   _ = @offers.update(task_id, offer => { offer.status = :ended })
 }
 
+fn State.end_offers_of(edit self, person_id: Str) {
+  for task_id in @offers.all().keys() {
+    if @is_party_to_offer(person_id, task_id) { @end_offer(task_id) }
+  }
+}
+
+// The task has an offer that hasn't ended, and the person is its owner or the recipient.
+fn State.is_party_to_offer(self, person_id: Str, task_id: Str) -> Bool {
+  offer = @offers.get(task_id) else return false
+  offer.status is not :ended
+    and (offer.recipient_id == person_id or @tasks.get(task_id)?.owner_id == person_id)
+}
+
 // This is for a change to the task itself, which makes every earlier screen out of date.
 pub fn State.forget_offer(edit self, task_id: Str) { @offers.remove(task_id) }
 
@@ -154,9 +167,11 @@ pub fn State.teammates(self) -> List<Teammate> {
   @names.all().keys().filter(id => not @leavers.has(id)).map(id => @teammate(id))
 }
 
-// None says that they haven't left. main.stet lists the mutations that may call this.
+// None says that they haven't left. Either way, the offers of their tasks and those to them end.
+// main.stet lists the mutations that may call this.
 pub fn State.set_left_at(edit self, id: Str, left_at: Moment?) {
   if left_at is some(time) { @leavers.put(id, time) } else { @leavers.remove(id) }
+  @end_offers_of(id)
 }
 
 // Someone can keep the name that they have, even if it wouldn't be accepted as a new one.

@@ -5,7 +5,7 @@ import ./account { signed_in }
 import ./main { play }
 import ./morning
 import ./my_tasks
-import ./people { disable }
+import ./people { disable, enable, seen_by }
 import ./scenes { add_task, finish_task, last_finished, morning_task, own_task }
 import ./schema_team { SchemaTeam, offer, offer_in_dialog, retitle, statuses, user_id, version }
 
@@ -94,5 +94,42 @@ test "an offer doesn't make a Finish or a Delete out of date, and isn't saved af
     _ = cy.send(Server.my_tasks.finish(Seen.of(to_finish)))
     cy.send(Server.my_tasks.delete(Seen.of(to_delete)))
     expect stored_rows("offers").is_empty()
+  })
+}
+
+test "disabling an account ends the offers of its tasks and those to it, and no others" {
+  play(() => {
+    SchemaTeam { ann, bo, cy, dana, eli, gus, schema, api, page } = SchemaTeam()
+    offer(cy, schema, eli)
+    offer(bo, api, cy)
+    offer(ann, page, gus)
+    (seen, cy_id) = (version(cy, schema), user_id(cy))
+    disable(dana, cy_id)
+    enable(dana, cy_id)
+
+    back = signed_in("Cy")
+    recipients = [(back, schema), (bo, api), (ann, page)].map(
+      ((owner, id)) => morning_task(owner, id).handover.offer?.recipient.name else "nobody"
+    )
+    expect recipients == ["nobody", "nobody", "Gus"]
+    expect back.send(Server.offers.make(seen, user_id(gus))) fails e
+      and e.code == "changed_elsewhere"
+  })
+}
+
+test "someone who is invited can be offered a task, until the invitation is withdrawn"
+    with test_tabs {
+  play(() => {
+    SchemaTeam { cy, dana, .. } = SchemaTeam()
+    dana.send(Server.people.invite("Hal", "hal@example.com", :engineer))
+    tab = cy.open_tab("/")
+    for button in ["More for Schema", "Hand over"] { tab.click(button) }
+    offer_in_dialog(tab, "Hal")
+    expect statuses(tab) == ["Offered to Hal"]
+
+    office = dana.open_tab("/people")
+    for button in ["Change hal@example.com", "Withdraw invitation"] { office.click(button) }
+    tab.reload()
+    expect statuses(tab).is_empty() and tab.texts(css(".task h3")) == ["Schema"]
   })
 }

@@ -261,7 +261,26 @@ pub State is saved_state.Stored {
     kept_ending_with_task =
       tx.keeps_rule("an offer ends when its task is finished or deleted", ends_with_task)
     proved require kept_ending_with_task
+
+    ends_with_account = leavers.all_changes(before.leavers, (id, _, _) => after.has_no_offers(id))
+      and names.all_changes(
+        before.names,
+        (id, _, name) => name is not none or after.has_no_offers(id),
+      )
+    kept_ending_with_account = tx.keeps_rule(
+      "an offer ends when its owner's or recipient's account is disabled, enabled or withdrawn",
+      ends_with_account,
+    )
+    proved require kept_ending_with_account
   }
+}
+
+// Every offer of the person's tasks has ended, and so has every offer to them.
+fn State.has_no_offers(self, person_id: Str) -> Bool {
+  @offers.all().to_map().all((task_id, offer) => {
+    offer.status is :ended
+      or (offer.recipient_id != person_id and @tasks.get(task_id)?.owner_id != person_id)
+  })
 }
 
 fn State.has_revised(self, before: State, tx: saved_state.Tx, member_id: Str) -> Bool {

@@ -242,5 +242,20 @@ test "an offer ends when its task is finished or deleted" {
   })
 }
 
+test "an offer ends when its owner's or recipient's account is disabled or withdrawn" {
+  (id, is_withdrawn, is_ended) = (each("ann", "bo", "eli"), each(true, false), each(true, false))
+  expect (is_ended or id == "eli") == may_edit_offers("dana", :lead, db => {
+    if is_withdrawn { db.names.remove(id) } else { db.leavers.put(id, Moment.epoch()) }
+    if is_ended { db.end_offer("a") }
+  })
+}
+
+test "a leaver's offer ends when they're enabled" {
+  expect not may_edit_offers("dana", :lead, db => {
+    db.leavers.remove("cy")
+    db.offers.put("c", offer_of("dana", "bo"))
+  })
+}
+
 // For other files' tests, which can't build a State themselves.
 pub fn empty_state() -> State { State {} }
