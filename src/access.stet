@@ -21,6 +21,14 @@ pub fn State.own_task(self, user: User, id: Str) -> Task {
   task
 }
 
+pub fn State.check_has_room(self, user: User) {
+  if @tasks.count_by(it => it.current, user.id) >= max_current_tasks {
+    fail calls.invalid(
+      "You already have {max_current_tasks} current tasks. Finish or delete one first."
+    )
+  }
+}
+
 // A finished task as it was seen. To reopen it, the page passes this back in place of an id.
 pub data Finished { key id: Text, revision: Int, title: Text, at: Moment }
 
@@ -80,6 +88,32 @@ pub data Handover { card: Card, version: Version, offer: SentOffer? }
 
 pub data SentOffer { recipient: Teammate, is_declined: Bool }
 
+// It says nothing of the task's waits, which aren't in the recipient's chains yet.
+pub data ReceivedOffer { card: Card, version: Version, offerer: Teammate }
+
+// The standing offers to the user, oldest first.
+pub fn State.offers_to(self, user: User) -> List<ReceivedOffer> {
+  @tasks
+    .all_by(it => it.current)
+    .keys()
+    .filter_map(id => @received_offer(user, id))
+    .sorted_by(received => received.version.offer?.id else "")
+}
+
+fn State.received_offer(self, user: User, id: Str) -> ReceivedOffer? {
+  offer = try @offer_to(user, id)
+  ReceivedOffer { card: @card(id), version: @version(id), offerer: @teammate(offer.offerer_id) }
+}
+
+fn State.offer_to(self, user: User, id: Str) -> Offer? {
+  offer = try @offers.get(id)
+  if offer.status is :standing and offer.recipient_id == user.id and @is_current(id) {
+    offer
+  } else {
+    none
+  }
+}
+
 pub fn State.own_handover(self, user: User, id: Str) -> Handover {
   _ = @own_task(user, id)
   @handover(id)
@@ -133,6 +167,30 @@ fn State.task_to_offer(self, user: User, seen: Seen<Version>) -> Task {
   if task.finished_at is not none { fail calls.invalid("That task has been finished.") }
   seen.check_unchanged(@version(id))
   task
+}
+
+pub fn State.decline_offer(edit self, user: User, seen: Seen<Version>) {
+  @check_may_answer(user, seen)
+  _ = @offers.update(seen.value.task_id, offer => { offer.status = :declined })
+}
+
+// Waits go by the ids of their tasks, so they follow the task without being touched.
+pub fn State.accept_offer(edit self, user: User, seen: Seen<Version>) {
+  id = seen.value.task_id
+  @check_may_answer(user, seen)
+  @check_has_room(user)
+  task = @tasks.get(id) else panic("a task that's on offer exists")
+  @tasks.put(id, Task { ..task, owner_id: user.id, revision: task.revision + 1 })
+  @forget_offer(id)
+}
+
+// Anyone else gets the same refusal, whether or not the task has an offer.
+fn State.check_may_answer(self, user: User, seen: Seen<Version>) {
+  if @offer_to(user, seen.value.task_id) is none {
+    fail calls.not_found("That task isn't on offer to you now.")
+  }
+
+  seen.check_unchanged(@version(seen.value.task_id))
 }
 
 // The row stays, so that a screen from before the offer was made is still out of date.

@@ -7,7 +7,8 @@ import ./main { play }
 import ./people { invited, seen_by }
 import ./scenes { add_task, add_wait, add_waiting }
 import ./my_waits
-import ./schema_team { offer }
+import ./schema_team { hand_over, offer, received }
+import ./offers
 
 // This fails if a user can see or change what's another's, or use what's only for leads. It finds
 // each export by itself, and what the app is meant to share is listed here.
@@ -110,6 +111,10 @@ fn set_up_users(name: Str) -> Customer {
   )
   _ = add_task(leaver, "{name}'s docs")
   offer(user, add_task(user, "{name}'s keys"), clerk)
+  (taken, declined) = (add_task(clerk, "{name}'s login"), add_task(clerk, "{name}'s search"))
+  hand_over(clerk, taken, user)
+  offer(clerk, declined, user)
+  user.send(Server.offers.decline(received(user, declined)))
   Customer {
     people: [user],
     staff: [copy admin, copy clerk],  // They may see every user's data.

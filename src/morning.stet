@@ -17,13 +17,14 @@ import ./my_tasks { OwnTask }
 import ./my_waits { OwnWait }
 import ./own_chains { has_chains_of, has_same_chain, has_same_tasks_behind }
 import ./ranking
-import ./state { Handover, State }
+import ./state { Handover, ReceivedOffer, State }
 
 pub type Finished = state.Finished
 
 pub data Morning {
   // Those that the user is in, or is held up by.
   circles: List<ShownCircle>,
+  offers: List<ReceivedOffer>,
 
   // Everyone else who is behind any of the user's tasks.
   teammates_behind: List<Teammate>,
@@ -72,7 +73,7 @@ export query mine(user: User, db: State, now: Now) -> Morning {
   around = db.board_around(user)
   rows = own_rows(db, user)
   prove every card in around.cards { db.owns(user.id, card.id) == (card.owner.id == user.id) }
-  today = Morning(around, user.id, rows, db.recently_finished(user.id, now))
+  today = Morning(around, user.id, db.offers_to(user), rows, db.recently_finished(user.id, now))
   prove today.has_own_tasks(db, user.id)
   prove every whole: Board {
     if db.is_whole_board(whole) and has_chains_of(around, whole, user.id) {
@@ -126,7 +127,7 @@ fn wait_rows(db: State, user: User, id: Text) -> List<WaitRow> {
 }
 
 // This is given only what the user may see, and not the State, so it has nothing to give away.
-fn Morning.new(around: Board, user_id: Text, rows: [OwnRow], finished: [Finished]) -> Morning {
+fn Morning.new(around: Board, user_id: Text, offers: [ReceivedOffer], rows: [OwnRow], finished: [Finished]) -> Morning {
   proved require are_own_ids(around, user_id, rows.map(row => row.own.id))
   claim is_permutation(result.tasks.map(task => task.own), rows.map(row => row.own))
   claim result.is_true_of(around, user_id)
@@ -154,6 +155,7 @@ fn Morning.new(around: Board, user_id: Text, rows: [OwnRow], finished: [Finished
 
   Morning {
     circles: own_circles,
+    offers,
     teammates_behind: teammates_behind(around, user_id),
     start_with,
     tasks: tasks.sorted_by(task => (start_with?.card.id != task.own.id, -task.behind.size)),

@@ -1,7 +1,7 @@
 // What people do to their own tasks.
 import calls { Edit, Seen }
 import server/backend { Now, Tx, User }
-import ../share/limits { max_current_tasks, recent }
+import ../share/limits { recent }
 import ./one_line { check_one_line }
 import ./state { Finished, Note, State, Task, Title }
 
@@ -17,7 +17,7 @@ pub fn OwnTask.new(id: Str, task: Task) -> OwnTask {
 // Returns the new task's id.
 export mutation add(user: User, edit db: State, edit tx: Tx, title: Title) -> Text {
   check_one_line(title, "title")
-  check_has_room(db, user)
+  db.check_has_room(user)
   id = tx.new_id()
   db.tasks.insert(id, Task { owner_id: user.id, title })
   id
@@ -66,7 +66,7 @@ export mutation reopen(user: User, edit db: State, now: Now, seen: Seen<Finished
     fail calls.invalid("That was finished over a week ago. Add a new task instead.")
   }
 
-  check_has_room(db, user)
+  db.check_has_room(user)
   save(edit db, id, Task { ..task, finished_at: none })
 }
 
@@ -89,12 +89,4 @@ spec fn is_only_change(before: State, after: State, id: Text, changed: fn(Task) 
 
 fn save(edit db: State, id: Str, task: Task) {
   db.tasks.put(id, Task { ..task, revision: task.revision + 1 })
-}
-
-fn check_has_room(db: State, user: User) {
-  if db.tasks.count_by(it => it.current, user.id) >= max_current_tasks {
-    fail calls.invalid(
-      "You already have {max_current_tasks} current tasks. Finish or delete one first."
-    )
-  }
 }

@@ -5,6 +5,7 @@ import ./state { State }
 
 pub type Version = state.Version
 pub type Handover = state.Handover
+pub type ReceivedOffer = state.ReceivedOffer
 
 // This replaces any offer that the task has.
 export mutation make(
@@ -19,4 +20,12 @@ export mutation make(
 
 export mutation withdraw(user: User, edit db: State, seen: Seen<Version>) {
   db.withdraw_offer(user, seen)
+}
+
+export mutation accept(user: User, edit db: State, seen: Seen<Version>) {
+  db.accept_offer(user, seen)
+}
+
+export mutation decline(user: User, edit db: State, seen: Seen<Version>) {
+  db.decline_offer(user, seen)
 }

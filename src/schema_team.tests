@@ -9,6 +9,7 @@ import ./offers { Version }
 import ./people { invited }
 import ./scenes { add_task, add_waiting, morning_task, own_task }
 import ./account
+import ./morning
 
 // Dana is the lead. She, Eli and Gus have no tasks. The texts are the tasks' ids.
 pub data SchemaTeam {
@@ -42,6 +43,29 @@ pub fn version(owner: TestClient, id: Str) -> Seen<Version> {
 
 pub fn offer(owner: TestClient, id: Str, recipient: TestClient) {
   owner.send(Server.offers.make(version(owner, id), user_id(recipient)))
+}
+
+// The task's offer as its recipient sees it now.
+pub fn received(recipient: TestClient, id: Str) -> Seen<Version> {
+  listed = recipient.send(Server.morning.mine()).offers
+  Seen.of((listed.first_where(it => it.card.id == id) else panic("not offered")).version)
+}
+
+pub fn accept(recipient: TestClient, id: Str) {
+  recipient.send(Server.offers.accept(received(recipient, id)))
+}
+
+pub fn hand_over(owner: TestClient, id: Str, recipient: TestClient) {
+  offer(owner, id, recipient)
+  accept(recipient, id)
+}
+
+pub fn titles(owner: TestClient) -> List<Text> {
+  owner.send(Server.morning.mine()).tasks.map(task => task.own.details.title)
+}
+
+pub fn offered_titles(recipient: TestClient) -> List<Text> {
+  recipient.send(Server.morning.mine()).offers.map(it => it.card.title)
 }
 
 // Picks the person in the open dialog.

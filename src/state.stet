@@ -172,16 +172,38 @@ pub State is saved_state.Stored {
     kept_going_up = tx.keeps_rule("a revision of someone's access never comes back", only_go_up)
     proved require kept_going_up
 
-    only_own_tasks = tasks.all_old_rows(before.tasks, task => task.owner_id == tx.user_id)
-      and tasks.all_new_values(before.tasks, task => task.owner_id, id => id == tx.user_id)
+    only_own_tasks = tasks.all_changes(before.tasks, (_, old_task, new_task) => {
+      changes_hands(old_task, new_task)
+        or old_task?.owner_id == tx.user_id
+        or new_task?.owner_id == tx.user_id
+    })
+
     kept_own_tasks =
       tx.keeps_rule("only its owner can add, change or finish a task", only_own_tasks)
     proved require kept_own_tasks
 
+    only_when_accepted = tasks.all_changes(before.tasks, (id, old_task, new_task) => {
+      if not changes_hands(old_task, new_task) { return true }
+      (some(previous), some(task), some(offer)) =
+        (old_task, new_task, before.offers.get(id)) else return false
+      offer.status is :standing
+        and offer.recipient_id == tx.user_id
+        and task == Task { ..previous, owner_id: tx.user_id, revision: task.revision }
+        and task.revision > previous.revision
+    })
+
+    kept_only_when_accepted = tx.keeps_rule(
+      "a task changes hands only when its recipient accepts a standing offer",
+      only_when_accepted,
+    )
+    proved require kept_only_when_accepted
+
     only_a_few = tasks.all_changes(before.tasks, (_, old_task, new_task) => {
       task = new_task else return true
-      was_current = old_task is some(previous) and previous.finished_at is none
-      was_current or tasks.count_by(it => it.current, task.owner_id) <= max_current_tasks
+      had_a_place = old_task is some(previous)
+        and previous.finished_at is none
+        and previous.owner_id == task.owner_id
+      had_a_place or tasks.count_by(it => it.current, task.owner_id) <= max_current_tasks
     })
 
     kept_only_a_few = tx.keeps_rule("nobody takes on more than a few tasks", only_a_few)
@@ -255,11 +277,33 @@ pub State is saved_state.Stored {
     )
     proved require kept_made_by_right
 
-    ends_with_task =
-      tasks.all_changes(before.tasks, (id, _, _) => { after.is_current(id) or not offers.has(id) })
+    declined_by_recipient = offers.all_changes(before.offers, (_, old_offer, new_offer) => {
+      if new_offer?.status != :declined { return true }
+      offer = old_offer else return false
+      offer.status is :standing
+        and offer.recipient_id == tx.user_id
+        and new_offer == Offer { ..offer, status: :declined }
+    })
 
-    kept_ending_with_task =
-      tx.keeps_rule("an offer ends when its task is finished or deleted", ends_with_task)
+    kept_declined_by_recipient =
+      tx.keeps_rule("only its recipient can decline a standing offer", declined_by_recipient)
+    proved require kept_declined_by_recipient
+
+    // A handover ends an offer, so this covers that too. Only a delete takes away both.
+    leaves_waits_alone = waits.all_changes(before.waits, (_, _, _) => false)
+      or offers.all_changes(before.offers, (id, _, _) => not tasks.has(id))
+    kept_waits_alone =
+      tx.keeps_rule("no offer or handover adds, removes or alters a wait", leaves_waits_alone)
+    proved require kept_waits_alone
+
+    ends_with_task = tasks.all_changes(before.tasks, (id, old_task, new_task) => {
+      (after.is_current(id) and not changes_hands(old_task, new_task)) or not offers.has(id)
+    })
+
+    kept_ending_with_task = tx.keeps_rule(
+      "an offer ends when its task is finished, deleted or handed over",
+      ends_with_task,
+    )
     proved require kept_ending_with_task
 
     ends_with_account = leavers.all_changes(before.leavers, (id, _, _) => after.has_no_offers(id))
@@ -273,6 +317,10 @@ pub State is saved_state.Stored {
     )
     proved require kept_ending_with_account
   }
+}
+
+fn changes_hands(old_task: Task?, new_task: Task?) -> Bool {
+  old_task is some(previous) and new_task is some(task) and previous.owner_id != task.owner_id
 }
 
 // Every offer of the person's tasks has ended, and so has every offer to them.

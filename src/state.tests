@@ -101,7 +101,7 @@ test "only its owner can add, change or finish a task" {
   expect not is_allowed("bo", rank, db => db.tasks.remove("c"))
 }
 
-test "a task never changes hands" {
+test "a task doesn't change hands without an offer" {
   expect not is_allowed(each("ann", "bo"), db => db.tasks.put("a", task_of("bo")))
 }
 
@@ -254,6 +254,58 @@ test "a leaver's offer ends when they're enabled" {
   expect not may_edit_offers("dana", :lead, db => {
     db.leavers.remove("cy")
     db.offers.put("c", offer_of("dana", "bo"))
+  })
+}
+
+fn hand_over(edit db: State, task: Task) {
+  db.tasks.put("a", task)
+  db.offers.remove("a")
+}
+
+fn taken_by(owner_id: Str) -> Task { Task { ..task_of(owner_id), revision: 2 } }
+
+test "only the recipient takes a task, and only for themselves" {
+  (user_id, owner_id) = (each("ann", "bo", "eli"), each("bo", "eli"))
+  expect may_edit_offers(user_id, each(Role.all), db => hand_over(edit db, taken_by(owner_id)))
+    == (user_id == "bo" and owner_id == "bo")
+}
+
+test "a handover gives the task a new revision, changes nothing else in it, and ends the offer" {
+  changed = each(task_of("bo"), Task { ..taken_by("bo"), title: "Another" })
+  expect not may_edit_offers("bo", db => hand_over(edit db, changed))
+  expect not may_edit_offers("bo", db => db.tasks.put("a", taken_by("bo")))
+}
+
+test "only a standing offer is accepted or declined, and only accepted by someone who has room" {
+  (status, others, is_accepted) = (each(OfferStatus.all), each(6, 7), each(true, false))
+  var before = State {}
+  for n in 0..others { before.tasks.insert("{n}", task_of("bo")) }
+  before.tasks.insert("a", task_of("ann"))
+  before.offers.insert("a", Offer { ..offer_of("ann", "bo"), status })
+  var after = copy before, tx = saved_state.fake_tx("bo", Moment.epoch())
+  if is_accepted {
+    hand_over(edit after, taken_by("bo"))
+  } else if status is not :declined {
+    after.offers.put("a", Offer { ..offer_of("ann", "bo"), status: :declined })
+  }
+
+  saved_state.run_rules(before, after, edit tx)
+  is_fine = if is_accepted { status is :standing and others == 6 } else { status is not :ended }
+  expect (tx.broken_rule is none) == is_fine
+}
+
+test "only its recipient can decline an offer" {
+  (user_id, declined) =
+    (each("ann", "bo", "eli"), Offer { ..offer_of("ann", "bo"), status: :declined })
+  expect may_edit_offers(user_id, each(Role.all), db => db.offers.put("a", declined))
+    == (user_id == "bo")
+}
+
+test "no offer adds, removes or alters a wait" {
+  expect may_edit_offers("ann", db => db.waits.remove(("a", "c")))
+  expect not may_edit_offers("ann", db => {
+    db.waits.remove(("a", "c"))
+    db.offers.put("a", offer_of("ann", "eli"))
   })
 }
 

@@ -7,6 +7,7 @@ import ../../src/morning
 import ../../src/my_tasks
 import ./circle_alert { CircleAlert }
 import ./layout { Shell }
+import ./offer_list { OfferList }
 import ./task_card { TaskCard }
 import ./wording { names, people_are }
 
@@ -15,11 +16,12 @@ view MorningScreen() at "/" in Shell {
   live has_room = @today.tasks.size < max_current_tasks
 
   <title>"My morning"</title>
-  <main class="flow morning">
+  <main class="flow morning" tabindex="-1">
     <Headline today={@today}/>
     for circle in @today.circles key circle.members[0].card.id {
       <CircleAlert members={circle.members} people={circle.people}/>
     }
+    if not @today.offers.is_empty() { <OfferList received={@today.offers}/> }
     if @today.start_with is some(first) {
       <p class="advice">
         <Icon name={icons.key_round}/>

@@ -37,7 +37,7 @@ pub view WaitPicker(shown: MorningTask, on.close) {
             autofocus
           />
           <small class="muted">
-            "Only {card.owner.name} and the leads will see what you write."
+            "Only {card.owner.name}, the leads and whoever takes over either task will see what you write."
           </small>
           <footer>
             <button type="button" on.click={@chosen = none}>"Back"</button>
