@@ -486,10 +486,14 @@ pub fn State.delete_task(edit self, user: User, id: Str) {
 
   task = @own_task(user, id)
   task.check_is_current()
-  if @has_active_waiter(id) {
+  if @has_active_waiter(id, except: user.id) {
     fail calls.invalid(
       "A teammate is waiting on this task, and only they can remove the wait. You can finish the task instead."
     )
+  }
+
+  if @has_active_waiter(id) {
+    fail calls.invalid("Another of your tasks is waiting on this one. Remove that wait first.")
   }
 
   @remove_task(id, task)
@@ -508,15 +512,16 @@ fn State.remove_task(edit self, id: Str, task: Task) {
 fn State.has_wait_on(self, id: Str) -> Bool { @waits.count_by(it => it.awaited, id) > 0 }
 
 // Whether someone who is on the team has a current task with a wait on this one.
-fn State.has_active_waiter(self, id: Str) -> Bool {
+fn State.has_active_waiter(self, id: Str, except: Text? = none) -> Bool {
   claim result == any waiting_id: Text {
-    @waits.row((waiting_id, id)) is not none and @is_worked_on(waiting_id)
+    @waits.row((waiting_id, id)) is not none and @is_worked_on(waiting_id) and @tasks.row(waiting_id)?.owner_id != except
   }
 
   @waits.all_with_key(it => it.awaited, id).keys().any(((waiting_id, _)) => {
     @tasks.get(waiting_id) is some(task)
       and task.finished_at is none
       and not @leavers.has(task.owner_id)
+      and except != task.owner_id
   })
 }
 

@@ -1,6 +1,6 @@
 // The current tasks and the waits between them, and who is behind each task. This is all plain
 // values. access.stet decides what goes on the board that someone is shown.
-import ./chains { Chains, Link, chain_begins_with_link, chain_ends_with_link, has_chain }
+import ./chains { Chains, Link, chain_begins_with_link, chain_ends_with_link, has_chain, has_link }
 
 // `name` says so if they've left. `own_name` doesn't, so their avatar is drawn from that.
 pub data Teammate { key id: Text, name: Text, own_name: Text }
@@ -49,6 +49,15 @@ pub fn Board.is_blocked(self, id: Text) -> Bool {
   claim result == any link in @chains.links { link.waiting_id == id }
 
   @chains.links.any(link => link.waiting_id == id)
+}
+
+// After a handover, a task may wait on another of its owner's.
+pub fn Board.waits_on_teammate(self, card: Card) -> Bool {
+  claim result == any other in @cards {
+    other.owner.id != card.owner.id and has_link(@chains.links, card.id, other.id)
+  }
+
+  @chains.links.any(link => link.waiting_id == card.id and @card(link.awaited_id).owner.id != card.owner.id)
 }
 
 // The other tasks that wait on this one, directly or through others.

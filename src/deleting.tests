@@ -14,6 +14,7 @@ import ./people { disable, enable, invited }
 import ./scenes {
   add_task, add_wait, add_waiting, finish_task, first_wait, last_finished, morning_task, own_task,
 }
+import ./schema_team { offer }
 import ./team
 
 with scenarios
@@ -80,7 +81,7 @@ test "an owner who deletes a task is sent just what they would be if nobody had 
     (ann, bo) = (joined("Ann"), joined("Bo"))
     (page, api) = (add_task(ann, "Page"), add_task(bo, "API"))
     deleting = Server.my_tasks.delete(Seen.of(own_task(bo, api)))
-    _ = add_task(bo, "Keys")
+    offer(bo, add_task(bo, "Keys"), ann)
     _ = worlds.secretly(
       owner: ann,
       outsiders: [bo],

@@ -8,12 +8,14 @@ pub data HeldUp { person: Teammate, tasks: List<HeldTask> }
 // `since` and `reason` are those of the first wait in the task's shortest chain.
 pub data HeldTask { card: Card, route: Route, since: Moment, reason: Text }
 
-// How many tasks a chain passes through, which is 0 for a direct wait, and who owns the first few.
+// How many people a chain passes through, which is 0 for a direct wait, and who the first few are.
+// A run of one person's tasks counts once.
 pub data Route { length: Int = 0, first_owners: List<Teammate> = [] }
 
 const most_named = 3
 
 fn Route.starting_with(self, owner: Teammate) -> Route {
+  if @first_owners.first() == owner { return self }
   var first_owners: List<Teammate> = [owner] + @first_owners
   first_owners.truncate(most_named)
   Route { length: @length + 1, first_owners }

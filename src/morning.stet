@@ -127,7 +127,13 @@ fn wait_rows(db: State, user: User, id: Text) -> List<WaitRow> {
 }
 
 // This is given only what the user may see, and not the State, so it has nothing to give away.
-fn Morning.new(around: Board, user_id: Text, offers: [ReceivedOffer], rows: [OwnRow], finished: [Finished]) -> Morning {
+fn Morning.new(
+  around: Board,
+  user_id: Text,
+  offers: [ReceivedOffer],
+  rows: [OwnRow],
+  finished: [Finished],
+) -> Morning {
   proved require are_own_ids(around, user_id, rows.map(row => row.own.id))
   claim is_permutation(result.tasks.map(task => task.own), rows.map(row => row.own))
   claim result.is_true_of(around, user_id)

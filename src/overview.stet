@@ -1,7 +1,7 @@
 // The lead's view of the whole team.
 import server/backend { User }
 import ./board { Board, Card, Teammate, are_owners_of, has_card, owners }
-import ./chains { Link, has_chain }
+import ./chains { Link, has_chain, has_link }
 import ./circles { Circle, are_circles_of }
 import ./held_up { HeldUp, are_behind }
 import ./ranking { Ranked, is_ranking_of }
@@ -11,6 +11,8 @@ import ./state { State }
 pub data Overview {
   circles: List<Circle>,
   ranking: List<Ranked>,
+
+  // Those who wait on a teammate's task, and not only on their own.
   people_waiting: List<Teammate>,
   cards: List<Card>,
   links: List<Link>,
@@ -26,7 +28,10 @@ export query whole(user: User, db: State) -> Overview {
 }
 
 spec fn Overview.is_true_of(self, board: Board) -> Bool {
-  waiting = board.cards.filter(card => board.chains.links.any(link => link.waiting_id == card.id))
+  waiting = board.cards.filter(card => any other in board.cards {
+    other.owner.id != card.owner.id and has_link(board.chains.links, card.id, other.id)
+  })
+
   are_circles_of(board, @circles)
     and is_ranking_of(board, @ranking)
     and are_owners_of(waiting, @people_waiting)
@@ -40,7 +45,7 @@ fn Overview.new(board: Board) -> Overview {
   Overview {
     circles: circles.find(board),
     ranking: ranking.rank(board),
-    people_waiting: owners(board.cards.filter(card => board.is_blocked(card.id))),
+    people_waiting: owners(board.cards.filter(card => board.waits_on_teammate(card))),
     cards: board.cards,
     links: board.chains.links,
   }

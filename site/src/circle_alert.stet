@@ -18,7 +18,11 @@ pub view CircleAlert(members: [Member], people: List<Teammate>?) {
         } else {
           "This circle holds you up. "
         }
-        "Agree who can go first, and have them remove their wait."
+        if members.all(member => member.card.owner.id == members[0].card.owner.id) {
+          "{members[0].card.owner.name} owns all of its tasks, and can break it by removing a wait."
+        } else {
+          "Agree who can go first, and have them remove their wait."
+        }
       </p>
     </hgroup>
     <ol>

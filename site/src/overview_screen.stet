@@ -75,7 +75,8 @@ view FocusPanel(focus: Focus, on.close) {
 }
 
 fn headline(whole: Overview) -> Text {
-  if whole.people_waiting.is_empty() { return "Nobody is waiting on anyone" }
+  if whole.links.is_empty() { return "Nobody is waiting on anyone" }
+  if whole.people_waiting.is_empty() { return "Nobody is waiting on a teammate" }
   "{people_are(whole.people_waiting.size)} waiting on a teammate"
 }
 
