@@ -37,7 +37,7 @@ fieldset[name=code] { display: contents }
 /* The list keeps its height, so that the dialog doesn't jump as someone types. */
 .picker [role=listbox] { grid-auto-rows: max-content; align-content: start; height: min(22rem, 45dvh); overflow-y: auto }
 .picker [role=option] { flex: none; white-space: normal }
-.picker [role=option] .task-line { padding-block: 0.375rem }
+.picker [role=option] :is(.task-line, .person) { padding-block: 0.375rem }
 .picker .badge { flex: none }
 
 /* On a phone the navigation is along the bottom. */

@@ -84,7 +84,7 @@ pub data Version { key task_id: Text, revision: Int, offer: OfferVersion? }
 pub data OfferVersion { id: Text, status: OfferStatus }
 
 // A task as it's shown to its owner and to leads, with its offer unless that has ended.
-pub data Handover { card: Card, version: Version, offer: SentOffer? }
+pub data Handover { card: Card, is_leavers: Bool, version: Version, offer: SentOffer? }
 
 pub data SentOffer { recipient: Teammate, is_declined: Bool }
 
@@ -119,6 +119,14 @@ pub fn State.own_handover(self, user: User, id: Str) -> Handover {
   @handover(id)
 }
 
+// Each current task that has an offer, and each of a leaver's, even if nobody waits on it.
+pub fn State.team_handovers(self, user: User) -> List<Handover> {
+  if user.role < Role.lead.rank() { fail calls.forbidden("Only a team lead can see every offer.") }
+  @tasks.all_by(it => it.current).keys()
+    .map(id => @handover(id))
+    .filter(handover => handover.is_leavers or handover.offer is not none)
+}
+
 fn State.handover(self, id: Str) -> Handover {
   offer: SentOffer? = if @offers.get(id) is some(saved) and saved.status is not :ended {
     SentOffer { recipient: @teammate(saved.recipient_id), is_declined: saved.status is :declined }
@@ -126,7 +134,8 @@ fn State.handover(self, id: Str) -> Handover {
     none
   }
 
-  Handover { card: @card(id), version: @version(id), offer }
+  card = @card(id)
+  Handover { card, is_leavers: @leavers.has(card.owner.id), version: @version(id), offer }
 }
 
 fn State.version(self, id: Str) -> Version {

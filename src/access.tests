@@ -118,7 +118,7 @@ fn set_up_users(name: Str) -> Customer {
   Customer {
     people: [user],
     staff: [copy admin, copy clerk],  // They may see every user's data.
-    staff_only: ["/_calls/people/*", "/_calls/overview/*"],
+    staff_only: ["/_calls/people/*", "/_calls/overview/*", "/_calls/offers/for_leads"],
     refused: [(signed_out, "/_calls/account/me"), (clerk, only_for_admins)],
     leavers: [
       (leaver, admin.new_call(Server.people.set_disabled(seen_by(admin, leaver_id), true))),

@@ -4,6 +4,8 @@ import test_tabs { BrowserTab, css }
 import server/scenarios
 import ./account { joined, signed_in }
 import ./main { play }
+import ./people { disable }
+import ./schema_team { offer, user_id }
 import ./scenes { add_task, add_wait, add_waiting, finish_task }
 
 with scenarios, test_tabs
@@ -48,6 +50,36 @@ test "the longest names, titles and reasons fit every screen and dialog on a pho
     for target in presses {
       tab.click(target)
       expect_all_fits(tab)
+    }
+  })
+}
+
+test "the longest names and titles fit every part of a handover on a phone" {
+  set_time_limit(5m)
+  play(() => {
+    (lead, bo, cy) = (signed_in("admin"), joined("Bo"), joined("Cy"))
+    for (person, name) in [(lead, "Admin"), (bo, "Bo"), (cy, "Cy")] {
+      _ = person.send(Server.account.rename(Edit.of(name, name.pad_end(100, 'W'))))
+    }
+
+    (own, left, offered) = ("M".repeat(100), "W".repeat(100), "H".repeat(100))
+    _ = add_waiting(lead, own, add_task(cy, left))
+    offer(bo, add_task(bo, offered), lead)
+    disable(lead, user_id(cy))
+
+    tab = lead.open_tab("/")
+    tab.resize(390, 800)
+    pick_bo = css("[role=option]", showing: "Bo")
+    presses: List<Text> = [
+      "More for {own}", "Hand over", pick_bo, "Offer",
+      "People", "Hand over {left}", pick_bo, "Offer",
+      "Overview", "Hand over {left}", "Cancel", css(".node.first"),
+    ]
+
+    for target in presses {
+      tab.click(target)
+      expect_all_fits(tab)
+      expect tab.bounding_boxes(css("main, .offer-line > *")).all(box => box.x + box.width <= 390.0)
     }
   })
 }

@@ -7,6 +7,8 @@ pub type Version = state.Version
 pub type Handover = state.Handover
 pub type ReceivedOffer = state.ReceivedOffer
 
+export query for_leads(user: User, db: State) -> List<Handover> { db.team_handovers(user) }
+
 // This replaces any offer that the task has.
 export mutation make(
   user: User,

@@ -45,6 +45,12 @@ pub fn offer(owner: TestClient, id: Str, recipient: TestClient) {
   owner.send(Server.offers.make(version(owner, id), user_id(recipient)))
 }
 
+// The same, as a lead sees them, for a task that has an offer or is a leaver's.
+pub fn leads_version(lead: TestClient, id: Str) -> Seen<Version> {
+  listed = lead.send(Server.offers.for_leads())
+  Seen.of((listed.first_where(it => it.card.id == id) else panic("not listed")).version)
+}
+
 // The task's offer as its recipient sees it now.
 pub fn received(recipient: TestClient, id: Str) -> Seen<Version> {
   listed = recipient.send(Server.morning.mine()).offers

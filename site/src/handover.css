@@ -1,4 +1,4 @@
 .offer-line { --gap: 0.375rem; min-width: 0 }
 
 /* A name may be long, and one word. */
-.offer-status { height: auto; white-space: normal; overflow-wrap: anywhere }
+.offer-status { flex: 0 1 auto; min-width: 0; max-width: 100%; height: auto; white-space: normal; overflow-wrap: anywhere }

@@ -1,4 +1,5 @@
 // Offering a task to a teammate, and what has come of that.
+import avatar { Avatar }
 import calls
 import text_search
 import widgets/combobox { Combobox }
@@ -6,7 +7,6 @@ import widgets/dialog
 import ../../src/board { Teammate }
 import ../../src/offers { Handover }
 import ../../src/team
-import avatar { Avatar }
 
 // Draws nothing if the task has no offer.
 pub view OfferLine(handover: Handover, may_withdraw: Bool) {
@@ -29,6 +29,36 @@ pub view OfferLine(handover: Handover, may_withdraw: Bool) {
         </button>
       }
     </div>
+  }
+}
+
+// A lead sees any task's offer, but can only act on a leaver's. `all` is from `offers.for_leads`.
+pub view LeadsOfferLine(all: [Handover], task_id: Str, on.hand_over) {
+  if all.first_where(it => it.card.id == task_id) is some(handover) {
+    <div class="row offer-line">
+      <OfferLine handover={handover} may_withdraw={handover.is_leavers}/>
+      if handover.is_leavers {
+        <button class="small" aria-label="Hand over {handover.card.title}" on.click={on.hand_over()}>
+          "Hand over"
+        </button>
+      }
+    </div>
+  }
+}
+
+// A screen draws this outside its tables, whose rows may move while it's open.
+pub view LeadsDialog(all: [Handover], edit task_id: Text?) {
+  live found = all.first_where(it => @task_id == it.card.id and it.is_leavers)
+
+  // Otherwise the dialog would open by itself if the task became a leaver's again.
+  task forget_once_gone {
+    run while @found is none
+
+    @task_id = none
+  }
+
+  if @found is some(handover) {
+    <HandoverDialog handover={handover} on.close={@task_id = none}/>
   }
 }
 

@@ -12,6 +12,7 @@
   overflow-wrap: anywhere;
 }
 .focus > .row { flex-wrap: nowrap; margin-bottom: 0.5rem }
+.focus > :global(.offer-line) { margin-bottom: 0.5rem }
 
 /* On a phone the navigation is along the bottom. */
 @media (width < 48rem) {

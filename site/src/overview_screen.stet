@@ -1,9 +1,11 @@
 // The lead's screen. For an engineer the query is refused, and they get the error page.
 import icons { Icon }
 import widgets/toasts
+import ../../src/offers
 import ../../src/overview { Focus, Overview }
 import ./circle_alert { CircleAlert }
 import ./diagram { Diagram }
+import ./handover { LeadsDialog, LeadsOfferLine }
 import ./layout { Shell }
 import ./parts { TaskLine }
 import ./ranking_table { RankingTable }
@@ -13,6 +15,8 @@ import ./wording { count_people, listed, names, people_are, whose }
 view OverviewScreen(edit chosen: Text = "") at "/overview" in Shell {
   live whole = await Server.overview.whole()
   live focus = await Server.overview.focus(@chosen)
+  live handovers = await Server.offers.for_leads()
+  var offering: Text? = none
 
   <title>"Overview"</title>
   <main class="flow">
@@ -34,7 +38,7 @@ view OverviewScreen(edit chosen: Text = "") at "/overview" in Shell {
         </span>
       </p>
     }
-    <RankingTable ranking={@whole.ranking}/>
+    <RankingTable ranking={@whole.ranking} handovers={@handovers} on.hand_over={@offering = value}/>
     <section>
       <hgroup>
         <h2>"The whole diagram"</h2>
@@ -51,12 +55,17 @@ view OverviewScreen(edit chosen: Text = "") at "/overview" in Shell {
           on.choose={@chosen = if @chosen == value { "" } else { value }}
         />
       }
-      if @focus is some(focus) { <FocusPanel focus={focus} on.close={@chosen = ""}/> }
+      if @focus is some(focus) {
+        <FocusPanel focus={focus} on.close={@chosen = ""}>
+          <LeadsOfferLine all={@handovers} task_id={focus.card.id} on.hand_over={@offering = focus.card.id}/>
+        </FocusPanel>
+      }
     </section>
+    <LeadsDialog all={@handovers} task_id={edit @offering}/>
   </main>
 }
 
-view FocusPanel(focus: Focus, on.close) {
+view FocusPanel(focus: Focus, children: view(), on.close) {
   <aside class="card focus" aria-label="The chosen task">
     <div class="row">
       <TaskLine card={focus.card}>
@@ -66,6 +75,7 @@ view FocusPanel(focus: Focus, on.close) {
         <Icon name={icons.x}/>
       </button>
     </div>
+    children()
     if focus.behind.is_empty() {
       <p class="muted">"Nobody is held up behind this."</p>
     } else {

@@ -5,14 +5,17 @@ import icons { Icon }
 import extra/data_table
 import widgets/menus { Menu, MenuItem }
 import ../../src/account
+import ../../src/offers
 import ../../src/people { Person }
 import ../../src/roles { Role }
 import ./layout { Field, Shell }
+import ./left_behind { LeftBehind }
 
 view PeopleScreen() at "/people" in Shell {
   live everyone = await Server.people.list()
   live revision = await Server.people.newest_revision()
   live me = await Server.account.me()
+  live handovers = await Server.offers.for_leads()
 
   <title>"People"</title>
   <main class="flow">
@@ -30,6 +33,7 @@ view PeopleScreen() at "/people" in Shell {
         <InviteForm revision={@revision} is_admin={@me.is_admin}/>
       </section>
     </div>
+    <LeftBehind handovers={@handovers}/>
   </main>
 }
 

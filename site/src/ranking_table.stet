@@ -3,7 +3,9 @@ import avatar { Avatar }
 import fields
 import extra/data_table
 import ../../src/board { Teammate }
+import ../../src/offers { Handover }
 import ../../src/ranking { Ranked }
+import ./handover { LeadsOfferLine }
 import ./parts { Age, TaskLine }
 import ./wording { names }
 
@@ -23,7 +25,7 @@ fn Row.new(place: Int, ranked: Ranked) -> Row {
   }
 }
 
-pub view RankingTable(ranking: [Ranked]) {
+pub view RankingTable(ranking: [Ranked], handovers: [Handover], on.hand_over: Text) {
   var shows_all = false
   live awaited_count = ranking.count(ranked => not ranked.people.is_empty())
   live rows = List.filled_by(
@@ -55,7 +57,9 @@ pub view RankingTable(ranking: [Ranked]) {
     >
       view cell(row, field) {
         if ranking.get(row.place - 1) is some(ranked) {
-          <Cell place={row.place} ranked={ranked} field={field}/>
+          <Cell place={row.place} ranked={ranked} field={field}>
+            <LeadsOfferLine all={handovers} task_id={ranked.card.id} on.hand_over={on.hand_over(ranked.card.id)}/>
+          </Cell>
         }
       }
     </data_table.Table>
@@ -63,13 +67,17 @@ pub view RankingTable(ranking: [Ranked]) {
   </section>
 }
 
-view Cell(place: Int, ranked: Ranked, field: Str) {
+// The children go beside the task.
+view Cell(place: Int, ranked: Ranked, field: Str, children: view()) {
   match field {
     "title" => <div class="entry">
       <span class="place">"{place}"</span>
-      <TaskLine card={ranked.card}>
-        if not ranked.card.note.is_blank() { " · {ranked.card.note}" }
-      </TaskLine>
+      <div class="row">
+        <TaskLine card={ranked.card}>
+          if not ranked.card.note.is_blank() { " · {ranked.card.note}" }
+        </TaskLine>
+        children()
+      </div>
     </div>
     "people" => <Crowd class="waiting" people={ranked.people}/>
     "ready_next" => <Crowd class="ready-next" people={ranked.ready_next}/>

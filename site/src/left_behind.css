@@ -1,0 +1,3 @@
+.title, .owner, small { overflow-wrap: anywhere }
+.title { font-weight: 500 }
+small { display: block }
