@@ -121,8 +121,13 @@ pub fn State.own_handover(self, user: User, id: Str) -> Handover {
 
 // Each current task that has an offer, and each of a leaver's, even if nobody waits on it.
 pub fn State.team_handovers(self, user: User) -> List<Handover> {
-  if user.role < Role.lead.rank() { fail calls.forbidden("Only a team lead can see every offer.") }
-  @tasks.all_by(it => it.current).keys()
+  if user.role < Role.lead.rank() {
+    fail calls.forbidden("Only a team lead can see every offer.")
+  }
+
+  @tasks
+    .all_by(it => it.current)
+    .keys()
     .map(id => @handover(id))
     .filter(handover => handover.is_leavers or handover.offer is not none)
 }
@@ -523,7 +528,9 @@ fn State.has_wait_on(self, id: Str) -> Bool { @waits.count_by(it => it.awaited, 
 // Whether someone who is on the team has a current task with a wait on this one.
 fn State.has_active_waiter(self, id: Str, except: Text? = none) -> Bool {
   claim result == any waiting_id: Text {
-    @waits.row((waiting_id, id)) is not none and @is_worked_on(waiting_id) and @tasks.row(waiting_id)?.owner_id != except
+    @waits.row((waiting_id, id)) is not none
+      and @is_worked_on(waiting_id)
+      and @tasks.row(waiting_id)?.owner_id != except
   }
 
   @waits.all_with_key(it => it.awaited, id).keys().any(((waiting_id, _)) => {

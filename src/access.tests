@@ -7,7 +7,7 @@ import ./main { play }
 import ./people { invited, seen_by }
 import ./scenes { add_task, add_wait, add_waiting }
 import ./my_waits
-import ./schema_team { hand_over, offer, received }
+import ./schema_team { hand_over, offer, received, user_id, version }
 import ./offers
 
 // This fails if a user can see or change what's another's, or use what's only for leads. It finds
@@ -86,6 +86,34 @@ test "an engineer behind two circles of equal size can't tell who else is behind
       owner: hal,
       outsiders: [team.cy],
       () => hal.post_call(Server.my_waits.add(cache, queue, "")),
+    )
+  })
+}
+
+test "only its owner, its recipient and the leads can tell that there's an offer" with scenarios {
+  set_time_limit(5m)
+  two_worlds.run(play, worlds => {
+    (bo, cy, eli, gus) = (joined("bo"), joined("cy"), joined("eli"), joined("gus"))
+    schema = add_task(cy, "Schema")
+    offer(bo, add_waiting(bo, "API", schema), gus)
+    offering = Server.offers.make(version(cy, schema), user_id(eli))
+    _ = worlds.secretly(owner: cy, outsiders: [bo, gus], () => cy.post_call(offering))
+  })
+}
+
+test "someone who is offered a task can't tell that anyone waits on it" with scenarios {
+  set_time_limit(5m)
+
+  // By accepting, Eli would bring the wait into his own chains, which is allowed.
+  two_worlds.run(play, except: ["POST /_calls/offers/accept"], worlds => {
+    (bo, cy, eli) = (joined("bo"), joined("cy"), joined("eli"))
+    (schema, api) = (add_task(cy, "Schema"), add_task(bo, "API"))
+    offer(cy, schema, eli)
+    offer(eli, add_task(eli, "Keys"), cy)
+    _ = worlds.secretly(
+      owner: bo,
+      outsiders: [eli],
+      () => bo.post_call(Server.my_waits.add(api, schema, "Need the columns")),
     )
   })
 }
