@@ -1,18 +1,18 @@
 // Compares everyone's morning with the model in drawn_team.tests.
 import ./board { Teammate }
-import ./drawn_team { DrawnTeam, all_tasks, owner_of }
+import ./drawn_team { DrawnTeam, all_tasks }
 import ./morning { Standing }
 
 fn number(id: Str) -> Int { id.to_int() else panic("a drawn id is a number") }
 
 fn numbers(people: [Teammate]) -> List<Int> { people.map(person => number(person.id)).sorted() }
 
-fn owners_of(tasks: [Int]) -> List<Int> {
-  Set.of(tasks.map(task => owner_of(task))).keys().sorted()
+fn owners_of(team: DrawnTeam, tasks: [Int]) -> List<Int> {
+  Set.of(tasks.map(task => team.owner_of(task))).keys().sorted()
 }
 
 fn people_behind(team: DrawnTeam, id: Str) -> List<Int> {
-  owners_of(team.leading_to(number(id)).filter(task => task != number(id)))
+  owners_of(team, team.leading_to(number(id)).filter(task => task != number(id)))
 }
 
 test "whom a morning says that a task holds up is true of the whole team's board" (seed: u32) {
@@ -39,16 +39,17 @@ test "a morning has each circle that holds its reader up, with all of its people
     var shown = List<List<Int>>(), places = List<(Int, Int)>()
     for circle in team.morning_of(reader).circles {
       tasks = circle.members.map(member => number(member.card.id)).sorted()
-      everyone = owners_of(team.leading_to(tasks[0]))
+      everyone = owners_of(team, team.leading_to(tasks[0]))
       if circle.people is some(people) { expect numbers(people) == everyone }
 
-      is_own = owners_of(tasks).has(reader)
+      is_own = owners_of(team, tasks).has(reader)
       expect (circle.people is not none) == is_own
       places.push(if is_own { (0, -everyone.size) } else { (1, -tasks.size) })
       shown.push(tasks)
     }
 
-    holding_up = team.circles().filter(tasks => owners_of(team.leading_to(tasks[0])).has(reader))
+    holding_up =
+      team.circles().filter(tasks => owners_of(team, team.leading_to(tasks[0])).has(reader))
     expect shown.sorted() == holding_up.sorted()
     expect places == places.sorted()
   }
@@ -93,5 +94,17 @@ test "a morning is the same without any of the waits outside its reader's chains
   team = DrawnTeam(seed)
   for reader in team.people() {
     expect team.morning_of(reader) == team.within_chains_of(reader).morning_of(reader)
+  }
+}
+
+test "a morning has the tasks that its reader owns now, and those that are on offer to them" (
+  seed: u32,
+) {
+  team = DrawnTeam(seed)
+  for reader in team.people() {
+    today = team.morning_of(reader)
+    expect today.tasks.map(task => number(task.own.id)).sorted()
+      == all_tasks().filter(task => team.owner_of(task) == reader and team.is_current(task))
+    expect today.offers.map(offer => number(offer.card.id)) == team.offered_to(reader)
   }
 }
