@@ -11,6 +11,7 @@ import ./main { play_on }
 import ./morning
 import ./people { disable, enable }
 import ./reset
+import ./schema_team { hand_over, offer_in_dialog, offered_titles, statuses, titles }
 
 with scenarios, test_tabs
 
@@ -59,5 +60,33 @@ test "old names stay until they're changed, and old accounts can be disabled" {
     tab.type("Name", "Cy")
     tab.click("Save name")
     expect tab.texts(css(".own-name")) == ["Cy"]
+  })
+}
+
+test "an old task with a line break can be handed over" {
+  play_on_old_data(() => {
+    (bo, other_bo) = (with_new_password("bo"), with_new_password("other-bo"))
+    hand_over(bo, bo.send(Server.morning.mine()).tasks[0].own.id, other_bo)
+    expect titles(other_bo) == ["a\nb"]
+  })
+}
+
+// This was saved later, but before there were offers. Bo's API waits on Schema, whose owner Cy has
+// left.
+const later_first_file: [u8] = embed "../test/old_data/before_offers/state.0"
+const later_second_file: [u8] = embed "../test/old_data/before_offers/state.1"
+
+test "data from before offers opens with none, and its tasks can be handed over" {
+  play_on([("data/state.0", later_first_file), ("data/state.1", later_second_file)], () => {
+    (admin, bo) = (with_new_password("admin"), with_new_password("bo"))
+    office = admin.open_tab("/people")
+    expect statuses(office).is_empty() and offered_titles(bo).is_empty()
+    office.click("Hand over Schema")
+    offer_in_dialog(office, "Bo")
+    bo.open_tab("/").click("Accept Schema")
+
+    hand_over(bo, bo.send(Server.morning.mine()).tasks[1].own.id, admin)
+    expect admin.open_tab("/").texts(css(".task h3, .waiting-on :is(.title, .owner, .reason)"))
+      == ["API", "Schema", "Bo", "“Need the columns”"]
   })
 }

@@ -3,7 +3,7 @@
 
 Forty people have seven tasks each, all in one chain, which a last wait closes into one circle.
 The admin then waits on that from outside it, and then on every task in it. Last, the others add
-thousands of waits at random.
+thousands of waits at random. Then every task is offered to one person, and one is handed over.
 """
 import json, os, random, re, subprocess, time, timeit, urllib.error, urllib.request
 
@@ -62,6 +62,7 @@ def check():
     def check_queries_keep_up(shape):
         times = {"overview/whole": least_seconds(admin, "overview/whole")}
         times["overview/focus"] = least_seconds(admin, "overview/focus", id=ids[0])
+        times["offers/for_leads"] = least_seconds(admin, "offers/for_leads")
         for path in ["morning/mine", "team/desks", "team/teammates_tasks"]:
             times[path] = max(least_seconds(reader, path) for reader in [admin, owners[0]])
         slowest = max(times, key=times.get)
@@ -101,6 +102,24 @@ def check():
         for step in dice.sample(steps, 8):
             add_wait(at, at - step)
     check_queries_keep_up("a tangle")
+
+    first_id = call(owners[0], "account/me")["id"]
+    for owner in owners[1:PEOPLE]:
+        for task in call(owner, "morning/mine")["tasks"]:
+            call(owner, "offers/make", seen=task["handover"]["version"], recipient_id=first_id)
+    check_queries_keep_up("every task on offer")
+
+    call(owners[0], "my_tasks/finish", seen=call(owners[0], "morning/mine")["tasks"][0]["own"])
+    offers = call(owners[0], "morning/mine")["offers"]
+    assert len(offers) == len(ids) - TASKS_EACH
+    links = call(admin, "overview/whole")["links"]
+    call(owners[0], "offers/accept", seen=offers[0]["version"])
+    after = call(admin, "overview/whole")["links"]
+    assert sorted(map(json.dumps, after)) == sorted(map(json.dumps, links))
+
+    [first] = [person for person in call(admin, "people/list") if person["id"] == first_id]
+    call(admin, "people/set_disabled", seen=first["access"], is_disabled=True)
+    assert [left.get("offer") for left in call(admin, "offers/for_leads")] == [None] * TASKS_EACH
 
 
 settings = {"ADMIN_EMAIL": "admin@example.com", "ADMIN_PASSWORD": PASSWORD, "SMTP": "log"}
