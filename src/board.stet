@@ -57,7 +57,9 @@ pub fn Board.waits_on_teammate(self, card: Card) -> Bool {
     other.owner.id != card.owner.id and has_link(@chains.links, card.id, other.id)
   }
 
-  @chains.links.any(link => link.waiting_id == card.id and @card(link.awaited_id).owner.id != card.owner.id)
+  @chains.links.any(
+    link => link.waiting_id == card.id and @card(link.awaited_id).owner.id != card.owner.id
+  )
 }
 
 // The other tasks that wait on this one, directly or through others.

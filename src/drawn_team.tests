@@ -45,7 +45,11 @@ pub fn DrawnTeam.new(seed: u32) -> DrawnTeam {
   var offers = List<DrawnOffer>()
   for _ in 0..dice.below(6) {
     (from, to) = waits.get(dice.below(20)) else (dice.below(task_count), dice.below(task_count))
-    offers.push(DrawnOffer { task: to, recipient: first_owner(from), is_accepted: dice.below(3) > 0 })
+    offers.push(DrawnOffer {
+      task: to,
+      recipient: first_owner(from),
+      is_accepted: dice.below(3) > 0,
+    })
   }
 
   team = DrawnTeam { waits: Set.of(waits).keys(), offers, finished, leaver }
@@ -97,7 +101,8 @@ fn DrawnTeam.saved(self) -> State {
 fn first_owner(task: Int) -> Int { task % team_size }
 
 pub fn DrawnTeam.owner_of(self, task: Int) -> Int {
-  @offers.last_where(offer => offer.task == task and offer.is_accepted)?.recipient else first_owner(task)
+  @offers.last_where(offer => offer.task == task and offer.is_accepted)?.recipient
+    else first_owner(task)
 }
 
 // The tasks that are still on offer to this person, with the oldest offer first.
@@ -110,7 +115,11 @@ pub fn DrawnTeam.offered_to(self, person: Int) -> List<Int> {
   }
 
   standing
-    .filter(offer => offer.recipient == person and @is_current(offer.task) and @leaver != owners[offer.task])
+    .filter(
+      offer => offer.recipient == person
+        and @is_current(offer.task)
+        and @leaver != owners[offer.task]
+    )
     .map(offer => offer.task)
 }
 
@@ -121,7 +130,9 @@ pub fn DrawnTeam.people(self) -> List<Int> {
 }
 
 fn DrawnTeam.counted_waits(self) -> List<Pair> {
-  @waits.filter(((from, to)) => @is_current(from) and @is_current(to) and @leaver != @owner_of(from))
+  @waits.filter(
+    ((from, to)) => @is_current(from) and @is_current(to) and @leaver != @owner_of(from)
+  )
 }
 
 pub fn DrawnTeam.is_current(self, task: Int) -> Bool { @finished != task and @deleted != task }

@@ -3,7 +3,6 @@ import test_tabs { css }
 import server/scenarios { stored_rows }
 import ./account { signed_in }
 import ./main { play }
-import ./morning
 import ./my_tasks
 import ./people { disable, enable, seen_by }
 import ./scenes { add_task, finish_task, last_finished, morning_task, own_task }

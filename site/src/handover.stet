@@ -38,7 +38,11 @@ pub view LeadsOfferLine(all: [Handover], task_id: Str, on.hand_over) {
     <div class="row offer-line">
       <OfferLine handover={handover} may_withdraw={handover.is_leavers}/>
       if handover.is_leavers {
-        <button class="small" aria-label="Hand over {handover.card.title}" on.click={on.hand_over()}>
+        <button
+          class="small"
+          aria-label="Hand over {handover.card.title}"
+          on.click={on.hand_over()}
+        >
           "Hand over"
         </button>
       }
@@ -120,5 +124,7 @@ view PersonSearch(owner_id: Str, on.pick: Teammate) {
 }
 
 view Person(person: Teammate) {
-  <span class="person"><Avatar name={person.own_name}/><span class="name">{person.name}</span></span>
+  <span class="person">
+    <Avatar name={person.own_name}/><span class="name">{person.name}</span>
+  </span>
 }

@@ -16,6 +16,7 @@ pub view LeftBehind(handovers: [Handover]) {
     title: it.card.title,
     note: it.card.note,
   })
+
   live columns = [
     data_table.column("title", "Task", cell_class: "wrap"),
     data_table.column("owner", "Owner", cell_class: "wrap"),
@@ -32,9 +33,15 @@ pub view LeftBehind(handovers: [Handover]) {
       <data_table.Table table={@table} label="Tasks of those who have left">
         view cell(row, field) {
           match field {
-            "title" => <div><span class="title">{row.title}</span><small class="muted">{row.note}</small></div>
+            "title" => <div>
+              <span class="title">{row.title}</span><small class="muted">{row.note}</small>
+            </div>
             "owner" => <span class="owner">{row.owner}</span>
-            else => <LeadsOfferLine all={handovers} task_id={row.id} on.hand_over={@offering = row.id}/>
+            else => <LeadsOfferLine
+              all={handovers}
+              task_id={row.id}
+              on.hand_over={@offering = row.id}
+            />
           }
         }
       </data_table.Table>

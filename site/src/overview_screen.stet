@@ -57,7 +57,11 @@ view OverviewScreen(edit chosen: Text = "") at "/overview" in Shell {
       }
       if @focus is some(focus) {
         <FocusPanel focus={focus} on.close={@chosen = ""}>
-          <LeadsOfferLine all={@handovers} task_id={focus.card.id} on.hand_over={@offering = focus.card.id}/>
+          <LeadsOfferLine
+            all={@handovers}
+            task_id={focus.card.id}
+            on.hand_over={@offering = focus.card.id}
+          />
         </FocusPanel>
       }
     </section>

@@ -58,7 +58,11 @@ pub view RankingTable(ranking: [Ranked], handovers: [Handover], on.hand_over: Te
       view cell(row, field) {
         if ranking.get(row.place - 1) is some(ranked) {
           <Cell place={row.place} ranked={ranked} field={field}>
-            <LeadsOfferLine all={handovers} task_id={ranked.card.id} on.hand_over={on.hand_over(ranked.card.id)}/>
+            <LeadsOfferLine
+              all={handovers}
+              task_id={ranked.card.id}
+              on.hand_over={on.hand_over(ranked.card.id)}
+            />
           </Cell>
         }
       }

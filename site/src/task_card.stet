@@ -58,7 +58,9 @@ pub view TaskCard(shown: MorningTask) {
         <Menu class="ghost icon small" aria-label="More for {@title}">
           view label() { <Icon name={icons.ellipsis}/> }
           <MenuItem on.click={@is_editing = true}><Icon name={icons.pencil}/>"Edit"</MenuItem>
-          <MenuItem on.click={@is_handing_over = true}><Icon name={icons.forward}/>"Hand over"</MenuItem>
+          <MenuItem on.click={@is_handing_over = true}>
+            <Icon name={icons.forward}/>"Hand over"
+          </MenuItem>
           <MenuItem on.click={delete()}><Icon name={icons.trash}/>"Delete"</MenuItem>
         </Menu>
       </div>
