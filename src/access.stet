@@ -93,16 +93,35 @@ pub data ReceivedOffer { card: Card, version: Version, offerer: Teammate }
 
 // The standing offers to the user, oldest first.
 pub fn State.offers_to(self, user: User) -> List<ReceivedOffer> {
-  @tasks
-    .all_by(it => it.current)
-    .keys()
-    .filter_map(id => @received_offer(user, id))
-    .sorted_by(received => received.version.offer?.id else "")
+  claim every id: Text {
+    (any shown in result { shown.card.id == id }) == @is_offered_to(user.id, id)
+  }
+
+  claim every shown in result { @is_saved_offer(shown) }
+  claim result.map(shown => shown.card.id) == @standing_offers(user).sorted().map(it => it.1)
+
+  in_order = @standing_offers(user).sorted()
+  prove every id: Text {
+    if @is_offered_to(user.id, id) and @offers.row(id) is some(offer) {
+      in_order.has((offer.id, id))
+    }
+  }
+
+  in_order.map(((_, id)) => {
+    offer = @offers.get(id) else panic("it was just found")
+    ReceivedOffer { card: @card(id), version: @version(id), offerer: @teammate(offer.offerer_id) }
+  })
 }
 
-fn State.received_offer(self, user: User, id: Str) -> ReceivedOffer? {
-  offer = try @offer_to(user, id)
-  ReceivedOffer { card: @card(id), version: @version(id), offerer: @teammate(offer.offerer_id) }
+// The id of each offer to the user, and then that of its task.
+fn State.standing_offers(self, user: User) -> List<(Text, Text)> {
+  claim every ids: (Text, Text) {
+    result.has(ids) == (@is_offered_to(user.id, ids.1) and @offers.row(ids.1)?.id == ids.0)
+  }
+
+  claim result.strictly_sorted((one, other) => one.1 < other.1)
+
+  @offers.all().keys().filter_map(id => @offer_to(user, id).map(offer => (offer.id, id)))
 }
 
 fn State.offer_to(self, user: User, id: Str) -> Offer? {
@@ -121,6 +140,13 @@ pub fn State.own_handover(self, user: User, id: Str) -> Handover {
 
 // Each current task that has an offer, and each of a leaver's, even if nobody waits on it.
 pub fn State.team_handovers(self, user: User) -> List<Handover> {
+  claim succeeds == (user.role >= Role.lead.rank())
+  claim if succeeds {
+    every id: Text {
+      (any shown in result { shown.card.id == id }) == (@is_left_behind(id) or @has_open_offer(id))
+    }
+  }
+
   if user.role < Role.lead.rank() {
     fail calls.forbidden("Only a team lead can see every offer.")
   }
@@ -150,6 +176,15 @@ fn State.version(self, id: Str) -> Version {
 }
 
 pub fn State.make_offer(edit self, user: User, seen: Seen<Version>, recipient_id: Str, id: Str) {
+  spec task_id = seen.value.task_id
+  spec is_teammate = old @names.has(recipient_id)
+    and not old @leavers.has(recipient_id)
+    and not old @owns(recipient_id, task_id)
+  claim succeeds == (old @may_offer(user, task_id) and old @is_as_seen(seen.value) and is_teammate)
+  claim if succeeds {
+    @is_offered_to(recipient_id, task_id) and @differs_only_in_offer(old self, task_id)
+  }
+
   task = @task_to_offer(user, seen)
   if recipient_id == task.owner_id { fail calls.invalid("Choose someone other than its owner.") }
   if not @names.has(recipient_id) or @leavers.has(recipient_id) {
@@ -160,6 +195,12 @@ pub fn State.make_offer(edit self, user: User, seen: Seen<Version>, recipient_id
 }
 
 pub fn State.withdraw_offer(edit self, user: User, seen: Seen<Version>) {
+  spec id = seen.value.task_id
+  claim succeeds == (old @may_offer(user, id) and old @is_as_seen(seen.value))
+  claim if succeeds {
+    not @has_open_offer(id) and @differs_only_in_offer(old self, id)
+  }
+
   _ = @task_to_offer(user, seen)
   @end_offer(seen.value.task_id)
 }
@@ -184,12 +225,35 @@ fn State.task_to_offer(self, user: User, seen: Seen<Version>) -> Task {
 }
 
 pub fn State.decline_offer(edit self, user: User, seen: Seen<Version>) {
+  spec id = seen.value.task_id
+  claim succeeds == (old @is_offered_to(user.id, id) and old @is_as_seen(seen.value))
+  claim if succeeds {
+    @offers.row(id)?.status == :declined and @differs_only_in_offer(old self, id)
+  }
+
   @check_may_answer(user, seen)
   _ = @offers.update(seen.value.task_id, offer => { offer.status = :declined })
 }
 
 // Waits go by the ids of their tasks, so they follow the task without being touched.
 pub fn State.accept_offer(edit self, user: User, seen: Seen<Version>) {
+  spec task_id = seen.value.task_id
+  spec has_room = old @tasks.count_by(it => it.current, user.id) < max_current_tasks
+  claim succeeds
+    == (old @is_offered_to(user.id, task_id) and old @is_as_seen(seen.value) and has_room)
+  claim if succeeds {
+    @owns(user.id, task_id) and @tasks.differs_only_at(old @tasks, task_id)
+  }
+
+  // Nobody who was held up drops off the board because a task has changed hands.
+  claim every waiting_id: Text {
+    every awaited_id: Text {
+      if old @counts(waiting_id, awaited_id) and not old @leavers.has(user.id) {
+        @counts(waiting_id, awaited_id)
+      }
+    }
+  }
+
   id = seen.value.task_id
   @check_may_answer(user, seen)
   @check_has_room(user)
@@ -213,7 +277,16 @@ fn State.end_offer(edit self, task_id: Str) {
 }
 
 fn State.end_offers_of(edit self, person_id: Str) {
-  for task_id in @offers.all().keys() {
+  claim every task_id: Text { not @is_party_to_offer(person_id, task_id) }
+  claim identical(self, State { ..old self, offers: @offers })
+  claim @offers_only_ended_since(old self)
+
+  spec before = self
+  task_ids = @offers.all().keys()
+  for at, task_id in task_ids {
+    invariant every done in task_ids[..at] { not @is_party_to_offer(person_id, done) }
+    invariant @offers_only_ended_since(before)
+
     if @is_party_to_offer(person_id, task_id) { @end_offer(task_id) }
   }
 }

@@ -147,7 +147,9 @@ pub proof fn State.has_same_board_around(self, other: State, user: User) {
 // A wait that counts is never hidden from the owner of the task that it's on.
 pub proof fn State.has_same_waits_on(self, other: State, person_id: Text, id: Text) {
   require @looks_the_same_as(other, person_id)
-  claim if @owns(person_id, id) { @is_awaited(id) == other.is_awaited(id) }
+  claim if @owns(person_id, id) {
+    every waiting_id: Text { @counts(waiting_id, id) == other.counts(waiting_id, id) }
+  }
 
   if not @owns(person_id, id) { return }
   prove every waiting_id: Text { @counts(waiting_id, id) == other.counts(waiting_id, id) } by {
@@ -163,4 +165,31 @@ proof fn State.sees_wait_on(self, person_id: Text, waiting_id: Text, awaited_id:
   }
 
   prove @leads_within(awaited_id, awaited_id, 0)
+}
+
+pub proof fn State.has_same_handover(self, other: State, user: User, id: Text) {
+  require @looks_the_same_as(other, user.id), @shows_same_offers_as(other, user), @owns(user.id, id)
+  require @own_handover(user, id) returns _, other.own_handover(user, id) returns _
+  claim @own_handover(user, id) == other.own_handover(user, id)
+
+  prove @offers.row(id) == other.offers.row(id)
+}
+
+pub proof fn State.has_same_offers_to(self, other: State, user: User) {
+  require @looks_the_same_as(other, user.id), @shows_same_offers_as(other, user)
+  claim if @offers_to(user) returns shown and other.offers_to(user) returns other_shown {
+    shown == other_shown
+  }
+
+  (found, other_found) = (@standing_offers(user), other.standing_offers(user))
+  prove every ids in found { other_found.has(ids) }
+  prove every ids in other_found { found.has(ids) }
+  same_members_sorted(found, other_found, (one, another) => one.1 < another.1)
+
+  if @offers_to(user) returns shown and other.offers_to(user) returns other_shown {
+    prove shown.map(it => it.card.id) == other_shown.map(it => it.card.id)
+    prove every at, one in shown { one == other_shown[at] } by {
+      prove one.card.id == other_shown[at].card.id and @is_offered_to(user.id, one.card.id)
+    }
+  }
 }

@@ -98,9 +98,9 @@ spec fn State.leads_within(self, from: Text, to: Text, length: Int) -> Bool {
   length > 0 and any next: Text { @counts(from, next) and @leads_within(next, to, length - 1) }
 }
 
-// The two differ only in waits that the person may not see, and in reasons that they may not read.
-// They may see all the waits of their own current tasks, even those that are over, and the deleted
-// tasks that those are on.
+// The two differ only in offers, in waits that the person may not see, and in reasons that they may
+// not read. They may see all the waits of their own current tasks, even those that are over, and
+// the deleted tasks that those are on.
 pub spec fn State.looks_the_same_as(self, other: State, person_id: Text) -> Bool {
   has_same_own_waits = every waiting_id: Text {
     every awaited_id: Text {

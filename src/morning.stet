@@ -104,7 +104,8 @@ fn own_rows(db: State, user: User) -> List<OwnRow> {
   }
 
   claim succeeds and every row in result {
-    db.own_handover(user, row.own.id) returns handover and row.handover == handover
+    db.own_handover(user, row.own.id) returns _
+      and row.handover == db.own_handover(user, row.own.id)
   }
 
   own_tasks(db, user).map(own => OwnRow {

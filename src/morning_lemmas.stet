@@ -227,7 +227,7 @@ proof fn is_among_people(board: Board, id: Text, people: [Teammate], user_id: Te
 // ## Two States that look the same
 
 pub proof fn has_same_rows(one: State, other: State, user: User) {
-  require one.looks_the_same_as(other, user.id)
+  require one.looks_the_same_as(other, user.id), one.shows_same_offers_as(other, user)
   claim if own_rows(one, user) returns rows and own_rows(other, user) returns other_rows {
     rows == other_rows
   }
@@ -237,6 +237,7 @@ pub proof fn has_same_rows(one: State, other: State, user: User) {
     prove every at, row in rows { row == other_rows[at] } by {
       prove row.own == other_rows[at].own
       has_same_wait_rows(one, other, user, row.own.id)
+      one.has_same_handover(other, user, row.own.id)
     }
   }
 }

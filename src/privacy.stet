@@ -1,19 +1,27 @@
 // Proves that the queries and mutations listed here tell an engineer nothing of a wait outside
-// their own chains, or of someone else's reason, not even by a number, an order or a refusal.
-// Nothing calls this code.
+// their own chains, of someone else's reason, or of an offer that isn't theirs to see, not even by
+// a number, an order or a refusal. Nothing calls this code.
 import calls { Edit, Seen }
 import server/backend { Now, User }
 import ./account
 import ./morning
 import ./my_tasks { Details, OwnTask }
 import ./my_waits { OwnWait }
+import ./offers { Version }
 import ./overview
 import ./roles { Role }
 import ./state { Finished, Note, State }
 import ./team
 
 // Every query that takes a `User` and the State. Add a case for each new one.
-pub type Query = morning | desks | teammates_tasks | me | overview | focus(id: Text)
+pub type Query =
+  | morning
+  | desks
+  | teammates_tasks
+  | me
+  | overview
+  | focus(id: Text)
+  | offers_for_leads
 
 pub fn hidden_waits_change_no_reply(
   one: State,
@@ -22,12 +30,13 @@ pub fn hidden_waits_change_no_reply(
   now: Now,
   query: Query,
 ) -> ProofOnly<Bool> fails nothing {
-  claim if one.looks_the_same_as(other, user.id) { result }
+  claim if look_the_same(one, other, user) { result }
 
   proof {
-    if one.looks_the_same_as(other, user.id) {
+    if look_the_same(one, other, user) {
       one.has_same_board_around(other, user)
       morning.has_same_rows(one, other, user)
+      one.has_same_offers_to(other, user)
     }
   }
 
@@ -37,9 +46,10 @@ pub fn hidden_waits_change_no_reply(
     :desks => is_same(one, other, db => team.desks(user, db, now))
     :teammates_tasks => is_same(one, other, db => team.teammates_tasks(user, db))
     :me => is_same(one, other, db => account.me(user, db))
-    :overview | :focus(_) if is_lead => proof_only(true)
+    :overview | :focus(_) | :offers_for_leads if is_lead => proof_only(true)
     :overview => is_same(one, other, db => overview.whole(user, db))
     :focus(id) => is_same(one, other, db => overview.focus(user, db, id))
+    :offers_for_leads => is_same(one, other, db => offers.for_leads(user, db))
   }
 }
 
@@ -73,6 +83,35 @@ pub fn hidden_waits_change_no_outcome(
     // allow(lost-edit): Only the reply is wanted.
     run(edit draft, user, now, mutation)
   })
+}
+
+// Every mutation of an offer. `offers.make` only adds a new id to what's run here.
+pub type OfferMutation = make(recipient_id: Text, id: Text) | withdraw | accept | decline
+
+pub fn hidden_waits_and_offers_change_no_handover(
+  one: State,
+  other: State,
+  user: User,
+  seen: Seen<Version>,
+  mutation: OfferMutation,
+) -> ProofOnly<Bool> fails nothing {
+  claim if look_the_same(one, other, user) { result }
+
+  is_same(one, other, db => {
+    var draft = copy db
+
+    // allow(lost-edit): Only the reply is wanted.
+    match mutation {
+      :make(recipient_id, id) => draft.make_offer(user, seen, recipient_id, id)
+      :withdraw => offers.withdraw(user, edit draft, seen)
+      :accept => offers.accept(user, edit draft, seen)
+      :decline => offers.decline(user, edit draft, seen)
+    }
+  })
+}
+
+spec fn look_the_same(one: State, other: State, user: User) -> Bool {
+  one.looks_the_same_as(other, user.id) and one.shows_same_offers_as(other, user)
 }
 
 type Reply = details(Details) | finished(Finished) | empty

@@ -3,6 +3,7 @@
 part access
 part board_rules
 part board_lemmas
+part offer_rules
 
 import calls { Seen }
 import unicode
@@ -306,6 +307,17 @@ pub State is saved_state.Stored {
     )
     proved require kept_ending_with_task
 
+    // Otherwise a task could look as it did before it was ever offered.
+    outlasts_revision = offers.all_changes(before.offers, (id, _, offer) => {
+      (none, some(previous), some(task)) =
+        (offer, before.tasks.get(id), tasks.get(id)) else return true
+      task.revision > previous.revision
+    })
+
+    kept_outlasting =
+      tx.keeps_rule("an offer is only forgotten when its task changes", outlasts_revision)
+    proved require kept_outlasting
+
     ends_with_account = leavers.all_changes(before.leavers, (id, _, _) => after.has_no_offers(id))
       and names.all_changes(
         before.names,
@@ -325,6 +337,8 @@ fn changes_hands(old_task: Task?, new_task: Task?) -> Bool {
 
 // Every offer of the person's tasks has ended, and so has every offer to them.
 fn State.has_no_offers(self, person_id: Str) -> Bool {
+  claim result == every task_id: Text { not @is_party_to_offer(person_id, task_id) }
+
   @offers.all().to_map().all((task_id, offer) => {
     offer.status is :ended
       or (offer.recipient_id != person_id and @tasks.get(task_id)?.owner_id != person_id)

@@ -309,5 +309,10 @@ test "no offer adds, removes or alters a wait" {
   })
 }
 
+test "an offer is only forgotten when its task changes" {
+  expect may_edit_offers("ann", db => db.end_offer("a"))
+  expect not may_edit_offers("ann", db => db.offers.remove("a"))
+}
+
 // For other files' tests, which can't build a State themselves.
 pub fn empty_state() -> State { State {} }
