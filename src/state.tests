@@ -235,7 +235,7 @@ test "an offer ends when its task is finished or deleted" {
       db.tasks.remove("a")
       db.waits.remove(("a", "c"))
     } else {
-      db.tasks.put("a", finished_by("ann"))
+      db.tasks.put("a", Task { ..finished_by("ann"), revision: 2 })
     }
 
     if is_ended { db.offers.remove("a") }
