@@ -59,6 +59,7 @@
 - The owner sees "Offered to Eli", or "Eli declined" until that's withdrawn or replaced. Leads see the same in the ranking, on the diagram's chosen task, and on People, which lists every unfinished task of each leaver and no others.
 - A wait on a handed-over task that doesn't count is kept, and is hidden from the new owner until it counts again, as it was from the old one.
 - A chain's route names someone once for a run of their own tasks.
+- A delete that's stopped only by the owner's own wait tells them to remove that wait. If every wait is of that kind, Overview says "Nobody is waiting on a teammate".
 - A delayed new wait is accepted, even if the same one has been added and removed since.
 - In the ranking, a tie goes to the task that has been waited on for longer. Overview's circles are in order of how many people they hold up.
 - A wait on a finished task stops counting, but stays on the waiting person's screen as "done" until they clear it. It counts again if the task is reopened first.

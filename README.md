@@ -6,9 +6,12 @@ A daily standup board for one team. Each engineer keeps a few tasks, and marks a
 - **Team** shows what everyone is working on, for going round the room.
 - **Overview** is for leads. It has the circles, then the unblocked tasks ranked by people waiting, and then the whole diagram.
 
-Open screens follow other people's changes. NOTES.md has the rules.
+To give a task away, choose **Hand over** in its menu. It stays yours until your teammate accepts it on their morning, and then goes to them with all of its waits. A lead can hand over the tasks of someone who has left, from People or Overview.
 
-There's no quota on finished tasks, which are kept for good, or on waits. A lead can disable whoever abuses that.
+Open screens follow other people's changes. NOTES.md has the rules, which have these limits:
+- There's no quota on finished tasks, which are kept for good, or on waits. A lead can disable whoever abuses that.
+- A lead can't offer the task of a teammate who hasn't left. But they can still take it, by disabling its owner, offering it to themselves and accepting. The owner isn't told, and doesn't get it back on being enabled.
+- Names that only look alike are accepted. Only case, spaces at either end and the way that an accent was typed are ignored. So "Bo" with an invisible character or a Cyrillic "о" is another name, and one that ends in "(has  left)" with two spaces is allowed.
 
 ## Starting it
 
@@ -20,11 +23,15 @@ To check a change, run `stet prove --thorough` and `stet test --thorough --scrip
 
 ## What's proved
 For every mutation, in src/state.stet:
-- Only a task's owner can add, change, finish or delete it, and it never changes hands.
+- Only a task's owner can add, change, finish or delete it, apart from a handover.
+- A task changes hands only when its recipient accepts a standing offer. That changes nothing else about it but its revision, which goes up.
+- An offer is made by the task's owner, or for a leaver's task by a lead. It's of a current task, to someone else who is on the team, and only they can decline it.
+- An offer ends when its task is finished, deleted or handed over, and when its owner or its recipient leaves, comes back or has their invitation withdrawn. One that has ended or been declined only stands again if it's made again.
+- No offer or handover adds, removes or alters a wait.
 - Only the waiting person can add or remove a wait, and no task is deleted from under one that counts.
 - A deleted task's last title and owner are kept for as long as any other wait is on it.
 - A wait begins between two different people's current tasks.
-- Nobody adds or reopens a task that would give them more than seven current ones.
+- Nobody adds, reopens or accepts a task that would give them more than seven current ones.
 - Only a lead or an admin can say who has left.
 - No name is changed to another account's, or to one that ends in "(has left)". Nor is a new account given such a name, unless it's "Admin". That only the server's settings can add a second "Admin", and how names are compared, are only tested.
 - No new or changed title, note, reason or name has a line break or a control character, apart from tabs. Which characters those are is tested against Unicode's list.
@@ -32,19 +39,23 @@ For every mutation, in src/state.stet:
 
 For what the queries return, whatever is saved:
 - **The board** has exactly the waits between current tasks whose waiting person hasn't left. It has the current tasks of those on the team, and a leaver's only while one of those waits is on it.
-- **Overview** is always given to leads and admins, and to nobody else. It has that board's tasks and waits, and each person who is waiting, once.
+- **Overview** is always given to leads and admins, and to nobody else. It has that board's tasks and waits, and each person who waits on someone else's task, once.
 - **The people behind a task** are exactly the owners of the other tasks whose chains lead there. Each is listed once, with each of those tasks of theirs.
 - **Each circle** is reported once, with all of its tasks and no others, and with everyone whom it holds up, once each. On Overview, those with the most people come first.
 - **The ranking** has every unblocked task and no blocked one. The most people come first, and a tie goes to the older wait, to the millisecond. Those who "could start at once" are exactly the owners of tasks that wait on that one alone.
 - **My morning** has the reader's current tasks, and exactly the circles that hold them up. The people behind each task, in the headline and in a circle are those of the whole team's board. The task to start with is an unblocked one of theirs with the most people behind it, if any has someone.
 - **A morning's circle** comes with its people exactly when the reader owns a task in it. Those circles come first, by most people, and then the others, by most tasks.
+- **The offers on a morning** are exactly the standing ones to its reader, each with its saved task and whoever made it. That's proved of the list that the morning is given.
+- **The list of offers for leads** is given to nobody else. It has exactly the current tasks that have an offer or are a leaver's.
 - **Team** has everyone who hasn't left, once, with their current tasks.
-- **An engineer is sent no hidden wait, and nobody else's reason.** However those change, the queries for My morning, Team, the task picker and their own account give the same replies, and Overview's give the same refusals (src/privacy.stet).
+- **An engineer is sent no hidden wait, even of a task that's offered to them, and nobody else's reason or offer.** However those change, the queries for My morning, Team, the task picker and their own account give the same replies, and the leads' queries give the same refusals (src/privacy.stet).
 
 For single changes:
 - Editing, finishing or reopening a task changes nothing else about it but its revision, and no other task (src/my_tasks.stet).
 - No hidden wait or reason changes the reply to any of those three, to a delete, or to adding or removing a wait (src/privacy.stet).
-- Disabling an account makes that person a leaver, and enabling it or withdrawing its invitation undoes that. Nobody else is affected, and no other mutation can disable, enable or remove an account (src/people.stet and main.stet).
+- No hidden wait, reason or offer changes the reply to making, withdrawing, accepting or declining an offer (src/privacy.stet).
+- Each of those four succeeds just when the person may do it and the task and its offer are as they saw them. An offer also needs a teammate to go to, and accepting needs room. Accepting changes no other task, and every wait that counted still does. The other three change nothing but that task's offer (src/access.stet).
+- Disabling an account makes that person a leaver, and enabling it or withdrawing its invitation undoes that. Nobody else leaves or comes back, and no other mutation can disable, enable or remove an account (src/people.stet and main.stet).
 - Enabling, disabling, changing a role and withdrawing an invitation only succeed on the revision of the account that the person saw, and each gives it a higher one. No other mutation but an invitation gives out a role (src/people.stet and main.stet).
 - The functions that add and remove a wait accept every valid request, and change no other wait. The one that deletes a task accepts its owner's request just when the task is current and no wait on it counts, and changes no other task (src/access.stet).
 
@@ -64,13 +75,16 @@ A change isn't saved if it breaks one of the proved rules in src/state.stet, or 
 
 ## What's only tested
 - On My morning: each task's title, note and standing, its own waits and what they come down to, the order of the tasks, and a tie between two circles that the reader is only behind. src/morning_drawn.tests compares generated teams' standings and waits with a slow model, and their people and circles too.
+- Whom "Offered to" and "declined" name, that offers are listed oldest first, and that a change to an account ends nobody else's offers. src/morning_drawn.tests compares generated offers and handovers with the slow model.
+- That an answer is refused after an offer was withdrawn and made again, which rests on each offer's having a new id (src/late_offers.tests).
+- That no screen or refusal calls someone their own teammate (src/own_waits.tests).
 - The route and the wait that are shown for each person behind a task, the order of those people, and the order of the tasks in a circle.
 - That an owner's screens after a delete are as if no hidden wait had been on the task, and that a deleted task is no longer saved once the last wait on it has gone.
 - The lists of finished tasks, and Team's names, its order, and that it lists no task twice.
-- That mutations accept valid requests, save the words that were typed, and refuse a decision that's out of date. Also that adding a task or changing an account doesn't tell of a hidden wait or reason. src/access.tests compares what an engineer is sent with a secret and without it.
+- That the other mutations accept valid requests, save the words that were typed, and refuse a decision that's out of date. Also that adding a task or changing an account doesn't tell of a hidden wait or reason. src/access.tests compares what an engineer is sent with a secret and without it.
 - The whole page, including the diagram's layout, where it opens on a phone, and how it follows a turn and Tab. Scenes read its figures back, and cover stale screens, people acting at once, lost replies, restarts, long words and the keyboard.
-- That data from before the rules about names and line breaks still opens, and can be worked on (src/old_data.tests).
-- Speed. test/large_team.py gives the built server 40 people, 280 tasks and up to 4,200 waits, and each query about the board has to answer within two seconds.
+- That data from before offers, or before the rules about names and line breaks, still opens, and can be worked on (src/old_data.tests).
+- Speed. test/large_team.py gives the built server 40 people, 280 tasks, up to 4,200 waits and 273 offers to one person, and each query about the board has to answer within two seconds.
 - Accounts, invitations and roles. On generated runs of disabling, enabling, inviting, withdrawing and restarting, Team has to list just the enabled accounts. src/late_access.tests delays each change that People can make, behind newer ones. That a late invitation is refused is only tested there.
 
 ## Finding your way
