@@ -1,7 +1,7 @@
 # Notes
 
 ## Open questions
-- **Should a lead's offer end when that lead is disabled or demoted?** The ticket only ends an offer for the accounts of the task's owner and its recipient. So today it stands, and any lead can withdraw it.
+- **Should an engineer's Team show the waits outside their own chains?** The ticket asks for a line for each wait, but an engineer may be sent nothing of those, and it doesn't lift that rule. So today only a lead's Team has every wait. On an engineer's, a task that's stuck outside their chains looks like one that's under way, so go round the room from a lead's screen. Showing everyone every line would let any engineer piece together most of the diagram.
 
 ## Rules that always hold
 
@@ -9,6 +9,7 @@
 - A visitor sees only the sign-in form. A server has one team, and people join it by invitation.
 - An engineer sees everyone's tasks and notes, but only the chains of waits that lead to or from their own tasks. So by waiting on a task, even for a moment, they learn what that task waits on, and that's allowed.
 - Nothing that an engineer is sent depends on a wait outside their own chains, not even a number, an order or the reply to a delete, and not even for a task that's offered to them.
+- So on Team, an engineer's lines and "and 2 more" come only from the waits in their own chains. A lead's come from all of them. Nobody's have reasons.
 - On My morning, only someone who owns a task in a circle is sent its number of people and their names. Anyone else whom it holds up, even a lead, gets its tasks and "This circle holds you up."
 - The reason for a wait is seen only by those who now own its two tasks, and by leads.
 - An offer is sent only to the task's owner, to leads, and to its recipient while it stands. No refusal tells anyone else of it.
@@ -33,6 +34,7 @@
 - No offer or handover adds, removes or alters a wait. The new owner is the waiting person for the task's own waits, and the old one has no more rights or sight of it than any teammate.
 - Until it's accepted, an offer moves nothing, takes none of its recipient's places, and adds nothing to their chains.
 - An offer, declined or not, ends for good when the task is finished or deleted, or when the account of its owner or its recipient is disabled, enabled or withdrawn.
+- A lead's offer stands if that lead is disabled or demoted, and any lead can withdraw it.
 - Offering, withdrawing, declining and accepting are refused if the task or its offer has changed since the person saw it, even if it was changed back. A change to a wait doesn't count, and a handover is a change to the task.
 
 ### What the board says
@@ -45,6 +47,8 @@
 - A circle is reported once, with every task in it, and without the tasks that merely wait on it. Circles that share a task are one circle.
 - Circles are shown first, above the tasks, the ranking and the diagram.
 - The ranking has every unblocked task and no blocked one, with the most people first.
+- Every line on Team is a wait that counts, with the same task, owner and age as on the waiting person's morning.
+- No wait has two lines on Team, or is both a line and one of the "more".
 
 ## Other rules
 - A title has up to 100 characters, and a note or a reason up to 200.
@@ -72,6 +76,8 @@
 - A leaver's name is shown with "(has left)" after it, and their avatar stays as it was.
 - A wait's age stands out after 48 hours, weekends included.
 - The Team screen lists people by name, each with their current tasks and the last three that they finished in the past week.
+- Below a current task's note, Team has a line for each task that it waits on directly, as in `Waiting on Cy's “Schema” · 3 days`, even if both are one person's. There are three at most, and then "and 2 more". They're only for reading.
+- The oldest of those waits comes first. Those that began at the same moment go by title, ignoring case and accents, and then by which task was added first.
 - The diagram leaves out a task that's part of no wait. The ranking lists those when the lead asks for them.
 - In a window under 1,024 pixels wide, the diagram opens at full size on the first circle, or else on the top-ranked task, in a frame that's shorter than the window. A circle that's too tall for that is shown from its top. A wider window opens on the whole diagram, and "Show all" fits the whole in any.
 - The diagram opens again, as it would in a new tab, when the window is turned, when a close-up's window changes width or becomes too short for its frame, and when a wide window becomes narrow. A teammate's change, or a phone's toolbar coming and going, doesn't undo a pan.
