@@ -384,6 +384,11 @@ pub fn State.whole_board(self, user: User) -> Board {
   @current_board()
 }
 
+// All the waits that the user may see. For a lead, that's every one that counts.
+pub fn State.visible_board(self, user: User) -> Board {
+  if user.role >= Role.lead.rank() { @current_board() } else { @board_around(user) }
+}
+
 // The team's tasks, but only the waits in the chains that lead to or from the user's own. So it has
 // everyone who is behind a task of theirs, but may miss people who are behind anyone else's.
 pub fn State.board_around(self, user: User) -> Board {

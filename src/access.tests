@@ -103,19 +103,26 @@ test "only its owner, its recipient and the leads can tell that there's an offer
 
 test "someone who is offered a task can't tell that anyone waits on it" with scenarios {
   set_time_limit(5m)
+  also_waits_on_it = each(false, true)
 
-  // By accepting, Eli would bring the wait into his own chains, which is allowed.
-  two_worlds.run(play, except: ["POST /_calls/offers/accept"], worlds => {
-    (bo, cy, eli) = (joined("bo"), joined("cy"), joined("eli"))
-    (schema, api) = (add_task(cy, "Schema"), add_task(bo, "API"))
-    offer(cy, schema, eli)
-    offer(eli, add_task(eli, "Keys"), cy)
-    _ = worlds.secretly(
-      owner: bo,
-      outsiders: [eli],
-      () => bo.post_call(Server.my_waits.add(api, schema, "Need the columns")),
-    )
-  })
+  // By accepting, or by waiting on API, Eli would bring the wait into his own chains, which is
+  // allowed. Waiting on Schema doesn't.
+  two_worlds.run(
+    play,
+    except: ["POST /_calls/offers/accept", "POST /_calls/my_waits/add"],
+    worlds => {
+      (bo, cy, eli) = (joined("bo"), joined("cy"), joined("eli"))
+      (schema, api, keys) = (add_task(cy, "Schema"), add_task(bo, "API"), add_task(eli, "Keys"))
+      offer(cy, schema, eli)
+      offer(eli, keys, cy)
+      _ = worlds.secretly(
+        owner: bo,
+        outsiders: [eli],
+        () => bo.post_call(Server.my_waits.add(api, schema, "Need the columns")),
+      )
+      if also_waits_on_it { add_wait(eli, keys, schema) }
+    },
+  )
 }
 
 // List what a lower role may use after `except`, so that a route that's added later is refused too.

@@ -16,6 +16,7 @@ import ./scenes {
 }
 import ./schema_team { offer }
 import ./team
+import ./team_waits
 
 with scenarios
 
@@ -48,6 +49,7 @@ test "a wait from a finished task doesn't stop a delete, and the task then appea
 
     expect not bo.post_call(Server.morning.mine()).contains("API")
     expect not ann.post_call(Server.team.desks()).contains("API")
+    expect not ann.post_call(Server.team_waits.by_task()).contains("API")
     expect not ann.post_call(Server.team.teammates_tasks()).contains("API")
     expect not dana.post_call(Server.overview.whole()).contains("API")
     expect dana.send(Server.overview.focus(api)) is none

@@ -5,6 +5,7 @@ import random
 import server/backend { fake_user }
 import ./morning { Morning }
 import ./state { State, Task, Wait, empty_state }
+import ./team_waits { TaskWaits }
 
 const team_size = 6
 const task_count = 2 * team_size
@@ -64,15 +65,24 @@ pub fn DrawnTeam.morning_of(self, person: Int) -> Morning {
   morning.mine(fake_user("{person}"), @saved(), Moment.epoch())
 }
 
+pub fn DrawnTeam.team_waits_of(self, person: Int) -> List<TaskWaits> {
+  team_waits.by_task(fake_user("{person}"), @saved())
+}
+
+// Titles and ages go in other orders than the ids do, and some waits began at the same moment.
+pub fn title_of(task: Int) -> Text { "Task {task * 5 % task_count}" }
+
+pub fn start_of(from: Int, to: Int) -> Moment { Moment.epoch() + 1h * ((from + to) % 3) }
+
 fn DrawnTeam.saved(self) -> State {
   var db = empty_state()
   for person in 0..team_size { db.names.put("{person}", "Person {person}") }
   for task in 0..task_count {
-    db.tasks.put("{task}", Task { owner_id: "{first_owner(task)}", title: "Task {task}" })
+    db.tasks.put("{task}", Task { owner_id: "{first_owner(task)}", title: title_of(task) })
   }
 
   for (from, to) in @waits {
-    wait = Wait { reason: "{from} needs {to}", since: Moment.epoch() }
+    wait = Wait { reason: "{from} needs {to}", since: start_of(from, to) }
     db.add_wait(fake_user("{first_owner(from)}"), "{from}", "{to}", wait)
   }
 
@@ -129,7 +139,7 @@ pub fn DrawnTeam.people(self) -> List<Int> {
   List.filled_by(team_size, person => Int(person)).filter(person => @leaver != person)
 }
 
-fn DrawnTeam.counted_waits(self) -> List<Pair> {
+pub fn DrawnTeam.counted_waits(self) -> List<Pair> {
   @waits.filter(
     ((from, to)) => @is_current(from) and @is_current(to) and @leaver != @owner_of(from)
   )

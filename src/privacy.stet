@@ -12,11 +12,13 @@ import ./overview
 import ./roles { Role }
 import ./state { Finished, Note, State }
 import ./team
+import ./team_waits
 
 // Every query that takes a `User` and the State. Add a case for each new one.
 pub type Query =
   | morning
   | desks
+  | team_waits
   | teammates_tasks
   | me
   | overview
@@ -46,7 +48,8 @@ pub fn hidden_waits_change_no_reply(
     :desks => is_same(one, other, db => team.desks(user, db, now))
     :teammates_tasks => is_same(one, other, db => team.teammates_tasks(user, db))
     :me => is_same(one, other, db => account.me(user, db))
-    :overview | :focus(_) | :offers_for_leads if is_lead => proof_only(true)
+    :team_waits | :overview | :focus(_) | :offers_for_leads if is_lead => proof_only(true)
+    :team_waits => is_same(one, other, db => team_waits.by_task(user, db))
     :overview => is_same(one, other, db => overview.whole(user, db))
     :focus(id) => is_same(one, other, db => overview.focus(user, db, id))
     :offers_for_leads => is_same(one, other, db => offers.for_leads(user, db))
