@@ -4,5 +4,6 @@ h2 { margin: 0 }
 ul { display: grid; gap: 0.5rem; margin: 0; padding: 0; list-style: none }
 li { display: flex; gap: 1rem; margin: 0; padding-inline-start: 0.5rem }
 li p { margin: 0; font-size: 0.8125rem }
+.wait { margin-top: 0.25rem }
 .mark { flex: none; margin-top: 0.2em; color: var(--primary-text) }
 .done .mark { color: var(--success) }

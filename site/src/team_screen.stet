@@ -3,10 +3,14 @@ import avatar { Avatar }
 import icons { Icon }
 import widgets/relative_time { RelativeTime }
 import ../../src/team { Desk }
+import ../../src/team_waits { TaskWaits }
 import ./layout { Shell }
+import ./parts { Age }
+import ./wording { whose }
 
 view TeamScreen() at "/team" in Shell {
   live desks = await Server.team.desks()
+  live waits = await Server.team_waits.by_task()
 
   <title>"Team"</title>
   <main class="flow">
@@ -15,12 +19,12 @@ view TeamScreen() at "/team" in Shell {
       <p>"What everyone is working on, and the last few things that they've finished."</p>
     </hgroup>
     <div class="desks">
-      for desk in @desks key desk.person.id { <DeskCard desk={desk}/> }
+      for desk in @desks key desk.person.id { <DeskCard desk={desk} waits={@waits}/> }
     </div>
   </main>
 }
 
-view DeskCard(desk: Desk) {
+view DeskCard(desk: Desk, waits: [TaskWaits]) {
   <article class="card desk">
     <div class="person"><Avatar name={desk.person.own_name}/><h2>{desk.person.name}</h2></div>
     <ul>
@@ -29,6 +33,9 @@ view DeskCard(desk: Desk) {
           <Icon name={icons.circle_dashed} class="mark"/>
           <div>
             {card.title} if not card.note.is_blank() { <p class="muted">{card.note}</p> }
+            if waits.first_where(it => it.task_id == card.id) is some(own) {
+              <WaitLines waits={own}/>
+            }
           </div>
         </li>
       }
@@ -41,4 +48,11 @@ view DeskCard(desk: Desk) {
       }
     </ul>
   </article>
+}
+
+view WaitLines(waits: TaskWaits) {
+  for line in waits.lines key line.awaited.id {
+    <p class="wait">"Waiting on {whose(line.awaited)} · "<Age since={line.since}/></p>
+  }
+  if waits.more > 0 { <p class="wait muted">"and {waits.more} more"</p> }
 }

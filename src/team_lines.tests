@@ -1,0 +1,156 @@
+// The lines on Team that say what a task is waiting on.
+import calls { Edit, Seen }
+import test_tabs { BrowserTab, css }
+import server/scenarios { TestClient, becomes_true, wait }
+import ./main { play }
+import ./my_tasks { Details }
+import ./my_waits
+import ./offers
+import ./people { disable }
+import ./scenes { add_task, add_wait, finish_task, first_wait, last_finished, own_task }
+import ./schema_team { SchemaTeam, accept, leads_version, retitle, user_id }
+import ./team_waits
+
+with scenarios, test_tabs
+
+const on_schema = "Waiting on Cy's “Schema” · 3 days"
+const on_api = "Waiting on Bo's “API” · 2 hours"
+
+// Ann's Page has waited for two hours on Bo's API, which has waited for three days on Cy's Schema.
+fn two_hours_on() -> SchemaTeam {
+  team = SchemaTeam()
+  wait(2h)
+  team
+}
+
+// Each task as it reads on the screen, in one line.
+fn tasks_on(tab: BrowserTab) -> List<Text> { tab.texts(css(".desk :is(.current, .done)")) }
+
+fn expect_soon(tab: BrowserTab, tasks: [Str]) {
+  _ = becomes_true(3s, () => tasks_on(tab).join("\n") == tasks.join("\n"))
+  expect tasks_on(tab).join("\n") == tasks.join("\n")
+}
+
+fn reopen_last(owner: TestClient) {
+  owner.send(Server.my_tasks.reopen(Seen.of(last_finished(owner))))
+}
+
+test "a task has a line for what it waits on directly, with no reason or button" {
+  play(() => {
+    SchemaTeam { ann, cy, dana, .. } = two_hours_on()
+    for reader in [dana, ann, cy] {
+      tab = reader.open_tab("/team")
+      expect tasks_on(tab) == ["Page {on_api}", "API {on_schema}", "Schema"]
+      expect tab.texts(css(".age.long")) == ["3 days"]
+      expect not tab.screen().contains("Need the columns")
+      expect not reader.post_call(Server.team_waits.by_task()).contains("Need the columns")
+      expect tab.count(css(".desk :is(button, a)")) == 0
+    }
+  })
+}
+
+test "the lines go below the note, and an age begins to stand out on an open screen" {
+  play(() => {
+    SchemaTeam { ann, page, .. } = two_hours_on()
+    details = own_task(ann, page).details
+    _ = ann.send(Server.my_tasks.update(page, Edit.of(details, Details {
+      ..details,
+      note: "Soon",
+    })))
+
+    wait(45h + 55m)
+    tab = ann.open_tab("/team")
+    expect tasks_on(tab)[0] == "Page Soon Waiting on Bo's “API” · 1 day"
+    expect tab.texts(css(".age.long")) == ["4 days"]
+    wait(7m)
+    expect tab.texts(css(".age.long")) == ["2 days", "5 days"]
+  })
+}
+
+test "an open Team follows a finish, a reopening, a rename and a removed wait" {
+  play(() => {
+    SchemaTeam { ann, bo, cy, schema, api, .. } = two_hours_on()
+    tab = ann.open_tab("/team")
+    finish_task(cy, schema)
+    expect_soon(tab, ["Page {on_api}", "API", "Schema Finished now"])
+    reopen_last(cy)
+    expect_soon(tab, ["Page {on_api}", "API {on_schema}", "Schema"])
+    retitle(cy, schema, "Tables")
+    expect_soon(tab, ["Page {on_api}", "API Waiting on Cy's “Tables” · 3 days", "Tables"])
+    bo.send(Server.my_waits.remove(Seen.of(first_wait(bo, api))))
+    expect_soon(tab, ["Page {on_api}", "API", "Tables"])
+  })
+}
+
+test "a task has lines for its three oldest waits that count, and then says how many more" {
+  play(() => {
+    SchemaTeam { bo, cy, api, .. } = two_hours_on()
+    ids = ["Keys", "Docs", "Logs", "Auth"].map(title => add_task(cy, title))
+    for id in ids {
+      add_wait(bo, api, id)
+      wait(1m)
+    }
+
+    [keys, docs, logs, auth] = ["Keys", "Docs", "Logs", "Auth"].map(
+      title => "Waiting on Cy's “{title}” · under an hour"
+    ) else panic("there are four")
+    tab = bo.open_tab("/team")
+    expect tasks_on(tab)[1] == "API {on_schema} {keys} {docs} and 2 more"
+    finish_task(cy, ids[0])
+    expect becomes_true(3s, () => tasks_on(tab)[1] == "API {on_schema} {docs} {logs} and 1 more")
+    finish_task(cy, ids[1])
+    expect becomes_true(3s, () => tasks_on(tab)[1] == "API {on_schema} {logs} {auth}")
+  })
+}
+
+test "each task in a circle has one line, and a finished task has none and is on none" {
+  play(() => {
+    SchemaTeam { bo, cy, dana, schema, api, page, .. } = two_hours_on()
+    add_wait(cy, schema, page)
+    on_page = "Waiting on Ann's “Page” · under an hour"
+    tab = dana.open_tab("/team")
+    expect tasks_on(tab) == ["Page {on_api}", "API {on_schema}", "Schema {on_page}"]
+    finish_task(bo, api)
+    expect_soon(tab, ["Page", "API Finished now", "Schema {on_page}"])
+  })
+}
+
+test "a line says that an owner has left, and names the new one only once they accept" {
+  play(() => {
+    SchemaTeam { bo, cy, dana, schema, .. } = two_hours_on()
+    disable(dana, user_id(cy))
+    left_behind: List<Text> = ["Page {on_api}", "API Waiting on Cy (has left)'s “Schema” · 3 days"]
+    tab = dana.open_tab("/team")
+    expect tasks_on(tab) == left_behind
+
+    dana.send(Server.offers.make(leads_version(dana, schema), user_id(bo)))
+    wait(3s)
+    expect tasks_on(tab) == left_behind
+    accept(bo, schema)
+    expect_soon(tab, ["Page {on_api}", "Schema", "API Waiting on Bo's “Schema” · 3 days"])
+  })
+}
+
+test "a wait on a deleted task has no line, though it's on its owner's morning" {
+  play(() => {
+    SchemaTeam { ann, bo, api, page, .. } = two_hours_on()
+    finish_task(ann, page)
+    bo.send(Server.my_tasks.delete(Seen.of(own_task(bo, api))))
+    reopen_last(ann)
+    expect ann.open_tab("/").texts(css(".waiting-on .badge")) == ["Deleted"]
+    expect tasks_on(ann.open_tab("/team")) == ["Page", "Schema"]
+  })
+}
+
+test "a line wraps on a phone, with the whole of a long title and its age" {
+  play(() => {
+    SchemaTeam { bo, cy, schema, .. } = two_hours_on()
+    title = "W".repeat(100)
+    retitle(cy, schema, title)
+    tab = bo.open_tab("/team")
+    tab.resize(390, 800)
+    expect tasks_on(tab)[1] == "API Waiting on Cy's “{title}” · 3 days"
+    expect not tab.overflows_horizontally(css("html, .desk, .wait"))
+    expect tab.bounding_boxes(css(".wait, .age")).all(box => box.x + box.width <= 390.0)
+  })
+}
