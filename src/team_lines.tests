@@ -1,14 +1,16 @@
 // The lines on Team that say what a task is waiting on.
 import calls { Edit, Seen }
+import tasks
 import test_tabs { BrowserTab, css }
 import server/scenarios { TestClient, becomes_true, wait }
+import ./account { signed_in }
 import ./main { play }
 import ./my_tasks { Details }
 import ./my_waits
 import ./offers
-import ./people { disable }
+import ./people { disable, enable, seen_by }
 import ./scenes { add_task, add_wait, finish_task, first_wait, last_finished, own_task }
-import ./schema_team { SchemaTeam, accept, leads_version, retitle, user_id }
+import ./schema_team { SchemaTeam, accept, leads_version, offer, retitle, user_id }
 import ./team_waits
 
 with scenarios, test_tabs
@@ -26,9 +28,9 @@ fn two_hours_on() -> SchemaTeam {
 // Each task as it reads on the screen, in one line.
 fn tasks_on(tab: BrowserTab) -> List<Text> { tab.texts(css(".desk :is(.current, .done)")) }
 
-fn expect_soon(tab: BrowserTab, tasks: [Str]) {
-  _ = becomes_true(3s, () => tasks_on(tab).join("\n") == tasks.join("\n"))
-  expect tasks_on(tab).join("\n") == tasks.join("\n")
+fn expect_soon(tab: BrowserTab, expected: [Str]) {
+  _ = becomes_true(3s, () => tasks_on(tab).join("\n") == expected.join("\n"))
+  expect tasks_on(tab).join("\n") == expected.join("\n")
 }
 
 fn reopen_last(owner: TestClient) {
@@ -152,5 +154,75 @@ test "a line wraps on a phone, with the whole of a long title and its age" {
     expect tasks_on(tab)[1] == "API Waiting on Cy's “{title}” · 3 days"
     expect not tab.overflows_horizontally(css("html, .desk, .wait"))
     expect tab.bounding_boxes(css(".wait, .age")).all(box => box.x + box.width <= 390.0)
+  })
+}
+
+test "a leaver's own waits have no lines until they're back" {
+  play(() => {
+    SchemaTeam { bo, dana, .. } = two_hours_on()
+    (tab, bo_id) = (dana.open_tab("/team"), user_id(bo))
+    disable(dana, bo_id)
+    expect_soon(tab, ["Page Waiting on Bo (has left)'s “API” · 2 hours", "Schema"])
+    expect dana.send(Server.team_waits.by_task()).size == 1
+    enable(dana, bo_id)
+    expect_soon(tab, ["Page {on_api}", "API {on_schema}", "Schema"])
+  })
+}
+
+test "a wait outside an engineer's chains has no line for them, and isn't among the more" {
+  play(() => {
+    SchemaTeam { bo, cy, dana, eli, api, .. } = two_hours_on()
+    for title in ["Keys", "Docs", "Logs"] { add_wait(bo, api, add_task(eli, title)) }
+    [keys, docs, logs] = ["Keys", "Docs", "Logs"].map(
+      title => "Waiting on Eli's “{title}” · under an hour"
+    ) else panic("there are three")
+    expect tasks_on(dana.open_tab("/team"))[1] == "API {on_schema} {keys} {docs} and 1 more"
+    expect tasks_on(cy.open_tab("/team"))[1] == "API {on_schema}"
+    expect tasks_on(eli.open_tab("/team"))[1] == "API {keys} {docs} {logs}"
+  })
+}
+
+test "an offered task's chains appear on its recipient's Team only once they accept" {
+  play(() => {
+    SchemaTeam { cy, eli, schema, .. } = two_hours_on()
+    offer(cy, schema, eli)
+    (old_owner, recipient) = (cy.open_tab("/team"), eli.open_tab("/team"))
+    expect tasks_on(recipient) == ["Page", "API", "Schema"]
+    accept(eli, schema)
+    expect_soon(recipient, ["Page {on_api}", "API Waiting on Eli's “Schema” · 3 days", "Schema"])
+    expect_soon(old_owner, ["Page", "API", "Schema"])
+  })
+}
+
+test "a lead who is demoted loses the lines outside their own chains, on an open Team" {
+  play(() => {
+    dana = two_hours_on().dana
+    (tab, admin) = (dana.open_tab("/team"), signed_in("admin"))
+    expect tasks_on(tab) == ["Page {on_api}", "API {on_schema}", "Schema"]
+    admin.send(Server.people.set_role(seen_by(admin, user_id(dana)), :engineer))
+    expect_soon(tab, ["Page", "API", "Schema"])
+  })
+}
+
+test "an open Team ends up right when people change its waits at the same moment" {
+  play(() => {
+    SchemaTeam { ann, bo, cy, dana, schema, api, page, .. } = two_hours_on()
+    finishing = Server.my_tasks.finish(Seen.of(own_task(bo, api)))
+    tab = dana.open_tab("/team")
+    simulate(only: [], () => {
+      replies = tasks.map_index(3, at => match at {
+        0 => bo.post_call(finishing)
+        1 => ann.post_call(Server.my_waits.add(page, schema, ""))
+        else => cy.post_call(Server.my_waits.add(schema, page, ""))
+      })
+
+      expect replies.all(reply => reply.status() == 200)
+    })
+
+    expect_soon(tab, [
+      "Page Waiting on Cy's “Schema” · under an hour",
+      "API Finished now",
+      "Schema Waiting on Ann's “Page” · under an hour",
+    ])
   })
 }

@@ -63,7 +63,7 @@ def check():
         times = {"overview/whole": least_seconds(admin, "overview/whole")}
         times["overview/focus"] = least_seconds(admin, "overview/focus", id=ids[0])
         times["offers/for_leads"] = least_seconds(admin, "offers/for_leads")
-        for path in ["morning/mine", "team/desks", "team/teammates_tasks"]:
+        for path in ["morning/mine", "team/desks", "team/teammates_tasks", "team_waits/by_task"]:
             times[path] = max(least_seconds(reader, path) for reader in [admin, owners[0]])
         slowest = max(times, key=times.get)
         print(f"With {shape}, {slowest} took {times[slowest]:.2f} s")
@@ -102,6 +102,10 @@ def check():
         for step in dice.sample(steps, 8):
             add_wait(at, at - step)
     check_queries_keep_up("a tangle")
+    on_team = call(admin, "team_waits/by_task")
+    assert all(len(task["lines"]) == 3 for task in on_team if task["task_id"] != audit)
+    counted = sum(len(task["lines"]) + task["more"] for task in on_team)
+    assert counted == len(call(admin, "overview/whole")["links"])
 
     first_id = call(owners[0], "account/me")["id"]
     for owner in owners[1:PEOPLE]:
