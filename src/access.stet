@@ -386,6 +386,8 @@ pub fn State.whole_board(self, user: User) -> Board {
 
 // All the waits that the user may see. For a lead, that's every one that counts.
 pub fn State.visible_board(self, user: User) -> Board {
+  claim @is_board_for(user, result)
+
   if user.role >= Role.lead.rank() { @current_board() } else { @board_around(user) }
 }
 

@@ -25,6 +25,15 @@ spec fn State.is_counted_wait(self, link: Link) -> Bool {
     and link.reason == wait.reason
 }
 
+pub spec fn State.has_waited_since(
+  self,
+  waiting_id: Text,
+  awaited_id: Text,
+  since: Moment,
+) -> Bool {
+  @counts(waiting_id, awaited_id) and @waits.row((waiting_id, awaited_id))?.since == since
+}
+
 // A wait counts while both of its tasks are current, and the waiting person is on the team.
 spec fn State.counts(self, waiting_id: Text, awaited_id: Text) -> Bool {
   @waits.row((waiting_id, awaited_id)) is not none
@@ -79,6 +88,13 @@ pub spec fn State.may_see(self, person_id: Text, link: Link) -> Bool {
     and is_in_own_chain
     and link.since == wait.since
     and link.reason == (if is_party { wait.reason } else { "" })
+}
+
+// The board has just the waits that the user may see, which for a lead is all that count.
+pub spec fn State.is_board_for(self, user: User, board: Board) -> Bool {
+  if user.role >= Role.lead.rank() { return @is_whole_board(board) }
+  @are_shown_tasks(board.cards, board.chains.links)
+    and every link: Link { board.chains.links.has(link) == @may_see(user.id, link) }
 }
 
 // It's one of the person's current tasks.
