@@ -3,7 +3,7 @@
 A daily standup board for one team. Each engineer keeps a few tasks, and marks any that wait on a teammate's. The app follows those waits to the task that would free the most people.
 
 - **My morning** shows who is held up behind you, which task to start with, and what your own waits come down to.
-- **Team** shows what everyone is working on, for going round the room.
+- **Team** shows what everyone is working on, and what each task is waiting on, for going round the room. A lead's Team has every wait. An engineer's has only those in their own chains, so go round from a lead's screen.
 - **Overview** is for leads. It has the circles, then the unblocked tasks ranked by people waiting, and then the whole diagram.
 
 To give a task away, choose **Hand over** in its menu. It stays yours until your teammate accepts it on their morning, and then goes to them with all of its waits. A lead can hand over the tasks of someone who has left, from People or Overview.
@@ -48,7 +48,9 @@ For what the queries return, whatever is saved:
 - **The offers on a morning** are exactly the standing ones to its reader, each with its saved task and whoever made it. That's proved of the list that the morning is given.
 - **The list of offers for leads** is given to nobody else. It has exactly the current tasks that have an offer or are a leaver's.
 - **Team** has everyone who hasn't left, once, with their current tasks.
-- **An engineer is sent no hidden wait, even of a task that's offered to them, and nobody else's reason or offer.** However those change, the queries for My morning, Team, the task picker and their own account give the same replies, and the leads' queries give the same refusals (src/privacy.stet).
+- **Each line on Team** is a wait that counts, with its saved start, and the awaited task's saved title and owner. That the waiting person's morning shows the same is only tested.
+- **Each wait that the reader may see** has one line on Team, or else is one of the "more". For a lead, that's every wait that counts. A task's three oldest have the lines, oldest first, or all of them if it has fewer.
+- **An engineer is sent no hidden wait, even of a task that's offered to them, and nobody else's reason or offer.** However those change, the queries for My morning, Team and its lines, the task picker and their own account give the same replies, and the leads' queries give the same refusals (src/privacy.stet).
 
 For single changes:
 - Editing, finishing or reopening a task changes nothing else about it but its revision, and no other task (src/my_tasks.stet).
@@ -80,6 +82,7 @@ A change isn't saved if it breaks one of the proved rules in src/state.stet, or 
 - That no screen or refusal calls someone their own teammate (src/own_waits.tests).
 - The route and the wait that are shown for each person behind a task, the order of those people, and the order of the tasks in a circle.
 - That an owner's screens after a delete are as if no hidden wait had been on the task, and that a deleted task is no longer saved once the last wait on it has gone.
+- That Team's lines agree with the waiting person's morning, and that waits which began at the same moment go by title. src/team_waits_drawn.tests compares generated teams' lines with the mornings and the slow model. The page gets the lines and the tasks from two queries, and src/team_lines.tests checks how it puts them together.
 - The lists of finished tasks, and Team's names, its order, and that it lists no task twice.
 - That the other mutations accept valid requests, save the words that were typed, and refuse a decision that's out of date. Also that adding a task or changing an account doesn't tell of a hidden wait or reason. src/access.tests compares what an engineer is sent with a secret and without it.
 - The whole page, including the diagram's layout, where it opens on a phone, and how it follows a turn and Tab. Scenes read its figures back, and cover stale screens, people acting at once, lost replies, restarts, long words and the keyboard.
