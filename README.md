@@ -22,47 +22,55 @@ Sign in at http://127.0.0.1:8081, set your name under your account, and invite t
 To check a change, run `stet prove --thorough` and `stet test --thorough --scripts`, which also needs Python 3.
 
 ## What's proved
-For every mutation, in src/state.stet:
+These rules are proved of the server, and not of the page. They use a few words in a fixed way:
+- A task is *current* until it's finished or deleted, and a *leaver* is someone whose account is disabled.
+- A wait *counts* while both of its tasks are current and the waiting person hasn't left.
+- An engineer may see the waits of their own current tasks, and those that count in a chain to or from one of those. Any other wait is *hidden* from them.
+- An offer *stands* until it's accepted, declined or ended.
+- A *revision* is a number that goes up when a task or someone's access changes, so that a late request can be noticed.
+
+For every change that's saved (src/state.stet):
 - Only a task's owner can add, change, finish or delete it, apart from a handover.
 - A task changes hands only when its recipient accepts a standing offer. That changes nothing else about it but its revision, which goes up.
 - An offer is made by the task's owner, or for a leaver's task by a lead. It's of a current task, to someone else who is on the team, and only they can decline it.
 - An offer ends when its task is finished, deleted or handed over, and when its owner or its recipient leaves, comes back or has their invitation withdrawn. One that has ended or been declined only stands again if it's made again.
 - No offer or handover adds, removes or alters a wait.
 - Only the waiting person can add or remove a wait, and no task is deleted from under one that counts.
-- A deleted task's last title and owner are kept for as long as any other wait is on it.
+- A deleted task's last title and owner are kept for as long as a wait is on it. Finding such a wait is only tested.
 - A wait begins between two different people's current tasks.
 - Nobody adds, reopens or accepts a task that would give them more than seven current ones.
 - Only a lead or an admin can say who has left.
-- No name is changed to another account's, or to one that ends in "(has left)". Nor is a new account given such a name, unless it's "Admin". That only the server's settings can add a second "Admin", and how names are compared, are only tested.
+- No name is changed to another account's, or to one that ends in "(has left)". Nor is a new account given such a name, unless it's "Admin". How names and that ending are compared is only tested, and so is that only the server's settings can add a second "Admin".
 - No new or changed title, note, reason or name has a line break or a control character, apart from tabs. Which characters those are is tested against Unicode's list.
 - The revision of someone's access never goes down.
 
 For what the queries return, whatever is saved:
-- **The board** has exactly the waits between current tasks whose waiting person hasn't left. It has the current tasks of those on the team, and a leaver's only while one of those waits is on it.
+- **The board** has exactly the waits that count. It has the current tasks of those on the team, and a leaver's only while one of those waits is on it.
 - **Overview** is always given to leads and admins, and to nobody else. It has that board's tasks and waits, and each person who waits on someone else's task, once.
 - **The people behind a task** are exactly the owners of the other tasks whose chains lead there. Each is listed once, with each of those tasks of theirs.
 - **Each circle** is reported once, with all of its tasks and no others, and with everyone whom it holds up, once each. On Overview, those with the most people come first.
 - **The ranking** has every unblocked task and no blocked one. The most people come first, and a tie goes to the older wait, to the millisecond. Those who "could start at once" are exactly the owners of tasks that wait on that one alone.
 - **My morning** has the reader's current tasks, and exactly the circles that hold them up. The people behind each task, in the headline and in a circle are those of the whole team's board. The task to start with is an unblocked one of theirs with the most people behind it, if any has someone.
 - **A morning's circle** comes with its people exactly when the reader owns a task in it. Those circles come first, by most people, and then the others, by most tasks.
-- **The offers on a morning** are exactly the standing ones to its reader, each with its saved task and whoever made it. That's proved of the list that the morning is given.
+- **The offers on a morning** are exactly the standing ones to its reader, each with its saved task and whoever made it. Finding them is proved, and passing that list on to the morning is only tested.
 - **The list of offers for leads** is given to nobody else. It has exactly the current tasks that have an offer or are a leaver's.
-- **Team** has everyone who hasn't left, once, with their current tasks.
+- **Team** has everyone who hasn't left, once, with their current tasks. That includes someone who has only been invited.
 - **Each line on Team** is a wait that counts, with its saved start, and the awaited task's saved title and owner. That the waiting person's morning shows the same is only tested.
-- **Each wait that the reader may see** has one line on Team, or else is one of the "more". For a lead, that's every wait that counts. A task's three oldest have the lines, oldest first, or all of them if it has fewer.
-- **An engineer is sent no hidden wait, even of a task that's offered to them, and nobody else's reason or offer.** However those change, the queries for My morning, Team and its lines, the task picker and their own account give the same replies, and the leads' queries give the same refusals (src/privacy.stet).
+- **Each wait that the reader may see** has one line on Team, or else is one of the "more". A lead may see every wait that counts, and an engineer only those that aren't hidden. Of those, each task's three oldest have the lines, oldest first.
+- **An engineer is sent no hidden wait,** even of a task that's offered to them. They're sent a wait's reason only if they own one of its two tasks, and an offer only if they own the task or it stands and is to them. Nothing else about waits or offers changes their replies for My morning, Team, the task picker or their own account, or how they're refused Overview and the leads' list of offers (src/privacy.stet).
 
 For single changes:
 - Editing, finishing or reopening a task changes nothing else about it but its revision, and no other task (src/my_tasks.stet).
-- No hidden wait or reason changes the reply to any of those three, to a delete, or to adding or removing a wait (src/privacy.stet).
-- No hidden wait, reason or offer changes the reply to making, withdrawing, accepting or declining an offer (src/privacy.stet).
-- Each of those four succeeds just when the person may do it and the task and its offer are as they saw them. An offer also needs a teammate to go to, and accepting needs room. Accepting changes no other task, and every wait that counted still does. The other three change nothing but that task's offer (src/access.stet).
+- The reply to editing, finishing, reopening or deleting a task, or to adding or removing a wait, doesn't depend on a hidden wait or reason (src/privacy.stet).
+- The reply to making, withdrawing, accepting or declining an offer doesn't depend on those either, or on an offer that the person may not see (src/privacy.stet).
+- The server lets someone make, withdraw, accept or decline an offer just when they have the right to, and their request has the task and its offer as they are now. An offer also needs a teammate to go to, and accepting needs room. Accepting changes no other task, and every wait that counted still does. The other three change nothing but that task's offer (src/access.stet).
 - Disabling an account makes that person a leaver, and enabling it or withdrawing its invitation undoes that. Nobody else leaves or comes back, and no other mutation can disable, enable or remove an account (src/people.stet and main.stet).
 - Enabling, disabling, changing a role and withdrawing an invitation only succeed on the revision of the account that the person saw, and each gives it a higher one. No other mutation but an invitation gives out a role (src/people.stet and main.stet).
-- The functions that add and remove a wait accept every valid request, and change no other wait. The one that deletes a task accepts its owner's request just when the task is current and no wait on it counts, and changes no other task (src/access.stet).
+- The owner of a current task can make it wait on any current task of someone else on the team, once, and can remove any of its waits. Neither changes another wait. They can delete the task just when no wait on it counts, and that changes no other task (src/access.stet).
 
 ### Where the proofs stop
-- They end at the value that a query returns. Signing in, sending the reply and drawing it aren't proved.
+- They end at the value that the server returns. Signing in, what the page sends and how it draws a reply aren't proved. So the page can refuse a press that the server would accept.
+- The rules marked src/access.stet are about the function that makes each change. The steps before it are only tested: passing the request on, checking a reason's text, and refusing to delete a task or remove a wait from a screen that's out of date.
 - They cover calls that return. They don't rule out a panic, as when a task's owner has no name, and say nothing of how long a reply takes.
 - The proof about hidden waits covers the calls that src/privacy.stet lists, one at a time. By adding a wait, an engineer brings others into their own chains (see NOTES.md).
 - The limit of seven tasks and the roles' ranks come from the code, so only tests would notice a change to those.
@@ -84,7 +92,7 @@ A change isn't saved if it breaks one of the proved rules in src/state.stet, or 
 - That an owner's screens after a delete are as if no hidden wait had been on the task, and that a deleted task is no longer saved once the last wait on it has gone.
 - That Team's lines agree with the waiting person's morning, and that waits which began at the same moment go by title. src/team_waits_drawn.tests compares generated teams' lines with the mornings and the slow model. The page gets the lines and the tasks from two queries, and src/team_lines.tests checks how it puts them together.
 - The lists of finished tasks, and Team's names, its order, and that it lists no task twice.
-- That the other mutations accept valid requests, save the words that were typed, and refuse a decision that's out of date. Also that adding a task or changing an account doesn't tell of a hidden wait or reason. src/access.tests compares what an engineer is sent with a secret and without it.
+- That the other mutations accept valid requests, save the words that were typed and the time that a wait began, and refuse a decision that's out of date. Also that adding a task or changing an account doesn't tell of a hidden wait or reason. src/access.tests compares what an engineer is sent with a secret and without it.
 - The whole page, including the diagram's layout, where it opens on a phone, and how it follows a turn and Tab. Scenes read its figures back, and cover stale screens, people acting at once, lost replies, restarts, long words and the keyboard.
 - That data from before offers, or before the rules about names and line breaks, still opens, and can be worked on (src/old_data.tests).
 - Speed. test/large_team.py gives the built server 40 people, 280 tasks, up to 4,200 waits and 273 offers to one person, and each query about the board has to answer within two seconds.
