@@ -30,3 +30,37 @@ All of this was on the built server, with the page in Chromium, apart from the t
 - Blank, longest, emoji, HTML and right-to-left titles and names.
 - A kill and a restart, which lost nothing. With the data file cut short after a clean stop, the server refused to start, and said why.
 - 40 people, 280 tasks and 3,720 waits: My morning, Team and Overview each opened in about half a second or less. 20,000 finished tasks didn't slow Team's query.
+
+## 2027-01-08, of 4278e5c
+A second look, at what the review above left out. Three more small bugs, and no lost data, leak, wrong count or panic. The code hasn't changed, so the three above are still open.
+
+### Bugs, worst first
+1. **A circle doesn't say who waits on whom if two of its tasks have the same title.**
+   - Input: Ann and Cy each have a task called "Tests". Ann's waits on Bo's "API", which waits on both. Cy's waits on Eli's "Review", which waits on Ann's. Ann opens My morning.
+   - Right answer: she can tell which task each wait is on, since the circle asks them to agree whose wait to remove. Team, "Comes down to" and the copied summary all name the owner.
+   - What it did: under "API" it says `waits on “Tests” and “Tests”`, and under "Review" `waits on “Tests”`, with nothing to say whether that's hers or Cy's. Overview's circles read the same way.
+2. **Saving a task with no change makes its recipient's Accept be refused.**
+   - Input: Ann offers "Docs" to Cy, who has his morning open. She chooses Edit, types nothing and presses Save. Half a minute later, he presses Accept.
+   - Right answer: the task becomes his. NOTES.md refuses that if the task or its offer has changed, and neither has.
+   - What it did: "That wasn't saved, because this has changed since you opened it." A second press worked.
+3. **A space at either end of a name or a title shows, and puts Team out of order.**
+   - Input: Cy saves his name as "Cy " and adds the task "Schema ", each with the space that a phone's keyboard adds after a word. Bo's "API" waits on it. Cy then saves his name as " Cy".
+   - Right answer: `Waiting on Cy's “Schema”`, and Cy between Bo and Dana. NOTES.md says that Team lists people by name, and such spaces are ignored when names are compared.
+   - What it did: Team read `Waiting on Cy 's “Schema ”`. After the second rename it listed Cy, Admin, Ann, Bo and Dana, in that order, with no space to be seen.
+
+### For the owner to decide
+- **Should disabling someone end the invitations that they sent?** Al, an admin, invited a second address of his own as the admin "Sam". The first admin then disabled Al. Al used the link, signed in as Sam, and disabled the first admin. People doesn't say who sent an invitation, and a link lasts a week.
+- **Should a lead be told that an invitation wasn't delivered?** The relay refused a mistyped address for good, and "zoë@example.com" couldn't be sent through a relay without SMTPUTF8. Both invitations succeeded and stayed listed as invited, like one that had arrived. Only the server's log said otherwise.
+
+### What I tried
+This was on the built server, with the page in Chromium, apart from the expired invitation, which was a scene.
+- Sessions: being demoted with Overview open, being disabled in the middle of a dialog and signing in again, signing out in another tab, Back after signing out, a new password, and nine tabs at once.
+- Accounts: odd addresses, 271 accounts, withdrawing an invitation that had just been accepted, a new link for a current and an expired invitation, and ADMIN_EMAIL set to an engineer's, an invited and a new address.
+- Mail through a relay on this machine, with six values of SITE_URL. A mail that the relay put off survived a kill and came five minutes later, and those for a withdrawn and a disabled account weren't sent.
+- The data folder reached through a link, missing, opened by a second server, and replaced while in use. Saves were then refused, and none that had succeeded was lost.
+- 480 random steps under open screens. After every 12, each arrow joined the right two tasks and crossed no task, and an open morning matched a new one.
+- One person offering, withdrawing, editing, finishing and undoing in turn, on each screen that allows it. None of it was refused as out of date.
+- Every signed-in screen at 320, 390 and 800 pixels, Overview in the dark theme, a tap on the diagram, the ranking's pages, odd addresses for Overview, and plain HTTP under a local network's name. An open Team caught up after the server had been down, and after its tab was frozen and its clock moved on a week.
+- A chain of 280 tasks with 2,598 waits and no circle, which is the deepest diagram. Overview opened in 1.4 seconds, and 40 mornings at once took 0.7.
+
+I didn't try a real phone, another browser, or the release and backup commands.
