@@ -9,14 +9,14 @@ import ./roles { Role }
 with scenarios
 
 // Returns the code in the link that's mailed.
-fn invite(sender: TestClient, name: Str, role: Role = :engineer) -> Text {
+pub fn invite(sender: TestClient, name: Str, role: Role = :engineer) -> Text {
   since = checkpoint()
   sender.send(Server.people.invite(name, "{name}@example.com", role))
   mailed_code(name, since)
 }
 
 // Uses the link, and returns whether that worked.
-fn accepts(code: Str) -> Bool {
+pub fn accepts(code: Str) -> Bool {
   anonymous().post_call(Server.reset.set_password(code, "a-password")).status() == 200
 }
 
