@@ -11,6 +11,8 @@ To give a task away, choose **Hand over** in its menu. It stays yours until your
 Open screens follow other people's changes. NOTES.md has the rules, which have these limits:
 - There's no quota on finished tasks, which are kept for good, or on waits. A lead can disable whoever abuses that.
 - A lead can't offer the task of a teammate who hasn't left. But they can still take it, by disabling its owner, offering it to themselves and accepting. The owner isn't told, and doesn't get it back on being enabled.
+- Disabling or demoting someone withdraws the invitations that they could no longer send, but an account that has been accepted stays, even if it's a second one of their own. So does an invitation that was saved before senders were, since its sender isn't known. Look over People after removing an admin.
+- A lead isn't told of an invitation that the mail relay refused. It stays listed as invited, and only the server's log shows it.
 - Names that only look alike are accepted. Only case, spaces at either end and the way that an accent was typed are ignored. So "Bo" with an invisible character or a Cyrillic "о" is another name, and one that ends in "(has  left)" with two spaces is allowed.
 
 ## Starting it

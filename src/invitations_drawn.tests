@@ -67,7 +67,8 @@ fn Model.allows(self, step: Step) -> Bool {
   }
 }
 
-fn Model.apply(edit self, step: Step) {
+// Returns the names of those whose invitations went with their sender's access.
+fn Model.apply(edit self, step: Step) -> List<Text> {
   before = copy self
   for edit account in @accounts {
     match step {
@@ -81,12 +82,15 @@ fn Model.apply(edit self, step: Step) {
   if step is :invite(_, guest, _) | :withdraw(guest) { @accounts.retain(it => it.name != guest) }
   if step is :invite(sender, name, role) { @accounts.push(Account { name, role, sender }) }
 
+  names = @accounts.map(it => it.name)
   for name in senders {
     (some(was), some(sender)) = (before.get(name), @get(name)) else panic("a sender stays")
     if sender.is_disabled or Int(sender.role) < Int(was.role) {
       @accounts.retain(it => it.sender != name or sender.could_invite(it.role))
     }
   }
+
+  names.filter(name => @get(name) is none).sorted()
 }
 
 // ## The real server
@@ -94,21 +98,25 @@ fn Model.apply(edit self, step: Step) {
 // `codes` has the one in each guest's newest link.
 data Office { admin: TestClient, senders: Map<Text, TestClient>, codes: Map<Text, Text> = Map() }
 
-fn Office.take_step(edit self, step: Step) {
+// Returns the names that the admin is told of.
+fn Office.take_step(edit self, step: Step) -> List<Text> {
   match step {
     :invite(sender, guest, role) => @codes[guest] = invite(@senders[sender], guest, role)
     :accept(guest) => expect accepts(@codes[guest])
     :withdraw(guest) => @admin.send(Server.people.withdraw(@seen(guest)))
-    :set_role(name, role) => @admin.send(Server.people.set_role(@seen(name), role))
+    :set_role(name, role) => return @admin.send(Server.people.set_role(@seen(name), role))
     :set_disabled(name, is_disabled) => {
-      @admin.send(Server.people.set_disabled(@seen(name), is_disabled))
+      withdrawn = @admin.send(Server.people.set_disabled(@seen(name), is_disabled))
       if @senders.has(name) and not is_disabled { @senders[name] = signed_in(name) }
+      return withdrawn
     }
     :restart => {
       kill()
       start([])
     }
   }
+
+  []
 }
 
 fn Office.seen(self, name: Str) -> Seen<Access> { seen_by(@admin, id_of(@admin, name)) }
@@ -143,8 +151,7 @@ test "an invitation stands just until it's accepted or withdrawn, or its sender 
     for _ in 0..24 {
       step = draw_step(edit dice)
       if not model.allows(step) { continue }
-      office.take_step(step)
-      model.apply(step)
+      expect office.take_step(step) == model.apply(step)
       office.expect_matches(model)
     }
 

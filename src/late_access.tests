@@ -54,7 +54,7 @@ test "neither a new name nor a change to someone else puts a screen out of date"
     (seen, revision) = (seen_by(admin, bo_id), admin.send(Server.people.newest_revision()))
     _ = bo.send(Server.account.rename(Edit.of("Bo", "Bo K")))
     disable(admin, cy_id)
-    admin.send(Server.people.set_role(seen, :lead))
+    _ = admin.send(Server.people.set_role(seen, :lead))
     admin.send(Server.people.invite("Gus", "gus@example.com", :engineer, revision))
   })
 }

@@ -17,13 +17,15 @@ import ./privacy  // so that its claims are proved with the rest
 import ./routes
 import ./state { database }
 
-// Only these two change whether an account is disabled, and each claims to keep `leavers` in step.
+// Only these change whether an account is disabled, and each claims to keep `leavers` in step.
 claim never uses members.disable except [people.set_disabled]
 claim never uses members.enable except [people.set_disabled]
-claim never uses members.withdraw_invitation except [people.withdraw]
+claim never uses members.withdraw_invitation except [people.remove_invited]
+claim never uses people.remove_invited except [people.withdraw, people.withdraw_sent_by]
+claim never uses people.withdraw_sent_by except [people.set_disabled, people.set_role]
 claim never uses members.remove_account
 claim never uses members.delete_account
-claim never uses state.State.set_left_at except [people.set_disabled, people.withdraw]
+claim never uses state.State.set_left_at except [people.set_disabled, people.remove_invited]
 
 // Only these two give out a role, and each refuses a request that's out of date.
 claim never uses members.set_role except [people.set_role, people.Invitation.save]

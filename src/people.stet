@@ -6,6 +6,7 @@
 // read what's private to them. People choose their own passwords, by a link that's mailed to them.
 import calls { Seen }
 import fields
+import text_search
 import server/backend { After, Staff, Tx }
 import server/members
 import server/password_reset
@@ -104,7 +105,7 @@ data Invitation { name: UserName, email: Text, role: Role, seen_revision: Int? }
 
 Invitation is backend.Change {
   fn save(self, staff: Staff, edit db: State, edit tx: Tx) {
-    if @role is not :engineer { roles.check_at_least(staff.role, :admin) }
+    roles.check_at_least(staff.role, @role.lowest_inviter())
     member = password_reset.invite(edit tx, @email, members.as_staff(staff), database)
     if @seen_revision is some(seen) and db.access_revision(member.name) > seen {
       fail calls.invalid(
@@ -115,6 +116,7 @@ Invitation is backend.Change {
     db.revise_access(member.name)
     members.set_role(edit tx, member.id, @role.rank(), members.as_staff(staff), database)
     db.set_name(member.id, @name)
+    db.senders.put(member.id, staff.id)
   }
 }
 
@@ -130,37 +132,73 @@ export mutation withdraw(staff: Staff, edit db: State, edit tx: Tx, seen: Seen<A
     not db.leavers.has(seen.value.id) and db.leavers.differs_only_at(old db.leavers, seen.value.id)
   }
 
-  id = seen.value.id
   check_and_revise(edit db, tx, seen)
+  remove_invited(staff, edit db, edit tx, seen.value.id)
+}
+
+fn remove_invited(staff: Staff, edit db: State, edit tx: Tx, id: Str) {
   members.withdraw_invitation(edit tx, id, members.as_staff(staff), database)
   db.names.remove(id)
+  db.senders.remove(id)
   db.set_left_at(id, none)
 }
 
+// Withdraws the sender's invitations that someone with this role couldn't send, since a link to an
+// address of their own would let them back in. Returns the invited people's names, in order.
+fn withdraw_sent_by(
+  staff: Staff,
+  edit db: State,
+  edit tx: Tx,
+  sender_id: Str,
+  role: Role,
+) -> List<Text> {
+  lapsed = db.senders.all().keys().filter(id => {
+    db.senders.get(id) == sender_id
+      and tx.members.get(id) is some(member)
+      and member.invited
+      and role.rank() < roles.with_rank(member.role).lowest_inviter().rank()
+  })
+
+  names = lapsed.map(id => account.name_of(db, id)).sorted_by(name => text_search.fold(name))
+  for id in lapsed {
+    member = tx.members.get(id) else panic("it was just found")
+    db.revise_access(member.name)
+    remove_invited(staff, edit db, edit tx, id)
+  }
+
+  names
+}
+
+// Returns the names of those whose invitations were withdrawn.
 export mutation set_role(
   staff: Staff,
   edit db: State,
   edit tx: Tx,
   seen: Seen<Access>,
   role: Role,
-) {
+) -> List<Text> {
   claim before members.set_role(_, member_id, _, _, _) {
     member_id == seen.value.id and check_and_revise(seen: seen) returned _
   }
 
+  id = seen.value.id
   roles.check_at_least(staff.role, :admin)
   check_and_revise(edit db, tx, seen)
-  members.set_role(edit tx, seen.value.id, role.rank(), members.as_staff(staff), database)
+  is_lowered = role.rank() < seen.value.role.rank()
+  withdrawn = if is_lowered { withdraw_sent_by(staff, edit db, edit tx, id, role) } else { [] }
+  members.set_role(edit tx, id, role.rank(), members.as_staff(staff), database)
+  withdrawn
 }
 
 // For someone who has left. They're signed out and can't sign in, and their rows stay.
+// Returns the names of those whose invitations were withdrawn.
 export mutation set_disabled(
   staff: Staff,
   edit db: State,
   edit tx: Tx,
   seen: Seen<Access>,
   is_disabled: Bool,
-) {
+) -> List<Text> {
   claim if succeeds { check_and_revise(seen: seen) returned _ }
 
   // The account and the leavers change together, in the same way, and for nobody else.
@@ -175,10 +213,13 @@ export mutation set_disabled(
   id = seen.value.id
   check_and_revise(edit db, tx, seen)
   if is_disabled {
+    withdrawn = withdraw_sent_by(staff, edit db, edit tx, id, :engineer)  // who may send none
     members.disable(edit tx, id, members.as_staff(staff), database)
     db.set_left_at(id, tx.now)
+    withdrawn
   } else {
     members.enable(edit tx, id, members.as_staff(staff), database)
     db.set_left_at(id, none)
+    []
   }
 }

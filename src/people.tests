@@ -28,11 +28,11 @@ pub fn seen_by(staff: TestClient, id: Str) -> Seen<Access> {
 }
 
 pub fn disable(staff: TestClient, id: Str) {
-  staff.send(Server.people.set_disabled(seen_by(staff, id), true))
+  _ = staff.send(Server.people.set_disabled(seen_by(staff, id), true))
 }
 
 pub fn enable(staff: TestClient, id: Str) {
-  staff.send(Server.people.set_disabled(seen_by(staff, id), false))
+  _ = staff.send(Server.people.set_disabled(seen_by(staff, id), false))
 }
 
 test "an admin invites someone as a lead, demotes them, and disables them"

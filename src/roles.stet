@@ -11,6 +11,12 @@ pub table Role.rank(self) -> Int {
   :admin    => 5
 }
 
+// The lowest role that may invite someone to have this one.
+pub table Role.lowest_inviter(self) -> Role {
+  :engineer       => :lead
+  :lead or :admin => :admin
+}
+
 pub fn with_rank(rank: Int) -> Role {
   Role.all.filter(role => role.rank() <= rank).max_by(role => role.rank()) else :engineer
 }

@@ -94,6 +94,10 @@ pub type State {
 
   // Each current task's newest offer, by the task's id. This is private too.
   offers: store.Table<Text, Offer> = store.Table(),
+
+  // Who last invited each account, by its id. Only the account says whether that was accepted. One
+  // that was invited before this table was added has no row.
+  pub senders: store.Table<Text, Text> = store.Table(),
 }
 
 pub State is store.Tables
@@ -119,7 +123,7 @@ pub State is saved_state.Stored {
   // This runs after every change, whichever mutation, job or sign-up made it. If a rule is broken,
   // nothing is saved. Each `proved require` also has `stet prove` show that no mutation breaks it.
   fn rules(before: State, after: State, edit tx: saved_state.Tx) {
-    State { names, leavers, access_revisions, tasks, waits, deleted_tasks, offers } = after
+    State { names, leavers, access_revisions, tasks, waits, deleted_tasks, offers, senders } = after
 
     only_own_name = names.all_changes(before.names, (member_id, _, _) => member_id == tx.user_id)
     tx.guard_rule(
@@ -172,6 +176,16 @@ pub State is saved_state.Stored {
 
     kept_going_up = tx.keeps_rule("a revision of someone's access never comes back", only_go_up)
     proved require kept_going_up
+
+    keeps_sender = senders.all_changes(before.senders, (id, _, sender_id) => {
+      if sender_id is none { not names.has(id) } else { sender_id == tx.user_id }
+    })
+
+    kept_sender = tx.keeps_rule(
+      "an invitation's sender is whoever sent it, and is kept while its account is",
+      keeps_sender,
+    )
+    proved require kept_sender
 
     only_own_tasks = tasks.all_changes(before.tasks, (_, old_task, new_task) => {
       changes_hands(old_task, new_task)

@@ -8,6 +8,7 @@ fn is_allowed(user_id: Str, role: Int = 0, make_edit: fn(edit State)) -> Bool {
   for name in ["ann", "bo", "cy"] { before.tasks.insert(name.first_bytes(1), task_of(name)) }
   before.waits.insert(("a", "b"), a_wait())
   before.names.insert("cy", "Cy")
+  before.senders.insert("cy", "ann")
   before.access_revisions.insert("ann", 2)
   var after = copy before, tx = saved_state.fake_tx(user_id, Moment.epoch(), role)
   make_edit(edit after)
@@ -85,6 +86,17 @@ test "a revision of someone's access never comes back" {
   expect is_allowed("bo", db => db.access_revisions.put("ann", 3))
   expect not is_allowed("bo", db => db.access_revisions.put("ann", 1))
   expect not is_allowed("bo", db => db.access_revisions.remove("ann"))
+}
+
+test "an invitation's sender is whoever sent it, and is kept while its account is" {
+  rank = Role.lead.rank()
+  expect is_allowed("bo", rank, db => db.senders.put("cy", "bo"))
+  expect not is_allowed("bo", rank, db => db.senders.put("cy", "eli"))
+  expect not is_allowed("bo", rank, db => db.senders.remove("cy"))
+  expect is_allowed("bo", rank, db => {
+    db.senders.remove("cy")
+    db.names.remove("cy")
+  })
 }
 
 fn task_of(owner_id: Str) -> Task { Task { owner_id, title: "A task" } }

@@ -199,7 +199,7 @@ test "a lead who is demoted loses the lines outside their own chains, on an open
     dana = two_hours_on().dana
     (tab, admin) = (dana.open_tab("/team"), signed_in("admin"))
     expect tasks_on(tab) == ["Page {on_api}", "API {on_schema}", "Schema"]
-    admin.send(Server.people.set_role(seen_by(admin, user_id(dana)), :engineer))
+    _ = admin.send(Server.people.set_role(seen_by(admin, user_id(dana)), :engineer))
     expect_soon(tab, ["Page", "API", "Schema"])
   })
 }

@@ -4,12 +4,14 @@ import calls
 import icons { Icon }
 import extra/data_table
 import widgets/menus { Menu, MenuItem }
+import widgets/toasts
 import ../../src/account
 import ../../src/offers
 import ../../src/people { Person }
 import ../../src/roles { Role }
 import ./layout { Field, Shell }
 import ./left_behind { LeftBehind }
+import ./wording { listed }
 
 view PeopleScreen() at "/people" in Shell {
   live everyone = await Server.people.list()
@@ -73,17 +75,25 @@ view PersonMenu(person: Person, is_admin: Bool) {
   <Menu class="ghost icon" aria-label="Change {person.email}">
     view label() { <Icon name={icons.ellipsis}/> }
     for role in Role.all.filter(it => is_admin and it != person.role) key role {
-      <MenuItem on.click={Server.people.set_role(@decision.seen, role)}>
+      <MenuItem on.click={tell_of(await Server.people.set_role(@decision.seen, role))}>
         "Make {role.name}"
       </MenuItem>
     }
-    <MenuItem on.click={Server.people.set_disabled(@decision.seen, not person.is_disabled)}>
+    <MenuItem on.click={tell_of(await Server.people.set_disabled(@decision.seen, not person.is_disabled))}>
       if person.is_disabled { "Enable" } else { "Disable" }
     </MenuItem>
     if person.is_invited {
       <MenuItem on.click={Server.people.withdraw(@decision.seen)}>"Withdraw invitation"</MenuItem>
     }
   </Menu>
+}
+
+fn tell_of(withdrawn: [Text]) {
+  match withdrawn {
+    [] => {}
+    [name] => toasts.show("Their invitation to {name} was withdrawn.")
+    else => toasts.show("Their invitations to {listed(withdrawn)} were withdrawn.")
+  }
 }
 
 view InviteForm(revision: Int, is_admin: Bool) {
