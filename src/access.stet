@@ -360,10 +360,12 @@ pub fn State.newest_access_revision(self) -> Int {
   max(0, @access_revisions.all().values().max() else 0)
 }
 
-pub fn State.revise_access(edit self, email: Str) {
-  claim @access_revision(email) > old @newest_access_revision()
+// Finding the newest revision reads every row, so a change to many accounts passes them together.
+pub fn State.revise_access(edit self, emails: [Text]) {
+  claim every email in emails { @access_revision(email) > old @newest_access_revision() }
 
-  @access_revisions.put(unicode.name_key(email), @newest_access_revision() + 1)
+  revision = @newest_access_revision() + 1
+  for email in emails { @access_revisions.put(unicode.name_key(email), revision) }
 }
 
 fn State.teammate(self, id: Str) -> Teammate {

@@ -9,7 +9,6 @@ import ./roles { Role }
 import ./scenes { add_task, morning_task }
 import ./schema_team { version }
 import ./offers
-import ./team
 
 with scenarios
 

@@ -53,7 +53,7 @@ fn check_and_revise(edit db: State, tx: Tx, seen: Seen<Access>) {
   member =
     tx.members.get(seen.value.id) else fail calls.not_found("That invitation has been withdrawn.")
   seen.check_unchanged(Access(db, member))
-  db.revise_access(member.name)
+  db.revise_access([member.name])
 }
 
 pub data Person {
@@ -113,7 +113,7 @@ Invitation is backend.Change {
       )
     }
 
-    db.revise_access(member.name)
+    db.revise_access([member.name])
     members.set_role(edit tx, member.id, @role.rank(), members.as_staff(staff), database)
     db.set_name(member.id, @name)
     db.senders.put(member.id, staff.id)
@@ -160,12 +160,8 @@ fn withdraw_sent_by(
   })
 
   names = lapsed.map(id => account.name_of(db, id)).sorted_by(name => text_search.fold(name))
-  for id in lapsed {
-    member = tx.members.get(id) else panic("it was just found")
-    db.revise_access(member.name)
-    remove_invited(staff, edit db, edit tx, id)
-  }
-
+  db.revise_access(lapsed.map(id => tx.members.get(id)?.name else panic("it was just found")))
+  for id in lapsed { remove_invited(staff, edit db, edit tx, id) }
   names
 }
 

@@ -57,7 +57,7 @@ fn may_say(has_left: Bool, is_disabled: Bool, is_revised: Bool = true) -> Bool {
   left.leavers.put(id, Moment.epoch())
   before = if has_left { State {} } else { copy left }
   var after = if has_left { left } else { State {} }
-  if is_revised { after.revise_access("ann") }
+  if is_revised { after.revise_access(["ann"]) }
   saved_state.run_rules(before, after, edit tx)
   tx.broken_rule is none
 }
@@ -77,7 +77,7 @@ test "giving an account a role needs a new revision" {
   id = members.add_account(edit tx, "ann", members.no_password(), database).id
   members.set_role(edit tx, id, Role.lead.rank(), members.allowed_by_app(), database)
   is_revised = each(true, false)
-  if is_revised { after.revise_access("ann") }
+  if is_revised { after.revise_access(["ann"]) }
   saved_state.run_rules(State {}, after, edit tx)
   expect (tx.broken_rule is none) == is_revised
 }

@@ -4,10 +4,12 @@
 Forty people have seven tasks each, all in one chain, which a last wait closes into one circle.
 The admin then waits on that from outside it, and then on every task in it. Last, the others add
 thousands of waits at random. Then every task is offered to one person, and one is handed over.
+An admin who has sent thousands of invitations is disabled while those offers stand.
 """
 import json, os, random, re, subprocess, time, timeit, urllib.error, urllib.request
 
 PEOPLE, TASKS_EACH = 40, 7
+INVITATIONS = int(os.environ.get("INVITATIONS", 2000))
 REFRESH_SECONDS = 2  # An open page may run a query this often, so a slower one never catches up.
 URL, PASSWORD = os.environ["URL"], "a-long-enough-password"
 
@@ -121,8 +123,17 @@ def check():
     after = call(admin, "overview/whole")["links"]
     assert sorted(map(json.dumps, after)) == sorted(map(json.dumps, links))
 
-    [first] = [person for person in call(admin, "people/list") if person["id"] == first_id]
-    call(admin, "people/set_disabled", seen=first["access"], is_disabled=True)
+    def first_access():
+        return next(it["access"] for it in call(admin, "people/list") if it["id"] == first_id)
+
+    call(admin, "people/set_role", seen=first_access(), role="admin")
+    guests = [f"Guest {number:05}" for number in range(INVITATIONS)]
+    for number, name in enumerate(guests):
+        call(owners[0], "people/invite", name=name, email=f"guest{number}@example.com", role="admin")
+    seen, start = first_access(), time.monotonic()
+    assert call(admin, "people/set_disabled", seen=seen, is_disabled=True) == guests
+    print(f"Withdrawing {INVITATIONS} invitations took {time.monotonic() - start:.2f} s")
+    assert len(call(admin, "people/list")) == 1 + PEOPLE
     assert [left.get("offer") for left in call(admin, "offers/for_leads")] == [None] * TASKS_EACH
 
 

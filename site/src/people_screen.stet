@@ -79,7 +79,9 @@ view PersonMenu(person: Person, is_admin: Bool) {
         "Make {role.name}"
       </MenuItem>
     }
-    <MenuItem on.click={tell_of(await Server.people.set_disabled(@decision.seen, not person.is_disabled))}>
+    <MenuItem
+      on.click={tell_of(await Server.people.set_disabled(@decision.seen, not person.is_disabled))}
+    >
       if person.is_disabled { "Enable" } else { "Disable" }
     </MenuItem>
     if person.is_invited {
