@@ -1,6 +1,7 @@
 // What becomes of an invitation when its sender is disabled or demoted.
+import tasks
 import test_tabs { BrowserTab, css }
-import server/scenarios { TestClient, anonymous, checkpoint, kill, start, wait }
+import server/scenarios { TestClient, anonymous, becomes_true, checkpoint, kill, start, wait }
 import ./account { mailed_code, signed_in }
 import ./main { play }
 import ./people { disable, id_of, invited, seen_by }
@@ -112,5 +113,73 @@ test "an invitation's sender is whoever last invited that address" with test_tab
     expect change(tab, "Al", "Disable") == ["Their invitation to Vic was withdrawn."]
     expect change(tab, "Dana", "Make admin").is_empty()
     expect listed_names(admin) == ["Admin", "Al", "Dana", "Una"] and accepts(newest)
+  })
+}
+
+test "giving someone the role that they have withdraws nothing, and nor does a refused change" {
+  play(() => {
+    (admin, (al, al_id)) = (signed_in("admin"), invited("Al", :admin))
+    (dana, dana_id) = invited("Dana", :lead)
+    _ = (invite(al, "Una"), invite(dana, "Wes"))
+    _ = admin.send(Server.people.set_role(seen_by(admin, id_of(admin, "Wes")), :lead))
+    expect admin.send(Server.people.set_role(seen_by(admin, dana_id), :lead)).is_empty()
+
+    expect disable(each(al, dana), al_id) fails e and e.kind is :forbidden
+    demoting = Server.people.set_role(seen_by(al, al_id), :engineer)
+    expect al.send(demoting) fails e and e.kind is :forbidden
+    expect listed_names(admin) == ["Admin", "Al", "Dana", "Una", "Wes"]
+  })
+}
+
+test "a late invitation doesn't bring back one that went with its sender" {
+  play(() => {
+    (admin, (al, al_id)) = (signed_in("admin"), invited("Al", :admin))
+    _ = (invite(al, "Sam"), invite(al, "Una"))
+    revision = admin.send(Server.people.newest_revision())
+    disable(admin, al_id)
+    name = each("Sam", "Una")
+    late = Server.people.invite(name, "{name}@example.com", :engineer, revision)
+    expect admin.send(late) fails e and e.message.contains("has changed since you saw the list")
+  })
+}
+
+test "an admin who invites and accepts while losing access is left no invitation" {
+  play(() => {
+    (admin, (al, al_id)) = (signed_in("admin"), invited("Al", :admin))
+    (code, seen, is_disabled) =
+      (invite(al, "Sam", :admin), seen_by(admin, al_id), each(true, false))
+    removing = if is_disabled {
+      Server.people.set_disabled(seen, true)
+    } else {
+      Server.people.set_role(seen, :lead)
+    }
+
+    replies = simulate(only: [], () => {
+      tasks.map_index(3, at => match at {
+        0 => al.post_call(Server.people.invite("Tam", "Tam@example.com", :admin))
+        1 => admin.post_call(removing)
+        else => anonymous().post_call(Server.reset.set_password(code, "a-password"))
+      })
+    })
+
+    everyone = admin.send(Server.people.list())
+    expect replies[1].status() == 200 and not everyone.any(person => person.is_invited)
+    expect replies[1].contains("Tam") == (replies[0].status() == 200)
+    has_accepted = replies[2].status() == 200
+    expect everyone.any(person => person.name == "Sam") == has_accepted
+    expect replies[1].contains("Sam") != has_accepted
+  })
+}
+
+test "whoever disabled the sender is told, whatever the network does" with test_tabs {
+  play(() => {
+    (tab, (al, _)) = (signed_in("admin").open_tab("/people"), invited("Al", :admin))
+    _ = invite(al, "Sam")
+    wait(5s)
+    tab.set_network(each(:lost_request(1), :lost_reply(1), :late_request(8s)))
+    for button in ["Change Al@example.com", "Disable"] { tab.click(button) }
+    expect becomes_true(30s, () => tab.is_visible("Their invitation to Sam was withdrawn."))
+    wait(40s)
+    expect listed_names(signed_in("admin")) == ["Admin", "Al"]
   })
 }

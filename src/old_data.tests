@@ -9,7 +9,7 @@ import server/scenarios { TestClient, anonymous, checkpoint }
 import ./account { mailed_code, signed_in }
 import ./main { play_on }
 import ./morning
-import ./people { disable, enable }
+import ./people { disable, enable, id_of, seen_by }
 import ./reset
 import ./schema_team { hand_over, offer_in_dialog, offered_titles, statuses, titles }
 
@@ -88,5 +88,20 @@ test "data from before offers opens with none, and its tasks can be handed over"
     hand_over(bo, bo.send(Server.morning.mine()).tasks[1].own.id, admin)
     expect admin.open_tab("/").texts(css(".task h3, .waiting-on :is(.title, .owner, .reason)"))
       == ["API", "Schema", "Bo", "“Need the columns”"]
+  })
+}
+
+// This was saved before senders were. Al, an admin, has invited Sam and Una as admins.
+const invited_first_file: [u8] = embed "../test/old_data/before_senders/state.0"
+const invited_second_file: [u8] = embed "../test/old_data/before_senders/state.1"
+
+test "an invitation whose sender isn't known stays, unless it's sent again" {
+  play_on([("data/state.0", invited_first_file), ("data/state.1", invited_second_file)], () => {
+    (admin, al) = (with_new_password("admin"), with_new_password("al"))
+    al.send(Server.people.invite("Una", "una@example.com", :admin))
+    seen = seen_by(admin, id_of(admin, "al"))
+    expect admin.send(Server.people.set_disabled(seen, true)) == ["Una"]
+    expect admin.send(Server.people.list()).filter(it => it.is_invited).map(it => it.name)
+      == ["Sam"]
   })
 }
