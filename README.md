@@ -45,6 +45,7 @@ For every change that's saved (src/state.stet):
 - No name is changed to another account's, or to one that ends in "(has left)". Nor is a new account given such a name, unless it's "Admin". How names and that ending are compared is only tested, and so is that only the server's settings can add a second "Admin".
 - No new or changed title, note, reason or name has a line break or a control character, apart from tabs. Which characters those are is tested against Unicode's list.
 - The revision of someone's access never goes down.
+- An invitation is never put down to anyone but the person who is making that change, and its sender is only forgotten when its account's name is removed.
 
 For what the queries return, whatever is saved:
 - **The board** has exactly the waits that count. It has the current tasks of those on the team, and a leaver's only while one of those waits is on it.
@@ -66,7 +67,9 @@ For single changes:
 - The reply to editing, finishing, reopening or deleting a task, or to adding or removing a wait, doesn't depend on a hidden wait or reason (src/privacy.stet).
 - The reply to making, withdrawing, accepting or declining an offer doesn't depend on those either, or on an offer that the person may not see (src/privacy.stet).
 - The server lets someone make, withdraw, accept or decline an offer just when they have the right to, and their request has the task and its offer as they are now. An offer also needs a teammate to go to, and accepting needs room. Accepting changes no other task, and every wait that counted still does. The other three change nothing but that task's offer (src/access.stet).
-- Disabling an account makes that person a leaver, and enabling it or withdrawing its invitation undoes that. Nobody else leaves or comes back, and no other mutation can disable, enable or remove an account (src/people.stet and main.stet).
+- Disabling an account makes that person a leaver, and enabling it or withdrawing its invitation undoes that. Nobody else leaves or comes back, apart from those whose invitations go with their sender's access. No other mutation can disable, enable or remove an account, except that lowering a role withdraws invitations too (src/people.stet and main.stet).
+- Inviting an address, even again, saves who did it. Only an admin can invite a lead or an admin (src/people.stet).
+- Disabling someone, or lowering their role, withdraws exactly the unaccepted invitations that they're saved as having sent last and that they could no longer send. Enabling or promoting someone, or giving them the same role, withdraws none and brings none back (src/people.stet and invitation_rules.stet). The names that the person is told are only tested.
 - Enabling, disabling, changing a role and withdrawing an invitation only succeed on the revision of the account that the person saw, and each gives it a higher one. No other mutation but an invitation gives out a role (src/people.stet and main.stet).
 - The owner of a current task can make it wait on any current task of someone else on the team, once, and can remove any of its waits. Neither changes another wait. They can delete the task just when no wait on it counts, and that changes no other task (src/access.stet).
 
@@ -76,7 +79,7 @@ For single changes:
 - They cover calls that return. They don't rule out a panic, as when a task's owner has no name, and say nothing of how long a reply takes.
 - The proof about hidden waits covers the calls that src/privacy.stet lists, one at a time. By adding a wait, an engineer brings others into their own chains (see NOTES.md).
 - The limit of seven tasks and the roles' ranks come from the code, so only tests would notice a change to those.
-- They take Stet's word for what its store does, and that its calls to disable and enable an account do just that.
+- They take Stet's word for what its store does, for which accounts have been accepted, and that its calls to disable, enable and withdraw an account do just that.
 - The rules in src/state.stet, and the claims about leavers, are about this build's changes. Rows that were saved earlier aren't checked again.
 
 ## What's checked at run time
@@ -96,9 +99,10 @@ A change isn't saved if it breaks one of the proved rules in src/state.stet, or 
 - The lists of finished tasks, and Team's names, its order, and that it lists no task twice.
 - That the other mutations accept valid requests, save the words that were typed and the time that a wait began, and refuse a decision that's out of date. Also that adding a task or changing an account doesn't tell of a hidden wait or reason. src/access.tests compares what an engineer is sent with a secret and without it.
 - The whole page, including the diagram's layout, where it opens on a phone, and how it follows a turn and Tab. Scenes read its figures back, and cover stale screens, people acting at once, lost replies, restarts, long words and the keyboard.
-- That data from before offers, or before the rules about names and line breaks, still opens, and can be worked on (src/old_data.tests).
-- Speed. test/large_team.py gives the built server 40 people, 280 tasks, up to 4,200 waits and 273 offers to one person, and each query about the board has to answer within two seconds.
-- Accounts, invitations and roles. On generated runs of disabling, enabling, inviting, withdrawing and restarting, Team has to list just the enabled accounts. src/late_access.tests delays each change that People can make, behind newer ones. That a late invitation is refused is only tested there.
+- That data from before offers, before senders were saved, or before the rules about names and line breaks, still opens, and can be worked on (src/old_data.tests).
+- Speed. test/large_team.py gives the built server 40 people, 280 tasks, up to 4,200 waits and 273 offers to one person, and each query about the board has to answer within two seconds. It also disables an admin who has 2,000 invitations out, and slow/many_invitations.sh one who has 20,000, which takes about 2.5 of the 10 seconds that a request may use.
+- Accounts, invitations and roles. On generated runs of disabling, enabling, inviting, withdrawing and restarting, Team has to list just the enabled accounts. src/late_access.tests delays each change that People can make, behind newer ones. That a late invitation is refused is only tested.
+- That a withdrawn invitation's link stops working, and that an invitation which is sent or accepted just as its sender is removed ends up one way or the other (src/invitations.tests). src/invitations_drawn.tests compares generated runs of invitations and changes of access with a slow model.
 
 ## Finding your way
 src/ is the server. Start at state.stet, which has the data and its rules, and access.stet, which says who may see and do what. site/src/ is the page, with a file for each screen.

@@ -54,11 +54,20 @@ spec fn State.differs_only_in_offer(self, before: State, id: Text) -> Bool {
     and @offers.differs_only_at(before.offers, id)
 }
 
-spec fn State.offers_only_ended_since(self, before: State) -> Bool {
+pub spec fn State.offers_only_ended_since(self, before: State) -> Bool {
   every id: Text {
     @offers.row(id) == before.offers.row(id)
       or (before.offers.row(id) is some(offer)
         and @offers.row(id) == Offer { ..offer, status: :ended })
+  }
+}
+
+// No offer of the person's tasks is open, and nor is any to them.
+pub spec fn State.has_ended_offers_of(self, person_id: Text) -> Bool {
+  every task_id: Text {
+    if @offers.row(task_id) is some(offer) and offer.status is not :ended {
+      offer.recipient_id != person_id and @tasks.row(task_id)?.owner_id != person_id
+    }
   }
 }
 

@@ -4,6 +4,8 @@
 //
 // Nothing here sets a password or an address, since whoever can do that can sign in as anyone, and
 // read what's private to them. People choose their own passwords, by a link that's mailed to them.
+part invitation_rules
+
 import calls { Seen }
 import fields
 import text_search
@@ -105,6 +107,11 @@ data Invitation { name: UserName, email: Text, role: Role, seen_revision: Int? }
 
 Invitation is backend.Change {
   fn save(self, staff: Staff, edit db: State, edit tx: Tx) {
+    claim if succeeds { could_send(roles.with_rank(staff.role), @role.rank()) }
+    claim after password_reset.invite(_, _, _, _) returned invited {
+      fails or db.senders.row(invited.id) == old tx.user_id
+    }
+
     roles.check_at_least(staff.role, @role.lowest_inviter())
     member = password_reset.invite(edit tx, @email, members.as_staff(staff), database)
     if @seen_revision is some(seen) and db.access_revision(member.name) > seen {
@@ -116,7 +123,7 @@ Invitation is backend.Change {
     db.revise_access([member.name])
     members.set_role(edit tx, member.id, @role.rank(), members.as_staff(staff), database)
     db.set_name(member.id, @name)
-    db.senders.put(member.id, staff.id)
+    db.senders.put(member.id, tx.user_id)
   }
 }
 
@@ -137,6 +144,9 @@ export mutation withdraw(staff: Staff, edit db: State, edit tx: Tx, seen: Seen<A
 }
 
 fn remove_invited(staff: Staff, edit db: State, edit tx: Tx, id: Str) {
+  claim before members.withdraw_invitation(_, member_id, _, _) { member_id == id }
+  claim if succeeds { members.withdraw_invitation returned _ }
+
   members.withdraw_invitation(edit tx, id, members.as_staff(staff), database)
   db.names.remove(id)
   db.senders.remove(id)
@@ -152,6 +162,20 @@ fn withdraw_sent_by(
   sender_id: Str,
   role: Role,
 ) -> List<Text> {
+  claim before members.withdraw_invitation(_, id, _, _) {
+    has_lapsed(old db, old tx.members, id, sender_id, role)
+  }
+
+  claim every id: Text {
+    if succeeds and has_lapsed(old db, old tx.members, id, sender_id, role) {
+      members.withdraw_invitation(id: id) returned _
+    }
+  }
+
+  claim if succeeds {
+    has_removed(old db, db, id => has_lapsed(old db, old tx.members, id, sender_id, role))
+  }
+
   lapsed = db.senders.all().keys().filter(id => {
     db.senders.get(id) == sender_id
       and tx.members.get(id) is some(member)
@@ -161,7 +185,17 @@ fn withdraw_sent_by(
 
   names = lapsed.map(id => account.name_of(db, id)).sorted_by(name => text_search.fold(name))
   db.revise_access(lapsed.map(id => tx.members.get(id)?.name else panic("it was just found")))
-  for id in lapsed { remove_invited(staff, edit db, edit tx, id) }
+  prove every id: Text {
+    lapsed.has(id) == has_lapsed(old db, old tx.members, id, sender_id, role)
+  }
+
+  for at, id in lapsed {
+    invariant has_removed(old db, db, other => lapsed[..at].has(other))
+    invariant every done in lapsed[..at] { members.withdraw_invitation(id: done) returned _ }
+
+    remove_invited(staff, edit db, edit tx, id)
+  }
+
   names
 }
 
@@ -175,6 +209,16 @@ export mutation set_role(
 ) -> List<Text> {
   claim before members.set_role(_, member_id, _, _, _) {
     member_id == seen.value.id and check_and_revise(seen: seen) returned _
+  }
+
+  spec is_demoted = old tx.members.get(seen.value.id) is some(member)
+    and role.rank() < roles.with_rank(member.role).rank()
+  claim if succeeds {
+    if is_demoted {
+      are_withdrawn(old db, old tx.members, db, seen.value.id, role)
+    } else {
+      withdraws_none(old db, db) and identical(db.leavers, old db.leavers)
+    }
   }
 
   id = seen.value.id
@@ -201,9 +245,13 @@ export mutation set_disabled(
   claim before members.disable(_, member_id, _, _) { is_disabled and member_id == seen.value.id }
   claim before members.enable(_, member_id, _, _) { not is_disabled and member_id == seen.value.id }
   claim if succeeds { members.disable returned _ or members.enable returned _ }
+  claim if succeeds { db.leavers.has(seen.value.id) == is_disabled }
   claim if succeeds {
-    db.leavers.has(seen.value.id) == is_disabled
-      and db.leavers.differs_only_at(old db.leavers, seen.value.id)
+    if is_disabled {
+      are_withdrawn(old db, old tx.members, db, seen.value.id, none)
+    } else {
+      withdraws_none(old db, db) and db.leavers.differs_only_at(old db.leavers, seen.value.id)
+    }
   }
 
   id = seen.value.id
