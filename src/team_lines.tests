@@ -226,3 +226,24 @@ test "an open Team ends up right when people change its waits at the same moment
     ])
   })
 }
+
+const left_out =
+  "You only see the waits that lead to or from your own tasks, so other tasks may be stuck too."
+
+test "an engineer's Team says that waits may be left out, whether or not any is" {
+  play(() => {
+    SchemaTeam { cy, dana, eli, gus, .. } = two_hours_on()
+    (docs, keys, admin) = (add_task(eli, "Docs"), add_task(gus, "Keys"), signed_in("admin"))
+    (cys, danas) = (cy.open_tab("/team"), dana.open_tab("/team"))
+    expect cys.texts(css("hgroup p")).has(left_out) and not danas.is_visible(left_out)
+
+    (screen, line) = (cys.screen(), "Docs Waiting on Gus's “Keys” · under an hour")
+    add_wait(eli, docs, keys)
+    wait(5s)
+    expect tasks_on(danas).has(line) and cys.screen() == screen
+
+    _ = admin.send(Server.people.set_role(seen_by(admin, user_id(cy)), :lead))
+    wait(5s)
+    expect tasks_on(cys).has(line) and not cys.is_visible(left_out)
+  })
+}
