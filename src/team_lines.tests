@@ -9,6 +9,7 @@ import ./my_tasks { Details }
 import ./my_waits
 import ./offers
 import ./people { disable, enable, seen_by }
+import ./roles { Role }
 import ./scenes { add_task, add_wait, finish_task, first_wait, last_finished, own_task }
 import ./schema_team { SchemaTeam, accept, leads_version, offer, retitle, user_id }
 import ./team_waits
@@ -245,5 +246,20 @@ test "an engineer's Team says that waits may be left out, whether or not any is"
     _ = admin.send(Server.people.set_role(seen_by(admin, user_id(cy)), :lead))
     wait(5s)
     expect tasks_on(cys).has(line) and not cys.is_visible(left_out)
+  })
+}
+
+test "Team says that waits are left out to just those who can't see them all, as roles change" {
+  play(() => {
+    SchemaTeam { eli, .. } = two_hours_on()
+    (tab, admin) = (eli.open_tab("/team"), signed_in("admin"))
+
+    // Eli has no tasks, so each wait is outside his chains.
+    for role in [each(Role.all), each(Role.all)] {
+      _ = admin.send(Server.people.set_role(seen_by(admin, user_id(eli)), role))
+      wait(5s)
+      has_every_wait = tasks_on(tab) == ["Page {on_api}", "API {on_schema}", "Schema"]
+      expect tab.is_visible(left_out) != has_every_wait
+    }
   })
 }
