@@ -1,7 +1,7 @@
 # Notes
 
 ## Open questions
-- **Should an engineer's Team show the waits outside their own chains?** The ticket asks for a line for each wait, but an engineer may be sent nothing of those, and it doesn't lift that rule. So today only a lead's Team has every wait. On an engineer's, a task that's stuck outside their chains looks like one that's under way, so go round the room from a lead's screen. Showing everyone every line would let any engineer piece together most of the diagram.
+None.
 
 ## Rules that always hold
 
@@ -10,6 +10,7 @@
 - An engineer sees everyone's tasks and notes, but only the chains of waits that lead to or from their own tasks. So by waiting on a task, even for a moment, they learn what that task waits on, and that's allowed.
 - Nothing that an engineer is sent depends on a wait outside their own chains, not even a number, an order or the reply to a delete, and not even for a task that's offered to them.
 - So on Team, an engineer's lines and "and 2 more" come only from the waits in their own chains. A lead's come from all of them. Nobody's have reasons.
+- An engineer's Team always says, below its heading, "You only see the waits that lead to or from your own tasks, so other tasks may be stuck too." That's there whether or not any wait is hidden. A lead's or an admin's doesn't have it.
 - On My morning, only someone who owns a task in a circle is sent its number of people and their names. Anyone else whom it holds up, even a lead, gets its tasks and "This circle holds you up."
 - The reason for a wait is seen only by those who now own its two tasks, and by leads.
 - An offer is sent only to the task's owner, to leads, and to its recipient while it stands. No refusal tells anyone else of it.

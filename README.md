@@ -3,7 +3,7 @@
 A daily standup board for one team. Each engineer keeps a few tasks, and marks any that wait on a teammate's. The app follows those waits to the task that would free the most people.
 
 - **My morning** shows who is held up behind you, which task to start with, and what your own waits come down to.
-- **Team** shows what everyone is working on, and what each task is waiting on, for going round the room. A lead's Team has every wait. An engineer's has only those in their own chains, so go round from a lead's screen.
+- **Team** shows what everyone is working on, and what each task is waiting on, for going round the room. A lead's Team has every wait. An engineer's has only those in their own chains, and says so. So go round from a lead's screen.
 - **Overview** is for leads. It has the circles, then the unblocked tasks ranked by people waiting, and then the whole diagram.
 
 To give a task away, choose **Hand over** in its menu. It stays yours until your teammate accepts it on their morning, and then goes to them with all of its waits. A lead can hand over the tasks of someone who has left, from People or Overview.

@@ -2,6 +2,7 @@
 import avatar { Avatar }
 import icons { Icon }
 import widgets/relative_time { RelativeTime }
+import ../../src/account
 import ../../src/team { Desk }
 import ../../src/team_waits { TaskWaits }
 import ./layout { Shell }
@@ -11,12 +12,20 @@ import ./wording { whose }
 view TeamScreen() at "/team" in Shell {
   live desks = await Server.team.desks()
   live waits = await Server.team_waits.by_task()
+  live me = await Server.account.me()
 
   <title>"Team"</title>
   <main class="flow">
     <hgroup>
       <h1>"Round the room"</h1>
       <p>"What everyone is working on, and the last few things that they've finished."</p>
+
+      // This is there even if nothing is hidden, or it would tell them that something is.
+      if not @me.is_lead {
+        <p>
+          "You only see the waits that lead to or from your own tasks, so other tasks may be stuck too."
+        </p>
+      }
     </hgroup>
     <div class="desks">
       for desk in @desks key desk.person.id { <DeskCard desk={desk} waits={@waits}/> }
