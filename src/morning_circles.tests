@@ -4,6 +4,7 @@ import server/scenarios { wait }
 import ./account { joined }
 import ./login_team { LoginTeam }
 import ./main { play }
+import ./people { invited }
 import ./scenes { add_task, add_wait, add_waiting }
 import ./morning
 
@@ -103,5 +104,34 @@ test "other people's circles go by most tasks, where the overview goes by most p
     cy = team.cy.open_tab("/")
     expect titles(cy) == ["Export", "Queue", "Cache", "Login", "Tokens"]
     expect sentences(cy) == [holds_you_up, holds_you_up]
+  })
+}
+
+// Each task in a circle, and what it's said to wait on.
+fn members(tab: BrowserTab) -> List<Text> { tab.texts(css(".circle :is(.title, .owner, .next)")) }
+
+test "a circle says whose task each wait is on, where two have the same title" with test_tabs {
+  play(() => {
+    (ann, bo, cy, eli) = (joined("Ann"), joined("Bo"), joined("Cy"), joined("Eli"))
+    anns_tests = add_task(ann, "Tests")
+    api = add_waiting(bo, "API", anns_tests)
+    add_wait(ann, anns_tests, api)
+    add_wait(bo, api, add_waiting(cy, "Tests", add_waiting(eli, "Review", anns_tests)))
+    for tab in [ann.open_tab("/"), invited("Dana", :lead).0.open_tab("/overview")] {
+      expect members(tab) == [
+        "Tests",
+        "Ann",
+        "waits on Bo's “API”",
+        "API",
+        "Bo",
+        "waits on Ann's “Tests” and Cy's “Tests”",
+        "Tests",
+        "Cy",
+        "waits on Eli's “Review”",
+        "Review",
+        "Eli",
+        "waits on Ann's “Tests”",
+      ]
+    }
   })
 }
