@@ -1,7 +1,8 @@
 // The answers here are worked out by hand from the top of login_team.tests.
+import random
 import test_tabs { BrowserTab, css }
 import server/scenarios { wait }
-import ./account { joined }
+import ./account { joined, signed_in }
 import ./login_team { LoginTeam }
 import ./main { play }
 import ./people { invited }
@@ -132,6 +133,38 @@ test "a circle says whose task each wait is on, where two have the same title" w
         "Eli",
         "waits on Ann's “Tests”",
       ]
+    }
+  })
+}
+
+// The titles are all alike here, so only the owners can tell a reader who waits on whom.
+test "every wait in a drawn circle can be read back from the screen" (seed: u32) with test_tabs {
+  set_time_limit(5m)
+  play(() => {
+    names = ["Ann", "Bo", "Cy", "Eli"]
+    people = names.map(name => joined(name))
+    ids = people.map(person => add_task(person, "Tests"))
+    var dice = random.new(seed), waits = List<(Text, Text)>()
+    for from, name in names {
+      for to, awaited in names {
+        is_next = to == (from + 1) % names.size
+        if is_next or (to != from and dice.below(2) == 0) {
+          add_wait(people[from], ids[from], ids[to])
+          waits.push((name, "{awaited}'s “Tests”"))
+        }
+      }
+    }
+
+    for tab in [people[0].open_tab("/"), signed_in("admin").open_tab("/overview")] {
+      var shown = List<(Text, Text)>()
+      owners = tab.texts(css(".circle .owner"))
+      for at, line in tab.texts(css(".circle .next")) {
+        for awaited in line.replace("waits on ", "").replace(" and ", ", ").split_text(", ") {
+          shown.push((owners[at], awaited))
+        }
+      }
+
+      expect shown.sorted() == waits
     }
   })
 }
