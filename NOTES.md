@@ -48,6 +48,7 @@ None.
 - Someone who waits on two tasks counts behind both. Beside each ranked task, the lead also sees how many people could start as soon as it's finished.
 - A finished task holds nobody up, and no chain passes through it.
 - A circle is reported once, with every task in it, and without the tasks that merely wait on it. Circles that share a task are one circle.
+- Every task that a circle says is waited on is named with its owner, as in `waits on Ann's “Tests” and Cy's “Tests”`.
 - Circles are shown first, above the tasks, the ranking and the diagram.
 - The ranking has every unblocked task and no blocked one, with the most people first.
 - Every line on Team is a wait that counts, with the same task, owner and age as on the waiting person's morning.

@@ -20,6 +20,19 @@ test "a link as the top task's title doesn't make Overview wider than a phone" {
   })
 }
 
+test "a circle's lines wrap on a phone, with the whole of each long title and its owner" {
+  play(() => {
+    (lead, bo, title) = (signed_in("admin"), joined("Bo"), "W".repeat(100))
+    own = add_task(lead, title)
+    add_wait(lead, own, add_waiting(bo, title, own))
+    tab = lead.open_tab(each("/", "/overview"))
+    tab.resize(390, 800)
+    expect tab.texts(css(".circle .next"))
+      == ["waits on Bo's “{title}”", "waits on Admin's “{title}”"]
+    expect not tab.overflows_horizontally(css("html, .circle, .circle li, .next"))
+  })
+}
+
 fn expect_all_fits(tab: BrowserTab) {
   boxes = "html, dialog, .card, .circle, .advice, .toast"
   expect not tab.overflows_horizontally(css(boxes))

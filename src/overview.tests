@@ -20,9 +20,9 @@ test "the lead sees circles first, and then the unblocked tasks by people waitin
     expect tab.texts(css("h2"))[0] == "3 tasks are waiting on each other"
     expect tab.has_text(css(".circle"), "holds up 4 people: Ann, Fay, Gus and Eli.")
     expect tab.texts(css(".circle .next")) == [
-      "waits on “Mobile SDK sign-in”",
-      "waits on “Session token format”",
-      "waits on “Login screen”",
+      "waits on Gus's “Mobile SDK sign-in”",
+      "waits on Fay's “Session token format”",
+      "waits on Ann's “Login screen”",
     ]
     expect tab.texts(css(".advice")) == [
       "Dana's “Migrate the orders table” would free the most people. It holds up Ann, Bo, Cy and Eli.",

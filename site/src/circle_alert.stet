@@ -3,7 +3,7 @@ import icons { Icon }
 import ../../src/board { Teammate }
 import ../../src/circles { Member }
 import ./parts { TaskLine }
-import ./wording { count_people, listed, names }
+import ./wording { count_people, listed, names, whose }
 
 // `people` is none for someone who is only told that it holds them up.
 pub view CircleAlert(members: [Member], people: List<Teammate>?) {
@@ -31,7 +31,7 @@ pub view CircleAlert(members: [Member], people: List<Teammate>?) {
           <TaskLine card={member.card}/>
           <p class="next">
             <Icon name={icons.corner_down_right}/>
-            "waits on {listed(member.awaited.map(card => "“{card.title}”"))}"
+            "waits on {listed(member.awaited.map(card => whose(card)))}"
           </p>
         </li>
       }
