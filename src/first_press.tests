@@ -1,13 +1,15 @@
 // Which presses work the first time, on a screen that has changed while it was open. The board is
 // at the top of schema_team.tests.
 import calls { Seen }
-import test_tabs { css }
+import test_tabs { BrowserTab, css }
 import server/scenarios { wait }
+import ./account { signed_in }
 import ./main { play }
 import ./my_tasks
 import ./offers
+import ./people { disable }
 import ./scenes { finish_task, first_wait, last_finished, morning_task }
-import ./schema_team { SchemaTeam, offer, received, statuses }
+import ./schema_team { SchemaTeam, leads_version, offer, received, retitle, statuses, user_id }
 
 with scenarios, test_tabs
 
@@ -76,4 +78,92 @@ test "a Withdraw that was sent before a decline, and arrives after it, is refuse
     wait(40s)
     expect statuses(tab) == ["Eli declined"]
   })
+}
+
+// ## Every short history
+// A press is stopped once if something has changed on the open screen, unless it answers the newest
+// change.
+
+// Returns how many presses it takes for the button to go.
+fn presses_needed(tab: BrowserTab, button: Str) -> Int {
+  var count = 0
+  while tab.is_visible(button) and count < 3 {
+    tab.click(button)
+    count += 1
+  }
+
+  count
+}
+
+test "a wait takes a second press just when it has started to count again on the open screen" {
+  set_time_limit(5m)
+  play(() => {
+    SchemaTeam { ann, bo, api, page, .. } = SchemaTeam()
+    var is_done = each(false, true)
+    if is_done { finish_task(bo, api) }
+    (tab, changes) = (ann.open_tab("/"), each(0..4))
+    for _ in 0..changes {
+      is_done = not is_done
+      if is_done {
+        finish_task(bo, api)
+      } else {
+        bo.send(Server.my_tasks.reopen(Seen.of(last_finished(bo))))
+      }
+
+      wait(1m)
+    }
+
+    button = if is_done { "Clear the wait on API" } else { "Remove the wait on API" }
+    expect presses_needed(tab, button) == (if is_done or changes == 0 { 1 } else { 2 })
+    expect morning_task(ann, page).waits.is_empty()
+  })
+}
+
+type OfferChange = offered | declined | renamed
+
+// Cy offers his own task, or if he has left, the admin does.
+fn change_offer(team: SchemaTeam, change: OfferChange, is_leavers: Bool) {
+  SchemaTeam { cy, eli, schema, .. } = team
+  match change {
+    :offered if is_leavers => {
+      admin = signed_in("admin")
+      admin.send(Server.offers.make(leads_version(admin, schema), user_id(eli)))
+    }
+    :offered => offer(cy, schema, eli)
+    :declined => eli.send(Server.offers.decline(received(eli, schema)))
+    :renamed => retitle(cy, schema, "Tables")
+  }
+}
+
+// The screen is opened at some point in the history, after the first offer.
+fn expect_withdraw_answers_a_decline(address: Str, history: [OfferChange]) {
+  play(() => {
+    (team, is_leavers) = (SchemaTeam(), address != "/")
+    if is_leavers { disable(team.dana, user_id(team.cy)) }
+    change_offer(team, :offered, is_leavers)
+    opened_at = each(0..history.size)
+    for change in history[..opened_at] { change_offer(team, change, is_leavers) }
+    tab = (if is_leavers { team.dana } else { team.cy }).open_tab(address)
+    for change in history[opened_at..] {
+      change_offer(team, change, is_leavers)
+      wait(1m)
+    }
+
+    title = if history.has(:renamed) { "Tables" } else { "Schema" }
+    expect presses_needed(tab, "Withdraw the offer of {title}")
+      == (if history.last() == :declined { 1 } else { 2 })
+  })
+}
+
+test "Withdraw takes a second press just when the newest change on the screen isn't a decline" {
+  set_time_limit(5m)
+  history: List<OfferChange> =
+    each([:declined], [:offered], [:declined, :offered], [:declined, :offered, :declined])
+  expect_withdraw_answers_a_decline(each("/", "/people", "/overview"), history)
+}
+
+test "that holds when its owner has renamed the task in another tab too" {
+  set_time_limit(5m)
+  history: List<OfferChange> = each([:renamed], [:renamed, :declined], [:declined, :renamed])
+  expect_withdraw_answers_a_decline("/", history)
 }
