@@ -167,3 +167,15 @@ test "that holds when its owner has renamed the task in another tab too" {
   history: List<OfferChange> = each([:renamed], [:renamed, :declined], [:declined, :renamed])
   expect_withdraw_answers_a_decline("/", history)
 }
+
+test "Withdraw works on the first press, after the first offer was made on the open screen" {
+  play(() => {
+    (team, address) = (SchemaTeam(), each("/", "/people", "/overview"))
+    is_leavers = address != "/"
+    if is_leavers { disable(team.dana, user_id(team.cy)) }
+    tab = (if is_leavers { team.dana } else { team.cy }).open_tab(address)
+    change_offer(team, :offered, is_leavers)
+    wait(1m)
+    expect presses_needed(tab, "Withdraw the offer of Schema") == 1
+  })
+}

@@ -5,7 +5,7 @@ import text_search
 import widgets/combobox { Combobox }
 import widgets/dialog
 import ../../src/board { Teammate }
-import ../../src/offers { Handover }
+import ../../src/offers { Handover, Version }
 import ../../src/team
 
 // Draws nothing if the task has no offer.
@@ -19,17 +19,30 @@ pub view OfferLine(handover: Handover, may_withdraw: Bool) {
       } else {
         <span class="offer-status badge primary">"Offered to {offer.recipient.name}"</span>
       }
-      if may_withdraw {
-        <button
-          class="ghost small"
-          aria-label="Withdraw the offer of {handover.card.title}"
-          on.click={await Server.offers.withdraw(@decision.seen)}
-        >
-          "Withdraw"
-        </button>
+      if may_withdraw and offer.is_declined {
+        <WithdrawDeclined key={handover.version.offer?.id} handover={handover}/>
+      } else if may_withdraw {
+        <WithdrawButton title={handover.card.title} seen={@decision.seen}/>
       }
     </div>
   }
+}
+
+// This answers the decline, so it has a decision of its own, which only later changes stop.
+view WithdrawDeclined(handover: Handover) {
+  live decision = calls.deciding_on(handover.version)
+
+  <WithdrawButton title={handover.card.title} seen={@decision.seen}/>
+}
+
+view WithdrawButton(title: Str, seen: calls.Seen<Version>) {
+  <button
+    class="ghost small"
+    aria-label="Withdraw the offer of {title}"
+    on.click={await Server.offers.withdraw(seen)}
+  >
+    "Withdraw"
+  </button>
 }
 
 // A lead sees any task's offer, but can only act on a leaver's. `all` is from `offers.for_leads`.

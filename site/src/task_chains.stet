@@ -21,6 +21,10 @@ view WaitRow(wait: ShownWait) {
   live decision = calls.deciding_on(wait.own)
   live verb = if wait.own.is_over { "Clear" } else { "Remove" }
 
+  // Clear answers the change that ended the wait, so only the server checks it. It's the same
+  // button as Remove, since a new one wouldn't be stopped when the wait starts to count again.
+  live seen = if wait.own.is_over { calls.Seen.of(wait.own) } else { @decision.seen }
+
   <li>
     <div class="heading">
       <TaskLine card={wait.awaited}>
@@ -36,7 +40,7 @@ view WaitRow(wait: ShownWait) {
       <button
         class="ghost small"
         aria-label="{@verb} the wait on {wait.awaited.title}"
-        on.click={await Server.my_waits.remove(@decision.seen)}
+        on.click={await Server.my_waits.remove(@seen)}
       >
         {@verb}
       </button>
