@@ -6,7 +6,7 @@ import ./account { signed_in }
 import ./main { play }
 import ./offers
 import ./people { disable, enable, invited }
-import ./scenes { add_task, add_wait, finish_task }
+import ./scenes { add_task, add_wait, add_waiting, finish_task }
 import ./schema_team {
   SchemaTeam, accept, leads_version, offer, offer_in_dialog, offered_titles, received, statuses,
   titles, user_id, version,
@@ -109,5 +109,30 @@ test "a lead's dialog closes for good when the task is no longer a leaver's" {
       wait(5s)
       expect tab.count(css("dialog")) == 0
     }
+  })
+}
+
+test "a lead's Withdraw works on the first press, after a new wait has moved its task up" {
+  play(() => {
+    ((ann, _), (bo, _), (cy, cy_id)) = (invited("Ann"), invited("Bo"), invited("Cy"))
+    ((dana, _), (eli, eli_id)) = (invited("Dana", :lead), invited("Eli"))
+    (keys, logs) = (add_task(eli, "Keys"), add_task(eli, "Logs"))
+    _ = add_waiting(ann, "Page", keys)
+    wait(1m)
+    api = add_waiting(bo, "API", logs)
+    disable(dana, eli_id)
+    for id in [keys, logs] {
+      dana.send(Server.offers.make(leads_version(dana, id), cy_id))
+    }
+
+    tab = dana.open_tab("/overview")
+    expect tab.texts(css(".ranking .title")) == ["Keys", "Logs"]
+    _ = add_waiting(cy, "Docs", api)
+    wait(1m)
+    expect tab.texts(css(".ranking .title")) == ["Logs", "Keys"]
+    tab.click("Withdraw the offer of Logs")
+    expect offered_titles(cy) == ["Keys"]
+    tab.click("Withdraw the offer of Keys")
+    expect offered_titles(cy).is_empty()
   })
 }
