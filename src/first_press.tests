@@ -1,6 +1,7 @@
 // Which presses work the first time, on a screen that has changed while it was open. The board is
 // at the top of schema_team.tests.
 import calls { Seen }
+import random
 import test_tabs { BrowserTab, css }
 import server/scenarios { wait }
 import ./account { signed_in }
@@ -8,8 +9,12 @@ import ./main { play }
 import ./my_tasks
 import ./offers
 import ./people { disable }
-import ./scenes { finish_task, first_wait, last_finished, morning_task }
-import ./schema_team { SchemaTeam, leads_version, offer, received, retitle, statuses, user_id }
+import ./scenes {
+  add_task, add_wait, add_waiting, finish_task, first_wait, last_finished, morning_task,
+}
+import ./schema_team {
+  SchemaTeam, leads_version, offer, offered_titles, received, retitle, statuses, user_id,
+}
 
 with scenarios, test_tabs
 
@@ -177,5 +182,64 @@ test "Withdraw works on the first press, after the first offer was made on the o
     change_offer(team, :offered, is_leavers)
     wait(1m)
     expect presses_needed(tab, "Withdraw the offer of Schema") == 1
+  })
+}
+
+// ## Rows that move
+
+test "on Overview, Withdraw is stopped just by a change to its own offer, however tasks move" (
+  seed: u32,
+) {
+  set_time_limit(5m)
+  play(() => {
+    SchemaTeam { ann, bo, cy, dana, eli, gus, .. } = SchemaTeam()
+    admin = signed_in("admin")
+    titles: List<Text> = ["Auth", "Keys", "Logs"]
+    ids = titles.map(title => add_task(eli, title))
+
+    // A new wait can't be on a leaver's task, so these are on Ann's, each of which waits on one.
+    anns = ids.map(id => add_waiting(ann, "Review", id))
+    var unmade = [bo, cy, gus]
+      .map(person => (person, add_task(person, "Docs")))
+      .flat_map(((person, waiting_id)) => anns.map(id => (person, waiting_id, id)))
+    disable(dana, user_id(eli))
+    for id in ids {
+      dana.send(Server.offers.make(leads_version(dana, id), user_id(cy)))
+    }
+
+    var dice = random.new(seed), chosen = 0
+    var changed_in_ranking = Set<Int>(), is_changed_in_panel = false
+    tab = dana.open_tab("/overview?chosen={ids[chosen]}")
+    for _ in 0..6 {
+      at = dice.below(ids.size)
+      match dice.below(6) {
+        0..=2 => {
+          (person, waiting_id, id) = unmade.swap_remove(dice.below(unmade.size))
+          add_wait(person, waiting_id, id)
+        }
+        3 => {
+          admin.send(Server.offers.make(leads_version(admin, ids[at]), user_id(cy)))
+          changed_in_ranking.add(at)
+          if at == chosen { is_changed_in_panel = true }
+        }
+        else => if at != chosen {
+          tab.press_in(css("#node-{ids[at]}"), "enter")
+          (chosen, is_changed_in_panel) = (at, false)
+        }
+      }
+
+      wait(10s)
+    }
+
+    (at, part, is_changed) = if each(true, false) {
+      (chosen, ".focus", is_changed_in_panel)
+    } else {
+      row = dice.below(ids.size)
+      (row, ".ranking", changed_in_ranking.has(row))
+    }
+
+    button = css("{part} [aria-label='Withdraw the offer of {titles[at]}']")
+    expect presses_needed(tab, button) == (if is_changed { 2 } else { 1 })
+    expect offered_titles(cy).sorted() == titles.filter(title => title != titles[at])
   })
 }
