@@ -60,7 +60,7 @@ None.
 - An invitation or a rename is refused if another account has that name, even an invited or disabled one, or if it ends in "(has left)". Case and spaces at either end are ignored. A name that's already saved stays until it's changed, and an admin whom the server's settings add is never refused.
 - A finished task is listed for a week, and its owner can reopen it for as long, if they have room. It can't be edited or deleted.
 - Finishing, reopening or deleting a task, or removing a wait, is refused if it has changed since the person saw it, even if it was changed back.
-- If such a change, or one to an offer, arrives on an open screen, the next press is stopped once, as Accept is after a rename, and Remove after a "Done" wait starts to count again. But a press that answers the change works the first time: Clear on a wait that's over, and Withdraw beside "Eli declined".
+- If such a change, or one to an offer, arrives on an open screen, the next press is stopped once, as Accept is after a rename, and Remove after a "Done" wait starts to count again. But a press that answers the change works the first time: Clear on a wait that's over, and Withdraw beside "Eli declined". A task's moving in the ranking, or being chosen in the diagram, is no such change.
 - Enabling or disabling an account, changing its role or withdrawing its invitation is refused if it has been enabled, disabled, given another role or invited again since the person saw it, even if it was changed back. A new name doesn't count.
 - An invitation from People is refused if its address has been invited, withdrawn or changed in one of those ways since the screen was drawn. So a withdrawn address stays saved, though nobody is shown it. One that a script sends with no revision isn't checked.
 - An invitation's sender is whoever last invited that address. Whether they could still send it goes by the role that the invited account has now. Changing that role withdraws nothing, and nor does giving the sender the same role or a higher one.

@@ -223,7 +223,7 @@ test "on Overview, Withdraw is stopped just by a change to its own offer, howeve
           if at == chosen { is_changed_in_panel = true }
         }
         else => if at != chosen {
-          tab.press_in(css("#node-{ids[at]}"), "enter")
+          tab.click(css("#node-{ids[at]}"))
           (chosen, is_changed_in_panel) = (at, false)
         }
       }

@@ -136,3 +136,20 @@ test "a lead's Withdraw works on the first press, after a new wait has moved its
     expect offered_titles(cy).is_empty()
   })
 }
+
+test "a lead's Withdraw works on the first press, after choosing another task in the diagram" {
+  play(() => {
+    SchemaTeam { ann, cy, dana, eli, schema, page, .. } = SchemaTeam()
+    keys = add_task(cy, "Keys")
+    add_wait(ann, page, keys)
+    disable(dana, user_id(cy))
+    for id in [schema, keys] {
+      dana.send(Server.offers.make(leads_version(dana, id), user_id(eli)))
+    }
+
+    tab = dana.open_tab("/overview?chosen={schema}")
+    tab.click(css("#node-{keys}"))
+    tab.click(css(".focus [aria-label='Withdraw the offer of Keys']"))
+    expect offered_titles(eli) == ["Schema"]
+  })
+}

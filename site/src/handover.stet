@@ -49,7 +49,8 @@ view WithdrawButton(title: Str, seen: calls.Seen<Version>) {
 pub view LeadsOfferLine(all: [Handover], task_id: Str, on.hand_over) {
   if all.first_where(it => it.card.id == task_id) is some(handover) {
     <div class="row offer-line">
-      <OfferLine handover={handover} may_withdraw={handover.is_leavers}/>
+      // Without the key, being given another task would count as a change to the offer.
+      <OfferLine key={task_id} handover={handover} may_withdraw={handover.is_leavers}/>
       if handover.is_leavers {
         <button
           class="small"

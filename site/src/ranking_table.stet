@@ -11,12 +11,13 @@ import ./wording { names }
 
 // What the table sorts by. `place` counts from 1, and says which Ranked a row is. `waited` is
 // measured up to a fixed time, since only its order matters.
-data Row { place: Int, title: Text, people: Int, ready_next: Int, waited: Duration? }
+data Row { id: Text, place: Int, title: Text, people: Int, ready_next: Int, waited: Duration? }
 
 Row is fields.Fields
 
 fn Row.new(place: Int, ranked: Ranked) -> Row {
   Row {
+    id: ranked.card.id,
     place,
     title: ranked.card.title,
     people: ranked.people.size,
@@ -38,7 +39,9 @@ pub view RankingTable(ranking: [Ranked], handovers: [Handover], on.hand_over: Te
     data_table.column("ready_next", "Could start at once"),
     data_table.column("waited", "Waited on for"),
   ]
-  live table = data_table.table(@rows, row => "{row.place}", @columns)
+
+  // A row goes by its task and not its place, so that its Withdraw moves with it.
+  live table = data_table.table(@rows, row => row.id, @columns)
 
   <section class="ranking">
     <header>
