@@ -21,8 +21,8 @@ view WaitRow(wait: ShownWait) {
   live decision = calls.deciding_on(wait.own)
   live verb = if wait.own.is_over { "Clear" } else { "Remove" }
 
-  // Clear answers the change that ended the wait, so only the server checks it. It's the same
-  // button as Remove, since a new one wouldn't be stopped when the wait starts to count again.
+  // Clear and Remove are one button, since a new one wouldn't be stopped when a wait counts again.
+  // allow(unchecked-edit): Clear answers the change that ended the wait, and the server checks it.
   live seen = if wait.own.is_over { calls.Seen.of(wait.own) } else { @decision.seen }
 
   <li>
