@@ -193,7 +193,12 @@ fn withdraw_sent_by(
     invariant has_removed(old db, db, other => lapsed[..at].has(other))
     invariant every done in lapsed[..at] { members.withdraw_invitation(id: done) returned _ }
 
+    spec before = db
     remove_invited(staff, edit db, edit tx, id)
+    prove has_removed(before, db, other => other == id)
+    prove every other: Text {
+      lapsed[..at + 1].has(other) == (lapsed[..at].has(other) or other == id)
+    }
   }
 
   names
