@@ -45,7 +45,7 @@ For every change that's saved (src/state.stet):
 - No name is changed to another account's, or to one that ends in "(has left)". Nor is a new account given such a name, unless it's "Admin". How names and that ending are compared is only tested, and so is that only the server's settings can add a second "Admin".
 - No new or changed title, note, reason or name has a line break or a control character, apart from tabs. Which characters those are is tested against Unicode's list.
 - The revision of someone's access never goes down.
-- An invitation is never put down to anyone but the person who is making that change, and its sender is only forgotten when its account's name is removed.
+- Nobody but the person who is making a change is saved as an invitation's sender, and a sender is only forgotten once the invited person's name has been removed too.
 
 For what the queries return, whatever is saved:
 - **The board** has exactly the waits that count. It has the current tasks of those on the team, and a leaver's only while one of those waits is on it.
@@ -99,6 +99,8 @@ A change isn't saved if it breaks one of the proved rules in src/state.stet, or 
 - The lists of finished tasks, and Team's names, its order, and that it lists no task twice.
 - That the other mutations accept valid requests, save the words that were typed and the time that a wait began, and refuse a decision that's out of date. Also that adding a task or changing an account doesn't tell of a hidden wait or reason. src/access.tests compares what an engineer is sent with a secret and without it.
 - The whole page, including the diagram's layout, where it opens on a phone, and how it follows a turn and Tab. Scenes read its figures back, and cover stale screens, people acting at once, lost replies, restarts, long words and the keyboard.
+- Which presses the page stops once, and which work the first time. src/first_press.tests tries short histories of a wait and of an offer, and generated runs in which Overview's tasks move.
+- That a circle names the owner of each task that's waited on, and that an engineer's Team says that waits are left out.
 - That data from before offers, before senders were saved, or before the rules about names and line breaks, still opens, and can be worked on (src/old_data.tests).
 - Speed. test/large_team.py gives the built server 40 people, 280 tasks, up to 4,200 waits and 273 offers to one person, and each query about the board has to answer within two seconds. It also disables an admin who has 2,000 invitations out, and slow/many_invitations.sh one who has 20,000, which takes about 2.5 of the 10 seconds that a request may use.
 - Accounts, invitations and roles. On generated runs of disabling, enabling, inviting, withdrawing and restarting, Team has to list just the enabled accounts. src/late_access.tests delays each change that People can make, behind newer ones. That a late invitation is refused is only tested.

@@ -246,7 +246,8 @@ export mutation set_disabled(
 ) -> List<Text> {
   claim if succeeds { check_and_revise(seen: seen) returned _ }
 
-  // The account and the leavers change together, in the same way, and for nobody else.
+  // The account and the leavers change together, in the same way. Nobody else's does, unless their
+  // invitation is withdrawn.
   claim before members.disable(_, member_id, _, _) { is_disabled and member_id == seen.value.id }
   claim before members.enable(_, member_id, _, _) { not is_disabled and member_id == seen.value.id }
   claim if succeeds { members.disable returned _ or members.enable returned _ }
