@@ -64,7 +64,7 @@ None.
 - Enabling or disabling an account, changing its role or withdrawing its invitation is refused if it has been enabled, disabled, given another role or invited again since the person saw it, even if it was changed back. A new name doesn't count.
 - An invitation from People is refused if its address has been invited, withdrawn or changed in one of those ways since the screen was drawn. So a withdrawn address stays saved, though nobody is shown it. One that a script sends with no revision isn't checked.
 - An invitation's sender is whoever last invited that address. Whether they could still send it goes by the role that the invited account has now. Changing that role withdraws nothing, and nor does giving the sender the same role or a higher one.
-- Whoever disables or demotes someone is told of any invitations that went, by name: "Their invitations to Sam and Una were withdrawn."
+- Whoever disables or demotes someone is told of any invitations that went, by name, in alphabetical order: "Their invitations to Sam and Una were withdrawn."
 - An offer isn't a change to the task, so it doesn't make its owner's Finish or Delete out of date. A rename or a note leaves the offer standing.
 - A morning lists the offers to its reader between the circles and their tasks, oldest first. One that's made again goes to the end. With seven current tasks, Accept is refused and the offer stays.
 - The owner sees "Offered to Eli", or "Eli declined" until that's withdrawn or replaced. Leads see the same in the ranking, on the diagram's chosen task, and on People, which lists every unfinished task of each leaver and no others.
