@@ -1,10 +1,11 @@
 // Scenes get their users from `joined`, `signed_in` and `join_by_form`, and from people.tests.
 import test_tabs { BrowserTab, css, open_tab }
 import server/scenarios {
-  Checkpoint, Reply, TestClient, anonymous, as_user, becomes_true, checkpoint, last_as_reply,
+  Checkpoint, Reply, TestClient, anonymous, as_user, becomes_true, checkpoint, last_as_reply, wait,
 }
 import ./main { play }
-import ./people { invited }
+import ./people { disable, enable, invited }
+import ./scenes { add_task, add_waiting }
 
 // `Server.FILE.NAME(…)` makes the call that the page would. A client's `send` sends it and returns
 // the result, or fails as it would on the page. `post_call` returns the whole reply.
@@ -81,6 +82,41 @@ test "nobody joins without the code that was mailed to their address" with scena
   })
 }
 
+test "a visitor is offered only a sign-in, and a request to join is refused"
+    with scenarios, test_tabs {
+  play(() => {
+    (tab, since) = (open_tab("/"), checkpoint())
+    expect tab.texts(css("label, button, a"))
+      == ["Email", "Password", "Sign in", "Forgot your password?"]
+    expect tab.is_visible("New here? Ask your team lead for an invitation.")
+
+    joining = Server.account.join("Zed", "zed@example.com", "a-password", none)
+    reply = anonymous().post_call(joining)
+    expect reply.status() == 403 and reply.contains("You need an invitation to join.")
+    wait(1m)
+    expect since.outgoing_calls("MAIL").is_empty()
+  })
+}
+
+test "a tab hides its tasks once its user is disabled, and has them again after a new sign-in"
+    with scenarios, test_tabs {
+  play(() => {
+    ((ann, ann_id), (dana, _)) = (invited("Ann"), invited("Dana", :lead))
+    _ = add_waiting(ann, "Page", add_task(joined("Bo"), "API"))
+    tab = ann.open_tab("/")
+    expect tab.is_visible("Page")
+
+    disable(dana, ann_id)
+    expect becomes_true(1m, () => tab.title() == "Sign in again")
+    expect tab.is_visible("Your session has ended.") and not tab.screen().contains("Page")
+
+    enable(dana, ann_id)
+    sign_in_by_form(tab, "Ann", "a-password")
+    expect tab.title() == "My morning"
+    expect tab.texts(css(".task h3, .waiting-on .title")) == ["Page", "API"]
+  })
+}
+
 test "people choose the name that their teammates see" with scenarios, test_tabs {
   play(() => {
     tab = signed_in("admin").open_tab("/account")
@@ -97,5 +133,14 @@ test "each link in the bar leads to its screen, and is marked there" with scenar
       tab.click(name)
       expect tab.title() == name and tab.texts(css("header [aria-current=page]")) == [name]
     }
+  })
+}
+
+test "an unknown address says so, and links to My morning" with scenarios, test_tabs {
+  play(() => {
+    tab = joined("Ann").open_tab("/nowhere")
+    expect tab.texts(css("h1")) == ["There's nothing at this address."]
+    tab.click("Go to your morning view")
+    expect tab.title() == "My morning"
   })
 }

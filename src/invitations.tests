@@ -1,7 +1,7 @@
-// What becomes of an invitation when its sender is disabled or demoted.
+// What becomes of an invitation as time passes, and when its sender is disabled or demoted.
 import tasks
-import test_tabs { BrowserTab, css }
-import server/scenarios { TestClient, anonymous, becomes_true, checkpoint, kill, start, wait }
+import test_tabs { BrowserTab, css, open_tab }
+import server/scenarios { TestClient, anonymous, becomes_true, checkpoint, day, kill, start, wait }
 import ./account { mailed_code, signed_in }
 import ./main { play }
 import ./people { disable, id_of, invited, seen_by }
@@ -23,6 +23,25 @@ pub fn invite(sender: TestClient, name: Str, role: Role = :engineer) -> Text {
 // Uses the link, and returns whether that worked.
 pub fn accepts(code: Str) -> Bool {
   anonymous().post_call(Server.reset.set_password(code, "a-password")).status() == 200
+}
+
+test "an invitation's link expires after a week, and inviting again sends one that works"
+    with test_tabs {
+  play(() => {
+    admin = signed_in("admin")
+    (una, vic) = (invite(admin, "Una"), invite(admin, "Vic"))
+    wait(day * 6)
+    expect accepts(vic)
+
+    wait(day * 2)
+    tab = open_tab("/reset#{una}")
+    tab.type("Password", "a-password")
+    tab.click("Set password")
+    expect tab.is_visible("This link has been used or has expired.")
+    expect admin.open_tab("/people").texts(css("tbody td:nth-child(2), tbody .badge"))
+      == ["admin@example.com", "Una@example.com", "Invited", "Vic@example.com"]
+    expect accepts(invite(admin, "Una"))
+  })
 }
 
 test "an admin who is disabled or demoted can't get back in by an invitation that they sent" {
@@ -85,6 +104,15 @@ test "disabling someone withdraws their invitations for good, as Withdraw invita
     danas.type("Their email", "Una@example.com")
     danas.click("Invite")
     expect accepts(mailed_code("Una", since))
+  })
+}
+
+test "withdrawn invitations are named in alphabetical order, whatever their case" with test_tabs {
+  play(() => {
+    (admin, (al, _)) = (signed_in("admin"), invited("Al", :admin))
+    _ = (invite(al, "Una"), invite(al, "Sam", :admin), invite(al, "ada", :lead))
+    expect change(admin.open_tab("/people"), "Al", "Disable")
+      == ["Their invitations to ada, Sam and Una were withdrawn."]
   })
 }
 

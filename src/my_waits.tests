@@ -97,6 +97,16 @@ test "an engineer finds a teammate's task, waits on it, and stops waiting" with 
   })
 }
 
+test "Add a wait says so if there's no teammate's task to wait on" with test_tabs {
+  play(() => {
+    admin = signed_in("admin")
+    _ = add_task(admin, "Docs")
+    tab = admin.open_tab("/")
+    tab.click("Add a wait to Docs")
+    expect tab.is_visible("Your teammates have no other tasks to wait on yet.")
+  })
+}
+
 test "an open page shows that a wait is over, and that Undo has brought it back" with test_tabs {
   play(() => {
     pair = waiting_pair()

@@ -28,6 +28,16 @@ test "an owner offers a task to anyone else on Team, replaces the offer, and wit
   })
 }
 
+test "Hand over says so if nobody else is on the team" with test_tabs {
+  play(() => {
+    admin = signed_in("admin")
+    _ = add_task(admin, "Docs")
+    tab = admin.open_tab("/")
+    for button in ["More for Docs", "Hand over"] { tab.click(button) }
+    expect tab.is_visible("Nobody else is on the team yet.")
+  })
+}
+
 test "a task isn't offered to its owner, a leaver or a stranger, or once it's finished" {
   play(() => {
     SchemaTeam { cy, dana, eli, gus, schema, .. } = SchemaTeam()

@@ -49,6 +49,24 @@ test "the lead's open screen follows a circle being broken" with test_tabs {
   })
 }
 
+test "the ranking shows six faces at most, but counts and names everyone" with test_tabs {
+  play(() => {
+    admin = signed_in("admin")
+    keys = add_task(admin, "Keys")
+    for name in ["Ann", "Bo", "Cy", "Dana", "Eli", "Fay", "Gus", "Hal"] {
+      _ = add_waiting(joined(name), "Docs", keys)
+    }
+
+    tab = admin.open_tab("/overview")
+    expect tab.texts(css(".ranking .waiting :is(.avatar, strong)"))
+      == ["A", "B", "C", "D", "E", "F", "8"]
+    expect tab.texts(css(".ranking .ready-next strong")) == ["8"]
+    expect tab.texts(css(".advice")) == [
+      "Admin's “Keys” would free the most people. It holds up Ann, Bo, Cy, Dana, Eli, Fay, Gus and Hal.",
+    ]
+  })
+}
+
 // The ranking's two rows differ in every column.
 fn overview_of_two_tasks() -> BrowserTab {
   (ann, bo, cy) = (joined("Ann"), joined("Bo"), joined("Cy"))
