@@ -5,13 +5,14 @@ import server/scenarios { becomes_true, kill, start }
 import ./main { play }
 import ./morning
 import ./my_tasks { Details }
-import ./scenes { add_task, add_wait, add_waiting, finish_task, first_wait, own_task }
-import ./schema_team {
-  SchemaTeam, hand_over, offer, offered_titles, received, statuses, titles, user_id, version,
-}
-import ./team
-import ./offers
 import ./my_waits
+import ./offers
+import ./scenes {
+  add_task, add_wait, add_waiting, finish_task, first_wait, hand_over, offer, offered_titles,
+  own_task, received, statuses, titles, user_id, version,
+}
+import ./schema_team { SchemaTeam }
+import ./team
 
 with scenarios, test_tabs
 

@@ -1,14 +1,15 @@
 import server/access_test { Customer }
 import server/scenarios { anonymous }
 import server/two_worlds
-import ./account { joined, signed_in }
 import ./login_team { LoginTeam }
 import ./main { play }
-import ./people { invited, seen_by }
-import ./scenes { add_task, add_wait, add_waiting }
 import ./my_waits
-import ./schema_team { hand_over, offer, received, user_id, version }
 import ./offers
+import ./people
+import ./scenes {
+  add_task, add_wait, add_waiting, hand_over, joined, offer, received, seen_by, signed_in, user_id,
+  version,
+}
 
 // This fails if a user can see or change what's another's, or use what's only for leads. It finds
 // each export by itself, and what the app is meant to share is listed here.
@@ -28,7 +29,7 @@ test "each route keeps users apart" with scenarios {
 test "only a lead can tell what someone's email address is" with scenarios {
   set_time_limit(5m)
   two_worlds.run(play, worlds => {
-    (admin, (bo, _)) = (signed_in("admin"), invited("bo"))
+    (admin, bo) = (signed_in("admin"), joined("bo"))
     _ = worlds.secretly_either(
       owner: admin,
       outsiders: [bo, anonymous()],
@@ -136,8 +137,7 @@ const only_for_admins = """
 fn set_up_users(name: Str) -> Customer {
   (user, signed_out, admin) = (joined(name), joined("old-{name}"), signed_in("admin"))
   expect signed_out.post("/_calls/sign_out", "").status() == 204
-  ((clerk, _), (leaver, leaver_id)) =
-    (invited("clerk-{name}", :lead), invited("left-{name}", :lead))
+  (clerk, leaver) = (joined("clerk-{name}", :lead), joined("left-{name}", :lead))
   add_wait(
     user,
     add_task(user, "{name}'s page"),
@@ -156,7 +156,7 @@ fn set_up_users(name: Str) -> Customer {
     staff_only: ["/_calls/people/*", "/_calls/overview/*", "/_calls/offers/for_leads"],
     refused: [(signed_out, "/_calls/account/me"), (clerk, only_for_admins)],
     leavers: [
-      (leaver, admin.new_call(Server.people.set_disabled(seen_by(admin, leaver_id), true))),
+      (leaver, admin.new_call(Server.people.set_disabled(seen_by(admin, user_id(leaver)), true))),
     ],
   }
 }

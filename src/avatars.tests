@@ -2,18 +2,19 @@
 import calls { Edit }
 import test_tabs { BrowserTab, css }
 import server/scenarios
-import ./account { joined, signed_in }
+import ./account
 import ./main { play }
-import ./people { disable, invited }
-import ./scenes { add_task, add_wait, add_waiting, finish_task }
+import ./scenes {
+  add_task, add_wait, add_waiting, disable, finish_task, joined, signed_in, user_id,
+}
 
 with scenarios, test_tabs
 
 test "a leaver's name says that they've left, and their avatar doesn't" {
   play(() => {
-    (ann, (bo, bo_id), lead) = (joined("Ann"), invited("Bo"), signed_in("admin"))
+    (ann, bo, lead) = (joined("Ann"), joined("Bo"), signed_in("admin"))
     _ = add_waiting(ann, "Page", add_task(bo, "API"))
-    disable(lead, bo_id)
+    disable(lead, user_id(bo))
     shown: List<Text> = ["B", "Bo (has left)"]
     expect ann.open_tab("/").texts(css(".waiting-on :is(.avatar, .owner)")) == shown
     tab = lead.open_tab("/overview")
@@ -31,7 +32,7 @@ fn avatars_by_color(tab: BrowserTab) -> List<List<Text>> {
 
 test "no avatar on any screen changes when someone leaves" {
   play(() => {
-    (lead, (bo, bo_id)) = (signed_in("admin"), invited("Bo"))
+    (lead, bo) = (signed_in("admin"), joined("Bo"))
     _ = bo.send(Server.account.rename(Edit.of("Bo", each("Bo", "Bo van Kim"))))
     (api, keys) = (add_task(bo, "API"), add_task(bo, "Keys"))
     add_wait(lead, add_waiting(lead, "Page", api), keys)
@@ -39,7 +40,7 @@ test "no avatar on any screen changes when someone leaves" {
 
     tab = lead.open_tab(each("/", "/overview?chosen={api}", "/people"))
     before = avatars_by_color(tab)
-    disable(lead, bo_id)
+    disable(lead, user_id(bo))
     tab.reload()
     expect avatars_by_color(tab) == before
   })

@@ -4,29 +4,27 @@ import tasks
 import test_tabs { css }
 import server/scenarios { TestClient, kill, start, stored_rows }
 import server/two_worlds
-import ./account { joined, signed_in }
 import ./main { play }
 import ./morning
 import ./my_tasks { Details }
 import ./my_waits
 import ./overview
-import ./people { disable, enable, invited }
 import ./scenes {
-  add_task, add_wait, add_waiting, finish_task, first_wait, last_finished, morning_task, own_task,
+  add_task, add_wait, add_waiting, disable, enable, finish_task, first_wait, joined, last_finished,
+  morning_task, offer, own_task, signed_in, user_id,
 }
-import ./schema_team { offer }
 import ./team
 import ./team_waits
 
 with scenarios
 
 // Ann's Page waits on Bo's API, and Dana is the lead.
-data Trio { ann: TestClient, bo: TestClient, dana: TestClient, ann_id: Text, page: Text, api: Text }
+data Trio { ann: TestClient, bo: TestClient, dana: TestClient, page: Text, api: Text }
 
 fn Trio.new() -> Trio {
-  ((ann, ann_id), bo, (dana, _)) = (invited("Ann"), joined("Bo"), invited("Dana", :lead))
+  (ann, bo, dana) = (joined("Ann"), joined("Bo"), joined("Dana", :lead))
   api = add_task(bo, "API")
-  Trio { page: add_waiting(ann, "Page", api, "Need the schema"), ann, bo, dana, ann_id, api }
+  Trio { page: add_waiting(ann, "Page", api, "Need the schema"), ann, bo, dana, api }
 }
 
 fn delete_task(owner: TestClient, id: Str) {
@@ -122,7 +120,8 @@ test "a reopened task shows its wait on a deleted one, which only its owner can 
 
 test "a leaver's wait survives a delete, and counts nowhere when they're back" with test_tabs {
   play(() => {
-    Trio { ann, bo, dana, ann_id, page, api } = Trio()
+    Trio { ann, bo, dana, page, api } = Trio()
+    ann_id = user_id(ann)
     add_wait(ann, page, add_task(joined("Cy"), "Schema"))
     disable(dana, ann_id)
     delete_task(bo, api)

@@ -4,17 +4,14 @@ import calls { Seen }
 import random
 import test_tabs { BrowserTab, css }
 import server/scenarios { wait }
-import ./account { signed_in }
 import ./main { play }
 import ./my_tasks
 import ./offers
-import ./people { disable }
 import ./scenes {
-  add_task, add_wait, add_waiting, finish_task, first_wait, last_finished, morning_task,
+  add_task, add_wait, add_waiting, disable, finish_task, first_wait, last_finished, leads_version,
+  morning_task, offer, offered_titles, received, retitle, signed_in, statuses, user_id,
 }
-import ./schema_team {
-  SchemaTeam, leads_version, offer, offered_titles, received, retitle, statuses, user_id,
-}
+import ./schema_team { SchemaTeam }
 
 with scenarios, test_tabs
 

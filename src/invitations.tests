@@ -2,28 +2,17 @@
 import tasks
 import test_tabs { BrowserTab, css, open_tab }
 import server/scenarios { TestClient, anonymous, becomes_true, checkpoint, day, kill, start, wait }
-import ./account { mailed_code, signed_in }
+import ./account
 import ./main { play }
-import ./people { disable, id_of, invited, seen_by }
-import ./reset
-import ./roles { Role }
-import ./scenes { add_task, morning_task }
-import ./schema_team { version }
 import ./offers
+import ./people
+import ./reset
+import ./scenes {
+  add_task, disable, id_of, invite, joined, mailed_code, morning_task, seen_by, signed_in, use_link,
+  user_id, version,
+}
 
 with scenarios
-
-// Returns the code in the link that's mailed.
-pub fn invite(sender: TestClient, name: Str, role: Role = :engineer) -> Text {
-  since = checkpoint()
-  sender.send(Server.people.invite(name, "{name}@example.com", role))
-  mailed_code(name, since)
-}
-
-// Uses the link, and returns whether that worked.
-pub fn accepts(code: Str) -> Bool {
-  anonymous().post_call(Server.reset.set_password(code, "a-password")).status() == 200
-}
 
 test "an invitation's link expires after a week, and inviting again sends one that works"
     with test_tabs {
@@ -31,7 +20,7 @@ test "an invitation's link expires after a week, and inviting again sends one th
     admin = signed_in("admin")
     (una, vic) = (invite(admin, "Una"), invite(admin, "Vic"))
     wait(day * 6)
-    expect accepts(vic)
+    expect use_link(vic)
 
     wait(day * 2)
     tab = open_tab("/reset#{una}")
@@ -40,21 +29,21 @@ test "an invitation's link expires after a week, and inviting again sends one th
     expect tab.is_visible("This link has been used or has expired.")
     expect admin.open_tab("/people").texts(css("tbody td:nth-child(2), tbody .badge"))
       == ["admin@example.com", "Una@example.com", "Invited", "Vic@example.com"]
-    expect accepts(invite(admin, "Una"))
+    expect use_link(invite(admin, "Una"))
   })
 }
 
 test "an admin who is disabled or demoted can't get back in by an invitation that they sent" {
   play(() => {
-    (admin, (al, al_id)) = (signed_in("admin"), invited("Al", :admin))
+    (admin, al) = (signed_in("admin"), joined("Al", :admin))
     code = invite(al, "Sam", :admin)
     if each(true, false) {
-      disable(admin, al_id)
+      disable(admin, user_id(al))
     } else {
-      _ = admin.send(Server.people.set_role(seen_by(admin, al_id), :lead))
+      _ = admin.send(Server.people.set_role(seen_by(admin, user_id(al)), :lead))
     }
 
-    expect not accepts(code)
+    expect not use_link(code)
   })
 }
 
@@ -74,9 +63,9 @@ test "disabling someone withdraws their invitations for good, as Withdraw invita
     with test_tabs {
   play(() => {
     admin = signed_in("admin")
-    ((al, _), (dana, _), (cy, _)) = (invited("Al", :admin), invited("Dana", :lead), invited("Cy"))
+    (al, dana, cy) = (joined("Al", :admin), joined("Dana", :lead), joined("Cy"))
     (una, sam) = (invite(al, "Una"), invite(al, "Sam", :admin))
-    expect accepts(invite(al, "Vic"))
+    expect use_link(invite(al, "Vic"))
     (wes, docs) = (invite(dana, "Wes"), add_task(cy, "Docs"))
     cy.send(Server.offers.make(version(cy, docs), id_of(admin, "Una")))
     kill()
@@ -88,7 +77,7 @@ test "disabling someone withdraws their invitations for good, as Withdraw invita
       == ["admin", "Al", "Cy", "Dana", "Vic", "Wes"].map(name => "{name}@example.com")
     expect cy.open_tab("/team").texts(css(".desk h2")) == ["Admin", "Cy", "Dana", "Vic", "Wes"]
     expect morning_task(cy, docs).handover.offer is none
-    expect not accepts(sam) and not accepts(una)
+    expect not use_link(sam) and not use_link(una)
 
     since = checkpoint()
     for name in ["Sam", "Una"] {
@@ -97,19 +86,19 @@ test "disabling someone withdraws their invitations for good, as Withdraw invita
 
     wait(1m)
     expect since.outgoing_calls("MAIL").is_empty()
-    expect signed_in("Vic").send(Server.account.me()).name == "Vic" and accepts(wes)
+    expect signed_in("Vic").send(Server.account.me()).name == "Vic" and use_link(wes)
 
-    expect change(tab, "Al", "Enable").is_empty() and not accepts(sam)
+    expect change(tab, "Al", "Enable").is_empty() and not use_link(sam)
     danas.type("Their name", "Una")
     danas.type("Their email", "Una@example.com")
     danas.click("Invite")
-    expect accepts(mailed_code("Una", since))
+    expect use_link(mailed_code("Una", since))
   })
 }
 
 test "withdrawn invitations are named in alphabetical order, whatever their case" with test_tabs {
   play(() => {
-    (admin, (al, _)) = (signed_in("admin"), invited("Al", :admin))
+    (admin, al) = (signed_in("admin"), joined("Al", :admin))
     _ = (invite(al, "Una"), invite(al, "Sam", :admin), invite(al, "ada", :lead))
     expect change(admin.open_tab("/people"), "Al", "Disable")
       == ["Their invitations to ada, Sam and Una were withdrawn."]
@@ -119,7 +108,7 @@ test "withdrawn invitations are named in alphabetical order, whatever their case
 test "lowering a role withdraws what the new one couldn't send, by each account's role now"
     with test_tabs {
   play(() => {
-    (admin, (al, _)) = (signed_in("admin"), invited("Al", :admin))
+    (admin, al) = (signed_in("admin"), joined("Al", :admin))
     _ = (invite(al, "Sam", :lead), invite(al, "Tam"), invite(al, "Una"))
     expect change(al.open_tab("/people"), "Tam", "Make admin").is_empty()
 
@@ -134,26 +123,25 @@ test "lowering a role withdraws what the new one couldn't send, by each account'
 
 test "an invitation's sender is whoever last invited that address" with test_tabs {
   play(() => {
-    (admin, (al, _), (dana, _)) =
-      (signed_in("admin"), invited("Al", :admin), invited("Dana", :lead))
+    (admin, al, dana) = (signed_in("admin"), joined("Al", :admin), joined("Dana", :lead))
     _ = (invite(al, "Una"), invite(al, "Vic"))
     (newest, tab) = (invite(dana, "Una"), admin.open_tab("/people"))
     expect change(tab, "Al", "Disable") == ["Their invitation to Vic was withdrawn."]
     expect change(tab, "Dana", "Make admin").is_empty()
-    expect listed_names(admin) == ["Admin", "Al", "Dana", "Una"] and accepts(newest)
+    expect listed_names(admin) == ["Admin", "Al", "Dana", "Una"] and use_link(newest)
   })
 }
 
 test "giving someone the role that they have withdraws nothing, and nor does a refused change" {
   play(() => {
-    (admin, (al, al_id)) = (signed_in("admin"), invited("Al", :admin))
-    (dana, dana_id) = invited("Dana", :lead)
+    (admin, al) = (signed_in("admin"), joined("Al", :admin))
+    dana = joined("Dana", :lead)
     _ = (invite(al, "Una"), invite(dana, "Wes"))
     _ = admin.send(Server.people.set_role(seen_by(admin, id_of(admin, "Wes")), :lead))
-    expect admin.send(Server.people.set_role(seen_by(admin, dana_id), :lead)).is_empty()
+    expect admin.send(Server.people.set_role(seen_by(admin, user_id(dana)), :lead)).is_empty()
 
-    expect disable(each(al, dana), al_id) fails e and e.kind is :forbidden
-    demoting = Server.people.set_role(seen_by(al, al_id), :engineer)
+    expect disable(each(al, dana), user_id(al)) fails e and e.kind is :forbidden
+    demoting = Server.people.set_role(seen_by(al, user_id(al)), :engineer)
     expect al.send(demoting) fails e and e.kind is :forbidden
     expect listed_names(admin) == ["Admin", "Al", "Dana", "Una", "Wes"]
   })
@@ -161,10 +149,10 @@ test "giving someone the role that they have withdraws nothing, and nor does a r
 
 test "a late invitation doesn't bring back one that went with its sender" {
   play(() => {
-    (admin, (al, al_id)) = (signed_in("admin"), invited("Al", :admin))
+    (admin, al) = (signed_in("admin"), joined("Al", :admin))
     _ = (invite(al, "Sam"), invite(al, "Una"))
     revision = admin.send(Server.people.newest_revision())
-    disable(admin, al_id)
+    disable(admin, user_id(al))
     name = each("Sam", "Una")
     late = Server.people.invite(name, "{name}@example.com", :engineer, revision)
     expect admin.send(late) fails e and e.message.contains("has changed since you saw the list")
@@ -173,9 +161,9 @@ test "a late invitation doesn't bring back one that went with its sender" {
 
 test "an admin who invites and accepts while losing access is left no invitation" {
   play(() => {
-    (admin, (al, al_id)) = (signed_in("admin"), invited("Al", :admin))
+    (admin, al) = (signed_in("admin"), joined("Al", :admin))
     (code, seen, is_disabled) =
-      (invite(al, "Sam", :admin), seen_by(admin, al_id), each(true, false))
+      (invite(al, "Sam", :admin), seen_by(admin, user_id(al)), each(true, false))
     removing = if is_disabled {
       Server.people.set_disabled(seen, true)
     } else {
@@ -201,7 +189,7 @@ test "an admin who invites and accepts while losing access is left no invitation
 
 test "whoever disabled the sender is told, whatever the network does" with test_tabs {
   play(() => {
-    (tab, (al, _)) = (signed_in("admin").open_tab("/people"), invited("Al", :admin))
+    (tab, al) = (signed_in("admin").open_tab("/people"), joined("Al", :admin))
     _ = invite(al, "Sam")
     wait(5s)
     tab.set_network(each(:lost_request(1), :lost_reply(1), :late_request(8s)))

@@ -3,11 +3,10 @@
 import calls { Seen }
 import random
 import server/scenarios { TestClient, kill, start }
-import ./account { signed_in }
-import ./invitations { accepts, invite }
 import ./main { play }
-import ./people { Access, id_of, invited, seen_by }
+import ./people { Access }
 import ./roles { Role }
+import ./scenes { accept, id_of, invite, joined, seen_by, signed_in, use_link }
 import ./team
 
 const senders: List<Text> = ["Al", "Dana"]
@@ -102,7 +101,7 @@ data Office { admin: TestClient, senders: Map<Text, TestClient>, codes: Map<Text
 fn Office.take_step(edit self, step: Step) -> List<Text> {
   match step {
     :invite(sender, guest, role) => @codes[guest] = invite(@senders[sender], guest, role)
-    :accept(guest) => expect accepts(@codes[guest])
+    :accept(guest) => expect use_link(@codes[guest])
     :withdraw(guest) => @admin.send(Server.people.withdraw(@seen(guest)))
     :set_role(name, role) => return @admin.send(Server.people.set_role(@seen(name), role))
     :set_disabled(name, is_disabled) => {
@@ -144,7 +143,7 @@ test "an invitation stands just until it's accepted or withdrawn, or its sender 
 
     var office = Office {
       admin: signed_in("admin"),
-      senders: Map.of(model.accounts, it => (it.name, invited(it.name, it.role).0)),
+      senders: Map.of(model.accounts, it => (it.name, joined(it.name, it.role))),
     }
 
     var dice = random.new(seed)
@@ -156,7 +155,7 @@ test "an invitation stands just until it's accepted or withdrawn, or its sender 
     }
 
     for guest, code in office.codes {
-      if model.get(guest) is none { expect not accepts(code) }
+      if model.get(guest) is none { expect not use_link(code) }
     }
   })
 }

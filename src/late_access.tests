@@ -2,16 +2,16 @@
 import calls { Edit }
 import test_tabs { BrowserTab, css }
 import server/scenarios { anonymous, wait }
-import ./account { signed_in }
+import ./account
 import ./main { play }
-import ./people { disable, enable, invited, seen_by }
+import ./people
+import ./scenes { disable, enable, invite, joined, seen_by, signed_in, user_id }
 
 with scenarios, test_tabs
 
 test "a late Enable doesn't let a leaver back in" {
   play(() => {
-    ((dana, _), (fay, _), (_, cy_id)) =
-      (invited("Dana", :lead), invited("Fay", :lead), invited("Cy"))
+    (dana, fay, cy_id) = (joined("Dana", :lead), joined("Fay", :lead), user_id(joined("Cy")))
     disable(fay, cy_id)
     tab = dana.open_tab("/people")
     tab.set_network(:late_request(8s))
@@ -26,8 +26,7 @@ test "a late Enable doesn't let a leaver back in" {
 
 test "a lead whose screen is behind is told so, and can then decide again" {
   play(() => {
-    ((dana, _), (fay, _), (_, cy_id)) =
-      (invited("Dana", :lead), invited("Fay", :lead), invited("Cy"))
+    (dana, fay, cy_id) = (joined("Dana", :lead), joined("Fay", :lead), user_id(joined("Cy")))
     disable(fay, cy_id)
     tab = dana.open_tab("/people")
     enable(fay, cy_id)
@@ -50,10 +49,10 @@ test "a lead whose screen is behind is told so, and can then decide again" {
 
 test "neither a new name nor a change to someone else puts a screen out of date" {
   play(() => {
-    (admin, (bo, bo_id), (_, cy_id)) = (signed_in("admin"), invited("Bo"), invited("Cy"))
-    (seen, revision) = (seen_by(admin, bo_id), admin.send(Server.people.newest_revision()))
+    (admin, bo, cy) = (signed_in("admin"), joined("Bo"), joined("Cy"))
+    (seen, revision) = (seen_by(admin, user_id(bo)), admin.send(Server.people.newest_revision()))
     _ = bo.send(Server.account.rename(Edit.of("Bo", "Bo K")))
-    disable(admin, cy_id)
+    disable(admin, user_id(cy))
     _ = admin.send(Server.people.set_role(seen, :lead))
     admin.send(Server.people.invite("Gus", "gus@example.com", :engineer, revision))
   })
@@ -81,7 +80,7 @@ fn press(tab: BrowserTab, change: Change) {
 // One admin sets the account up, and asks for `late`. That arrives after another has done `newer`.
 fn expect_newer_stands(set_up: [Change], late: Change, newer: [Change]) {
   play(() => {
-    (slow, (other, _)) = (signed_in("admin").open_tab("/people"), invited("Fay", :admin))
+    (slow, other) = (signed_in("admin").open_tab("/people"), joined("Fay", :admin))
     for change in set_up { press(slow, change) }
     slow.set_network(:late_request(8s))
     press(slow, late)

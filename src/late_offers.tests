@@ -4,17 +4,16 @@ import calls { Seen }
 import tasks
 import test_tabs { css }
 import server/scenarios { becomes_true, wait }
-import ./account { signed_in }
 import ./main { play }
 import ./my_tasks
 import ./my_waits
 import ./offers
-import ./people { disable, enable }
-import ./scenes { add_task, finish_task, first_wait, last_finished, morning_task, own_task }
-import ./schema_team {
-  SchemaTeam, accept, hand_over, offer, offer_in_dialog, offered_titles, received, retitle,
+import ./scenes {
+  accept, add_task, disable, enable, finish_task, first_wait, hand_over, last_finished,
+  morning_task, offer, offer_in_dialog, offered_titles, own_task, received, retitle, signed_in,
   statuses, titles, user_id, version,
 }
+import ./schema_team { SchemaTeam }
 
 with scenarios
 

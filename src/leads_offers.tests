@@ -2,15 +2,13 @@
 // schema_team.tests.
 import test_tabs { css }
 import server/scenarios { becomes_true, wait }
-import ./account { signed_in }
 import ./main { play }
 import ./offers
-import ./people { disable, enable, invited }
-import ./scenes { add_task, add_wait, add_waiting, finish_task }
-import ./schema_team {
-  SchemaTeam, accept, leads_version, offer, offer_in_dialog, offered_titles, received, statuses,
-  titles, user_id, version,
+import ./scenes {
+  accept, add_task, add_wait, add_waiting, disable, enable, finish_task, joined, leads_version,
+  offer, offer_in_dialog, offered_titles, received, signed_in, statuses, titles, user_id, version,
 }
+import ./schema_team { SchemaTeam }
 
 with scenarios, test_tabs
 
@@ -114,15 +112,15 @@ test "a lead's dialog closes for good when the task is no longer a leaver's" {
 
 test "a lead's Withdraw works on the first press, after a new wait has moved its task up" {
   play(() => {
-    ((ann, _), (bo, _), (cy, cy_id)) = (invited("Ann"), invited("Bo"), invited("Cy"))
-    ((dana, _), (eli, eli_id)) = (invited("Dana", :lead), invited("Eli"))
+    (ann, bo, cy) = (joined("Ann"), joined("Bo"), joined("Cy"))
+    (dana, eli) = (joined("Dana", :lead), joined("Eli"))
     (keys, logs) = (add_task(eli, "Keys"), add_task(eli, "Logs"))
     _ = add_waiting(ann, "Page", keys)
     wait(1m)
     api = add_waiting(bo, "API", logs)
-    disable(dana, eli_id)
+    disable(dana, user_id(eli))
     for id in [keys, logs] {
-      dana.send(Server.offers.make(leads_version(dana, id), cy_id))
+      dana.send(Server.offers.make(leads_version(dana, id), user_id(cy)))
     }
 
     tab = dana.open_tab("/overview")

@@ -3,9 +3,7 @@
 //
 //   Cy's Docs → Ann's Login ⇄ Bo's Tokens ← Eli's Release
 import server/scenarios { TestClient }
-import ./account { joined }
-import ./people { invited }
-import ./scenes { add_task, add_wait, add_waiting }
+import ./scenes { add_task, add_wait, add_waiting, joined }
 
 // Dana is the lead, and has no tasks. The texts are the tasks' ids.
 pub data LoginTeam {
@@ -26,5 +24,5 @@ pub fn LoginTeam.new() -> LoginTeam {
   tokens = add_waiting(bo, "Tokens", login)
   add_wait(ann, login, tokens)
   (docs, release) = (add_waiting(cy, "Docs", login), add_waiting(eli, "Release", tokens))
-  LoginTeam { ann, bo, cy, eli, dana: invited("Dana", :lead).0, login, tokens, docs, release }
+  LoginTeam { ann, bo, cy, eli, dana: joined("Dana", :lead), login, tokens, docs, release }
 }

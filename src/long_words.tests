@@ -2,11 +2,11 @@
 import calls { Edit }
 import test_tabs { BrowserTab, css }
 import server/scenarios
-import ./account { joined, signed_in }
+import ./account
 import ./main { play }
-import ./people { disable }
-import ./schema_team { offer, user_id }
-import ./scenes { add_task, add_wait, add_waiting, finish_task }
+import ./scenes {
+  add_task, add_wait, add_waiting, disable, finish_task, joined, offer, signed_in, user_id,
+}
 
 with scenarios, test_tabs
 

@@ -1,10 +1,9 @@
 // The answers here are worked out by hand from the top of sample_team.tests.
 import test_tabs { css }
 import server/scenarios { becomes_true, wait }
-import ./account { joined }
 import ./main { play }
 import ./sample_team { SampleTeam }
-import ./scenes { add_task, add_wait }
+import ./scenes { add_task, add_wait, joined }
 
 with scenarios
 

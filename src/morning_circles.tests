@@ -2,12 +2,10 @@
 import random
 import test_tabs { BrowserTab, css }
 import server/scenarios { wait }
-import ./account { joined, signed_in }
 import ./login_team { LoginTeam }
 import ./main { play }
-import ./people { invited }
-import ./scenes { add_task, add_wait, add_waiting }
 import ./morning
+import ./scenes { add_task, add_wait, add_waiting, joined, signed_in }
 
 with scenarios
 
@@ -18,7 +16,7 @@ fn holds_up(people: Str) -> Text { "This circle holds up {people}. {advice}" }
 
 fn sentences(tab: BrowserTab) -> List<Text> { tab.texts(css(".circle hgroup p")) }
 
-fn titles(tab: BrowserTab) -> List<Text> { tab.texts(css(".circle .title")) }
+fn titles_in_circles(tab: BrowserTab) -> List<Text> { tab.texts(css(".circle .title")) }
 
 test "a circle's owners and the overview name all whom it holds up, and others get no number"
     with test_tabs {
@@ -29,7 +27,7 @@ test "a circle's owners and the overview name all whom it holds up, and others g
     }
 
     for tab in [team.cy.open_tab("/"), team.eli.open_tab("/")] {
-      expect titles(tab) == ["Login", "Tokens"]
+      expect titles_in_circles(tab) == ["Login", "Tokens"]
       expect sentences(tab) == [holds_you_up]
     }
   })
@@ -69,7 +67,7 @@ test "someone whose task joins a circle gets its number" with test_tabs {
     add_wait(team.bo, team.tokens, team.docs)
     expect sentences(team.cy.open_tab("/")) == [holds_up("4 people: Ann, Bo, Cy and Eli")]
     eli = team.eli.open_tab("/")
-    expect titles(eli) == ["Login", "Tokens", "Docs"]
+    expect titles_in_circles(eli) == ["Login", "Tokens", "Docs"]
     expect sentences(eli) == [holds_you_up]
   })
 }
@@ -79,9 +77,10 @@ test "someone's own circle comes before one that holds up more people" with test
     team = LoginTeam()
     charts = add_task(team.cy, "Charts")
     add_wait(team.cy, charts, add_waiting(joined("Fay"), "Export", charts))
-    expect titles(team.dana.open_tab("/overview")) == ["Login", "Tokens", "Charts", "Export"]
+    expect titles_in_circles(team.dana.open_tab("/overview"))
+      == ["Login", "Tokens", "Charts", "Export"]
     cy = team.cy.open_tab("/")
-    expect titles(cy) == ["Charts", "Export", "Login", "Tokens"]
+    expect titles_in_circles(cy) == ["Charts", "Export", "Login", "Tokens"]
     expect sentences(cy) == [holds_up("2 people: Cy and Fay"), holds_you_up]
   })
 }
@@ -96,14 +95,14 @@ test "other people's circles go by most tasks, where the overview goes by most p
     _ = add_waiting(team.dana, "Audit", team.tokens)
 
     overview = team.dana.open_tab("/overview")
-    expect titles(overview) == ["Login", "Tokens", "Export", "Queue", "Cache"]
+    expect titles_in_circles(overview) == ["Login", "Tokens", "Export", "Queue", "Cache"]
     expect sentences(overview) == [
       holds_up("5 people: Ann, Bo, Cy, Eli and Dana"),
       holds_up("4 people: Fay, Gus, Hal and Cy"),
     ]
 
     cy = team.cy.open_tab("/")
-    expect titles(cy) == ["Export", "Queue", "Cache", "Login", "Tokens"]
+    expect titles_in_circles(cy) == ["Export", "Queue", "Cache", "Login", "Tokens"]
     expect sentences(cy) == [holds_you_up, holds_you_up]
   })
 }
@@ -118,7 +117,7 @@ test "a circle says whose task each wait is on, where two have the same title" w
     api = add_waiting(bo, "API", anns_tests)
     add_wait(ann, anns_tests, api)
     add_wait(bo, api, add_waiting(cy, "Tests", add_waiting(eli, "Review", anns_tests)))
-    for tab in [ann.open_tab("/"), invited("Dana", :lead).0.open_tab("/overview")] {
+    for tab in [ann.open_tab("/"), joined("Dana", :lead).open_tab("/overview")] {
       expect members(tab) == [
         "Tests",
         "Ann",

@@ -1,9 +1,8 @@
 import test_tabs { css }
 import server/scenarios { anonymous, wait }
-import ./account { joined, signed_in }
-import ./scenes { add_task, finish_task, last_finished, own_task }
 import ./main { play }
 import ./morning
+import ./scenes { add_task, finish_task, joined, last_finished, own_task, signed_in }
 
 with scenarios
 

@@ -1,10 +1,10 @@
 import test_tabs { css }
 import server/scenarios { TestClient, anonymous, becomes_true }
-import ./account { joined, signed_in }
 import ./main { play }
 import ./my_tasks
 import ./scenes {
-  add_task, add_wait, finish_task, first_wait, last_finished, morning_task, own_task,
+  add_task, add_wait, finish_task, first_wait, joined, last_finished, morning_task, own_task,
+  signed_in,
 }
 
 with scenarios

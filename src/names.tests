@@ -3,9 +3,10 @@ import calls { Edit }
 import tasks
 import test_tabs { css }
 import server/scenarios { TestClient, checkpoint, kill, start, wait }
-import ./account { joined, signed_in }
+import ./account
 import ./main { play }
-import ./people { disable, invited }
+import ./people
+import ./scenes { disable, joined, signed_in, user_id }
 import ./team
 
 with scenarios
@@ -27,8 +28,8 @@ test "nobody takes a teammate's name, or one that says that they've left" {
 
 test "an invited or a disabled account keeps its name from others" {
   play(() => {
-    (admin, ann, (_, bo_id)) = (signed_in("admin"), joined("Ann"), invited("Bo"))
-    disable(admin, bo_id)
+    (admin, ann, bo) = (signed_in("admin"), joined("Ann"), joined("Bo"))
+    disable(admin, user_id(bo))
     admin.send(Server.people.invite("Gus", "gus@example.com", :engineer))
     admin.send(Server.people.invite("Zoë", "zoe@example.com", :engineer))
     wait(1m)

@@ -1,12 +1,14 @@
 // Making and withdrawing an offer.
 import test_tabs { css }
 import server/scenarios { stored_rows }
-import ./account { signed_in }
 import ./main { play }
 import ./my_tasks
-import ./people { disable, enable, seen_by }
-import ./scenes { add_task, finish_task, last_finished, morning_task, own_task }
-import ./schema_team { SchemaTeam, offer, offer_in_dialog, retitle, statuses, user_id, version }
+import ./people
+import ./scenes {
+  add_task, disable, enable, finish_task, last_finished, morning_task, offer, offer_in_dialog,
+  own_task, retitle, signed_in, statuses, user_id, version,
+}
+import ./schema_team { SchemaTeam }
 
 with scenarios
 

@@ -6,12 +6,15 @@
 import calls { Edit }
 import test_tabs { css }
 import server/scenarios { TestClient, anonymous, checkpoint }
-import ./account { mailed_code, signed_in }
+import ./account
 import ./main { play_on }
 import ./morning
-import ./people { disable, enable, id_of, seen_by }
+import ./people
 import ./reset
-import ./schema_team { hand_over, offer_in_dialog, offered_titles, statuses, titles }
+import ./scenes {
+  disable, enable, hand_over, id_of, mailed_code, offer_in_dialog, offered_titles, seen_by,
+  signed_in, statuses, titles, use_link,
+}
 
 with scenarios, test_tabs
 
@@ -26,7 +29,7 @@ fn play_on_old_data(scene: fn()) {
 fn with_new_password(name: Str) -> TestClient {
   since = checkpoint()
   anonymous().send(Server.reset.send_link("{name}@example.com"))
-  anonymous().send(Server.reset.set_password(mailed_code(name, since), "a-password"))
+  expect use_link(mailed_code(name, since))
   signed_in(name)
 }
 

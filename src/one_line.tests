@@ -2,12 +2,12 @@ import calls { Edit }
 import test_tabs { css }
 import unicode
 import server/scenarios
-import ./account { joined, signed_in }
+import ./account
 import ./main { play }
 import ./my_tasks { Details }
 import ./my_waits
 import ./people
-import ./scenes { add_task, own_task }
+import ./scenes { add_task, joined, own_task, signed_in }
 
 test "just Unicode's control characters and line separators are refused, apart from a tab" {
   for code in 0..0x11_0000 {

@@ -1,11 +1,10 @@
 // The answers here are worked out by hand from the top of sample_team.tests.
 import test_tabs { BrowserTab, css }
 import server/scenarios { anonymous, becomes_true, wait }
-import ./account { joined, signed_in }
 import ./main { play }
-import ./sample_team { SampleTeam }
-import ./scenes { add_task, add_waiting, finish_task }
 import ./morning
+import ./sample_team { SampleTeam }
+import ./scenes { add_task, add_waiting, finish_task, joined, signed_in }
 
 with scenarios
 

@@ -1,11 +1,10 @@
 // Where the diagram opens, and how large. These need layout, so they run in Chromium.
 import test_tabs { BrowserTab, css }
 import server/scenarios { TestClient, becomes_true, wait }
-import ./account { joined, signed_in }
 import ./login_team { LoginTeam }
 import ./main { play }
 import ./sample_team { SampleTeam }
-import ./scenes { add_task, add_wait, add_waiting }
+import ./scenes { add_task, add_wait, add_waiting, joined, signed_in }
 
 with scenarios, test_tabs
 

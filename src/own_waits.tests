@@ -5,8 +5,8 @@ import test_tabs { css }
 import server/scenarios { TestClient }
 import ./main { play }
 import ./my_tasks
-import ./scenes { add_task, add_wait, add_waiting, finish_task, own_task }
-import ./schema_team { SchemaTeam, hand_over }
+import ./scenes { add_task, add_wait, add_waiting, finish_task, hand_over, own_task }
+import ./schema_team { SchemaTeam }
 
 with scenarios, test_tabs
 

@@ -1,39 +1,12 @@
 import tasks
-import test_tabs { open_tab }
-import server/scenarios { TestClient, anonymous, checkpoint, kill, start }
-import ./account { mailed_code, signed_in }
+import test_tabs
+import server/scenarios { TestClient, checkpoint, kill, start }
 import ./main { play }
 import ./people
-import ./reset
-import ./roles { Role }
+import ./scenes {
+  disable, enable, id_of, invite, joined, mailed_code, seen_by, signed_in, use_link, user_id,
+}
 import ./team
-
-// Returns someone whom the admin has invited, and their account's id.
-pub fn invited(name: Str, role: Role = :engineer) -> (TestClient, Text) {
-  (admin, since) = (signed_in("admin"), checkpoint())
-  admin.send(Server.people.invite(name, "{name}@example.com", role))
-  anonymous().send(Server.reset.set_password(mailed_code(name, since), "a-password"))
-  (signed_in(name), id_of(admin, name))
-}
-
-pub fn id_of(staff: TestClient, name: Str) -> Text {
-  everyone = staff.send(Server.people.list())
-  copy (everyone.first_where(it => it.email == "{name}@example.com") else panic("not listed")).id
-}
-
-// The account as it is now.
-pub fn seen_by(staff: TestClient, id: Str) -> Seen<Access> {
-  everyone = staff.send(Server.people.list())
-  Seen.of((everyone.first_where(it => it.id == id) else panic("not listed")).access)
-}
-
-pub fn disable(staff: TestClient, id: Str) {
-  _ = staff.send(Server.people.set_disabled(seen_by(staff, id), true))
-}
-
-pub fn enable(staff: TestClient, id: Str) {
-  _ = staff.send(Server.people.set_disabled(seen_by(staff, id), false))
-}
 
 test "an admin invites someone as a lead, demotes them, and disables them"
     with scenarios, test_tabs {
@@ -44,7 +17,7 @@ test "an admin invites someone as a lead, demotes them, and disables them"
     office.type("Their email", "ann@example.com")
     office.type("Their role", "lead")
     office.click("Invite")
-    anonymous().send(Server.reset.set_password(mailed_code("ann", since), "a-password"))
+    expect use_link(mailed_code("ann", since))
 
     ann = signed_in("ann")
     expect ann.send(Server.people.list()).size == 2
@@ -59,7 +32,7 @@ test "an admin invites someone as a lead, demotes them, and disables them"
 
 test "a lead can't give a role, or change their equals or an admin" with scenarios {
   play(() => {
-    ((ann, _), _) = (invited("ann", :lead), invited("bo", :lead))
+    (ann, _) = (joined("ann", :lead), joined("bo", :lead))
     inviting = Server.people.invite("cy", "cy@example.com", :lead)
     expect ann.send(inviting) fails e and e.kind is :forbidden
     for person in ann.send(Server.people.list()) {
@@ -70,10 +43,10 @@ test "a lead can't give a role, or change their equals or an admin" with scenari
 
 test "an admin can disable another, even the first, but not themselves" with scenarios {
   play(() => {
-    ((ann, ann_id), first) = (invited("ann", :admin), signed_in("admin"))
+    (ann, first) = (joined("ann", :admin), signed_in("admin"))
     disable(ann, id_of(ann, "admin"))
     expect first.send(Server.people.list()) fails e and e.kind is :signed_out
-    expect disable(ann, ann_id) fails e and e.kind is :forbidden
+    expect disable(ann, user_id(ann)) fails e and e.kind is :forbidden
   })
 }
 
@@ -97,7 +70,7 @@ type AccountSteps = List<AccountStep> where it.size <= 8
 
 fn check_each_step(steps: [AccountStep]) {
   play(() => {
-    ((ann, _), _) = (invited("ann", :admin), invited("bo"))
+    (ann, _) = (joined("ann", :admin), joined("bo"))
     ann.send(Server.people.invite("cy", "cy@example.com", :engineer))
     names = ["admin", "bo", "cy"]
     var seen = names.map(name => seen_by(ann, id_of(ann, name)))
@@ -144,8 +117,8 @@ test "a new invitation or a restart doesn't put the team out of step with a disa
 
 test "the team follows the accounts when someone is disabled and enabled at once" with scenarios {
   play(() => {
-    (admin, (_, id)) = (signed_in("admin"), invited("bo"))
-    seen = seen_by(admin, id)
+    (admin, bo) = (signed_in("admin"), joined("bo"))
+    seen = seen_by(admin, user_id(bo))
     simulate(only: [], () => {
       replies = tasks.map_index(3, at => admin.post_call(Server.people.set_disabled(seen, at != 1)))
       expect replies.count(reply => reply.status() == 200) == 1

@@ -7,9 +7,7 @@
 //   Eli's Release notes → Ann's Login → Gus's Mobile SDK → Fay's Token format → Ann's Login
 //   Nobody waits on Dana's Credentials.
 import server/scenarios { TestClient }
-import ./account { joined }
-import ./people { invited }
-import ./scenes { add_task, add_wait, add_waiting }
+import ./scenes { add_task, add_wait, add_waiting, joined }
 
 // Dana is the lead.
 pub data SampleTeam {
@@ -27,7 +25,7 @@ pub fn SampleTeam.new() -> SampleTeam {
     ann: joined("Ann"),
     bo: joined("Bo"),
     cy: joined("Cy"),
-    dana: invited("Dana", :lead).0,
+    dana: joined("Dana", :lead),
     eli: joined("Eli"),
     fay: joined("Fay"),
     gus: joined("Gus"),

@@ -1,11 +1,11 @@
 import test_tabs { css }
 import server/scenarios { TestClient, wait }
-import ./account { joined, signed_in }
 import ./main { play }
 import ./morning
 import ./overview
-import ./people { disable, enable, invited }
-import ./scenes { add_task, add_wait, add_waiting, finish_task }
+import ./scenes {
+  add_task, add_wait, add_waiting, disable, enable, finish_task, joined, signed_in, user_id,
+}
 
 with scenarios
 
@@ -32,11 +32,12 @@ test "everyone sees each teammate's current tasks, and their last three finished
 test "someone who has left isn't counted as waiting, but is shown to those who wait on them"
     with test_tabs {
   play(() => {
-    (ann, (bo, bo_id), cy, admin) = (joined("Ann"), invited("Bo"), joined("Cy"), signed_in("admin"))
+    (ann, bo, cy, admin) = (joined("Ann"), joined("Bo"), joined("Cy"), signed_in("admin"))
     (page, api, docs) = (add_task(ann, "Page"), add_task(bo, "API"), add_task(bo, "Docs"))
     add_wait(ann, page, api)
     add_wait(bo, api, add_task(cy, "Schema"))
 
+    bo_id = user_id(bo)
     disable(admin, bo_id)
     expect ranked(admin) == ["API 1", "Schema 0"]
     expect ann.open_tab("/").texts(css(".waiting-on .owner")) == ["Bo (has left)"]
@@ -52,12 +53,12 @@ test "someone who has left isn't counted as waiting, but is shown to those who w
 
 test "a wait outside someone's chains doesn't change the order of a leaver's tasks" with test_tabs {
   play(() => {
-    (ann, bo, cy, (dee, dee_id)) = (joined("Ann"), joined("Bo"), joined("Cy"), invited("Dee"))
+    (ann, bo, cy, dee) = (joined("Ann"), joined("Bo"), joined("Cy"), joined("Dee"))
     (schema, keys) = (add_task(dee, "Schema"), add_task(dee, "Keys"))
     api = add_waiting(bo, "API", schema)
     add_wait(bo, api, keys)
     _ = (add_waiting(cy, "Docs", api), add_waiting(ann, "Page", keys))
-    disable(signed_in("admin"), dee_id)
+    disable(signed_in("admin"), user_id(dee))
 
     cause = "Comes down to Dee (has left)'s “Schema” and Dee (has left)'s “Keys”"
     expect cy.open_tab("/").texts(css(".cause")) == [cause]

@@ -3,15 +3,17 @@ import calls { Edit, Seen }
 import tasks
 import test_tabs { BrowserTab, css }
 import server/scenarios { TestClient, becomes_true, wait }
-import ./account { signed_in }
 import ./main { play }
 import ./my_tasks { Details }
 import ./my_waits
 import ./offers
-import ./people { disable, enable, seen_by }
+import ./people
 import ./roles { Role }
-import ./scenes { add_task, add_wait, finish_task, first_wait, last_finished, own_task }
-import ./schema_team { SchemaTeam, accept, leads_version, offer, retitle, user_id }
+import ./scenes {
+  accept, add_task, add_wait, disable, enable, finish_task, first_wait, last_finished,
+  leads_version, offer, own_task, retitle, seen_by, signed_in, user_id,
+}
+import ./schema_team { SchemaTeam }
 import ./team_waits
 
 with scenarios, test_tabs

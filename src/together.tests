@@ -3,14 +3,15 @@ import calls { Seen }
 import tasks
 import test_tabs { css }
 import server/scenarios { becomes_true, kill, start, wait }
-import ./account { joined, signed_in }
 import ./main { play }
 import ./morning
 import ./my_tasks
 import ./my_waits
 import ./overview
 import ./sample_team { SampleTeam }
-import ./scenes { add_task, add_wait, add_waiting, finish_task, morning_task, own_task }
+import ./scenes {
+  add_task, add_wait, add_waiting, finish_task, joined, morning_task, own_task, signed_in,
+}
 
 with scenarios
 
