@@ -9,7 +9,7 @@ import ./my_waits
 import ./offers
 import ./scenes {
   add_task, add_wait, add_waiting, finish_task, first_wait, hand_over, offer, offered_titles,
-  own_task, received, statuses, titles, user_id, version,
+  own_task, received, set_note, statuses, titles, user_id, version,
 }
 import ./schema_team { SchemaTeam }
 import ./team
@@ -19,8 +19,7 @@ with scenarios, test_tabs
 test "an accepted task is the recipient's on every screen, with its waits and their ages" {
   play(() => {
     SchemaTeam { bo, cy, dana, eli, schema, .. } = SchemaTeam()
-    details = Details { title: "Schema", note: "Half done" }
-    _ = cy.send(Server.my_tasks.update(schema, Edit.of(own_task(cy, schema).details, details)))
+    set_note(cy, schema, "Half done")
     offer(cy, schema, eli)
     kill()
     start([])

@@ -7,7 +7,7 @@ import ./my_waits
 import ./offers
 import ./people
 import ./scenes {
-  add_task, add_wait, add_waiting, hand_over, joined, offer, received, seen_by, signed_in, user_id,
+  add_task, add_wait, add_waiting, decline, hand_over, joined, offer, seen_by, signed_in, user_id,
   version,
 }
 
@@ -149,7 +149,7 @@ fn set_up_users(name: Str) -> Customer {
   (taken, declined) = (add_task(clerk, "{name}'s login"), add_task(clerk, "{name}'s search"))
   hand_over(clerk, taken, user)
   offer(clerk, declined, user)
-  user.send(Server.offers.decline(received(user, declined)))
+  decline(user, declined)
   Customer {
     people: [user],
     staff: [copy admin, copy clerk],  // They may see every user's data.

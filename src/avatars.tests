@@ -1,11 +1,9 @@
 // Someone's avatar looks the same wherever it's drawn, even once they've left.
-import calls { Edit }
 import test_tabs { BrowserTab, css }
 import server/scenarios
-import ./account
 import ./main { play }
 import ./scenes {
-  add_task, add_wait, add_waiting, disable, finish_task, joined, signed_in, user_id,
+  add_task, add_wait, add_waiting, disable, finish_task, joined, rename, signed_in, user_id,
 }
 
 with scenarios, test_tabs
@@ -33,7 +31,7 @@ fn avatars_by_color(tab: BrowserTab) -> List<List<Text>> {
 test "no avatar on any screen changes when someone leaves" {
   play(() => {
     (lead, bo) = (signed_in("admin"), joined("Bo"))
-    _ = bo.send(Server.account.rename(Edit.of("Bo", each("Bo", "Bo van Kim"))))
+    rename(bo, each("Bo", "Bo van Kim"))
     (api, keys) = (add_task(bo, "API"), add_task(bo, "Keys"))
     add_wait(lead, add_waiting(lead, "Page", api), keys)
     finish_task(bo, keys)

@@ -10,8 +10,9 @@ import ./my_tasks { Details }
 import ./my_waits
 import ./overview
 import ./scenes {
-  add_task, add_wait, add_waiting, disable, enable, finish_task, first_wait, joined, last_finished,
-  morning_task, offer, own_task, signed_in, user_id,
+  add_task, add_wait, add_waiting, delete_task, disable, enable, finish_task, first_wait, joined,
+  last_finished, morning_task, offer, own_task, remove_first_wait, reopen_last, retitle, signed_in,
+  user_id,
 }
 import ./team
 import ./team_waits
@@ -25,14 +26,6 @@ fn Trio.new() -> Trio {
   (ann, bo, dana) = (joined("Ann"), joined("Bo"), joined("Dana", :lead))
   api = add_task(bo, "API")
   Trio { page: add_waiting(ann, "Page", api, "Need the schema"), ann, bo, dana, api }
-}
-
-fn delete_task(owner: TestClient, id: Str) {
-  owner.send(Server.my_tasks.delete(Seen.of(own_task(owner, id))))
-}
-
-fn reopen_last(owner: TestClient) {
-  owner.send(Server.my_tasks.reopen(Seen.of(last_finished(owner))))
 }
 
 test "a wait from a finished task doesn't stop a delete, and the task then appears nowhere" {
@@ -97,8 +90,7 @@ test "a reopened task shows its wait on a deleted one, which only its owner can 
   play(() => {
     Trio { ann, bo, dana, page, api, .. } = Trio()
     finish_task(ann, page)
-    change = Edit.of(own_task(bo, api).details, Details { title: "API v2", note: "" })
-    _ = bo.send(Server.my_tasks.update(api, change))
+    retitle(bo, api, "API v2")
     delete_task(bo, api)
     kill()
     start([])
@@ -146,11 +138,7 @@ test "a deleted task is saved only until the last wait on it has gone" {
     is_cleared_first = each(true, false)
     for is_cleared in [is_cleared_first, not is_cleared_first] {
       expect stored_rows("deleted_tasks").size == 1
-      if is_cleared {
-        ann.send(Server.my_waits.remove(Seen.of(first_wait(ann, page))))
-      } else {
-        delete_task(ann, docs)
-      }
+      if is_cleared { remove_first_wait(ann, page) } else { delete_task(ann, docs) }
     }
 
     expect stored_rows("deleted_tasks").is_empty()

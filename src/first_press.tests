@@ -1,15 +1,12 @@
 // Which presses work the first time, on a screen that has changed while it was open. The board is
 // at the top of schema_team.tests.
-import calls { Seen }
 import random
 import test_tabs { BrowserTab, css }
 import server/scenarios { wait }
 import ./main { play }
-import ./my_tasks
-import ./offers
 import ./scenes {
-  add_task, add_wait, add_waiting, disable, finish_task, first_wait, last_finished, leads_version,
-  morning_task, offer, offered_titles, received, retitle, signed_in, statuses, user_id,
+  add_task, add_wait, add_waiting, decline, disable, finish_task, first_wait, morning_task, offer,
+  offer_as_lead, offered_titles, reopen_last, retitle, signed_in, statuses, user_id,
 }
 import ./schema_team { SchemaTeam }
 
@@ -32,7 +29,7 @@ test "Remove is stopped once, after a wait that was done has started to count ag
     tab = ann.open_tab("/")
     finish_task(bo, api)
     wait(1m)
-    bo.send(Server.my_tasks.reopen(Seen.of(last_finished(bo))))
+    reopen_last(bo)
     wait(1m)
     tab.click("Remove the wait on API")
     expect tab.has_text(css("#notices"), "has changed since you opened it")
@@ -50,7 +47,7 @@ test "a Clear that arrives after the task was reopened is refused" {
     wait(1m)
     tab.set_network(:late_request(8s))
     tab.click("Clear the wait on API")
-    bo.send(Server.my_tasks.reopen(Seen.of(last_finished(bo))))
+    reopen_last(bo)
     wait(40s)
     expect not first_wait(ann, page).is_over and tab.is_visible("Remove the wait on API")
   })
@@ -61,7 +58,7 @@ test "Withdraw works on the first press, after the offer was declined on the ope
     SchemaTeam { cy, eli, schema, .. } = SchemaTeam()
     offer(cy, schema, eli)
     tab = cy.open_tab("/")
-    eli.send(Server.offers.decline(received(eli, schema)))
+    decline(eli, schema)
     wait(1m)
     expect statuses(tab) == ["Eli declined"]
     tab.click("Withdraw the offer of Schema")
@@ -76,7 +73,7 @@ test "a Withdraw that was sent before a decline, and arrives after it, is refuse
     tab = cy.open_tab("/")
     tab.set_network(:late_request(8s))
     tab.click("Withdraw the offer of Schema")
-    eli.send(Server.offers.decline(received(eli, schema)))
+    decline(eli, schema)
     wait(40s)
     expect statuses(tab) == ["Eli declined"]
   })
@@ -106,12 +103,7 @@ test "a wait takes a second press just when it has started to count again on the
     (tab, changes) = (ann.open_tab("/"), each(0..4))
     for _ in 0..changes {
       is_done = not is_done
-      if is_done {
-        finish_task(bo, api)
-      } else {
-        bo.send(Server.my_tasks.reopen(Seen.of(last_finished(bo))))
-      }
-
+      if is_done { finish_task(bo, api) } else { reopen_last(bo) }
       wait(1m)
     }
 
@@ -127,12 +119,9 @@ type OfferChange = offered | declined | renamed
 fn change_offer(team: SchemaTeam, change: OfferChange, is_leavers: Bool) {
   SchemaTeam { cy, eli, schema, .. } = team
   match change {
-    :offered if is_leavers => {
-      admin = signed_in("admin")
-      admin.send(Server.offers.make(leads_version(admin, schema), user_id(eli)))
-    }
+    :offered if is_leavers => offer_as_lead(signed_in("admin"), schema, eli)
     :offered => offer(cy, schema, eli)
-    :declined => eli.send(Server.offers.decline(received(eli, schema)))
+    :declined => decline(eli, schema)
     :renamed => retitle(cy, schema, "Tables")
   }
 }
@@ -200,9 +189,7 @@ test "on Overview, Withdraw is stopped just by a change to its own offer, howeve
       .map(person => (person, add_task(person, "Docs")))
       .flat_map(((person, waiting_id)) => anns.map(id => (person, waiting_id, id)))
     disable(dana, user_id(eli))
-    for id in ids {
-      dana.send(Server.offers.make(leads_version(dana, id), user_id(cy)))
-    }
+    for id in ids { offer_as_lead(dana, id, cy) }
 
     var dice = random.new(seed), chosen = 0
     var changed_in_ranking = Set<Int>(), is_changed_in_panel = false
@@ -215,7 +202,7 @@ test "on Overview, Withdraw is stopped just by a change to its own offer, howeve
           add_wait(person, waiting_id, id)
         }
         3 => {
-          admin.send(Server.offers.make(leads_version(admin, ids[at]), user_id(cy)))
+          offer_as_lead(admin, ids[at], cy)
           changed_in_ranking.add(at)
           if at == chosen { is_changed_in_panel = true }
         }

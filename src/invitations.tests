@@ -8,8 +8,8 @@ import ./offers
 import ./people
 import ./reset
 import ./scenes {
-  add_task, disable, id_of, invite, joined, mailed_code, morning_task, seen_by, signed_in, use_link,
-  user_id, version,
+  add_task, disable, give_role, id_of, invite, joined, mailed_code, morning_task, seen_by,
+  signed_in, use_link, user_id, version,
 }
 
 with scenarios
@@ -37,12 +37,8 @@ test "an admin who is disabled or demoted can't get back in by an invitation tha
   play(() => {
     (admin, al) = (signed_in("admin"), joined("Al", :admin))
     code = invite(al, "Sam", :admin)
-    if each(true, false) {
-      disable(admin, user_id(al))
-    } else {
-      _ = admin.send(Server.people.set_role(seen_by(admin, user_id(al)), :lead))
-    }
-
+    al_id = user_id(al)
+    if each(true, false) { disable(admin, al_id) } else { give_role(admin, al_id, :lead) }
     expect not use_link(code)
   })
 }
@@ -134,10 +130,9 @@ test "an invitation's sender is whoever last invited that address" with test_tab
 
 test "giving someone the role that they have withdraws nothing, and nor does a refused change" {
   play(() => {
-    (admin, al) = (signed_in("admin"), joined("Al", :admin))
-    dana = joined("Dana", :lead)
+    (admin, al, dana) = (signed_in("admin"), joined("Al", :admin), joined("Dana", :lead))
     _ = (invite(al, "Una"), invite(dana, "Wes"))
-    _ = admin.send(Server.people.set_role(seen_by(admin, id_of(admin, "Wes")), :lead))
+    give_role(admin, id_of(admin, "Wes"), :lead)
     expect admin.send(Server.people.set_role(seen_by(admin, user_id(dana)), :lead)).is_empty()
 
     expect disable(each(al, dana), user_id(al)) fails e and e.kind is :forbidden

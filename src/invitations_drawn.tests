@@ -6,7 +6,7 @@ import server/scenarios { TestClient, kill, start }
 import ./main { play }
 import ./people { Access }
 import ./roles { Role }
-import ./scenes { accept, id_of, invite, joined, seen_by, signed_in, use_link }
+import ./scenes { id_of, invite, joined, seen_by, signed_in, use_link }
 import ./team
 
 const senders: List<Text> = ["Al", "Dana"]

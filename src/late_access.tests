@@ -1,11 +1,10 @@
 // A change to an account that arrives after a newer one.
-import calls { Edit }
 import test_tabs { BrowserTab, css }
 import server/scenarios { anonymous, wait }
 import ./account
 import ./main { play }
 import ./people
-import ./scenes { disable, enable, invite, joined, seen_by, signed_in, user_id }
+import ./scenes { disable, enable, joined, rename, seen_by, signed_in, user_id }
 
 with scenarios, test_tabs
 
@@ -51,7 +50,7 @@ test "neither a new name nor a change to someone else puts a screen out of date"
   play(() => {
     (admin, bo, cy) = (signed_in("admin"), joined("Bo"), joined("Cy"))
     (seen, revision) = (seen_by(admin, user_id(bo)), admin.send(Server.people.newest_revision()))
-    _ = bo.send(Server.account.rename(Edit.of("Bo", "Bo K")))
+    rename(bo, "Bo K")
     disable(admin, user_id(cy))
     _ = admin.send(Server.people.set_role(seen, :lead))
     admin.send(Server.people.invite("Gus", "gus@example.com", :engineer, revision))

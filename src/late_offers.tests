@@ -6,12 +6,11 @@ import test_tabs { css }
 import server/scenarios { becomes_true, wait }
 import ./main { play }
 import ./my_tasks
-import ./my_waits
 import ./offers
 import ./scenes {
-  accept, add_task, disable, enable, finish_task, first_wait, hand_over, last_finished,
-  morning_task, offer, offer_in_dialog, offered_titles, own_task, received, retitle, signed_in,
-  statuses, titles, user_id, version,
+  accept, add_task, decline, disable, enable, finish_task, hand_over, morning_task, offer,
+  offer_in_dialog, offered_titles, own_task, received, remove_first_wait, reopen_last, retitle,
+  signed_in, statuses, titles, user_id, version, withdraw_offer,
 }
 import ./schema_team { SchemaTeam }
 
@@ -28,7 +27,7 @@ test "an offer stays ended after the task is reopened or the account is enabled"
     ending = each(Ending.all)
     if ending is :reopened {
       finish_task(cy, schema)
-      cy.send(Server.my_tasks.reopen(Seen.of(last_finished(cy))))
+      reopen_last(cy)
     } else {
       id = user_id(if ending is :owner_back { cy } else { eli })
       disable(dana, id)
@@ -51,7 +50,7 @@ test "an answer is refused after a new offer or a rename, but not after a change
       if is_renamed {
         retitle(cy, schema, "Tables")
       } else {
-        cy.send(Server.offers.withdraw(version(cy, schema)))
+        withdraw_offer(cy, schema)
         offer(cy, schema, eli)
       }
 
@@ -61,7 +60,7 @@ test "an answer is refused after a new offer or a rename, but not after a change
     }
 
     accepting = Server.offers.accept(received(eli, schema))
-    ann.send(Server.my_waits.remove(Seen.of(first_wait(ann, page))))
+    remove_first_wait(ann, page)
     eli.send(accepting)
     expect titles(eli) == ["Tables"]
   })
@@ -84,7 +83,7 @@ test "a withdrawal from before a decline is refused" {
     SchemaTeam { cy, eli, schema, .. } = SchemaTeam()
     offer(cy, schema, eli)
     withdrawing = Server.offers.withdraw(version(cy, schema))
-    eli.send(Server.offers.decline(received(eli, schema)))
+    decline(eli, schema)
     expect cy.send(withdrawing) fails e and e.code == "changed_elsewhere"
   })
 }
@@ -109,7 +108,7 @@ test "an owner who has watched a decline come can offer the task to the next per
     SchemaTeam { cy, eli, schema, .. } = SchemaTeam()
     offer(cy, schema, eli)
     tab = cy.open_tab("/")
-    eli.send(Server.offers.decline(received(eli, schema)))
+    decline(eli, schema)
     expect becomes_true(3s, () => statuses(tab) == ["Eli declined"])
     for button in ["More for Schema", "Hand over"] { tab.click(button) }
     offer_in_dialog(tab, "Gus")

@@ -5,8 +5,9 @@ import server/scenarios { becomes_true, wait }
 import ./main { play }
 import ./offers
 import ./scenes {
-  accept, add_task, add_wait, add_waiting, disable, enable, finish_task, joined, leads_version,
-  offer, offer_in_dialog, offered_titles, received, signed_in, statuses, titles, user_id, version,
+  accept, add_task, add_wait, add_waiting, decline, disable, enable, finish_task, joined, offer,
+  offer_as_lead, offer_in_dialog, offered_titles, received, signed_in, statuses, titles, user_id,
+  version, withdraw_offer,
 }
 import ./schema_team { SchemaTeam }
 
@@ -20,9 +21,9 @@ test "a lead sees a teammate's offer in the ranking and on the chosen task, and 
     expect statuses(tab) == ["Offered to Gus", "Offered to Gus"]
     expect tab.count(css(".offer-line button")) == 0
 
-    gus.send(Server.offers.decline(received(gus, schema)))
+    decline(gus, schema)
     expect becomes_true(3s, () => statuses(tab) == ["Gus declined", "Gus declined"])
-    cy.send(Server.offers.withdraw(version(cy, schema)))
+    withdraw_offer(cy, schema)
     expect becomes_true(3s, () => statuses(tab).is_empty())
     expect cy.send(Server.offers.for_leads()) fails e and e.kind is :forbidden
   })
@@ -67,7 +68,7 @@ test "any lead can withdraw or replace the offer of a leaver's task, even if its
     SchemaTeam { cy, dana, eli, schema, .. } = SchemaTeam()
     admin = signed_in("admin")
     disable(dana, user_id(cy))
-    dana.send(Server.offers.make(leads_version(dana, schema), user_id(eli)))
+    offer_as_lead(dana, schema, eli)
     disable(admin, user_id(dana))
     expect eli.open_tab("/").texts(css(".offer p")) == ["Offered by Dana (has left)"]
 
@@ -85,7 +86,7 @@ test "a lead's offer is gone once the leaver is enabled, and stays gone" {
     SchemaTeam { cy, dana, eli, schema, .. } = SchemaTeam()
     cy_id = user_id(cy)
     disable(dana, cy_id)
-    dana.send(Server.offers.make(leads_version(dana, schema), user_id(eli)))
+    offer_as_lead(dana, schema, eli)
     accepting = Server.offers.accept(received(eli, schema))
     for is_enabled in [true, false] {
       if is_enabled { enable(dana, cy_id) } else { disable(dana, cy_id) }
@@ -119,9 +120,7 @@ test "a lead's Withdraw works on the first press, after a new wait has moved its
     wait(1m)
     api = add_waiting(bo, "API", logs)
     disable(dana, user_id(eli))
-    for id in [keys, logs] {
-      dana.send(Server.offers.make(leads_version(dana, id), user_id(cy)))
-    }
+    for id in [keys, logs] { offer_as_lead(dana, id, cy) }
 
     tab = dana.open_tab("/overview")
     expect tab.texts(css(".ranking .title")) == ["Keys", "Logs"]
@@ -141,9 +140,7 @@ test "a lead's Withdraw works on the first press, after choosing another task in
     keys = add_task(cy, "Keys")
     add_wait(ann, page, keys)
     disable(dana, user_id(cy))
-    for id in [schema, keys] {
-      dana.send(Server.offers.make(leads_version(dana, id), user_id(eli)))
-    }
+    for id in [schema, keys] { offer_as_lead(dana, id, eli) }
 
     tab = dana.open_tab("/overview?chosen={schema}")
     tab.click(css("#node-{keys}"))

@@ -1,11 +1,9 @@
 // A name or a title may be one long word, such as a link. These run in Chromium.
-import calls { Edit }
 import test_tabs { BrowserTab, css }
 import server/scenarios
-import ./account
 import ./main { play }
 import ./scenes {
-  add_task, add_wait, add_waiting, disable, finish_task, joined, offer, signed_in, user_id,
+  add_task, add_wait, add_waiting, disable, finish_task, joined, offer, rename, signed_in, user_id,
 }
 
 with scenarios, test_tabs
@@ -43,8 +41,8 @@ test "the longest names, titles and reasons fit every screen and dialog on a pho
   play(() => {
     (lead, bo) = (signed_in("admin"), joined("Bo"))
     (name, title, reason) = ("N".repeat(100), "W".repeat(100), "r".repeat(200))
-    _ = lead.send(Server.account.rename(Edit.of("Admin", name)))
-    _ = bo.send(Server.account.rename(Edit.of("Bo", "H".repeat(100))))
+    rename(lead, name)
+    rename(bo, "H".repeat(100))
     _ = add_waiting(bo, title, add_task(lead, "M".repeat(100)), reason)
     in_circle = add_task(lead, title)
     add_wait(lead, in_circle, add_waiting(bo, title, in_circle, reason), reason)
@@ -72,7 +70,7 @@ test "the longest names and titles fit every part of a handover on a phone" {
   play(() => {
     (lead, bo, cy) = (signed_in("admin"), joined("Bo"), joined("Cy"))
     for (person, name) in [(lead, "Admin"), (bo, "Bo"), (cy, "Cy")] {
-      _ = person.send(Server.account.rename(Edit.of(name, name.pad_end(100, 'W'))))
+      rename(person, name.pad_end(100, 'W'))
     }
 
     (own, left, offered) = ("M".repeat(100), "W".repeat(100), "H".repeat(100))

@@ -2,7 +2,7 @@ import test_tabs { css }
 import server/scenarios { anonymous, wait }
 import ./main { play }
 import ./morning
-import ./scenes { add_task, finish_task, joined, last_finished, own_task, signed_in }
+import ./scenes { add_task, finish_task, joined, last_finished, own_task, reopen_last, signed_in }
 
 with scenarios
 
@@ -22,10 +22,10 @@ test "an engineer adds tasks, but not a blank one" with test_tabs {
 test "an eighth current task is refused" {
   play(() => {
     ann = joined("Ann")
-    for n in 1..=7 { _ = ann.send(Server.my_tasks.add("Task {n}")) }
-    expect ann.send(Server.my_tasks.add("Task 8")) fails e
+    for n in 1..=7 { _ = add_task(ann, "Task {n}") }
+    expect add_task(ann, "Task 8") fails e
       and e.message == "You already have 7 current tasks. Finish or delete one first."
-    _ = joined("Bo").send(Server.my_tasks.add("Task 1"))
+    _ = add_task(joined("Bo"), "Task 1")
   })
 }
 
@@ -82,7 +82,7 @@ test "a late Finish or Delete doesn't undo a newer Reopen" {
     finish_task(ann, schema)
     expect ann.send(Server.my_tasks.finish(stale)) fails e
       and e.message == "You've already finished that task."
-    ann.send(Server.my_tasks.reopen(Seen.of(last_finished(ann))))
+    reopen_last(ann)
     expect ann.send(Server.my_tasks.finish(stale)) fails e and e.code == "changed_elsewhere"
     expect ann.send(Server.my_tasks.delete(stale)) fails e and e.code == "changed_elsewhere"
   })

@@ -3,8 +3,8 @@ import server/scenarios { TestClient, anonymous, becomes_true }
 import ./main { play }
 import ./my_tasks
 import ./scenes {
-  add_task, add_wait, finish_task, first_wait, joined, last_finished, morning_task, own_task,
-  signed_in,
+  add_task, add_wait, delete_task, finish_task, first_wait, joined, morning_task, own_task,
+  reopen_last, signed_in,
 }
 
 with scenarios
@@ -56,7 +56,7 @@ test "finishing a task ends a wait without removing it, and reopening brings it 
     finish_task(bo, api)
     seen = first_wait(ann, page)
     expect seen.is_over
-    bo.send(Server.my_tasks.reopen(Seen.of(last_finished(bo))))
+    reopen_last(bo)
     expect ann.send(Server.my_waits.remove(Seen.of(seen))) fails e and e.code == "changed_elsewhere"
     expect not first_wait(ann, page).is_over
   })
@@ -69,7 +69,7 @@ test "deleting a task removes its own waits, and never a teammate's" {
     add_wait(bo, api, add_task(ann, "Docs"))
     expect bo.send(deleting_api) fails e and e.message.contains("only they can remove the wait")
     expect morning_task(bo, api).waits.size == 1
-    ann.send(Server.my_tasks.delete(Seen.of(own_task(ann, page))))
+    delete_task(ann, page)
     bo.send(deleting_api)
   })
 }

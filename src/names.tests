@@ -2,18 +2,14 @@
 import calls { Edit }
 import tasks
 import test_tabs { css }
-import server/scenarios { TestClient, checkpoint, kill, start, wait }
+import server/scenarios { checkpoint, kill, start, wait }
 import ./account
 import ./main { play }
 import ./people
-import ./scenes { disable, joined, signed_in, user_id }
+import ./scenes { disable, joined, rename, signed_in, user_id }
 import ./team
 
 with scenarios
-
-fn rename(person: TestClient, name: Str) {
-  _ = person.send(Server.account.rename(Edit.of(person.send(Server.account.me()).name, name)))
-}
 
 test "nobody takes a teammate's name, or one that says that they've left" {
   play(() => {

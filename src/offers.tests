@@ -6,7 +6,7 @@ import ./my_tasks
 import ./people
 import ./scenes {
   add_task, disable, enable, finish_task, last_finished, morning_task, offer, offer_in_dialog,
-  own_task, retitle, signed_in, statuses, user_id, version,
+  own_task, reopen_last, retitle, signed_in, statuses, user_id, version, withdraw_offer,
 }
 import ./schema_team { SchemaTeam }
 
@@ -82,11 +82,11 @@ test "a late offer or withdrawal is refused, even if the task and its offer were
       :renamed => for title in ["Tables", "Schema"] { retitle(cy, schema, title) }
       :reopened => {
         finish_task(cy, schema)
-        cy.send(Server.my_tasks.reopen(Seen.of(last_finished(cy))))
+        reopen_last(cy)
       }
       :offered_again => {
         offer(cy, schema, eli)
-        if not is_offered { cy.send(Server.offers.withdraw(version(cy, schema))) }
+        if not is_offered { withdraw_offer(cy, schema) }
       }
     }
 

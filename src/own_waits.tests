@@ -1,20 +1,14 @@
 // A handover can leave someone waiting on a task of their own. The board is at the top of
 // schema_team.tests.
-import calls { Seen }
 import test_tabs { css }
-import server/scenarios { TestClient }
+import server/scenarios
 import ./main { play }
-import ./my_tasks
-import ./scenes { add_task, add_wait, add_waiting, finish_task, hand_over, own_task }
+import ./scenes { add_task, add_wait, add_waiting, delete_task, finish_task, hand_over }
 import ./schema_team { SchemaTeam }
 
 with scenarios, test_tabs
 
 const own_refusal = "Another of your tasks is waiting on this one. Remove that wait first."
-
-fn delete_task(owner: TestClient, id: Str) {
-  owner.send(Server.my_tasks.delete(Seen.of(own_task(owner, id))))
-}
 
 test "someone who takes the task that they wait on counts behind it, until they remove the wait" {
   play(() => {

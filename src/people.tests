@@ -3,9 +3,7 @@ import test_tabs
 import server/scenarios { TestClient, checkpoint, kill, start }
 import ./main { play }
 import ./people
-import ./scenes {
-  disable, enable, id_of, invite, joined, mailed_code, seen_by, signed_in, use_link, user_id,
-}
+import ./scenes { disable, id_of, joined, mailed_code, seen_by, signed_in, use_link, user_id }
 import ./team
 
 test "an admin invites someone as a lead, demotes them, and disables them"

@@ -54,10 +54,14 @@ pub fn mailed_code(name: Str, since: Checkpoint) -> Text {
 
 pub fn user_id(person: TestClient) -> Text { person.send(Server.account.me()).id }
 
-// The same, for someone who can't sign in.
+// This also finds someone who has only been invited, or is disabled.
 pub fn id_of(staff: TestClient, name: Str) -> Text {
   everyone = staff.send(Server.people.list())
   copy (everyone.first_where(it => it.email == "{name}@example.com") else panic("not listed")).id
+}
+
+pub fn rename(person: TestClient, name: Str) {
+  _ = person.send(Server.account.rename(Edit.of(person.send(Server.account.me()).name, name)))
 }
 
 // The account as it is now.
@@ -72,6 +76,10 @@ pub fn disable(staff: TestClient, id: Str) {
 
 pub fn enable(staff: TestClient, id: Str) {
   _ = staff.send(Server.people.set_disabled(seen_by(staff, id), false))
+}
+
+pub fn give_role(admin: TestClient, id: Str, role: Role) {
+  _ = admin.send(Server.people.set_role(seen_by(admin, id), role))
 }
 
 // ## Tasks
@@ -95,12 +103,25 @@ pub fn retitle(owner: TestClient, id: Str, title: Str) {
   _ = owner.send(Server.my_tasks.update(id, Edit.of(details, Details { ..details, title })))
 }
 
+pub fn set_note(owner: TestClient, id: Str, note: Str) {
+  details = own_task(owner, id).details
+  _ = owner.send(Server.my_tasks.update(id, Edit.of(details, Details { ..details, note })))
+}
+
 pub fn finish_task(owner: TestClient, id: Str) {
   _ = owner.send(Server.my_tasks.finish(Seen.of(own_task(owner, id))))
 }
 
 pub fn last_finished(owner: TestClient) -> morning.Finished {
   owner.send(Server.morning.mine()).finished[0]
+}
+
+pub fn reopen_last(owner: TestClient) {
+  owner.send(Server.my_tasks.reopen(Seen.of(last_finished(owner))))
+}
+
+pub fn delete_task(owner: TestClient, id: Str) {
+  owner.send(Server.my_tasks.delete(Seen.of(own_task(owner, id))))
 }
 
 // ## Waits
@@ -117,6 +138,10 @@ pub fn add_waiting(owner: TestClient, title: Str, awaited_id: Str, reason: Str =
 }
 
 pub fn first_wait(owner: TestClient, id: Str) -> OwnWait { morning_task(owner, id).waits[0].own }
+
+pub fn remove_first_wait(owner: TestClient, id: Str) {
+  owner.send(Server.my_waits.remove(Seen.of(first_wait(owner, id))))
+}
 
 // ## Offers
 
@@ -143,6 +168,19 @@ pub fn offered_titles(recipient: TestClient) -> List<Text> {
 
 pub fn offer(owner: TestClient, id: Str, recipient: TestClient) {
   owner.send(Server.offers.make(version(owner, id), user_id(recipient)))
+}
+
+// Offers a leaver's task.
+pub fn offer_as_lead(lead: TestClient, id: Str, recipient: TestClient) {
+  lead.send(Server.offers.make(leads_version(lead, id), user_id(recipient)))
+}
+
+pub fn withdraw_offer(owner: TestClient, id: Str) {
+  owner.send(Server.offers.withdraw(version(owner, id)))
+}
+
+pub fn decline(recipient: TestClient, id: Str) {
+  recipient.send(Server.offers.decline(received(recipient, id)))
 }
 
 pub fn accept(recipient: TestClient, id: Str) {

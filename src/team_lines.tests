@@ -1,17 +1,15 @@
 // The lines on Team that say what a task is waiting on.
-import calls { Edit, Seen }
+import calls { Seen }
 import tasks
 import test_tabs { BrowserTab, css }
-import server/scenarios { TestClient, becomes_true, wait }
+import server/scenarios { becomes_true, wait }
 import ./main { play }
-import ./my_tasks { Details }
+import ./my_tasks
 import ./my_waits
-import ./offers
-import ./people
 import ./roles { Role }
 import ./scenes {
-  accept, add_task, add_wait, disable, enable, finish_task, first_wait, last_finished,
-  leads_version, offer, own_task, retitle, seen_by, signed_in, user_id,
+  accept, add_task, add_wait, delete_task, disable, enable, finish_task, give_role, offer,
+  offer_as_lead, own_task, remove_first_wait, reopen_last, retitle, set_note, signed_in, user_id,
 }
 import ./schema_team { SchemaTeam }
 import ./team_waits
@@ -36,10 +34,6 @@ fn expect_soon(tab: BrowserTab, expected: [Str]) {
   expect tasks_on(tab).join("\n") == expected.join("\n")
 }
 
-fn reopen_last(owner: TestClient) {
-  owner.send(Server.my_tasks.reopen(Seen.of(last_finished(owner))))
-}
-
 test "a task has a line for what it waits on directly, with no reason or button" {
   play(() => {
     SchemaTeam { ann, cy, dana, .. } = two_hours_on()
@@ -57,12 +51,7 @@ test "a task has a line for what it waits on directly, with no reason or button"
 test "the lines go below the note, and an age begins to stand out on an open screen" {
   play(() => {
     SchemaTeam { ann, page, .. } = two_hours_on()
-    details = own_task(ann, page).details
-    _ = ann.send(Server.my_tasks.update(page, Edit.of(details, Details {
-      ..details,
-      note: "Soon",
-    })))
-
+    set_note(ann, page, "Soon")
     wait(45h + 55m)
     tab = ann.open_tab("/team")
     expect tasks_on(tab)[0] == "Page Soon Waiting on Bo's “API” · 1 day"
@@ -82,7 +71,7 @@ test "an open Team follows a finish, a reopening, a rename and a removed wait" {
     expect_soon(tab, ["Page {on_api}", "API {on_schema}", "Schema"])
     retitle(cy, schema, "Tables")
     expect_soon(tab, ["Page {on_api}", "API Waiting on Cy's “Tables” · 3 days", "Tables"])
-    bo.send(Server.my_waits.remove(Seen.of(first_wait(bo, api))))
+    remove_first_wait(bo, api)
     expect_soon(tab, ["Page {on_api}", "API", "Tables"])
   })
 }
@@ -128,7 +117,7 @@ test "a line says that an owner has left, and names the new one only once they a
     tab = dana.open_tab("/team")
     expect tasks_on(tab) == left_behind
 
-    dana.send(Server.offers.make(leads_version(dana, schema), user_id(bo)))
+    offer_as_lead(dana, schema, bo)
     wait(3s)
     expect tasks_on(tab) == left_behind
     accept(bo, schema)
@@ -140,7 +129,7 @@ test "a wait on a deleted task has no line, though it's on its owner's morning" 
   play(() => {
     SchemaTeam { ann, bo, api, page, .. } = two_hours_on()
     finish_task(ann, page)
-    bo.send(Server.my_tasks.delete(Seen.of(own_task(bo, api))))
+    delete_task(bo, api)
     reopen_last(ann)
     expect ann.open_tab("/").texts(css(".waiting-on .badge")) == ["Deleted"]
     expect tasks_on(ann.open_tab("/team")) == ["Page", "Schema"]
@@ -202,7 +191,7 @@ test "a lead who is demoted loses the lines outside their own chains, on an open
     dana = two_hours_on().dana
     (tab, admin) = (dana.open_tab("/team"), signed_in("admin"))
     expect tasks_on(tab) == ["Page {on_api}", "API {on_schema}", "Schema"]
-    _ = admin.send(Server.people.set_role(seen_by(admin, user_id(dana)), :engineer))
+    give_role(admin, user_id(dana), :engineer)
     expect_soon(tab, ["Page", "API", "Schema"])
   })
 }
@@ -245,7 +234,7 @@ test "an engineer's Team says that waits may be left out, whether or not any is"
     wait(5s)
     expect tasks_on(danas).has(line) and cys.screen() == screen
 
-    _ = admin.send(Server.people.set_role(seen_by(admin, user_id(cy)), :lead))
+    give_role(admin, user_id(cy), :lead)
     wait(5s)
     expect tasks_on(cys).has(line) and not cys.is_visible(left_out)
   })
@@ -258,7 +247,7 @@ test "Team says that waits are left out to just those who can't see them all, as
 
     // Eli has no tasks, so each wait is outside his chains.
     for role in [each(Role.all), each(Role.all)] {
-      _ = admin.send(Server.people.set_role(seen_by(admin, user_id(eli)), role))
+      give_role(admin, user_id(eli), role)
       wait(5s)
       has_every_wait = tasks_on(tab) == ["Page {on_api}", "API {on_schema}", "Schema"]
       expect tab.is_visible(left_out) != has_every_wait
