@@ -1,9 +1,8 @@
 import test_tabs { css, open_tab }
 import server/scenarios { Reply, anonymous, becomes_true, checkpoint, wait }
+import ./api_team { ApiTeam }
 import ./main { play }
-import ./scenes {
-  add_task, add_waiting, disable, enable, joined, mailed_code, sign_in_by_form, signed_in, user_id,
-}
+import ./scenes { disable, enable, joined, mailed_code, sign_in_by_form, signed_in, user_id }
 
 fn post_join(name: Str, code: Text?) -> Reply {
   anonymous().post_call(Server.account.join(name, "{name}@example.com", "a-password", code))
@@ -53,8 +52,7 @@ test "a visitor is offered only a sign-in, and a request to join is refused"
 test "a tab hides its tasks once its user is disabled, and has them again after a new sign-in"
     with scenarios, test_tabs {
   play(() => {
-    (ann, dana) = (joined("Ann"), joined("Dana", :lead))
-    _ = add_waiting(ann, "Page", add_task(joined("Bo"), "API"))
+    ApiTeam { ann, dana, .. } = ApiTeam()
     (tab, ann_id) = (ann.open_tab("/"), user_id(ann))
     expect tab.is_visible("Page")
 

@@ -1,9 +1,10 @@
-// Deleting a task that a teammate has marked a wait on.
+// Deleting a task that a teammate has marked a wait on. The board is at the top of api_team.tests.
 import calls { Edit, Seen }
 import tasks
 import test_tabs { css }
-import server/scenarios { TestClient, kill, start, stored_rows }
+import server/scenarios { kill, start, stored_rows }
 import server/two_worlds
+import ./api_team { ApiTeam }
 import ./main { play }
 import ./morning
 import ./my_tasks { Details }
@@ -19,18 +20,9 @@ import ./team_waits
 
 with scenarios
 
-// Ann's Page waits on Bo's API, and Dana is the lead.
-data Trio { ann: TestClient, bo: TestClient, dana: TestClient, page: Text, api: Text }
-
-fn Trio.new() -> Trio {
-  (ann, bo, dana) = (joined("Ann"), joined("Bo"), joined("Dana", :lead))
-  api = add_task(bo, "API")
-  Trio { page: add_waiting(ann, "Page", api, "Need the schema"), ann, bo, dana, api }
-}
-
 test "a wait from a finished task doesn't stop a delete, and the task then appears nowhere" {
   play(() => {
-    Trio { ann, bo, dana, page, api, .. } = Trio()
+    ApiTeam { ann, bo, dana, page, api } = ApiTeam()
     expect delete_task(bo, api) fails e
       and e.message
         == "A teammate is waiting on this task, and only they can remove the wait. You can finish the task instead."
@@ -50,7 +42,7 @@ test "a wait from a finished task doesn't stop a delete, and the task then appea
 
 test "a deleted task can't be edited, finished, reopened, deleted again or waited on" {
   play(() => {
-    Trio { ann, bo, page, api, .. } = Trio()
+    ApiTeam { ann, bo, page, api, .. } = ApiTeam()
     finish_task(bo, api)
     finished = last_finished(bo)
     reopen_last(bo)
@@ -88,7 +80,7 @@ test "an owner who deletes a task is sent just what they would be if nobody had 
 test "a reopened task shows its wait on a deleted one, which only its owner can clear"
     with test_tabs {
   play(() => {
-    Trio { ann, bo, dana, page, api, .. } = Trio()
+    ApiTeam { ann, bo, dana, page, api } = ApiTeam()
     finish_task(ann, page)
     retitle(bo, api, "API v2")
     delete_task(bo, api)
@@ -112,7 +104,7 @@ test "a reopened task shows its wait on a deleted one, which only its owner can 
 
 test "a leaver's wait survives a delete, and counts nowhere when they're back" with test_tabs {
   play(() => {
-    Trio { ann, bo, dana, page, api } = Trio()
+    ApiTeam { ann, bo, dana, page, api } = ApiTeam()
     ann_id = user_id(ann)
     add_wait(ann, page, add_task(joined("Cy"), "Schema"))
     disable(dana, ann_id)
@@ -129,7 +121,7 @@ test "a leaver's wait survives a delete, and counts nowhere when they're back" w
 
 test "a deleted task is saved only until the last wait on it has gone" {
   play(() => {
-    Trio { ann, bo, page, api, .. } = Trio()
+    ApiTeam { ann, bo, page, api, .. } = ApiTeam()
     docs = add_waiting(ann, "Docs", api)
     for id in [page, docs] { finish_task(ann, id) }
     for id in [api, add_task(bo, "Keys")] { delete_task(bo, id) }
@@ -147,7 +139,7 @@ test "a deleted task is saved only until the last wait on it has gone" {
 
 test "if a task is deleted as one that waits on it is reopened, the wait is still there" {
   play(() => {
-    Trio { ann, bo, page, api, .. } = Trio()
+    ApiTeam { ann, bo, page, api, .. } = ApiTeam()
     finish_task(ann, page)
     reopening = Server.my_tasks.reopen(Seen.of(last_finished(ann)))
     deleting = Server.my_tasks.delete(Seen.of(own_task(bo, api)))

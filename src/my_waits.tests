@@ -1,5 +1,7 @@
+// The board is at the top of api_team.tests.
 import test_tabs { css }
-import server/scenarios { TestClient, anonymous, becomes_true }
+import server/scenarios { anonymous, becomes_true }
+import ./api_team { ApiTeam }
 import ./main { play }
 import ./my_tasks
 import ./scenes {
@@ -9,19 +11,9 @@ import ./scenes {
 
 with scenarios
 
-data Pair { ann: TestClient, bo: TestClient, page: Text, api: Text }
-
-// Ann's Page waits on Bo's API.
-fn waiting_pair() -> Pair {
-  (ann, bo) = (joined("Ann"), joined("Bo"))
-  (page, api) = (add_task(ann, "Page"), add_task(bo, "API"))
-  add_wait(ann, page, api)
-  Pair { ann, bo, page, api }
-}
-
 test "only the waiting person can remove a wait or add one, and not even an admin" {
   play(() => {
-    Pair { ann, bo, page, api } = waiting_pair()
+    ApiTeam { ann, bo, page, api, .. } = ApiTeam()
     removing = Server.my_waits.remove(Seen.of(first_wait(ann, page)))
     refusal = "Only the person who is waiting can add or remove a wait."
     for other in [bo, signed_in("admin")] {
@@ -38,7 +30,7 @@ test "only the waiting person can remove a wait or add one, and not even an admi
 
 test "a wait that makes no sense is refused, with the reason" {
   play(() => {
-    Pair { ann, bo, page, api } = waiting_pair()
+    ApiTeam { ann, bo, page, api, .. } = ApiTeam()
     docs = add_task(ann, "Docs")
     expect add_wait(ann, page, api) fails e and e.message == "You're already waiting on that task."
     expect add_wait(ann, page, page) fails e and e.message.starts_with("Choose a teammate's task")
@@ -52,7 +44,7 @@ test "a wait that makes no sense is refused, with the reason" {
 
 test "finishing a task ends a wait without removing it, and reopening brings it back" {
   play(() => {
-    Pair { ann, bo, page, api } = waiting_pair()
+    ApiTeam { ann, bo, page, api, .. } = ApiTeam()
     finish_task(bo, api)
     seen = first_wait(ann, page)
     expect seen.is_over
@@ -64,7 +56,7 @@ test "finishing a task ends a wait without removing it, and reopening brings it 
 
 test "deleting a task removes its own waits, and never a teammate's" {
   play(() => {
-    Pair { ann, bo, page, api } = waiting_pair()
+    ApiTeam { ann, bo, page, api, .. } = ApiTeam()
     deleting_api = Server.my_tasks.delete(Seen.of(own_task(bo, api)))
     add_wait(bo, api, add_task(ann, "Docs"))
     expect bo.send(deleting_api) fails e and e.message.contains("only they can remove the wait")
@@ -78,7 +70,7 @@ test "deleting a task removes its own waits, and never a teammate's" {
 
 test "an engineer finds a teammate's task, waits on it, and stops waiting" with test_tabs {
   play(() => {
-    Pair { ann, bo, .. } = waiting_pair()
+    ApiTeam { ann, bo, .. } = ApiTeam(reason: "")
     _ = (add_task(bo, "Schema"), add_task(joined("Cy"), "Schema"), add_task(ann, "Docs"))
     finish_task(bo, add_task(bo, "Old"))
     tab = ann.open_tab("/")
@@ -109,8 +101,8 @@ test "Add a wait says so if there's no teammate's task to wait on" with test_tab
 
 test "an open page shows that a wait is over, and that Undo has brought it back" with test_tabs {
   play(() => {
-    pair = waiting_pair()
-    (ann, bo) = (pair.ann.open_tab("/"), pair.bo.open_tab("/"))
+    team = ApiTeam()
+    (ann, bo) = (team.ann.open_tab("/"), team.bo.open_tab("/"))
     bo.click("Finish API")
     expect becomes_true(3s, () => ann.is_visible("Clear the wait on API"))
     bo.click("Undo")
@@ -120,7 +112,7 @@ test "an open page shows that a wait is over, and that Undo has brought it back"
 
 test "an owner is told why a task that's waited on can't be deleted" with test_tabs {
   play(() => {
-    tab = waiting_pair().bo.open_tab("/")
+    tab = ApiTeam().bo.open_tab("/")
     tab.click("More for API")
     tab.click("Delete")
     tab.click("Delete task")
