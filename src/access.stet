@@ -139,78 +139,6 @@ fn State.check_may_answer(self, user: User, seen: Seen<Version>) {
   seen.check_unchanged(@version(seen.value.task_id))
 }
 
-// ## People
-
-pub fn State.teammates(self) -> List<Teammate> {
-  claim result.all_distinct(person => person.id)
-  claim every id: Text {
-    (any person in result { person.id == id }) == (@names.has(id) and not @leavers.has(id))
-  }
-
-  @names.all().keys().filter(id => not @leavers.has(id)).map(id => @teammate(id))
-}
-
-// None says that they haven't left. Either way, the offers of their tasks and those to them end.
-// main.stet lists the mutations that may call this.
-pub fn State.set_left_at(edit self, id: Str, left_at: Moment?) {
-  if left_at is some(time) { @leavers.put(id, time) } else { @leavers.remove(id) }
-  @end_offers_of(id)
-}
-
-// Someone can keep the name that they have, even if it wouldn't be accepted as a new one.
-pub fn State.set_name(edit self, id: Str, name: UserName) {
-  if @names.get(id) == name { return }
-  check_one_line(name, "name")
-  if says_has_left(name) {
-    fail calls.invalid("A name can't end in “(has left)”.", field: "name")
-  }
-
-  if @is_anothers_name(id, name) {
-    fail calls.invalid("Someone else has that name. Add an initial or a surname.", field: "name")
-  }
-
-  @names.put(id, name)
-}
-
-// Names are compared without their case, or the spaces at either end.
-fn State.is_anothers_name(self, id: Str, name: Str) -> Bool {
-  claim result == any other_id: Text {
-    other_id != id
-      and @names.row(other_id) is some(other)
-      and unicode.name_key(other) == unicode.name_key(name)
-  }
-
-  wanted = unicode.name_key(name)
-  @names.all()
-    .to_map()
-    .any((other_id, other) => other_id != id and unicode.name_key(other) == wanted)
-}
-
-fn says_has_left(name: Str) -> Bool { unicode.name_key(name).ends_with("(has left)") }
-
-pub fn State.access_revision(self, email: Str) -> Int {
-  @access_revisions.get(unicode.name_key(email)) else 0
-}
-
-pub fn State.newest_access_revision(self) -> Int {
-  claim result >= 0 and every email: Text { result >= @access_revision(email) }
-
-  max(0, @access_revisions.all().values().max() else 0)
-}
-
-// Finding the newest revision reads every row, so a change to many accounts passes them together.
-pub fn State.revise_access(edit self, emails: [Text]) {
-  claim every email in emails { @access_revision(email) > old @newest_access_revision() }
-
-  revision = @newest_access_revision() + 1
-  for email in emails { @access_revisions.put(unicode.name_key(email), revision) }
-}
-
-fn State.teammate(self, id: Str) -> Teammate {
-  name = @names.get(id) else panic("every account is given a name")
-  Teammate { id, name: if @leavers.has(id) { "{name} (has left)" } else { name }, own_name: name }
-}
-
 // ## Seeing waits
 
 pub fn State.whole_board(self, user: User) -> Board {
@@ -266,90 +194,6 @@ fn links_around(whole: Board, person_id: Text) -> List<Link> {
   links.map(link => {
     is_party = own_ids.has(link.waiting_id) or own_ids.has(link.awaited_id)
     if is_party { link } else { Link { ..link, reason: "" } }
-  })
-}
-
-// A wait only counts while both of its tasks are current, and the waiting person is on the team.
-fn State.current_board(self) -> Board {
-  claim @is_whole_board(result)
-  claim are_in_order(@current_cards(), result.chains.links)
-
-  cards = @current_cards()
-  var links = List<Link>()
-  for at, card in cards {
-    invariant every link in links {
-      @is_counted_wait(link) and has_card(cards[..at], link.waiting_id)
-    }
-
-    invariant every link in links { place_among(cards, link.waiting_id) < at }
-    invariant every done in cards[..at] {
-      every awaited_id: Text {
-        if @counts(done.id, awaited_id) { has_link(links, done.id, awaited_id) }
-      }
-    }
-
-    links.append(@links_from(card.id))
-  }
-
-  @board_with(links)
-}
-
-// A leaver's task is on the board only if one of these links waits on it. So neither the cards nor
-// their order can tell of any other wait.
-fn State.board_with(self, links: [Link]) -> Board {
-  proved require every link in links { @counts(link.waiting_id, link.awaited_id) }
-  proved require links.all_distinct(link => (link.waiting_id, link.awaited_id))
-  claim result.chains.links == links and @are_shown_tasks(result.cards, links)
-
-  awaited = Set.of(links.map(link => link.awaited_id)).keys().map(id => @card(id))
-  prove awaited.all_distinct(card => card.id)
-  prove every card in awaited {
-    @is_saved_task(card) and any link in links { link.awaited_id == card.id }
-  }
-
-  prove every link in links { has_card(awaited, link.awaited_id) }
-  (current, left_behind) = (@current_cards(), awaited.filter(card => @leavers.has(card.owner.id)))
-  prove left_behind.all_distinct(card => card.id)
-  prove every card in left_behind {
-    @is_saved_task(card)
-      and @is_unfinished(card.id)
-      and not @is_worked_on(card.id)
-      and any link in links { link.awaited_id == card.id }
-  }
-
-  prove every link in links {
-    @is_worked_on(link.awaited_id) or has_card(left_behind, link.awaited_id)
-  }
-
-  Board(current + left_behind, links)
-}
-
-fn State.links_from(self, waiting_id: Text) -> List<Link> {
-  claim every link in result { link.waiting_id == waiting_id }
-  claim if @is_worked_on(waiting_id) {
-    every link in result { @is_counted_wait(link) }
-  }
-
-  claim every awaited_id: Text {
-    if @counts(waiting_id, awaited_id) { has_link(result, waiting_id, awaited_id) }
-  }
-
-  claim every at, link in result {
-    every earlier in 0..at { result[earlier].awaited_id < link.awaited_id }
-  }
-
-  rows = @waits.all().under(waiting_id).to_list()
-  prove every row in rows { row.0.0 == waiting_id }
-  prove every at, row in rows {
-    every earlier in 0..at { rows[earlier].0.1 < row.0.1 }
-  }
-
-  rows.filter_map((((_, awaited_id), wait)) => {
-    if @is_current(awaited_id) {
-      Link { waiting_id, awaited_id, since: wait.since, reason: wait.reason }
-    } else {
-      none
-    }
   })
 }
 

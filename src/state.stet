@@ -1,7 +1,9 @@
 // What the server saves, and the rules that it follows. Rows are held in memory, and each change is
 // synced to a log on disk before the reply is sent.
 part access
+part state_board
 part state_offers
+part state_people
 part board_rules
 part board_lemmas
 part offer_rules
