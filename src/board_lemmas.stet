@@ -1,4 +1,4 @@
-// The longer steps in the proofs of access.stet's claims.
+// The longer steps in the proofs of the claims in access.stet and privacy.stet.
 part of state
 
 // What `links_around` gives, in terms of the whole board.

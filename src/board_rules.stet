@@ -1,5 +1,5 @@
 // Which saved tasks and waits belong on a board. This follows NOTES.md, and none of it runs. It
-// calls nothing in access.stet, whose claims say that the boards built there agree with it.
+// calls nothing in access.stet or the state_ files, whose claims say that they agree with it.
 part of state
 
 // ## The whole team's board

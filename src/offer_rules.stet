@@ -1,5 +1,5 @@
 // Who may do what with an offer, and who may see one. This follows NOTES.md, and none of it runs.
-// It calls nothing in access.stet.
+// It calls nothing in access.stet or the state_ files.
 part of state
 
 // It's a current task, and either the user's own, or a leaver's when the user is a lead.

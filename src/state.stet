@@ -4,6 +4,8 @@ part access
 part state_board
 part state_offers
 part state_people
+part state_tasks
+part state_waits
 part board_rules
 part board_lemmas
 part offer_rules
