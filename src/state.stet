@@ -125,160 +125,201 @@ pub State is saved_state.Stored {
   keeps_jobs = true
   staff_role = Role.lead.rank()  // The lowest rank for an export that takes `Staff`.
 
-  // This runs after every change, whichever mutation, job or sign-up made it. If a rule is broken,
-  // nothing is saved. Each `proved require` also has `stet prove` show that no mutation breaks it.
+  // This runs after every change, and if a rule is broken, nothing is saved. Each `proved require`
+  // also has `stet prove` show that no mutation breaks the rule above it.
   fn rules(before: State, after: State, edit tx: saved_state.Tx) {
-    State { names, leavers, access_revisions, tasks, waits, deleted_tasks, offers, senders } = after
+    // A new table won't compile until it's listed here, as a reminder to give it rules.
+    State {
+      names,
+      tasks,
+      waits,
+      leavers: _,
+      access_revisions: _,
+      deleted_tasks: _,
+      offers: _,
+      senders: _,
+    } = after
 
-    only_own_name = names.all_changes(before.names, (member_id, _, _) => member_id == tx.user_id)
-    tx.guard_rule(
-      "only a lead can set someone else's name",
-      only_own_name or tx.role >= Role.lead.rank(),
+    rules_about_names(before, after, edit tx)
+    rules_about_access(before, after, edit tx)
+    rules_about_tasks(before, after, edit tx)
+    rules_about_waits(before, after, edit tx)
+    rules_about_offers(before, after, edit tx)
+
+    // This one spans the groups. It also has to stay here: their `proved require` lines are only
+    // passed on to each mutation's proof if this function has one of its own.
+    kept = tx.keeps_rule(
+      "new text has no line break or control character",
+      names.all_new_values(before.names, name => name, name => is_one_line(name))
+        and tasks.all_new_values(before.tasks, task => task.title, title => is_one_line(title))
+        and tasks.all_new_values(before.tasks, task => task.note, note => is_one_line(note))
+        and waits.all_new_values(before.waits, wait => wait.reason, reason => is_one_line(reason)),
     )
+    proved require kept
+  }
+}
 
-    are_told_apart = names.all_changes(before.names, (id, old_name, new_name) => {
+// ## Names
+
+fn rules_about_names(before: State, after: State, edit tx: saved_state.Tx) {
+  State { names, .. } = after
+
+  tx.guard_rule(
+    "only a lead can set someone else's name",
+    names.all_changes(before.names, (member_id, _, _) => member_id == tx.user_id)
+      or tx.role >= Role.lead.rank(),
+  )
+
+  kept = tx.keeps_rule(
+    "a new name is nobody else's, and doesn't look like a leaver's",
+    names.all_changes(before.names, (id, old_name, new_name) => {
       name = new_name else return true
       may_be_from_settings = old_name is none and name == added_admins_name
       may_be_from_settings or not (says_has_left(name) or after.is_anothers_name(id, name))
-    })
+    }),
+  )
+  proved require kept
+}
 
-    kept_told_apart =
-      tx.keeps_rule("a new name is nobody else's, and doesn't look like a leaver's", are_told_apart)
-    proved require kept_told_apart
+// ## Leavers, roles and invitations
 
-    only_single_lines = names.all_new_values(before.names, name => name, name => is_one_line(name))
-      and tasks.all_new_values(before.tasks, task => task.title, title => is_one_line(title))
-      and tasks.all_new_values(before.tasks, task => task.note, note => is_one_line(note))
-      and waits.all_new_values(before.waits, wait => wait.reason, reason => is_one_line(reason))
-    kept_single_lines =
-      tx.keeps_rule("new text has no line break or control character", only_single_lines)
-    proved require kept_single_lines
+fn rules_about_access(before: State, after: State, edit tx: saved_state.Tx) {
+  State { names, leavers, access_revisions, senders, .. } = after
 
-    same_leavers = leavers.all_changes(before.leavers, (_, _, _) => false)
-    kept_leavers =
-      tx.keeps_rule("only a lead can say who has left", same_leavers or tx.role >= Role.lead.rank())
-    proved require kept_leavers
+  var kept = tx.keeps_rule(
+    "only a lead can say who has left",
+    leavers.all_changes(before.leavers, (_, _, _) => false) or tx.role >= Role.lead.rank(),
+  )
+  proved require kept
 
-    // A proof can't see into the accounts, so this is only guarded. people.stet has the claims.
-    follows_accounts = leavers.all_changes(before.leavers, (id, _, left_at) => {
+  // A proof can't see into the accounts, so these two are only guarded. people.stet has the claims.
+  tx.guard_rule(
+    "someone has left just while their account is disabled",
+    leavers.all_changes(before.leavers, (id, _, left_at) => {
       member = tx.members.get(id) else return true
       member.disabled == (left_at is not none)
-    })
+    }),
+  )
 
-    tx.guard_rule("someone has left just while their account is disabled", follows_accounts)
+  tx.guard_rule(
+    "a change to someone's access has a new revision",
+    leavers.all_changes(before.leavers, (id, _, _) => after.has_revised(before, tx, id))
+      and tx.members.new_roles().all(change => after.has_revised(before, tx, change.id)),
+  )
 
-    revises_leavers =
-      leavers.all_changes(before.leavers, (id, _, _) => after.has_revised(before, tx, id))
-    revises_roles = tx.members.new_roles().all(change => after.has_revised(before, tx, change.id))
-    tx.guard_rule(
-      "a change to someone's access has a new revision",
-      revises_leavers and revises_roles,
-    )
-
-    only_go_up = access_revisions.all_changes(before.access_revisions, (_, old_one, new_one) => {
+  kept = tx.keeps_rule(
+    "a revision of someone's access never comes back",
+    access_revisions.all_changes(before.access_revisions, (_, old_one, new_one) => {
       new_one is some(revision) and revision > (old_one else 0)
-    })
+    }),
+  )
+  proved require kept
 
-    kept_going_up = tx.keeps_rule("a revision of someone's access never comes back", only_go_up)
-    proved require kept_going_up
-
-    keeps_sender = senders.all_changes(before.senders, (id, _, sender_id) => {
+  kept = tx.keeps_rule(
+    "an invitation's sender is whoever sent it, and is kept while its account is",
+    senders.all_changes(before.senders, (id, _, sender_id) => {
       if sender_id is none { not names.has(id) } else { sender_id == tx.user_id }
-    })
+    }),
+  )
+  proved require kept
+}
 
-    kept_sender = tx.keeps_rule(
-      "an invitation's sender is whoever sent it, and is kept while its account is",
-      keeps_sender,
-    )
-    proved require kept_sender
+fn State.has_revised(self, before: State, tx: saved_state.Tx, member_id: Str) -> Bool {
+  member = tx.members.get(member_id) else return true
+  @access_revision(member.name) > before.access_revision(member.name)
+}
 
-    only_own_tasks = tasks.all_changes(before.tasks, (_, old_task, new_task) => {
+// ## Tasks
+
+fn rules_about_tasks(before: State, after: State, edit tx: saved_state.Tx) {
+  State { tasks, .. } = after
+
+  var kept = tx.keeps_rule(
+    "only its owner can add, change or finish a task",
+    tasks.all_changes(before.tasks, (_, old_task, new_task) => {
       changes_hands(old_task, new_task)
         or old_task?.owner_id == tx.user_id
         or new_task?.owner_id == tx.user_id
-    })
+    }),
+  )
+  proved require kept
 
-    kept_own_tasks =
-      tx.keeps_rule("only its owner can add, change or finish a task", only_own_tasks)
-    proved require kept_own_tasks
-
-    only_when_accepted = tasks.all_changes(before.tasks, (id, old_task, new_task) => {
-      if not changes_hands(old_task, new_task) { return true }
-      (some(previous), some(task), some(offer)) =
-        (old_task, new_task, before.offers.get(id)) else return false
-      offer.status is :standing
-        and offer.recipient_id == tx.user_id
-        and task == Task { ..previous, owner_id: tx.user_id, revision: task.revision }
-        and task.revision > previous.revision
-    })
-
-    kept_only_when_accepted = tx.keeps_rule(
-      "a task changes hands only when its recipient accepts a standing offer",
-      only_when_accepted,
-    )
-    proved require kept_only_when_accepted
-
-    only_a_few = tasks.all_changes(before.tasks, (_, old_task, new_task) => {
+  kept = tx.keeps_rule(
+    "nobody takes on more than a few tasks",
+    tasks.all_changes(before.tasks, (_, old_task, new_task) => {
       task = new_task else return true
       had_a_place = old_task is some(previous)
         and previous.finished_at is none
         and previous.owner_id == task.owner_id
       had_a_place or tasks.count_by(it => it.current, task.owner_id) <= max_current_tasks
-    })
+    }),
+  )
+  proved require kept
+}
 
-    kept_only_a_few = tx.keeps_rule("nobody takes on more than a few tasks", only_a_few)
-    proved require kept_only_a_few
+fn changes_hands(old_task: Task?, new_task: Task?) -> Bool {
+  old_task is some(previous) and new_task is some(task) and previous.owner_id != task.owner_id
+}
 
-    only_own_waits = waits.all_changes(before.waits, ((waiting_id, _), _, _) => {
+// ## Waits, and the deleted tasks that they're on
+
+fn rules_about_waits(before: State, after: State, edit tx: saved_state.Tx) {
+  State { tasks, waits, deleted_tasks, .. } = after
+
+  var kept = tx.keeps_rule(
+    "only the waiting person can add or remove a wait",
+    waits.all_changes(before.waits, ((waiting_id, _), _, _) => {
       before.tasks.get(waiting_id)?.owner_id == tx.user_id
-    })
+    }),
+  )
+  proved require kept
 
-    kept_own_waits =
-      tx.keeps_rule("only the waiting person can add or remove a wait", only_own_waits)
-    proved require kept_own_waits
+  kept = tx.keeps_rule(
+    "a wait begins between two people's current tasks",
+    waits.all_changes(before.waits, ((waiting_id, awaited_id), _, wait) => {
+      if wait is none { return true }
+      (some(waiting), some(awaited)) =
+        (tasks.get(waiting_id), tasks.get(awaited_id)) else return false
+      waiting.owner_id != awaited.owner_id
+        and waiting.finished_at is none
+        and awaited.finished_at is none
+    }),
+  )
+  proved require kept
 
-    begins_between_teammates = waits.all_changes(
-      before.waits,
-      ((waiting_id, awaited_id), _, wait) => {
-        if wait is none { return true }
-        (some(waiting), some(awaited)) =
-          (tasks.get(waiting_id), tasks.get(awaited_id)) else return false
-        waiting.owner_id != awaited.owner_id
-          and waiting.finished_at is none
-          and awaited.finished_at is none
-      },
-    )
-    kept_between_teammates =
-      tx.keeps_rule("a wait begins between two people's current tasks", begins_between_teammates)
-    proved require kept_between_teammates
-
-    holds_nobody_up = tasks.all_changes(before.tasks, (id, _, task) => {
+  kept = tx.keeps_rule(
+    "a deleted task has no waits of its own, and none that counted was on it",
+    tasks.all_changes(before.tasks, (id, _, task) => {
       task is not none or (waits.count_under(id) == 0 and not after.has_active_waiter(id))
-    })
+    }),
+  )
+  proved require kept
 
-    kept_nobody_held_up = tx.keeps_rule(
-      "a deleted task has no waits of its own, and none that counted was on it",
-      holds_nobody_up,
-    )
-    proved require kept_nobody_held_up
+  is_remembered = tasks.all_changes(before.tasks, (id, old_task, task) => {
+    (some(last), none) = (old_task, task) else return true
+    not after.has_wait_on(id)
+      or deleted_tasks.get(id) == DeletedTask { owner_id: last.owner_id, title: last.title }
+  })
 
-    remembers_task = tasks.all_changes(before.tasks, (id, old_task, task) => {
-      (some(last), none) = (old_task, task) else return true
-      not after.has_wait_on(id)
-        or deleted_tasks.get(id) == DeletedTask { owner_id: last.owner_id, title: last.title }
-    })
+  stays_remembered = deleted_tasks.all_changes(before.deleted_tasks, (id, _, _) => {
+    not after.has_wait_on(id) or (before.tasks.has(id) and not tasks.has(id))
+  })
 
-    stays_remembered = deleted_tasks.all_changes(before.deleted_tasks, (id, _, _) => {
-      not after.has_wait_on(id) or (before.tasks.has(id) and not tasks.has(id))
-    })
+  kept = tx.keeps_rule(
+    "a deleted task's last title and owner are kept while a wait is on it",
+    is_remembered and stays_remembered,
+  )
+  proved require kept
+}
 
-    kept_remembered = tx.keeps_rule(
-      "a deleted task's last title and owner are kept while a wait is on it",
-      remembers_task and stays_remembered,
-    )
-    proved require kept_remembered
+// ## Offers
 
-    made_by_right = offers.all_changes(before.offers, (id, _, new_offer) => {
+fn rules_about_offers(before: State, after: State, edit tx: saved_state.Tx) {
+  State { names, leavers, tasks, waits, offers, .. } = after
+
+  var kept = tx.keeps_rule(
+    "a current task is offered to a teammate by its owner, or for a leaver by a lead",
+    offers.all_changes(before.offers, (id, _, new_offer) => {
       offer = new_offer else return true
       if offer.status is not :standing { return true }
       task = before.tasks.get(id) else return false
@@ -289,69 +330,72 @@ pub State is saved_state.Stored {
         and offer.recipient_id != task.owner_id
         and names.has(offer.recipient_id)
         and not leavers.has(offer.recipient_id)
-    })
+    }),
+  )
+  proved require kept
 
-    kept_made_by_right = tx.keeps_rule(
-      "a current task is offered to a teammate by its owner, or for a leaver by a lead",
-      made_by_right,
-    )
-    proved require kept_made_by_right
+  kept = tx.keeps_rule(
+    "a task changes hands only when its recipient accepts a standing offer",
+    tasks.all_changes(before.tasks, (id, old_task, new_task) => {
+      if not changes_hands(old_task, new_task) { return true }
+      (some(previous), some(task), some(offer)) =
+        (old_task, new_task, before.offers.get(id)) else return false
+      offer.status is :standing
+        and offer.recipient_id == tx.user_id
+        and task == Task { ..previous, owner_id: tx.user_id, revision: task.revision }
+        and task.revision > previous.revision
+    }),
+  )
+  proved require kept
 
-    declined_by_recipient = offers.all_changes(before.offers, (_, old_offer, new_offer) => {
+  kept = tx.keeps_rule(
+    "only its recipient can decline a standing offer",
+    offers.all_changes(before.offers, (_, old_offer, new_offer) => {
       if new_offer?.status != :declined { return true }
       offer = old_offer else return false
       offer.status is :standing
         and offer.recipient_id == tx.user_id
         and new_offer == Offer { ..offer, status: :declined }
-    })
+    }),
+  )
+  proved require kept
 
-    kept_declined_by_recipient =
-      tx.keeps_rule("only its recipient can decline a standing offer", declined_by_recipient)
-    proved require kept_declined_by_recipient
+  // A handover ends an offer, so this covers that too. Only a delete takes away both.
+  kept = tx.keeps_rule(
+    "no offer or handover adds, removes or alters a wait",
+    waits.all_changes(before.waits, (_, _, _) => false)
+      or offers.all_changes(before.offers, (id, _, _) => not tasks.has(id)),
+  )
+  proved require kept
 
-    // A handover ends an offer, so this covers that too. Only a delete takes away both.
-    leaves_waits_alone = waits.all_changes(before.waits, (_, _, _) => false)
-      or offers.all_changes(before.offers, (id, _, _) => not tasks.has(id))
-    kept_waits_alone =
-      tx.keeps_rule("no offer or handover adds, removes or alters a wait", leaves_waits_alone)
-    proved require kept_waits_alone
-
-    ends_with_task = tasks.all_changes(before.tasks, (id, old_task, new_task) => {
+  kept = tx.keeps_rule(
+    "an offer ends when its task is finished, deleted or handed over",
+    tasks.all_changes(before.tasks, (id, old_task, new_task) => {
       (after.is_current(id) and not changes_hands(old_task, new_task)) or not offers.has(id)
-    })
+    }),
+  )
+  proved require kept
 
-    kept_ending_with_task = tx.keeps_rule(
-      "an offer ends when its task is finished, deleted or handed over",
-      ends_with_task,
-    )
-    proved require kept_ending_with_task
-
-    // Otherwise a task could look as it did before it was ever offered.
-    outlasts_revision = offers.all_changes(before.offers, (id, _, offer) => {
-      (none, some(previous), some(task)) =
-        (offer, before.tasks.get(id), tasks.get(id)) else return true
-      task.revision > previous.revision
-    })
-
-    kept_outlasting =
-      tx.keeps_rule("an offer is only forgotten when its task changes", outlasts_revision)
-    proved require kept_outlasting
-
-    ends_with_account = leavers.all_changes(before.leavers, (id, _, _) => after.has_no_offers(id))
+  kept = tx.keeps_rule(
+    "an offer ends when its owner's or recipient's account is disabled, enabled or withdrawn",
+    leavers.all_changes(before.leavers, (id, _, _) => after.has_no_offers(id))
       and names.all_changes(
         before.names,
         (id, _, name) => name is not none or after.has_no_offers(id),
-      )
-    kept_ending_with_account = tx.keeps_rule(
-      "an offer ends when its owner's or recipient's account is disabled, enabled or withdrawn",
-      ends_with_account,
-    )
-    proved require kept_ending_with_account
-  }
-}
+      ),
+  )
+  proved require kept
 
-fn changes_hands(old_task: Task?, new_task: Task?) -> Bool {
-  old_task is some(previous) and new_task is some(task) and previous.owner_id != task.owner_id
+  // Otherwise a task could look as it did before it was ever offered.
+  kept = tx.keeps_rule(
+    "an offer is only forgotten when its task changes",
+    offers.all_changes(before.offers, (id, _, offer) => {
+      (none, some(previous), some(task)) =
+        (offer, before.tasks.get(id), tasks.get(id)) else return true
+      task.revision > previous.revision
+    }),
+  )
+  proved require kept
 }
 
 // Every offer of the person's tasks has ended, and so has every offer to them.
@@ -362,9 +406,4 @@ fn State.has_no_offers(self, person_id: Str) -> Bool {
     offer.status is :ended
       or (offer.recipient_id != person_id and @tasks.get(task_id)?.owner_id != person_id)
   })
-}
-
-fn State.has_revised(self, before: State, tx: saved_state.Tx, member_id: Str) -> Bool {
-  member = tx.members.get(member_id) else return true
-  @access_revision(member.name) > before.access_revision(member.name)
 }
