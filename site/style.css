@@ -22,7 +22,6 @@
 .sign-in-again[open] { display: grid; gap: 1rem }
 .sign-in-again > .row { order: -1 }
 .sign-in-again::backdrop { background: var(--background) }
-fieldset[name=code] { display: contents }
 
 /* A name or a title may be one long word, such as a link. */
 .morning, .advice, .toast, dialog { overflow-wrap: anywhere }

@@ -1,12 +1,8 @@
 import test_tabs { css, open_tab }
-import server/scenarios { Reply, anonymous, becomes_true, checkpoint, wait }
+import server/scenarios { anonymous, becomes_true, checkpoint, wait }
 import ./api_team { ApiTeam }
 import ./main { play }
-import ./scenes { disable, enable, joined, mailed_code, sign_in_by_form, signed_in, user_id }
-
-fn post_join(name: Str, code: Text?) -> Reply {
-  anonymous().post_call(Server.account.join(name, "{name}@example.com", "a-password", code))
-}
+import ./scenes { disable, enable, joined, sign_in_by_form, signed_in, user_id }
 
 test "signing in takes the right password, which its owner can change" with scenarios, test_tabs {
   play(() => {
@@ -22,13 +18,11 @@ test "signing in takes the right password, which its owner can change" with scen
   })
 }
 
-test "nobody joins without the code that was mailed to their address" with scenarios {
+test "nobody joins without an invitation, whatever code they bring" with scenarios {
   play(() => {
-    since = checkpoint()
-    _ = post_join("ann", none)
-    code = if anyone_may_join { mailed_code("ann", since) } else { "" }
-    refusal = if anyone_may_join { "That code is wrong" } else { "You need an invitation" }
-    expect post_join("bo", code).contains(refusal)
+    code: Text? = each(none, "", "123456")
+    joining = Server.account.join("bo", "bo@example.com", "a-password", code)
+    expect anonymous().post_call(joining).contains("You need an invitation")
     expect anonymous().send(Server.account.sign_in("bo@example.com", "a-password")) fails _
   })
 }
@@ -41,8 +35,9 @@ test "a visitor is offered only a sign-in, and a request to join is refused"
       == ["Email", "Password", "Sign in", "Forgot your password?"]
     expect tab.is_visible("New here? Ask your team lead for an invitation.")
 
-    joining = Server.account.join("Zed", "zed@example.com", "a-password", none)
-    reply = anonymous().post_call(joining)
+    // This is written out, so that it stays the same if a parameter is renamed.
+    joining = `{"name": "Zed", "email": "zed@example.com", "password": "a-password"}`
+    reply = anonymous().post("/_calls/account/join", joining)
     expect reply.status() == 403 and reply.contains("You need an invitation to join.")
     wait(1m)
     expect since.outgoing_calls("MAIL").is_empty()

@@ -34,7 +34,6 @@ pub fn add(edit router: backend.Router) {
   team.add_routes(edit router)
   team_waits.add_routes(edit router)
   backend.add_sign_out(edit router, database)
-  router.background(() => account_mail.send_codes(database))
   router.background(() => account_mail.send_links(database))
 }
 
