@@ -1,5 +1,5 @@
 // Which invitations go with their sender's access. This follows NOTES.md, and none of it runs. It
-// calls nothing in people.stet.
+// calls nothing in people.stet or people_invitations.stet.
 part of people
 
 // `role` is none for someone who is disabled.

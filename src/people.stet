@@ -4,6 +4,7 @@
 //
 // Nothing here sets a password or an address, since whoever can do that can sign in as anyone, and
 // read what's private to them. People choose their own passwords, by a link that's mailed to them.
+part people_invitations
 part invitation_rules
 
 import calls { Seen }
@@ -83,125 +84,6 @@ export query list(staff: Staff) -> List<Person> {
       or (member.role == staff.role and staff.role >= Role.admin.rank() and member.id != staff.id),
     access: Access(database.state(), member),
   })
-}
-
-// An invitation is to an address that may not be listed, so the page passes this to say how much it
-// had seen.
-export query newest_revision(_: Staff, db: State) -> Int { db.newest_access_revision() }
-
-// Adds a member, and mails them a link. Until they've used it, inviting them again sends a new one.
-// Checking the mail settings needs a port, which a transaction can't use. So this returns `After`,
-// and Invitation's `save` is the transaction.
-export mutation invite(
-  _: Staff,
-  name: UserName,
-  email: Text,
-  role: Role,
-  seen_revision: Int? = none,  // A script has no screen that could be out of date.
-) -> After<Invitation, ()> {
-  account_mail.check_can_send()
-  After(Invitation { name, email, role, seen_revision })
-}
-
-data Invitation { name: UserName, email: Text, role: Role, seen_revision: Int? }
-
-Invitation is backend.Change {
-  fn save(self, staff: Staff, edit db: State, edit tx: Tx) {
-    claim if succeeds { could_send(roles.with_rank(staff.role), @role.rank()) }
-    claim after password_reset.invite(_, _, _, _) returned invited {
-      fails or db.senders.row(invited.id) == old tx.user_id
-    }
-
-    roles.check_at_least(staff.role, @role.lowest_inviter())
-    member = password_reset.invite(edit tx, @email, members.as_staff(staff), database)
-    if @seen_revision is some(seen) and db.access_revision(member.name) > seen {
-      fail calls.invalid(
-        "That address's account has changed since you saw the list. Check it, and try again."
-      )
-    }
-
-    db.revise_access([member.name])
-    members.set_role(edit tx, member.id, @role.rank(), members.as_staff(staff), database)
-    db.set_name(member.id, @name)
-    db.senders.put(member.id, tx.user_id)
-  }
-}
-
-// Removes someone who hasn't accepted, which ends their link and frees their address.
-export mutation withdraw(staff: Staff, edit db: State, edit tx: Tx, seen: Seen<Access>) {
-  claim before members.withdraw_invitation(_, member_id, _, _) {
-    member_id == seen.value.id and check_and_revise(seen: seen) returned _
-  }
-
-  // The account and its place among the leavers go together.
-  claim if succeeds { members.withdraw_invitation(id: seen.value.id) returned _ }
-  claim if succeeds {
-    not db.leavers.has(seen.value.id) and db.leavers.differs_only_at(old db.leavers, seen.value.id)
-  }
-
-  check_and_revise(edit db, tx, seen)
-  remove_invited(staff, edit db, edit tx, seen.value.id)
-}
-
-fn remove_invited(staff: Staff, edit db: State, edit tx: Tx, id: Str) {
-  claim before members.withdraw_invitation(_, member_id, _, _) { member_id == id }
-  claim if succeeds { members.withdraw_invitation returned _ }
-
-  members.withdraw_invitation(edit tx, id, members.as_staff(staff), database)
-  db.names.remove(id)
-  db.senders.remove(id)
-  db.set_left_at(id, none)
-}
-
-// Withdraws the sender's invitations that someone with this role couldn't send, since a link to an
-// address of their own would let them back in. Returns the invited people's names, in order.
-fn withdraw_sent_by(
-  staff: Staff,
-  edit db: State,
-  edit tx: Tx,
-  sender_id: Str,
-  role: Role,
-) -> List<Text> {
-  claim before members.withdraw_invitation(_, id, _, _) {
-    has_lapsed(old db, old tx.members, id, sender_id, role)
-  }
-
-  claim every id: Text {
-    if succeeds and has_lapsed(old db, old tx.members, id, sender_id, role) {
-      members.withdraw_invitation(id: id) returned _
-    }
-  }
-
-  claim if succeeds {
-    has_removed(old db, db, id => has_lapsed(old db, old tx.members, id, sender_id, role))
-  }
-
-  lapsed = db.senders.all().keys().filter(id => {
-    db.senders.get(id) == sender_id
-      and tx.members.get(id) is some(member)
-      and member.invited
-      and role.rank() < roles.with_rank(member.role).lowest_inviter().rank()
-  })
-
-  names = lapsed.map(id => account.name_of(db, id)).sorted_by(name => text_search.fold(name))
-  db.revise_access(lapsed.map(id => tx.members.get(id)?.name else panic("it was just found")))
-  prove every id: Text {
-    lapsed.has(id) == has_lapsed(old db, old tx.members, id, sender_id, role)
-  }
-
-  for at, id in lapsed {
-    invariant has_removed(old db, db, other => lapsed[..at].has(other))
-    invariant every done in lapsed[..at] { members.withdraw_invitation(id: done) returned _ }
-
-    spec before = db
-    remove_invited(staff, edit db, edit tx, id)
-    prove has_removed(before, db, other => other == id)
-    prove every other: Text {
-      lapsed[..at + 1].has(other) == (lapsed[..at].has(other) or other == id)
-    }
-  }
-
-  names
 }
 
 // Returns the names of those whose invitations were withdrawn.
