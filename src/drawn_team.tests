@@ -101,7 +101,7 @@ fn DrawnTeam.saved(self) -> State {
     db.forget_offer("{task}")
   }
 
-  if @leaver is some(person) { db.set_left_at("{person}", Moment.epoch()) }
+  if @leaver is some(person) { db.leave_and_end_offers("{person}", Moment.epoch()) }
   if @deleted is some(task) { db.delete_task(fake_user("{@owner_of(task)}"), "{task}") }
   db
 }

@@ -21,11 +21,13 @@ import ./state { database }
 claim never uses members.disable except [people.set_disabled]
 claim never uses members.enable except [people.set_disabled]
 claim never uses members.withdraw_invitation except [people.remove_invited]
-claim never uses people.remove_invited except [people.withdraw, people.withdraw_sent_by]
-claim never uses people.withdraw_sent_by except [people.set_disabled, people.set_role]
+claim never uses people.remove_invited except [people.withdraw, people.withdraw_lapsed]
+claim never uses people.withdraw_lapsed except [people.set_disabled, people.set_role]
 claim never uses members.remove_account
 claim never uses members.delete_account
-claim never uses state.State.set_left_at except [people.set_disabled, people.remove_invited]
+claim never uses state.State.leave_and_end_offers except [people.set_disabled]
+claim never uses state.State.come_back_and_end_offers except [people.set_disabled]
+claim never uses state.State.forget_and_end_offers except [people.remove_invited]
 
 // Only these two give out a role, and each refuses a request that's out of date.
 claim never uses members.set_role except [people.set_role, people.Invitation.save]

@@ -46,6 +46,13 @@ fn Access.new(db: State, member: members.Member) -> Access {
 }
 
 // Every change to an account begins with this, so that a late one can't undo a newer one.
+fn address_if_as_seen(db: State, tx: Tx, seen: Seen<Access>) -> Text {
+  member =
+    tx.members.get(seen.value.id) else fail calls.not_found("That invitation has been withdrawn.")
+  seen.check_unchanged(Access(db, member))
+  member.name
+}
+
 fn check_and_revise(edit db: State, tx: Tx, seen: Seen<Access>) {
   claim if succeeds {
     tx.members.get(seen.value.id) is some(member)
@@ -53,10 +60,7 @@ fn check_and_revise(edit db: State, tx: Tx, seen: Seen<Access>) {
       and seen.value.revision < db.access_revision(member.name)
   }
 
-  member =
-    tx.members.get(seen.value.id) else fail calls.not_found("That invitation has been withdrawn.")
-  seen.check_unchanged(Access(db, member))
-  db.revise_access([member.name])
+  db.revise_access([address_if_as_seen(db, tx, seen)])
 }
 
 pub data Person {
@@ -112,7 +116,7 @@ export mutation set_role(
   roles.check_at_least(staff.role, :admin)
   check_and_revise(edit db, tx, seen)
   is_lowered = role.rank() < seen.value.role.rank()
-  withdrawn = if is_lowered { withdraw_sent_by(staff, edit db, edit tx, id, role) } else { [] }
+  withdrawn = if is_lowered { withdraw_lapsed(staff, edit db, edit tx, id, role) } else { [] }
   members.set_role(edit tx, id, role.rank(), members.as_staff(staff), database)
   withdrawn
 }
@@ -145,13 +149,13 @@ export mutation set_disabled(
   id = seen.value.id
   check_and_revise(edit db, tx, seen)
   if is_disabled {
-    withdrawn = withdraw_sent_by(staff, edit db, edit tx, id, :engineer)  // who may send none
+    withdrawn = withdraw_lapsed(staff, edit db, edit tx, id, role_left: none)
     members.disable(edit tx, id, members.as_staff(staff), database)
-    db.set_left_at(id, tx.now)
+    db.leave_and_end_offers(id, tx.now)
     withdrawn
   } else {
     members.enable(edit tx, id, members.as_staff(staff), database)
-    db.set_left_at(id, none)
+    db.come_back_and_end_offers(id)
     []
   }
 }

@@ -51,7 +51,13 @@ Invitation is backend.Change {
 // Removes someone who hasn't accepted, which ends their link and frees their address.
 export mutation withdraw(staff: Staff, edit db: State, edit tx: Tx, seen: Seen<Access>) {
   claim before members.withdraw_invitation(_, member_id, _, _) {
-    member_id == seen.value.id and check_and_revise(seen: seen) returned _
+    member_id == seen.value.id and address_if_as_seen(seen: seen) returned _
+  }
+
+  claim if succeeds {
+    old tx.members.get(seen.value.id) is some(member)
+      and seen.value.revision == old db.access_revision(member.name)
+      and seen.value.revision < db.access_revision(member.name)
   }
 
   // The account and its place among the leavers go together.
@@ -60,67 +66,81 @@ export mutation withdraw(staff: Staff, edit db: State, edit tx: Tx, seen: Seen<A
     not db.leavers.has(seen.value.id) and db.leavers.differs_only_at(old db.leavers, seen.value.id)
   }
 
-  check_and_revise(edit db, tx, seen)
-  remove_invited(staff, edit db, edit tx, seen.value.id)
+  _ = address_if_as_seen(db, tx, seen)
+  remove_invited(staff, edit db, edit tx, [seen.value.id])
 }
 
-// Withdraws the sender's invitations that someone with this role couldn't send, since a link to an
-// address of their own would let them back in. Returns the invited people's names, in order.
-fn withdraw_sent_by(
+// Withdraws the invitations that their sender could no longer send, since a link to an address of
+// their own would let them back in. Someone who is disabled has no role left to invite with.
+// Returns the invited people's names, in alphabetical order.
+fn withdraw_lapsed(
   staff: Staff,
   edit db: State,
   edit tx: Tx,
   sender_id: Str,
-  role: Role,
+  role_left: Role?,
 ) -> List<Text> {
   claim before members.withdraw_invitation(_, id, _, _) {
-    has_lapsed(old db, old tx.members, id, sender_id, role)
+    has_lapsed(old db, old tx.members, id, sender_id, role_left)
   }
 
   claim every id: Text {
-    if succeeds and has_lapsed(old db, old tx.members, id, sender_id, role) {
+    if succeeds and has_lapsed(old db, old tx.members, id, sender_id, role_left) {
       members.withdraw_invitation(id: id) returned _
     }
   }
 
   claim if succeeds {
-    has_removed(old db, db, id => has_lapsed(old db, old tx.members, id, sender_id, role))
+    has_removed(old db, db, id => has_lapsed(old db, old tx.members, id, sender_id, role_left))
   }
 
   lapsed = db.senders.all().keys().filter(id => {
     db.senders.get(id) == sender_id
       and tx.members.get(id) is some(member)
       and member.invited
-      and role.rank() < roles.with_rank(member.role).lowest_inviter().rank()
+      and not may_invite(role_left, roles.with_rank(member.role))
   })
 
-  names = lapsed.map(id => account.name_of(db, id)).sorted_by(name => text_search.fold(name))
-  db.revise_access(lapsed.map(id => tx.members.get(id)?.name else panic("it was just found")))
   prove every id: Text {
-    lapsed.has(id) == has_lapsed(old db, old tx.members, id, sender_id, role)
+    lapsed.has(id) == has_lapsed(old db, old tx.members, id, sender_id, role_left)
   }
 
-  for at, id in lapsed {
-    invariant has_removed(old db, db, other => lapsed[..at].has(other))
-    invariant every done in lapsed[..at] { members.withdraw_invitation(id: done) returned _ }
-
-    spec before = db
-    remove_invited(staff, edit db, edit tx, id)
-    prove has_removed(before, db, other => other == id)
-    prove every other: Text {
-      lapsed[..at + 1].has(other) == (lapsed[..at].has(other) or other == id)
-    }
-  }
-
+  names = lapsed.map(id => account.name_of(db, id)).sorted_by(name => text_search.fold(name))
+  remove_invited(staff, edit db, edit tx, lapsed)
   names
 }
 
-fn remove_invited(staff: Staff, edit db: State, edit tx: Tx, id: Str) {
-  claim before members.withdraw_invitation(_, member_id, _, _) { member_id == id }
-  claim if succeeds { members.withdraw_invitation returned _ }
+fn may_invite(sender: Role?, invited: Role) -> Bool {
+  sender is some(role) and role.rank() >= invited.lowest_inviter().rank()
+}
 
-  members.withdraw_invitation(edit tx, id, members.as_staff(staff), database)
-  db.names.remove(id)
-  db.senders.remove(id)
-  db.set_left_at(id, none)
+// Removes these people's accounts, and ends the offers to them. Each address gets a new revision,
+// so that a late invitation can't bring it back.
+fn remove_invited(staff: Staff, edit db: State, edit tx: Tx, ids: [Text]) {
+  claim before members.withdraw_invitation(_, id, _, _) { ids.has(id) }
+  claim every id in ids {
+    if succeeds { members.withdraw_invitation(id: id) returned _ }
+  }
+
+  claim if succeeds { has_removed(old db, db, id => ids.has(id)) }
+  claim if succeeds {
+    every id in ids {
+      old tx.members.get(id) is some(member)
+        and db.access_revision(member.name) > old db.access_revision(member.name)
+    }
+  }
+
+  db.revise_access(ids.map(id => tx.members.get(id)?.name else panic("each caller has found it")))
+  for at, id in ids {
+    invariant has_removed(old db, db, other => ids[..at].has(other))
+    invariant every done in ids[..at] { members.withdraw_invitation(id: done) returned _ }
+
+    spec before = db
+    members.withdraw_invitation(edit tx, id, members.as_staff(staff), database)
+    db.forget_and_end_offers(id)
+    prove has_removed(before, db, other => other == id)
+    prove every other: Text {
+      ids[..at + 1].has(other) == (ids[..at].has(other) or other == id)
+    }
+  }
 }

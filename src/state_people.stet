@@ -18,10 +18,25 @@ fn State.teammate(self, id: Str) -> Teammate {
   Teammate { id, name: if @leavers.has(id) { "{name} (has left)" } else { name }, own_name: name }
 }
 
-// None says that they haven't left. Either way, the offers of their tasks and those to them end.
-// main.stet lists the mutations that may call this.
-pub fn State.set_left_at(edit self, id: Str, left_at: Moment?) {
-  if left_at is some(time) { @leavers.put(id, time) } else { @leavers.remove(id) }
+// ## Leaving and coming back
+// Each of these ends the offers of the person's tasks, and those to them. main.stet lists the
+// functions that may call them.
+
+pub fn State.leave_and_end_offers(edit self, id: Str, left_at: Moment) {
+  @leavers.put(id, left_at)
+  @end_offers_of(id)
+}
+
+pub fn State.come_back_and_end_offers(edit self, id: Str) {
+  @leavers.remove(id)
+  @end_offers_of(id)
+}
+
+// For someone whose invitation is withdrawn. The revision of their address stays.
+pub fn State.forget_and_end_offers(edit self, id: Str) {
+  @names.remove(id)
+  @senders.remove(id)
+  @leavers.remove(id)
   @end_offers_of(id)
 }
 
@@ -73,6 +88,7 @@ pub fn State.newest_access_revision(self) -> Int {
 // Finding the newest revision reads every row, so a change to many accounts passes them together.
 pub fn State.revise_access(edit self, emails: [Text]) {
   claim every email in emails { @access_revision(email) > old @newest_access_revision() }
+  claim every email in emails { @access_revision(email) > old @access_revision(email) }
 
   revision = @newest_access_revision() + 1
   for email in emails { @access_revisions.put(unicode.name_key(email), revision) }
