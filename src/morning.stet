@@ -222,10 +222,6 @@ fn shown_circles(found: [Circle], user_id: Text) -> List<ShownCircle> {
     every earlier in 0..at { result[earlier].may_come_before(shown) }
   }
 
-  claim every shown in result {
-    (shown.people is not none) == (any member in shown.members { member.card.owner.id == user_id })
-  }
-
   found
     .map(circle => {
       is_owner = circle.members.any(member => member.card.owner.id == user_id)

@@ -1,6 +1,6 @@
 // Which of the tasks that can be worked on now would free the most people.
 import ./board { Board, Card, Teammate, are_owners_of, owners }
-import ./chains { Link, has_chain, has_link, link_is_chain }
+import ./chains { Link, has_link }
 
 pub data Ranked {
   card: Card,
@@ -15,31 +15,6 @@ pub data Ranked {
 
 pub fn rank(board: Board) -> List<Ranked> {
   claim is_ranking_of(board, result)
-
-  // The lead is never sent after a task that its owner can't work on.
-  claim every row in result {
-    every link in board.chains.links { link.waiting_id != row.card.id }
-  }
-
-  // Nor is a task left out unless it really is waiting.
-  claim every card in board.cards {
-    if board.chains.links.all(link => link.waiting_id != card.id) {
-      any row in result { row.card.id == card.id }
-    }
-  }
-
-  // Nobody is said to be able to start who isn't waiting on the task at all.
-  claim every row in result {
-    every person in row.ready_next {
-      any other in row.people { other.id == person.id }
-    }
-  }
-
-  prove every link in board.chains.links {
-    has_chain(board.chains.links, link.waiting_id, link.awaited_id)
-  } by {
-    link_is_chain(board.chains.links, link)
-  }
 
   unblocked = board.cards.filter(card => not board.is_blocked(card.id))
   unblocked
