@@ -24,8 +24,10 @@ test "each route keeps users apart" with scenarios {
   ])
 }
 
-// The test above lets a `:shared` route send anything. Each of the next four plays a scene twice,
-// changing only a secret, and fails if any route then sends an outsider something different.
+// ## Secrets
+// The test above lets a `:shared` route send anything. Each test here plays a scene twice, changing
+// only a secret, and fails if any route then sends an outsider something different.
+
 test "only a lead can tell what someone's email address is" with scenarios {
   set_time_limit(5m)
   two_worlds.run(play, worlds => {
@@ -126,7 +128,9 @@ test "someone who is offered a task can't tell that anyone waits on it" with sce
   )
 }
 
-// List what a lower role may use after `except`, so that a route that's added later is refused too.
+// ## The users whom the first test keeps apart
+
+// What a lead may use comes after `except`, so that a route that's added later is refused too.
 const only_for_admins = """
   /_calls/people/* except /_calls/people/list /_calls/people/invite /_calls/people/withdraw
   /_calls/people/set_disabled /_calls/people/newest_revision

@@ -153,7 +153,7 @@ test "Withdraw takes a second press just when the newest change on the screen is
   expect_withdraw_answers_a_decline(each("/", "/people", "/overview"), history)
 }
 
-test "that holds when its owner has renamed the task in another tab too" {
+test "after a rename in another tab, Withdraw takes a second press unless a decline came last" {
   set_time_limit(5m)
   history: List<OfferChange> = each([:renamed], [:renamed, :declined], [:declined, :renamed])
   expect_withdraw_answers_a_decline("/", history)

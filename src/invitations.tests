@@ -182,7 +182,8 @@ test "an admin who invites and accepts while losing access is left no invitation
   })
 }
 
-test "whoever disabled the sender is told, whatever the network does" with test_tabs {
+test "whoever disables someone is told which invitations went, whatever the network does"
+    with test_tabs {
   play(() => {
     (tab, al) = (signed_in("admin").open_tab("/people"), joined("Al", :admin))
     _ = invite(al, "Sam")

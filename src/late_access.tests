@@ -110,14 +110,14 @@ test "no late change to an account overrules newer ones, though they've put thin
   expect_newer_stands([:invite("engineer")], late, newer)
 }
 
-test "nor does a late change to a disabled account" {
+test "no late change to a disabled account overrules newer ones" {
   set_time_limit(5m)
   late: Change = each(:toggle, :make("lead"), :withdraw, :invite("lead"))
   newer: List<Change> = each([:toggle], [:toggle, :toggle], [:make("admin")])
   expect_newer_stands([:invite("engineer"), :toggle], late, newer)
 }
 
-test "nor does a late invitation to an address that had no account" {
+test "no late invitation to an address that had no account overrules newer changes" {
   newer: List<Change> = each(
     [:invite("engineer")],
     [:invite("engineer"), :withdraw],

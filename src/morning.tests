@@ -101,7 +101,7 @@ test "the picker warns of a wait that would close a circle" with test_tabs {
   })
 }
 
-test "a long chain names the first three people in it" with test_tabs {
+test "a long chain's route names the first three people in it" with test_tabs {
   play(() => {
     team = ["Ann", "Bo", "Cy", "Dana", "Eli", "Fay"].map(name => joined(name))
     ids = team.map(person => add_task(person, "Step"))

@@ -64,7 +64,7 @@ test "a name is free again once it has been changed, or its invitation withdrawn
   })
 }
 
-test "both forms say why a name is refused" with test_tabs {
+test "the forms for a new name and an invitation say why a name is refused" with test_tabs {
   play(() => {
     (tab, _) = (signed_in("admin").open_tab("/account"), joined("Bo"))
     (name, refusal) = each(

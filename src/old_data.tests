@@ -1,8 +1,4 @@
-// Opens data that was saved before names had to differ, or text had to be one line.
-//
-// It has an admin, two people called "Bo", and a third called "Cy\n(has left)". Their addresses
-// begin with bo, other-bo and cy. The first Bo has a task called "a\nb", and Cy's Page waits on it
-// for the reason "a\0b".
+// Opens the three stores in test/old_data, each of which was saved by an earlier build.
 import calls { Edit }
 import test_tabs { css }
 import server/scenarios { TestClient, anonymous, checkpoint }
@@ -18,13 +14,6 @@ import ./scenes {
 
 with scenarios, test_tabs
 
-const first_file: [u8] = embed "../test/old_data/state.0"
-const second_file: [u8] = embed "../test/old_data/state.1"
-
-fn play_on_old_data(scene: fn()) {
-  play_on([("data/state.0", first_file), ("data/state.1", second_file)], scene)
-}
-
 // A scene can't check a password that a real server saved.
 fn with_new_password(name: Str) -> TestClient {
   since = checkpoint()
@@ -33,8 +22,20 @@ fn with_new_password(name: Str) -> TestClient {
   signed_in(name)
 }
 
+// ## From before names had to differ, or text had to be one line
+// This store has an admin, two people called "Bo", and a third called "Cy\n(has left)". Their
+// addresses begin with bo, other-bo and cy. The first Bo has a task called "a\nb", and Cy's Page
+// waits on it for the reason "a\0b".
+
+const first_file: [u8] = embed "../test/old_data/state.0"
+const second_file: [u8] = embed "../test/old_data/state.1"
+
+fn play_on_oldest_data(scene: fn()) {
+  play_on([("data/state.0", first_file), ("data/state.1", second_file)], scene)
+}
+
 test "an old task with a line break can be given a note, finished and reopened" {
-  play_on_old_data(() => {
+  play_on_oldest_data(() => {
     bo = with_new_password("bo")
     tab = bo.open_tab("/")
     for button in [css("[aria-label^=More]"), "Edit"] { tab.click(button) }
@@ -50,7 +51,7 @@ test "an old task with a line break can be given a note, finished and reopened" 
 }
 
 test "old names stay until they're changed, and old accounts can be disabled" {
-  play_on_old_data(() => {
+  play_on_oldest_data(() => {
     (admin, bo, cy) = (with_new_password("admin"), with_new_password("bo"), with_new_password("cy"))
     everyone = admin.send(Server.people.list())
     expect everyone.map(it => it.name) == ["Admin", "Bo", "Bo", "Cy\n(has left)"]
@@ -67,15 +68,16 @@ test "old names stay until they're changed, and old accounts can be disabled" {
 }
 
 test "an old task with a line break can be handed over" {
-  play_on_old_data(() => {
+  play_on_oldest_data(() => {
     (bo, other_bo) = (with_new_password("bo"), with_new_password("other-bo"))
     hand_over(bo, bo.send(Server.morning.mine()).tasks[0].own.id, other_bo)
     expect titles(other_bo) == ["a\nb"]
   })
 }
 
-// This was saved later, but before there were offers. Bo's API waits on Schema, whose owner Cy has
-// left.
+// ## From before there were offers
+// Bo's API waits on Schema, whose owner Cy has left.
+
 const later_first_file: [u8] = embed "../test/old_data/before_offers/state.0"
 const later_second_file: [u8] = embed "../test/old_data/before_offers/state.1"
 
@@ -94,7 +96,9 @@ test "data from before offers opens with none, and its tasks can be handed over"
   })
 }
 
-// This was saved before senders were. Al, an admin, has invited Sam and Una as admins.
+// ## From before senders were saved
+// Al, an admin, has invited Sam and Una as admins.
+
 const invited_first_file: [u8] = embed "../test/old_data/before_senders/state.0"
 const invited_second_file: [u8] = embed "../test/old_data/before_senders/state.1"
 

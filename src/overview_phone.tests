@@ -51,7 +51,7 @@ test "on a phone the diagram opens on the circle at full size, and Show all fits
   })
 }
 
-test "it opens on the first circle, even one that's drawn to the right of a top-ranked task" {
+test "on a phone the diagram opens on the first circle, even one to the right of a top-ranked task" {
   play(() => {
     team = LoginTeam()
     add_wait(team.bo, team.tokens, add_waiting(team.dana, "Keys", add_task(team.eli, "Vault")))
@@ -61,7 +61,7 @@ test "it opens on the first circle, even one that's drawn to the right of a top-
   })
 }
 
-test "with no circle, it opens on the top-ranked task" {
+test "on a phone a diagram with no circle opens on the top-ranked task" {
   play(() => {
     team = SampleTeam()
     tab = overview_on_phone(team.dana)
@@ -74,7 +74,7 @@ test "with no circle, it opens on the top-ranked task" {
   })
 }
 
-test "a long chain opens at full size too, and a tall circle from its top" {
+test "on a phone a long chain opens at full size, and a tall circle from its top" {
   play(() => {
     people = ["Ann", "Bo", "Cy"].map(name => joined(name))
     var ids: List<Text> = [add_task(people[0], "Step 0")]
@@ -112,7 +112,7 @@ test "neither choosing a task nor a teammate's change undoes Show all" {
   })
 }
 
-test "a wide window still opens on the whole diagram" {
+test "a wide window opens on the whole diagram" {
   play(() => {
     tab = SampleTeam().dana.open_tab("/overview")
     expect count_in_frame(tab, css(".node")) == 13

@@ -8,7 +8,7 @@ test "unblocked tasks are ranked by people, and not by tasks or by direct waits"
   expect ranked("b1>a1 b2>a1 b3>a1 c1>d1 d1>e1 f1") == "e1=2 a1=1 f1=0"
 }
 
-test "a tie goes to the task whose oldest wait is older" {
+test "a tie in the ranking goes to the task whose oldest wait is older" {
   expect ranked("a1>c1 a2>b1 a3>c1") == "c1=1 b1=1"
 }
 
@@ -23,7 +23,7 @@ test "someone is ready next only if they're waiting on nothing else" {
   expect top.ready_next.map(it => it.name) == ["b"]
 }
 
-test "each count is what plainly spreading along the waits gives" (
+test "each count in the ranking is what plainly spreading along the waits gives" (
   waits: List<(TaskNumber, TaskNumber)>,
 ) {
   sample = generated(waits)

@@ -34,7 +34,7 @@ fn expect_soon(tab: BrowserTab, expected: [Str]) {
   expect tasks_on(tab).join("\n") == expected.join("\n")
 }
 
-test "a task has a line for what it waits on directly, with no reason or button" {
+test "on Team, a task has a line for what it waits on directly, with no reason or button" {
   play(() => {
     SchemaTeam { ann, cy, dana, .. } = two_hours_on()
     for reader in [dana, ann, cy] {
@@ -48,7 +48,7 @@ test "a task has a line for what it waits on directly, with no reason or button"
   })
 }
 
-test "the lines go below the note, and an age begins to stand out on an open screen" {
+test "Team's lines go below the note, and an age begins to stand out on an open screen" {
   play(() => {
     SchemaTeam { ann, page, .. } = two_hours_on()
     set_note(ann, page, "Soon")
@@ -109,7 +109,7 @@ test "each task in a circle has one line, and a finished task has none and is on
   })
 }
 
-test "a line says that an owner has left, and names the new one only once they accept" {
+test "a line on Team says that an owner has left, and names the new one only once they accept" {
   play(() => {
     SchemaTeam { bo, cy, dana, schema, .. } = two_hours_on()
     disable(dana, user_id(cy))
@@ -125,7 +125,7 @@ test "a line says that an owner has left, and names the new one only once they a
   })
 }
 
-test "a wait on a deleted task has no line, though it's on its owner's morning" {
+test "a wait on a deleted task has no line on Team, though it's on its owner's morning" {
   play(() => {
     SchemaTeam { ann, bo, api, page, .. } = two_hours_on()
     finish_task(ann, page)
@@ -136,7 +136,7 @@ test "a wait on a deleted task has no line, though it's on its owner's morning" 
   })
 }
 
-test "a line wraps on a phone, with the whole of a long title and its age" {
+test "a line on Team wraps on a phone, with the whole of a long title and its age" {
   play(() => {
     SchemaTeam { bo, cy, schema, .. } = two_hours_on()
     title = "W".repeat(100)
@@ -149,7 +149,7 @@ test "a line wraps on a phone, with the whole of a long title and its age" {
   })
 }
 
-test "a leaver's own waits have no lines until they're back" {
+test "a leaver's own waits have no lines on Team until they're back" {
   play(() => {
     SchemaTeam { bo, dana, .. } = two_hours_on()
     (tab, bo_id) = (dana.open_tab("/team"), user_id(bo))

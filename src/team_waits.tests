@@ -18,7 +18,7 @@ fn lines_for(waits: [(Str, Duration)]) -> List<Text> {
   by_task(fake_user("Ann"), db).flat_map(task => task.lines.map(line => line.awaited.id))
 }
 
-test "the oldest wait comes first, even by a millisecond" {
+test "on Team, the oldest wait comes first, even by a millisecond" {
   expect lines_for([("A", 3ms), ("B", 2ms), ("C", 1ms), ("D", 0ms)]) == ["3", "2", "1"]
 }
 
@@ -26,6 +26,6 @@ test "waits that began at the same moment go by title, whatever its case or acce
   expect lines_for([("Zoo", 0s), ("Fonts", 0s), ("Écran", 0s), ("api", 0s)]) == ["3", "2", "1"]
 }
 
-test "two tasks with the same title have a line each" {
+test "two tasks with the same title have a line each on Team" {
   expect lines_for([("docs", 0s), ("Docs", 0s), ("Docs", 0s)]) == ["0", "1", "2"]
 }
