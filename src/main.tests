@@ -2,7 +2,7 @@
 import server/scenarios
 import ./sample_team { SampleTeam }  // so that stet eval has it
 
-// Starts the server and runs a scene. Put any settings that the server needs here, as in "LIMIT=5".
+// Starts the server on an empty disk, and runs a scene.
 pub fn play(scene: fn()) { play_on([], scene) }
 
 // The disk starts with these files.
