@@ -1,4 +1,4 @@
-// All the steps that scenes share. The boards that they start from are in the _team.tests files.
+// All the steps that scenes share. The boards that they start from are in files of their own.
 //
 // `Server.FILE.NAME(…)` makes the call that the page would. A client's `send` sends it and returns
 // the result, or fails as it would on the page. `post_call` returns the whole reply.
