@@ -54,13 +54,13 @@ These rules are proved of the server. `stet prove --list-claims` gives their exa
 
 - **The board** has exactly the waits between unfinished tasks, apart from those of someone who has left. Each person who is behind a task is counted once, and nobody else is. Each circle is reported once, with all of its tasks.
 - **The ranking** has every unblocked task and no other, with the most people first. Only leads and admins are given it.
-- **My morning** has the reader's current tasks and the circles that hold them up. The people whom it names are those of the whole team's board, and no unblocked task of the reader's has more behind it than the one to start with.
+- **My morning** has the reader's current tasks and the circles that hold them up. The people whom it says are held up are those of the whole team's board, and no unblocked task of the reader's has more behind it than the one to start with.
 - **Team** has everyone who hasn't left, with their current tasks. Each of its lines is a wait on the board, and it shows or counts every one that the reader may see.
-- **Only a task's owner** can change, finish or delete it, or add and remove its waits. Nobody can take on an eighth current task, or delete one that holds somebody up.
+- **Only a task's owner** can change, finish or delete it, apart from a handover, or add and remove its waits. Nobody can take on an eighth current task, or delete one that holds somebody up.
 - **A task changes hands** only when its recipient accepts an offer from its owner, or from a lead if the owner has left. No handover changes a wait. An offer ends when its task is finished or deleted, or when its owner or recipient leaves or comes back.
-- **An engineer is told nothing** of a wait outside their own chains, or of other people's reasons and offers, even by a number, an order or a refusal. That covers the calls that src/privacy.stet lists, one at a time.
-- **A late request** can't undo a newer change to someone's role, or to whether they're disabled.
-- **Disabling or demoting someone** withdraws exactly their unaccepted invitations that they could no longer send. Only an admin can invite a lead or an admin.
+- **An engineer is told nothing** of a wait outside their own chains, or of a reason or an offer that they aren't a party to, even by a number, an order or a refusal. That covers the calls that src/privacy.stet lists, one at a time.
+- **A late request** to enable or disable someone, change their role or withdraw their invitation is refused if their access has changed since it was seen.
+- **Disabling or demoting someone** withdraws exactly the unaccepted invitations that they're saved as having sent, and could no longer send. Only an admin can invite a lead or an admin.
 - **A new name** isn't another account's, unless it's "Admin", and no new text has a line break. How names are compared, and which characters are line breaks, is only tested.
 
 The proofs end at the value that the server returns, and say nothing of panics, of speed, or of rows that an earlier build saved. They trust Stet's store and accounts, and take the limit of seven tasks and the roles' ranks from the code.
