@@ -72,7 +72,7 @@ Three more rules aren't proved, but are checked before every change is saved. On
 - On My morning, each task's standing, its own waits, what they come down to, and the routes to it are compared with a slow model on generated teams. So are the offers that it lists, and whether Team's lines agree with it.
 - Scenes check the lists of finished tasks, the order of people and of a morning's tasks, and the names in messages.
 - Scenes also check that what was typed is what's saved, and that a late finish, delete, removal of a wait or invitation is refused. They cover people acting at once, lost replies, restarts, and data from earlier builds.
-- test/large_team.py gives the built server 40 people, 280 tasks and up to 4,200 waits, and each query about the board has to answer within two seconds. slow/many_invitations.sh disables an admin who has 20,000 invitations out, which takes about 2.5 of the 10 seconds that a request may use.
+- test/large_team.py gives the built server 40 people, 280 tasks and up to 4,200 waits, and each query about the board has to answer within two seconds. slow/many_invitations.sh disables an admin who has 20,000 invitations out, which takes 2.5 to 4 of the 10 seconds that a request may use.
 
 ## Changing it
 src/ is the server, and site/src/ is the page. AGENTS.md says where things go. To check a change, run `stet prove --thorough` and `stet test --thorough --scripts`, which also needs Python 3.
